@@ -6,6 +6,11 @@ import ./names { Name }
 // The id of the top folder. It has no row, so nothing can rename, move or trash it.
 pub const root = "root"
 
+// An administrator has at least this role. The one who's named in the server's settings outranks
+// the rest, and so can remove them.
+pub const admin_role = 1
+pub const first_admin_role = 2
+
 // Who did something, and when. It has the member's name, so that it outlasts their account.
 pub data Stamp { by: Text, at: Moment }
 
