@@ -1,20 +1,41 @@
 // The routes for live files and folders. Every member may use all of them.
+import error
 import json { Json }
+import server/attachments
 import server/http { Created, Reply, Request, Response, SignedIn }
+import server/rules
 import server/verbs { Verbs }
 import ./names { Name }
+import ./replies { ItemReply, PageWanted, item_reply }
 import ./state { Item, database, stamp }
 import ./tree
 
+const max_file_bytes = 1 << 30
+
 pub fn add_routes(edit router: http.Router<Text>) {
+  router.read("GET /items/:id", show)
+  router.read("GET /folders/:id/items", list)
   router.write("POST /folders/:id/folders", create_folder)
+  router.stream("GET /files/:id/content", download)
+  router.with(http.Options { max_body: max_file_bytes, stream_body: true }, group => {
+    group.write_stream("POST /folders/:id/files", upload)
+  })
 }
 
-data ItemReply is Json { id: Text, parent: Text, name: Text, created_by: Text, created_at: Moment }
+fn show(_: SignedIn<Text>, request: Request, id: Str) -> ItemReply {
+  database.read(request, state => item_reply(state, id, tree.live_item(state, id)))
+}
 
-fn item_reply(id: Str, item: Item) -> ItemReply {
-  Item { parent, name, created } = item
-  ItemReply { id, parent, name, created_by: created.by, created_at: created.at }
+data Listing { items: List<ItemReply>, next: Text? }
+Listing is Json { writes_null = true }
+
+fn list(_: SignedIn<Text>, request: Request, id: Str, wanted: PageWanted) -> Listing {
+  database.read(request, state => {
+    tree.check_folder(state, id)
+    children = state.items.all_by(it => it.place).under(id)
+    page = children.page(wanted.from, wanted.limit, (child, item) => item_reply(state, child, item))
+    Listing { items: page.items, next: page.next }
+  })
 }
 
 data NewFolder is Json { name: Name }
@@ -22,8 +43,40 @@ data NewFolder is Json { name: Name }
 fn create_folder(caller: SignedIn<Text>, request: Request, id: Str, new: NewFolder) -> Response {
   database.write(request, caller, (state, tx) => {
     folder_id = tx.new_id()
-    folder = Item { parent: id, name: new.name, created: stamp(tx) }
+    folder = Item { parent: id, name: new.name, content: :folder, created: stamp(tx) }
     tree.add(edit state, folder_id, folder)
-    Created(item_reply(folder_id, folder)).respond()
+    Created(item_reply(state, folder_id, folder)).respond()
   })
+}
+
+data NewFile is http.Query { name: Name }
+
+fn upload(caller: SignedIn<Text>, edit out: http.Stream, request: Request, id: Str, new: NewFile) {
+  attachments.receive(
+    request,
+    rules.caller(caller),
+    database.upload_folder(),
+    max_file_bytes,
+    edit out,
+    database,
+    // This runs before the body is read, so a doomed upload is refused at once.
+    (state, tx) => {
+      tree.check_vacant(state, id, new.name)
+      tx.user_id
+    },
+    (state, tx, bytes) => {
+      file_id = tx.new_id()
+      file = Item { parent: id, name: new.name, content: :file(bytes), created: stamp(tx) }
+      tree.add(edit state, file_id, file)
+      Created(item_reply(state, file_id, file)).respond()
+    },
+  )
+}
+
+fn download(_: SignedIn<Text>, edit out: http.Stream, request: Request, id: Str) {
+  item = database.read(request, state => tree.live_item(state, id))
+  :file(bytes) = item.content else fail error.not_found("There's no such file.")
+
+  media_type = "application/octet-stream"
+  attachments.send(request, database.upload_folder(), bytes, media_type, item.name, edit out)
 }

@@ -10,7 +10,7 @@ import server/members
 import server/saved_state
 import ./accounts
 import ./item_routes
-import ./state { admin_role, database, first_admin_role }
+import ./state { admin_role, database, first_admin_role, store_options }
 
 fn add_routes(edit router: http.Router<Text>) {
   accounts.add_routes(edit router)
@@ -30,7 +30,7 @@ fn main() {
 
   // Check the settings first, since opening the data may upgrade it, and that can't be undone.
   http_config.validate(host)
-  with saved_state.Store = database.open() {
+  with saved_state.Store = database.open(store_options) {
     members.add_admin_from_env("ADMIN_NAME", "ADMIN_PASSWORD", database, role: first_admin_role)
     cores.each(config.core_count(port), _ => {
       http.serve(

@@ -35,6 +35,31 @@ fn folder(client: TestClient, parent: Str, name: Str) -> Text {
   reply.text_at("id")
 }
 
+fn try_upload(client: TestClient, parent: Str, name: Str, contents: Str) -> Reply {
+  client.call_with_bytes("POST", "/folders/{parent}/files?name={name.percent_encode()}", contents)
+}
+
+fn upload(client: TestClient, parent: Str, name: Str, contents: Str = "text") -> Text {
+  reply = try_upload(client, parent, name, contents)
+  expect reply.status() == 201
+  reply.text_at("id")
+}
+
+// One field of each entry in a reply's list.
+fn column(reply: Reply, list: Str, field: Str) -> List<Text> {
+  List.filled_by(reply.int_at("{list}.size"), i => reply.text_at("{list}.{i}.{field}"))
+}
+
+fn names_in(client: TestClient, parent: Str) -> List<Text> {
+  column(client.get("/folders/{parent}/items"), "items", "name")
+}
+
+fn path_of(client: TestClient, id: Str) -> Text { client.get("/items/{id}").text_at("path") }
+
+fn expect_refusal(reply: Reply, status: Int, code: Str) {
+  expect reply.status() == status and reply.contains(code)
+}
+
 // ## Members
 
 test "only an administrator adds, lists and removes members" with scenarios {
@@ -95,5 +120,62 @@ test "when two members want one name, only one gets it" with scenarios {
     statuses =
       simulate(only: [], () => tasks.map_index(2, i => try_folder(people[i], "root", "A").status()))
     expect statuses.sorted() == [201, 409]
+  })
+}
+
+test "folders nest 100 deep, and the deepest can still hold a file" with scenarios {
+  with_server(() => {
+    ann = member("ann")
+    var deepest: Text = "root"
+    for _ in 0..100 { deepest = folder(ann, deepest, "d") }
+
+    expect_refusal(try_folder(ann, deepest, "d"), 409, "too_deep")
+    expect path_of(ann, upload(ann, deepest, "f")) == "/d".repeat(100) + "/f"
+  })
+}
+
+test "a folder is listed by name, a page at a time" with scenarios {
+  with_server(() => {
+    ann = member("ann")
+    _ = upload(ann, folder(ann, "root", "c"), "nested")
+    for name in ["B", "a"] { _ = upload(ann, "root", name) }
+
+    first = ann.get("/folders/root/items?limit=2")
+    expect column(first, "items", "name") == ["a", "B"]
+    second = ann.get("/folders/root/items?limit=2&from={first.text_at("next")}")
+    expect column(second, "items", "kind") == ["folder"] and second.json_at("next") == "null"
+  })
+}
+
+// ## Files
+
+test "a colleague downloads what was uploaded, even after a crash" with scenarios {
+  with_server(() => {
+    (ann, bo) = (member("ann"), member("bo"))
+    contents = each("", "figures")
+    id = upload(ann, folder(ann, "root", "Reports"), "Q1 été.txt", contents)
+
+    kill()
+    start([])
+    expect path_of(bo, id) == "/Reports/Q1 été.txt"
+    expect bo.get("/items/{id}").int_at("size") == contents.size
+    expect bo.get("/files/{id}/content").body == contents
+    expect anonymous().get("/files/{id}/content").status() == 401
+  })
+}
+
+test "an upload never replaces an item, and files and folders aren't mixed up" with scenarios {
+  with_server(() => {
+    ann = member("ann")
+    (file, reports) = (upload(ann, "root", "a.txt", "first"), folder(ann, "root", "Reports"))
+    expect_refusal(try_upload(ann, "root", "A.TXT", "second"), 409, "name_taken")
+    expect_refusal(try_upload(ann, "root", "reports", "second"), 409, "name_taken")
+    expect try_upload(ann, "root", "..", "second").status() == 400
+    expect try_upload(ann, file, "b.txt", "second").status() == 404
+    expect ann.get("/folders/{file}/items").status() == 404
+    expect ann.get("/files/{reports}/content").status() == 404
+
+    expect ann.get("/files/{file}/content").body == "first"
+    expect names_in(ann, "root") == ["a.txt", "Reports"]
   })
 }

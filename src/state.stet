@@ -1,4 +1,5 @@
 // The stored data, and the rules that every change to it has to pass.
+import server/attachments { File }
 import server/saved_state { Tx }
 import server/store
 import ./names { Name }
@@ -14,7 +15,15 @@ pub const first_admin_role = 2
 // Who did something, and when. It has the member's name, so that it outlasts their account.
 pub data Stamp { by: Text, at: Moment }
 
-pub data Item { parent: Text, name: Name, created: Stamp }
+pub type Content = folder | file(File)
+
+pub data Item { parent: Text, name: Name, content: Content, created: Stamp }
+
+pub fn Item.is_folder(self) -> Bool { @content is :folder }
+
+pub fn Item.file(self) -> File? {
+  if @content is :file(file) { file } else { none }
+}
 
 pub data ItemIndexes { place: store.Index<(Text, Text)> }  // by parent, and then by name
 
@@ -29,7 +38,16 @@ pub type State { pub items: store.Table<Text, Item, store.InMemory, ItemIndexes>
 
 pub State is store.Tables
 
+pub fn State.has_folder(self, id: Str) -> Bool {
+  id == root or (@items.get(id) is some(item) and item.is_folder())
+}
+
 pub const database = saved_state.Database<State>.new()
+
+// Each member's quota. Their files count until they're erased from the trash.
+pub const store_options = saved_state.Options {
+  files: attachments.Options { max_bytes_per_owner: 100 << 30, max_files_per_owner: 250_000 },
+}
 
 pub fn stamp(tx: Tx) -> Stamp {
   member = tx.members.get(tx.user_id) else panic("only a member's change is stamped")
@@ -38,12 +56,18 @@ pub fn stamp(tx: Tx) -> Stamp {
 
 pub State is saved_state.Stored {
   keeps_members = true
+  keeps_files = true
 
   fn rules(before: State, after: State, edit tx: Tx) {
     State { items } = after  // A new table won't compile until it's listed here.
 
-    has_folder =
-      items.all_new_values(before.items, item => item.parent, id => id == root or items.has(id))
+    has_folder = items.all_new_values(before.items, item => item.parent, id => after.has_folder(id))
     tx.guard_rule("every item is in a folder", has_folder)
+
+    keeps_content = items.all_changes(before.items, (_, was, now) => {
+      was is none or was?.content == now?.content
+    })
+
+    tx.guard_rule("nothing is overwritten or lost", keeps_content)
   }
 }

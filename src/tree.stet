@@ -1,24 +1,70 @@
 // Finding and arranging files and folders.
 import error
-import ./names
+import ./names { Name }
 import ./state { Item, State, root }
+
+// How deep folders may nest, which also bounds the length of a path. Files don't count.
+pub const max_depth = 100
+
+// ## Finding
+
+pub data Entry { id: Text, item: Item }
+
+// The item `id`, its parent, and so on up to the top folder, which is left out.
+pub fn ancestry(state: State, id: Str) -> List<Entry> {
+  var entries = List<Entry>(), at: Text = id
+  while at != root {
+    item = state.items.get(at) else panic("every item is in a folder")
+    entries.push(Entry { id: at, item })
+    at = item.parent
+  }
+
+  entries
+}
+
+// How many folders deep `folder` is. The top folder is at 0.
+pub fn depth(state: State, folder: Str) -> Int { ancestry(state, folder).size }
+
+// The path of an item called `name` in `folder`, such as "/Reports/Q1.pdf".
+pub fn path(state: State, folder: Str, name: Str) -> Text {
+  var text = ""
+  for entry in reverse ancestry(state, folder) { text.add("/{entry.item.name}") }
+
+  "{text}/{name}"
+}
 
 // The item in `folder` whose name clashes with `name`, and its id.
 pub fn child_named(state: State, folder: Str, name: Str) -> (Text, Item)? {
   state.items.find(it => it.place, (folder, names.key(name)))
 }
 
-pub fn check_folder(state: State, id: Str) {
-  if id != root and not state.items.has(id) { fail error.not_found("There's no such folder.") }
+pub fn live_item(state: State, id: Str) -> Item {
+  state.items.get(id) else fail error.not_found("There's no such item.")
 }
+
+pub fn check_folder(state: State, id: Str) {
+  if not state.has_folder(id) { fail error.not_found("There's no such folder.") }
+}
+
+// ## Arranging
 
 fn name_taken() -> error.Error {
   error.conflict("The folder already has an item with that name.", code: "name_taken")
 }
 
+fn too_deep() -> error.Error {
+  error.conflict("Folders can be nested at most {max_depth} deep.", code: "too_deep")
+}
+
+// Fails unless a new item can be given this place.
+pub fn check_vacant(state: State, folder: Str, name: Name) {
+  check_folder(state, folder)
+  if child_named(state, folder, name) is not none { fail name_taken() }
+}
+
 pub fn add(edit state: State, id: Str, item: Item) {
-  check_folder(state, item.parent)
-  if child_named(state, item.parent, item.name) is not none { fail name_taken() }
+  check_vacant(state, item.parent, item.name)
+  if item.is_folder() and depth(state, item.parent) >= max_depth { fail too_deep() }
 
   state.items.insert(id, item)
 }
