@@ -14,6 +14,7 @@ const max_file_bytes = 1 << 30
 
 pub fn add_routes(edit router: http.Router<Text>) {
   router.read("GET /items/:id", show)
+  router.write("PATCH /items/:id", move)
   router.read("GET /folders/:id/items", list)
   router.write("POST /folders/:id/folders", create_folder)
   router.stream("GET /files/:id/content", download)
@@ -24,6 +25,17 @@ pub fn add_routes(edit router: http.Router<Text>) {
 
 fn show(_: SignedIn<Text>, request: Request, id: Str) -> ItemReply {
   database.read(request, state => item_reply(state, id, tree.live_item(state, id)))
+}
+
+data NewPlace { parent: Text?, name: Name? }
+NewPlace is Json { null_is_none = false }
+
+fn move(caller: SignedIn<Text>, request: Request, id: Str, place: NewPlace) -> Response {
+  database.write(request, caller, (state, _) => {
+    item = tree.live_item(state, id)
+    tree.move(edit state, id, place.parent else item.parent, place.name else item.name)
+    http.json_of(200, item_reply(state, id, tree.live_item(state, id)))
+  })
 }
 
 data Listing { items: List<ItemReply>, next: Text? }

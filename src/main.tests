@@ -45,6 +45,22 @@ fn upload(client: TestClient, parent: Str, name: Str, contents: Str = "text") ->
   reply.text_at("id")
 }
 
+fn move(client: TestClient, id: Str, parent: Str) -> Reply {
+  client.patch("/items/{id}", json.object().put("parent", parent).finish())
+}
+
+fn rename(client: TestClient, id: Str, name: Str) -> Reply {
+  client.patch("/items/{id}", json.object().put("name", name).finish())
+}
+
+// Makes `count` folders called "d", each inside the last, and returns the deepest.
+fn nest(client: TestClient, parent: Str, count: Int) -> Text {
+  var deepest: Text = parent
+  for _ in 0..count { deepest = folder(client, deepest, "d") }
+
+  deepest
+}
+
 // One field of each entry in a reply's list.
 fn column(reply: Reply, list: Str, field: Str) -> List<Text> {
   List.filled_by(reply.int_at("{list}.size"), i => reply.text_at("{list}.{i}.{field}"))
@@ -126,9 +142,7 @@ test "when two members want one name, only one gets it" with scenarios {
 test "folders nest 100 deep, and the deepest can still hold a file" with scenarios {
   with_server(() => {
     ann = member("ann")
-    var deepest: Text = "root"
-    for _ in 0..100 { deepest = folder(ann, deepest, "d") }
-
+    deepest = nest(ann, "root", 100)
     expect_refusal(try_folder(ann, deepest, "d"), 409, "too_deep")
     expect path_of(ann, upload(ann, deepest, "f")) == "/d".repeat(100) + "/f"
   })
@@ -177,5 +191,56 @@ test "an upload never replaces an item, and files and folders aren't mixed up" w
 
     expect ann.get("/files/{file}/content").body == "first"
     expect names_in(ann, "root") == ["a.txt", "Reports"]
+  })
+}
+
+// ## Moving and renaming
+
+test "a folder's contents go along when it's moved or renamed" with scenarios {
+  with_server(() => {
+    ann = member("ann")
+    (reports, archive) = (folder(ann, "root", "Reports"), folder(ann, "root", "Archive"))
+    file = upload(ann, reports, "a.txt")
+    expect rename(ann, reports, "REPORTS").text_at("path") == "/REPORTS"
+    expect move(ann, reports, archive).text_at("path") == "/Archive/REPORTS"
+    expect path_of(ann, file) == "/Archive/REPORTS/a.txt"
+    expect ann.patch("/items/{file}", `{"parent":"root","name":"b"}`).text_at("path") == "/b"
+  })
+}
+
+test "a move can't make a loop or a clash" with scenarios {
+  with_server(() => {
+    ann = member("ann")
+    outer = folder(ann, "root", "d")
+    (inner, file) = (nest(ann, outer, 2), upload(ann, "root", "f"))
+    expect_refusal(move(ann, outer, outer), 409, "inside_itself")
+    expect_refusal(move(ann, outer, inner), 409, "inside_itself")
+    expect_refusal(move(ann, inner, "root"), 409, "name_taken")
+    expect_refusal(rename(ann, file, "D"), 409, "name_taken")
+    expect move(ann, outer, file).status() == 404
+    expect move(ann, "root", outer).status() == 404
+    expect path_of(ann, inner) == "/d/d/d"
+  })
+}
+
+test "a move can't nest folders too deep" with scenarios {
+  with_server(() => {
+    ann = member("ann")
+    (at_98, top) = (nest(ann, "root", 98), folder(ann, "root", "top"))
+    _ = upload(ann, folder(ann, top, "sub"), "f")
+    expect_refusal(move(ann, top, nest(ann, at_98, 1)), 409, "too_deep")
+    expect move(ann, top, at_98).status() == 200
+  })
+}
+
+test "when two folders are moved into each other at once, only one goes" with scenarios {
+  with_server(() => {
+    people = [member("ann"), member("bo")]
+    ids = [folder(people[0], "root", "A"), folder(people[1], "root", "B")]
+    statuses = simulate(
+      only: [],
+      () => tasks.map_index(2, i => move(people[i], ids[i], ids[1 - i]).status()),
+    )
+    expect statuses.sorted() == [200, 409]
   })
 }

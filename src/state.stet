@@ -25,12 +25,16 @@ pub fn Item.file(self) -> File? {
   if @content is :file(file) { file } else { none }
 }
 
-pub data ItemIndexes { place: store.Index<(Text, Text)> }  // by parent, and then by name
+pub data ItemIndexes {
+  place: store.Index<(Text, Text)>,  // by parent, and then by name
+  subfolder_of: store.Index<Text>,
+}
 
 pub ItemIndexes is store.Indexes<Text, Item> {
   fn add_keys(edit self, _id: Text, item: Item) {
     // The store refuses any change that would leave a folder with two items of one name.
     @place.add_unique((item.parent, names.key(item.name)))
+    if item.is_folder() { @subfolder_of.add(item.parent) }
   }
 }
 
@@ -64,10 +68,25 @@ pub State is saved_state.Stored {
     has_folder = items.all_new_values(before.items, item => item.parent, id => after.has_folder(id))
     tx.guard_rule("every item is in a folder", has_folder)
 
+    has_no_loop =
+      items.all_new_values(before.items, item => item.parent, id => after.reaches_top(id))
+    tx.guard_rule("no folder is inside itself", has_no_loop)
+
     keeps_content = items.all_changes(before.items, (_, was, now) => {
       was is none or was?.content == now?.content
     })
 
     tx.guard_rule("nothing is overwritten or lost", keeps_content)
   }
+}
+
+// Whether going up from `id` leads to the top folder, and not round in a loop.
+fn State.reaches_top(self, id: Str) -> Bool {
+  var at: Text = id
+  for _ in 0..@items.size() {
+    if at == root { break }
+    at = @items.get(at)?.parent else return false
+  }
+
+  at == root
 }

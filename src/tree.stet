@@ -25,6 +25,17 @@ pub fn ancestry(state: State, id: Str) -> List<Entry> {
 // How many folders deep `folder` is. The top folder is at 0.
 pub fn depth(state: State, folder: Str) -> Int { ancestry(state, folder).size }
 
+// How many levels of folders the item takes up: 0 for a file, and 1 for a folder with no others.
+pub fn height(state: State, id: Str) -> Int {
+  var levels = 0, level: List<Text> = if state.has_folder(id) { [id] } else { [] }
+  while not level.is_empty() {
+    levels += 1
+    level = level.flat_map(folder => state.items.all_with_key(it => it.subfolder_of, folder).keys())
+  }
+
+  levels
+}
+
 // The path of an item called `name` in `folder`, such as "/Reports/Q1.pdf".
 pub fn path(state: State, folder: Str, name: Str) -> Text {
   var text = ""
@@ -67,4 +78,21 @@ pub fn add(edit state: State, id: Str, item: Item) {
   if item.is_folder() and depth(state, item.parent) >= max_depth { fail too_deep() }
 
   state.items.insert(id, item)
+}
+
+// Gives an item another folder, another name or both. What's inside it goes along.
+pub fn move(edit state: State, id: Str, folder: Str, name: Name) {
+  item = live_item(state, id)
+  check_folder(state, folder)
+  above = ancestry(state, folder)
+  if above.any(entry => entry.id == id) {
+    fail error.conflict("A folder can't be moved into itself.", code: "inside_itself")
+  }
+
+  if child_named(state, folder, name) is some((other, _)) and other != id { fail name_taken() }
+
+  goes_deeper = above.size > depth(state, item.parent)
+  if goes_deeper and above.size + height(state, id) > max_depth { fail too_deep() }
+
+  state.items.put(id, Item { ..item, parent: folder, name })
 }

@@ -1,0 +1,40 @@
+// These tests break each rule in `State.rules` on purpose. The routes never do, so nothing else
+// would notice if a rule were weakened or removed.
+import server/attachments { fake_file }
+
+const made = Stamp { by: "ann", at: Moment.epoch() }
+
+// Returns the rule that this edit breaks, or "". It starts from /outer/inner/file.
+fn broken_rule(make_edit: fn(edit State)) -> Text {
+  var before = State {}
+  put(edit before, "outer", root, :folder)
+  put(edit before, "inner", "outer", :folder)
+  put(edit before, "file", "inner", :file(fake_file("first")))
+
+  var after = copy before, tx = saved_state.fake_tx("ann", Moment.epoch())
+  make_edit(edit after)
+  saved_state.run_rules(before, after, edit tx)
+  tx.broken_rule.map(broken => "{broken}") else ""
+}
+
+fn put(edit state: State, id: Name, parent: Str, content: Content) {
+  state.items.put(id, Item { parent, name: id, content, created: made })
+}
+
+test "every item is in a folder" {
+  expect broken_rule(state => put(edit state, "new", "inner", :folder)) == ""
+  expect broken_rule(state => put(edit state, "new", each("file", "nowhere"), :folder))
+    == "every item is in a folder"
+}
+
+test "no folder is inside itself" {
+  expect broken_rule(state => put(edit state, "inner", root, :folder)) == ""
+  expect broken_rule(state => put(edit state, "outer", each("outer", "inner"), :folder))
+    == "no folder is inside itself"
+}
+
+test "nothing is overwritten or lost" {
+  rule = "nothing is overwritten or lost"
+  expect broken_rule(state => put(edit state, "file", "inner", :file(fake_file("second")))) == rule
+  expect broken_rule(state => state.items.remove("file")) == rule
+}
