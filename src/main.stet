@@ -11,10 +11,12 @@ import server/saved_state
 import ./accounts
 import ./item_routes
 import ./state { admin_role, database, first_admin_role, store_options }
+import ./trash_routes
 
 fn add_routes(edit router: http.Router<Text>) {
   accounts.add_routes(edit router)
   item_routes.add_routes(edit router)
+  trash_routes.add_routes(edit router)
   router.health("/healthz", () => true)
 }
 

@@ -1,7 +1,7 @@
 // These tests run the real server on a simulated network, disk and clock.
 import json
 import tasks
-import server/scenarios { Reply, TestClient, anonymous, as_user, kill, start }
+import server/scenarios { Reply, TestClient, anonymous, as_user, day, kill, start, wait }
 
 fn with_server(scene: fn()) {
   scenarios.run(main, settings: ["ADMIN_NAME=boss", "ADMIN_PASSWORD=boss password"], scene)
@@ -51,6 +51,17 @@ fn move(client: TestClient, id: Str, parent: Str) -> Reply {
 
 fn rename(client: TestClient, id: Str, name: Str) -> Reply {
   client.patch("/items/{id}", json.object().put("name", name).finish())
+}
+
+// Returns the deletion's id.
+fn trash(client: TestClient, id: Str) -> Text {
+  reply = client.delete("/items/{id}")
+  expect reply.status() == 200
+  reply.text_at("id")
+}
+
+fn paths_in_trash(client: TestClient) -> List<Text> {
+  column(client.get("/trash"), "deletions", "original_path")
 }
 
 // Makes `count` folders called "d", each inside the last, and returns the deepest.
@@ -242,5 +253,67 @@ test "when two folders are moved into each other at once, only one goes" with sc
       () => tasks.map_index(2, i => move(people[i], ids[i], ids[1 - i]).status()),
     )
     expect statuses.sorted() == [200, 409]
+  })
+}
+
+// ## The trash
+
+test "the trash remembers each deletion separately, newest first" with scenarios {
+  with_server(() => {
+    (ann, bo) = (member("ann"), member("bo"))
+    reports = folder(ann, "root", "Reports")
+    _ = trash(ann, upload(ann, reports, "a.txt"))
+    _ = trash(ann, upload(ann, reports, "a.txt"))
+    wait(day)
+    _ = trash(bo, reports)
+
+    expect paths_in_trash(ann) == ["/Reports", "/Reports/a.txt", "/Reports/a.txt"]
+    first = ann.get("/trash?limit=2")
+    expect column(first, "deletions", "deleted_by") == ["bo", "ann"]
+    expect first.text_at("deletions.0.deleted_at").starts_with("2027-03-02")
+    expect ann.get("/trash?from={first.text_at("next")}").int_at("deletions.size") == 1
+    expect names_in(ann, "root") == []
+  })
+}
+
+test "nothing in a trashed folder can be reached, and nothing can be put there" with scenarios {
+  with_server(() => {
+    ann = member("ann")
+    outer = folder(ann, "root", "Outer")
+    (inner, loose) = (folder(ann, outer, "Inner"), upload(ann, "root", "loose"))
+    file = upload(ann, inner, "a.txt")
+    _ = trash(ann, outer)
+
+    replies = [
+      ann.get("/items/{file}"),
+      ann.get("/files/{file}/content"),
+      ann.get("/folders/{inner}/items"),
+      ann.delete("/items/{file}"),
+      ann.delete("/items/{outer}"),
+      ann.delete("/items/root"),
+      rename(ann, outer, "Other"),
+      move(ann, file, "root"),
+      move(ann, loose, inner),
+      try_folder(ann, inner, "New"),
+      try_upload(ann, inner, "new.txt", ""),
+    ]
+    expect replies.all(reply => reply.status() == 404)
+  })
+}
+
+test "an upload is refused if its folder is trashed while it arrives" with scenarios {
+  with_server(() => {
+    (ann, bo) = (member("ann"), member("bo"))
+    reports = folder(ann, "root", "Reports")
+    statuses = tasks.map_index(2, i => {
+      if i == 0 {
+        return try_upload(ann.with_slow_body(10s), reports, "a", "slow text").status()
+      }
+
+      wait(5s)
+      bo.delete("/items/{reports}").status()
+    })
+
+    expect statuses == [404, 200]
   })
 }

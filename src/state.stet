@@ -17,8 +17,22 @@ pub data Stamp { by: Text, at: Moment }
 
 pub type Content = folder | file(File)
 
-pub data Item { parent: Text, name: Name, content: Content, created: Stamp }
+// Later deletions have greater ids. `path` is where the item was, and is only for people to read.
+pub data Deletion { id: Text, deleted: Stamp, path: Text }
 
+// An item is *live* if it and every folder above it are attached.
+pub type Status = attached | trashed(Deletion)
+
+// An item keeps its `parent` in the trash, which is how a restore finds that folder again.
+pub data Item {
+  parent: Text,
+  name: Name,
+  content: Content,
+  created: Stamp,
+  status: Status = :attached,
+}
+
+pub fn Item.is_attached(self) -> Bool { @status is :attached }
 pub fn Item.is_folder(self) -> Bool { @content is :folder }
 
 pub fn Item.file(self) -> File? {
@@ -26,15 +40,21 @@ pub fn Item.file(self) -> File? {
 }
 
 pub data ItemIndexes {
-  place: store.Index<(Text, Text)>,  // by parent, and then by name
-  subfolder_of: store.Index<Text>,
+  place: store.Index<(Text, Text)>,  // attached items, by parent and then by name
+  subfolder_of: store.Index<Text>,   // attached folders, by parent
+  deletion: store.Index<Text>,
 }
 
 pub ItemIndexes is store.Indexes<Text, Item> {
   fn add_keys(edit self, _id: Text, item: Item) {
-    // The store refuses any change that would leave a folder with two items of one name.
-    @place.add_unique((item.parent, names.key(item.name)))
-    if item.is_folder() { @subfolder_of.add(item.parent) }
+    match item.status {
+      :attached => {
+        // The store refuses any change that would leave a folder with two items of one name.
+        @place.add_unique((item.parent, names.key(item.name)))
+        if item.is_folder() { @subfolder_of.add(item.parent) }
+      }
+      :trashed(deletion) => @deletion.add_unique(deletion.id)
+    }
   }
 }
 
@@ -68,8 +88,11 @@ pub State is saved_state.Stored {
     has_folder = items.all_new_values(before.items, item => item.parent, id => after.has_folder(id))
     tx.guard_rule("every item is in a folder", has_folder)
 
-    has_no_loop =
-      items.all_new_values(before.items, item => item.parent, id => after.reaches_top(id))
+    has_no_loop = items.all_new_values(
+      before.items,
+      item => item.parent,
+      id => after.reaches_top(id, _ => true),
+    )
     tx.guard_rule("no folder is inside itself", has_no_loop)
 
     keeps_content = items.all_changes(before.items, (_, was, now) => {
@@ -77,15 +100,27 @@ pub State is saved_state.Stored {
     })
 
     tx.guard_rule("nothing is overwritten or lost", keeps_content)
+
+    trash_is_sealed = items.all_changes(before.items, (id, _, now) => {
+      (not before.items.has(id) or before.is_live(id))
+        and (now is not some(item) or not item.is_attached() or after.is_live(id))
+    })
+
+    tx.guard_rule("what was trashed together stays together", trash_is_sealed)
   }
 }
 
-// Whether going up from `id` leads to the top folder, and not round in a loop.
-fn State.reaches_top(self, id: Str) -> Bool {
+// The rules do their own walking, so that a slip in tree.stet can't be in them too.
+fn State.is_live(self, id: Str) -> Bool { @reaches_top(id, item => item.status is :attached) }
+
+// Whether going up from `id` leads to the top folder, through items that all pass `is_open`.
+fn State.reaches_top(self, id: Str, is_open: fn(Item) -> Bool) -> Bool {
   var at: Text = id
   for _ in 0..@items.size() {
     if at == root { break }
-    at = @items.get(at)?.parent else return false
+    item = @items.get(at) else return false
+    if not is_open(item) { return false }
+    at = item.parent
   }
 
   at == root

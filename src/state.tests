@@ -4,12 +4,15 @@ import server/attachments { fake_file }
 
 const made = Stamp { by: "ann", at: Moment.epoch() }
 
-// Returns the rule that this edit breaks, or "". It starts from /outer/inner/file.
+// Returns the rule that this edit breaks, or "". It starts from /outer/inner/file, and from
+// /binned/packed, whose folder is in the trash.
 fn broken_rule(make_edit: fn(edit State)) -> Text {
   var before = State {}
   put(edit before, "outer", root, :folder)
   put(edit before, "inner", "outer", :folder)
   put(edit before, "file", "inner", :file(fake_file("first")))
+  put(edit before, "binned", root, :folder, trashed("d1"))
+  put(edit before, "packed", "binned", :folder)
 
   var after = copy before, tx = saved_state.fake_tx("ann", Moment.epoch())
   make_edit(edit after)
@@ -17,9 +20,11 @@ fn broken_rule(make_edit: fn(edit State)) -> Text {
   tx.broken_rule.map(broken => "{broken}") else ""
 }
 
-fn put(edit state: State, id: Name, parent: Str, content: Content) {
-  state.items.put(id, Item { parent, name: id, content, created: made })
+fn put(edit state: State, id: Name, parent: Str, content: Content, status: Status = :attached) {
+  state.items.put(id, Item { parent, name: id, content, created: made, status })
 }
+
+fn trashed(id: Str) -> Status { :trashed(Deletion { id, deleted: made, path: "" }) }
 
 test "every item is in a folder" {
   expect broken_rule(state => put(edit state, "new", "inner", :folder)) == ""
@@ -37,4 +42,12 @@ test "nothing is overwritten or lost" {
   rule = "nothing is overwritten or lost"
   expect broken_rule(state => put(edit state, "file", "inner", :file(fake_file("second")))) == rule
   expect broken_rule(state => state.items.remove("file")) == rule
+}
+
+test "what was trashed together stays together" {
+  rule = "what was trashed together stays together"
+  expect broken_rule(state => put(edit state, "outer", root, :folder, trashed("d2"))) == ""
+  expect broken_rule(state => put(edit state, each("new", "outer"), "packed", :folder)) == rule
+  expect broken_rule(state => put(edit state, "packed", root, :folder)) == rule
+  expect broken_rule(state => put(edit state, "packed", "binned", :folder, trashed("d2"))) == rule
 }

@@ -49,12 +49,21 @@ pub fn child_named(state: State, folder: Str, name: Str) -> (Text, Item)? {
   state.items.find(it => it.place, (folder, names.key(name)))
 }
 
+// Whether neither the item nor any folder above it is in the trash.
+pub fn is_live(state: State, id: Str) -> Bool {
+  ancestry(state, id).all(entry => entry.item.is_attached())
+}
+
 pub fn live_item(state: State, id: Str) -> Item {
-  state.items.get(id) else fail error.not_found("There's no such item.")
+  if state.items.get(id) is some(item) and is_live(state, id) { return item }
+
+  fail error.not_found("There's no such item.")
 }
 
 pub fn check_folder(state: State, id: Str) {
-  if not state.has_folder(id) { fail error.not_found("There's no such folder.") }
+  if not (state.has_folder(id) and is_live(state, id)) {
+    fail error.not_found("There's no such folder.")
+  }
 }
 
 // ## Arranging

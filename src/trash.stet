@@ -1,0 +1,19 @@
+// The trash. A deletion only marks the item that was deleted. What's inside it stays where it is,
+// out of everyone's reach, and so comes back with it. An earlier deletion has a mark of its own.
+import ./state { Deletion, Item, Stamp, State }
+import ./tree
+
+// A deletion, and the item that it marks.
+pub data Trashed { deletion: Deletion, item_id: Text, item: Item }
+
+pub fn trashed(item_id: Str, item: Item) -> Trashed? {
+  if item.status is :trashed(deletion) { Trashed { deletion, item_id, item } } else { none }
+}
+
+pub fn delete(edit state: State, item_id: Str, deletion_id: Str, deleted: Stamp) -> Trashed {
+  var item = tree.live_item(state, item_id)
+  deletion = Deletion { id: deletion_id, deleted, path: tree.path(state, item.parent, item.name) }
+  item.status = :trashed(deletion)
+  state.items.put(item_id, item)
+  Trashed { deletion, item_id, item }
+}

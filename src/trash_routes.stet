@@ -1,0 +1,58 @@
+// The routes for the trash, which the whole office shares.
+import json { Json }
+import server/http { Request, Response, SignedIn }
+import server/verbs { Verbs }
+import ./replies { Kind, PageWanted, kind_of }
+import ./state { database, stamp }
+import ./trash { Trashed }
+
+pub fn add_routes(edit router: http.Router<Text>) {
+  router.write("DELETE /items/:id", delete)
+  router.read("GET /trash", list)
+}
+
+data DeletionReply is Json {
+  id: Text,
+  item: Text,
+  kind: Kind,
+  name: Text,
+  size: Int?,
+  original_path: Text,
+  deleted_by: Text,
+  deleted_at: Moment,
+}
+
+fn deletion_reply(trashed: Trashed) -> DeletionReply {
+  Trashed { deletion, item_id, item } = trashed
+  DeletionReply {
+    id: deletion.id,
+    item: item_id,
+    kind: kind_of(item),
+    name: item.name,
+    size: item.file()?.blob.size,
+    original_path: deletion.path,
+    deleted_by: deletion.deleted.by,
+    deleted_at: deletion.deleted.at,
+  }
+}
+
+fn delete(caller: SignedIn<Text>, request: Request, id: Str) -> Response {
+  database.write(request, caller, (state, tx) => {
+    deletion_id = tx.new_id()
+    http.json_of(200, deletion_reply(trash.delete(edit state, id, deletion_id, stamp(tx))))
+  })
+}
+
+data Listing { deletions: List<DeletionReply>, next: Text? }
+Listing is Json { writes_null = true }
+
+fn list(_: SignedIn<Text>, request: Request, wanted: PageWanted) -> Listing {
+  database.read(request, state => {
+    newest_first = state.items.all_by(it => it.deletion).reversed()
+    page = newest_first.page(wanted.from, wanted.limit, (item_id, item) => {
+      deletion_reply(trash.trashed(item_id, item) else panic("only trashed items are indexed"))
+    })
+
+    Listing { deletions: page.items, next: page.next }
+  })
+}
