@@ -60,6 +60,18 @@ fn trash(client: TestClient, id: Str) -> Text {
   reply.text_at("id")
 }
 
+fn try_restore(client: TestClient, deletion: Str) -> Reply {
+  client.post("/trash/{deletion}/restore", "")
+}
+
+// Returns the path that the item came back to.
+fn restore(client: TestClient, deletion: Str) -> Text {
+  reply = try_restore(client, deletion)
+  expect reply.status() == 200
+  expect path_of(client, reply.text_at("item")) == reply.text_at("path")
+  reply.text_at("path")
+}
+
 fn paths_in_trash(client: TestClient) -> List<Text> {
   column(client.get("/trash"), "deletions", "original_path")
 }
@@ -315,5 +327,81 @@ test "an upload is refused if its folder is trashed while it arrives" with scena
     })
 
     expect statuses == [404, 200]
+  })
+}
+
+// ## Restoring
+
+test "Tuesday's folder comes back without Monday's file" with scenarios {
+  with_server(() => {
+    ann = member("ann")
+    reports = folder(ann, "root", "Reports")
+    kept = upload(ann, folder(ann, reports, "Drafts"), "kept.txt", "kept text")
+    monday = trash(ann, upload(ann, reports, "monday.txt"))
+    wait(day)
+    tuesday = trash(ann, reports)
+    wait(day * 3)
+
+    expect restore(ann, tuesday) == "/Reports"
+    expect names_in(ann, reports) == ["Drafts"]
+    expect ann.get("/files/{kept}/content").body == "kept text"
+    expect paths_in_trash(ann) == ["/Reports/monday.txt"]
+    expect try_restore(ann, tuesday).status() == 404
+    expect restore(ann, monday) == "/Reports/monday.txt"
+  })
+}
+
+test "a restore follows its folder, and not a new one at the old path" with scenarios {
+  with_server(() => {
+    ann = member("ann")
+    reports = folder(ann, "root", "Reports")
+    deletion = trash(ann, upload(ann, reports, "a.txt"))
+    _ = move(ann, reports, folder(ann, "root", "Archive"))
+    _ = rename(ann, reports, "2026")
+    _ = folder(ann, "root", "Reports")
+    expect restore(ann, deletion) == "/Archive/2026/a.txt"
+  })
+}
+
+test "a restored item gives way to a live one of its name" with scenarios {
+  with_server(() => {
+    ann = member("ann")
+    versions = ["first", "second"].map(text => trash(ann, upload(ann, "root", "a.txt", text)))
+    old_folder = trash(ann, folder(ann, "root", "v1.2"))
+    live = upload(ann, "root", "A.txt", "live")
+    _ = folder(ann, "root", "v1.2")
+
+    expect restore(ann, versions[0]) == "/a (restored).txt"
+    expect restore(ann, versions[1]) == "/a (restored 2).txt"
+    expect restore(ann, old_folder) == "/v1.2 (restored)"
+    expect path_of(ann, live) == "/A.txt" and ann.get("/files/{live}/content").body == "live"
+  })
+}
+
+test "a folder that no longer fits under its parent comes back at the top" with scenarios {
+  with_server(() => {
+    ann = member("ann")
+    parent = folder(ann, "root", "Parent")
+    (fits, tall) = (trash(ann, folder(ann, parent, "Fits")), folder(ann, parent, "Tall"))
+    _ = folder(ann, tall, "Sub")
+    too_tall = trash(ann, tall)
+    expect move(ann, parent, nest(ann, "root", 98)).status() == 200
+
+    expect restore(ann, fits) == "/d".repeat(98) + "/Parent/Fits"
+    expect restore(ann, too_tall) == "/Tall"
+  })
+}
+
+test "when a deletion is restored twice while its name is taken, nothing clashes" with scenarios {
+  with_server(() => {
+    people = [member("ann"), member("bo"), member("cy")]
+    deletion = trash(people[0], upload(people[0], "root", "a"))
+    statuses = simulate(only: [], () => tasks.map_index(3, i => {
+      if i < 2 { try_restore(people[i], deletion) } else { try_upload(people[i], "root", "a", "") }
+    })).map(reply => reply.status())
+
+    expect statuses[..2].sorted() == [200, 404] and statuses[2] is 201 | 409
+    expect names_in(people[0], "root")
+      == if statuses[2] == 201 { ["a", "a (restored)"] } else { ["a"] }
   })
 }

@@ -17,3 +17,23 @@ fn is_name(text: Str) -> Bool {
 
 // Two names clash if they have the same key, as "Café" and "CAFÉ" do, however the accent was typed.
 pub fn key(name: Str) -> Text { unicode.name_key(name) }
+
+// A longer ending than this, with its dot, is part of the name and not a file type.
+const max_extension_bytes = 32
+
+// What to call a restored item whose name is taken: "a (restored).txt", "a (restored 2).txt" and
+// so on. A long name is cut short to make room.
+pub fn alternative(name: Name, attempt: Int, keeps_extension: Bool) -> Name {
+  (stem, extension) = if keeps_extension { split_extension(name) } else { (name[..], "") }
+  ending = if attempt == 1 { " (restored){extension}" } else { " (restored {attempt}){extension}" }
+  Name.of("{stem.first_bytes(max_bytes - ending.size)}{ending}")
+    else panic("the start of a name can take any such ending")
+}
+
+fn split_extension(name: Str) -> (Str, Str) {
+  if name.find_last('.') is some(dot) and dot > 0 and name.size - dot <= max_extension_bytes {
+    return (name[..dot], name[dot..])
+  }
+
+  (name, "")
+}

@@ -101,9 +101,9 @@ pub State is saved_state.Stored {
 
     tx.guard_rule("nothing is overwritten or lost", keeps_content)
 
-    trash_is_sealed = items.all_changes(before.items, (id, _, now) => {
-      (not before.items.has(id) or before.is_live(id))
-        and (now is not some(item) or not item.is_attached() or after.is_live(id))
+    trash_is_sealed = items.all_changes(before.items, (id, was, now) => {
+      was_in_reach = was is none or before.is_live(id) or was?.status is some(:trashed(_))
+      was_in_reach and (now?.status is not some(:attached) or after.is_live(id))
     })
 
     tx.guard_rule("what was trashed together stays together", trash_is_sealed)

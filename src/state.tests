@@ -47,6 +47,7 @@ test "nothing is overwritten or lost" {
 test "what was trashed together stays together" {
   rule = "what was trashed together stays together"
   expect broken_rule(state => put(edit state, "outer", root, :folder, trashed("d2"))) == ""
+  expect broken_rule(state => put(edit state, "binned", "inner", :folder)) == ""
   expect broken_rule(state => put(edit state, each("new", "outer"), "packed", :folder)) == rule
   expect broken_rule(state => put(edit state, "packed", root, :folder)) == rule
   expect broken_rule(state => put(edit state, "packed", "binned", :folder, trashed("d2"))) == rule

@@ -1,5 +1,6 @@
 // The trash. A deletion only marks the item that was deleted. What's inside it stays where it is,
 // out of everyone's reach, and so comes back with it. An earlier deletion has a mark of its own.
+import error
 import ./state { Deletion, Item, Stamp, State }
 import ./tree
 
@@ -8,6 +9,13 @@ pub data Trashed { deletion: Deletion, item_id: Text, item: Item }
 
 pub fn trashed(item_id: Str, item: Item) -> Trashed? {
   if item.status is :trashed(deletion) { Trashed { deletion, item_id, item } } else { none }
+}
+
+pub fn find(state: State, deletion_id: Str) -> Trashed {
+  (item_id, item) = state.items.find(it => it.deletion, deletion_id)
+    else fail error.not_found("There's no such deletion in the trash.")
+
+  trashed(item_id, item) else panic("only trashed items are indexed")
 }
 
 pub fn delete(edit state: State, item_id: Str, deletion_id: Str, deleted: Stamp) -> Trashed {

@@ -3,12 +3,15 @@ import json { Json }
 import server/http { Request, Response, SignedIn }
 import server/verbs { Verbs }
 import ./replies { Kind, PageWanted, kind_of }
-import ./state { database, stamp }
+import ./restore { Placement, Plan }
+import ./state { State, database, stamp }
 import ./trash { Trashed }
+import ./tree
 
 pub fn add_routes(edit router: http.Router<Text>) {
   router.write("DELETE /items/:id", delete)
   router.read("GET /trash", list)
+  router.write("POST /trash/:id/restore", bring_back)
 }
 
 data DeletionReply is Json {
@@ -54,5 +57,27 @@ fn list(_: SignedIn<Text>, request: Request, wanted: PageWanted) -> Listing {
     })
 
     Listing { deletions: page.items, next: page.next }
+  })
+}
+
+// Where a restore puts the item.
+data Outcome is Json { item: Text, path: Text, placement: Placement, is_renamed: Bool }
+
+fn outcome_of(state: State, trashed: Trashed, plan: Plan) -> Outcome {
+  Outcome {
+    item: trashed.item_id,
+    path: tree.path(state, plan.folder, plan.name),
+    placement: plan.placement,
+    is_renamed: plan.name != trashed.item.name,
+  }
+}
+
+fn bring_back(caller: SignedIn<Text>, request: Request, id: Str) -> Response {
+  database.write(request, caller, (state, _) => {
+    trashed = trash.find(state, id)
+    plan = restore.plan(state, trashed)
+    outcome = outcome_of(state, trashed, plan)
+    restore.apply(edit state, trashed, plan)
+    http.json_of(200, outcome)
   })
 }
