@@ -405,3 +405,92 @@ test "when a deletion is restored twice while its name is taken, nothing clashes
       == if statuses[2] == 201 { ["a", "a (restored)"] } else { ["a"] }
   })
 }
+
+// ## Restoring when folders are missing
+
+// The ids of /Work/Reports, and of the deletions of a.txt and b.txt from it.
+data Office { work: Text, reports: Text, a: Text, b: Text }
+
+fn office_with_two_deletions(client: TestClient) -> Office {
+  work = folder(client, "root", "Work")
+  reports = folder(client, work, "Reports")
+  a = trash(client, upload(client, reports, "a.txt"))
+  b = trash(client, upload(client, reports, "b.txt"))
+  _ = upload(client, reports, "kept.txt")
+  Office { work, reports, a, b }
+}
+
+fn parent_of(client: TestClient, outcome: Reply) -> Text {
+  client.get("/items/{outcome.text_at("item")}").text_at("parent")
+}
+
+test "Monday's file comes back without Tuesday's folder, which can still follow" with scenarios {
+  with_server(() => {
+    ann = member("ann")
+    office = office_with_two_deletions(ann)
+    tuesday = trash(ann, office.work)
+
+    outcome = try_restore(ann, office.a)
+    expect outcome.text_at("path") == "/Work/Reports/a.txt"
+    expect outcome.text_at("placement") == "rebuilt_parent"
+    expect outcome.json_at("rebuilt_folders") == `["Work","Reports"]`
+    expect names_in(ann, parent_of(ann, outcome)) == ["a.txt"]
+
+    expect restore(ann, tuesday) == "/Work (restored)"
+    expect names_in(ann, office.reports) == ["kept.txt"]
+    expect restore(ann, office.b) == "/Work (restored)/Reports/b.txt"
+  })
+}
+
+test "a missing folder is rebuilt where it last was, under its last name" with scenarios {
+  with_server(() => {
+    ann = member("ann")
+    office = office_with_two_deletions(ann)
+    archive = folder(ann, "root", "Archive")
+    _ = (move(ann, office.reports, archive), rename(ann, office.reports, "2026"))
+    _ = (trash(ann, office.reports), rename(ann, archive, "Attic"))
+    expect restore(ann, office.a) == "/Attic/2026/a.txt"
+  })
+}
+
+test "a folder that has replaced a missing one is used, but a file isn't disturbed" with scenarios {
+  with_server(() => {
+    ann = member("ann")
+    office = office_with_two_deletions(ann)
+    _ = trash(ann, office.work)
+    new_work = folder(ann, "root", "WORK")
+    new_reports = folder(ann, new_work, "Reports")
+    outcome = try_restore(ann, office.a)
+    expect outcome.text_at("placement") == "replacement" and parent_of(ann, outcome) == new_reports
+
+    _ = (trash(ann, new_reports), upload(ann, new_work, "Reports"))
+    expect restore(ann, office.b) == "/WORK/Reports (restored)/b.txt"
+  })
+}
+
+test "later restores follow a rebuilt folder, until its original has been back" with scenarios {
+  with_server(() => {
+    ann = member("ann")
+    office = office_with_two_deletions(ann)
+    c = trash(ann, upload(ann, office.reports, "c.txt"))
+    tuesday = trash(ann, office.reports)
+    rebuilt = parent_of(ann, try_restore(ann, office.a))
+    _ = (move(ann, rebuilt, "root"), rename(ann, rebuilt, "Rescued"))
+    expect restore(ann, office.b) == "/Rescued/b.txt"
+
+    expect restore(ann, tuesday) == "/Work/Reports"
+    _ = trash(ann, office.reports)
+    expect restore(ann, c) == "/Work/Reports/c.txt"
+  })
+}
+
+test "two restores at once rebuild their folder once" with scenarios {
+  with_server(() => {
+    people = [member("ann"), member("bo")]
+    office = office_with_two_deletions(people[0])
+    _ = (trash(people[0], office.work), upload(people[0], "root", "Work"))
+    deletions = [office.a, office.b]
+    paths = simulate(only: [], () => tasks.map_index(2, i => restore(people[i], deletions[i])))
+    expect paths == ["/Work (restored)/Reports/a.txt", "/Work (restored)/Reports/b.txt"]
+  })
+}

@@ -1,30 +1,85 @@
 // Bringing a deletion back. `plan` decides where it goes, and `apply` does just what that says.
-import error
 import ./names { Name }
-import ./state { Item, State, root }
+import ./state { Item, MissingFolder, Stamp, State, root }
 import ./trash { Trashed }
 import ./tree
 
 pub type Placement =
   | original_parent  // wherever that is now
-  | top_folder       // since it would be nested too deep otherwise
+  | replacement      // a live folder that has taken the missing parent's place
+  | rebuilt_parent
+  | top_folder  // since it would be nested too deep otherwise
 
-// The item goes in `folder`, which is live, under `name`, which is free there.
-pub data Plan { placement: Placement, folder: Text, name: Name }
+// A folder that a restore makes, in place of one that's missing.
+pub data Rebuilt { name: Name, stands_in_for: MissingFolder }
+
+// The `rebuilt` folders are made in `folder`, which is live, each inside the last. The item then
+// goes in the innermost, under `name`.
+pub data Plan { placement: Placement, folder: Text, rebuilt: List<Rebuilt> = [], name: Name }
 
 pub fn plan(state: State, trashed: Trashed) -> Plan {
   Trashed { item_id, item, .. } = trashed
-  if not tree.is_live(state, item.parent) { fail error.conflict("Restore its folder first.") }
-
-  if tree.depth(state, item.parent) + tree.height(state, item_id) > tree.max_depth {
-    return plan_into(state, root, item, :top_folder)
+  route = follow_replacements(state, follow_stand_in(state, original_route(state, item.parent)))
+  depth = tree.depth(state, route.folder) + route.missing.size + tree.height(state, item_id)
+  if depth > tree.max_depth {
+    return Plan { placement: :top_folder, folder: root, name: free_name(state, root, item) }
   }
 
-  plan_into(state, item.parent, item, :original_parent)
+  Route { folder, missing } = route
+  if missing.is_empty() {
+    placement: Placement = if folder == item.parent { :original_parent } else { :replacement }
+    return Plan { placement, folder, name: free_name(state, folder, item) }
+  }
+
+  // Only the outermost can clash, since the others go in new folders.
+  var rebuilt = missing.map(gap => Rebuilt { name: gap.item.name, stands_in_for: gap.key })
+  rebuilt[0].name = free_name(state, folder, missing[0].item)
+  Plan { placement: :rebuilt_parent, folder, rebuilt, name: item.name }
 }
 
-fn plan_into(state: State, folder: Str, item: Item, placement: Placement) -> Plan {
-  Plan { placement, folder, name: free_name(state, folder, item) }
+// The way down to an item's parent: a live folder, and then those that aren't, outermost first.
+data Route { folder: Text, missing: List<Gap> }
+data Gap { key: MissingFolder, item: Item }
+
+fn original_route(state: State, parent: Str) -> Route {
+  var route = Route { folder: root, missing: [] }, taken_by: Text? = none
+  for entry in reverse tree.ancestry(state, parent) {
+    taken_by = entry.item.deletion_id() else taken_by
+    if taken_by is some(deletion) {
+      route.missing.push(Gap { key: MissingFolder { id: entry.id, deletion }, item: entry.item })
+    } else {
+      route.folder = entry.id
+    }
+  }
+
+  route
+}
+
+// If an earlier restore has rebuilt one of the missing folders, the route starts from the innermost
+// of those, wherever it is now. So things that were in one folder come back to one folder.
+fn follow_stand_in(state: State, route: Route) -> Route {
+  for at, gap in reverse route.missing {
+    stand_ins = state.items.all_with_key(it => it.stands_in_for, gap.key).keys()
+    if stand_ins.last_where(id => tree.is_live(state, id)) is some(newest) {
+      return Route { folder: newest, missing: route.missing[at + 1..] }
+    }
+  }
+
+  route
+}
+
+// A live folder that has a missing one's place and name is used in its stead.
+fn follow_replacements(state: State, route: Route) -> Route {
+  var folder = route.folder
+  for at, gap in route.missing {
+    if tree.child_named(state, folder, gap.item.name) is some((id, item)) and item.is_folder() {
+      folder = id
+    } else {
+      return Route { folder, missing: route.missing[at..] }
+    }
+  }
+
+  Route { folder, missing: [] }
 }
 
 // The item's own name if that's free in `folder`, and otherwise the first alternative that is.
@@ -38,7 +93,17 @@ fn free_name(state: State, folder: Str, item: Item) -> Name {
   name
 }
 
-pub fn apply(edit state: State, trashed: Trashed, plan: Plan) {
+// `new_ids` has an id for each folder that the plan rebuilds.
+pub fn apply(edit state: State, trashed: Trashed, plan: Plan, new_ids: [Text], created: Stamp) {
+  require new_ids.size == plan.rebuilt.size
+
+  var parent = plan.folder
+  for at, rebuilt in plan.rebuilt {
+    Rebuilt { name, stands_in_for } = rebuilt
+    state.items.insert(new_ids[at], Item { parent, name, content: :folder, created, stands_in_for })
+    parent = new_ids[at]
+  }
+
   Trashed { item_id, item, .. } = trashed
-  state.items.put(item_id, Item { ..item, parent: plan.folder, name: plan.name, status: :attached })
+  state.items.put(item_id, Item { ..item, parent, name: plan.name, status: :attached })
 }

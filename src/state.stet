@@ -23,6 +23,10 @@ pub data Deletion { id: Text, deleted: Stamp, path: Text }
 // An item is *live* if it and every folder above it are attached.
 pub type Status = attached | trashed(Deletion)
 
+// A folder, and the deletion that took it. If it's restored and trashed again, that's another one.
+pub data MissingFolder { id: Text, deletion: Text }
+pub MissingFolder is Ordered
+
 // An item keeps its `parent` in the trash, which is how a restore finds that folder again.
 pub data Item {
   parent: Text,
@@ -30,9 +34,18 @@ pub data Item {
   content: Content,
   created: Stamp,
   status: Status = :attached,
+  stands_in_for: MissingFolder? = none,  // set on a folder that a restore has rebuilt
 }
 
 pub fn Item.is_attached(self) -> Bool { @status is :attached }
+
+pub fn Item.deletion_id(self) -> Text? {
+  match @status {
+    :attached => none
+    :trashed(deletion) => deletion.id
+  }
+}
+
 pub fn Item.is_folder(self) -> Bool { @content is :folder }
 
 pub fn Item.file(self) -> File? {
@@ -43,10 +56,12 @@ pub data ItemIndexes {
   place: store.Index<(Text, Text)>,  // attached items, by parent and then by name
   subfolder_of: store.Index<Text>,   // attached folders, by parent
   deletion: store.Index<Text>,
+  stands_in_for: store.Index<MissingFolder>,
 }
 
 pub ItemIndexes is store.Indexes<Text, Item> {
   fn add_keys(edit self, _id: Text, item: Item) {
+    if item.stands_in_for is some(missing) { @stands_in_for.add(missing) }
     match item.status {
       :attached => {
         // The store refuses any change that would leave a folder with two items of one name.

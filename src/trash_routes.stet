@@ -60,24 +60,33 @@ fn list(_: SignedIn<Text>, request: Request, wanted: PageWanted) -> Listing {
   })
 }
 
-// Where a restore puts the item.
-data Outcome is Json { item: Text, path: Text, placement: Placement, is_renamed: Bool }
+// Where a restore puts the item. `rebuilt_folders` names the last folders of `path`, which are new.
+data Outcome is Json {
+  item: Text,
+  path: Text,
+  placement: Placement,
+  rebuilt_folders: List<Text>,
+  is_renamed: Bool,
+}
 
 fn outcome_of(state: State, trashed: Trashed, plan: Plan) -> Outcome {
+  rebuilt_folders = plan.rebuilt.map(folder => "{folder.name}")
   Outcome {
     item: trashed.item_id,
-    path: tree.path(state, plan.folder, plan.name),
+    path: tree.path(state, plan.folder, (rebuilt_folders + ["{plan.name}"]).join("/")),
     placement: plan.placement,
+    rebuilt_folders,
     is_renamed: plan.name != trashed.item.name,
   }
 }
 
 fn bring_back(caller: SignedIn<Text>, request: Request, id: Str) -> Response {
-  database.write(request, caller, (state, _) => {
+  database.write(request, caller, (state, tx) => {
     trashed = trash.find(state, id)
     plan = restore.plan(state, trashed)
     outcome = outcome_of(state, trashed, plan)
-    restore.apply(edit state, trashed, plan)
+    new_ids = plan.rebuilt.map(_ => tx.new_id())
+    restore.apply(edit state, trashed, plan, new_ids, stamp(tx))
     http.json_of(200, outcome)
   })
 }
