@@ -64,10 +64,11 @@ fn try_restore(client: TestClient, deletion: Str) -> Reply {
   client.post("/trash/{deletion}/restore", "")
 }
 
-// Returns the path that the item came back to.
+// Returns the path that the item came back to, which has to be the one that was previewed.
 fn restore(client: TestClient, deletion: Str) -> Text {
+  preview = client.get("/trash/{deletion}/preview")
   reply = try_restore(client, deletion)
-  expect reply.status() == 200
+  expect reply.status() == 200 and reply.body == preview.json_at("outcome")
   expect path_of(client, reply.text_at("item")) == reply.text_at("path")
   reply.text_at("path")
 }
@@ -490,7 +491,44 @@ test "two restores at once rebuild their folder once" with scenarios {
     office = office_with_two_deletions(people[0])
     _ = (trash(people[0], office.work), upload(people[0], "root", "Work"))
     deletions = [office.a, office.b]
-    paths = simulate(only: [], () => tasks.map_index(2, i => restore(people[i], deletions[i])))
-    expect paths == ["/Work (restored)/Reports/a.txt", "/Work (restored)/Reports/b.txt"]
+    outcomes =
+      simulate(only: [], () => tasks.map_index(2, i => try_restore(people[i], deletions[i])))
+    expect outcomes.map(outcome => outcome.text_at("path"))
+      == ["/Work (restored)/Reports/a.txt", "/Work (restored)/Reports/b.txt"]
+    expect outcomes.count(outcome => outcome.text_at("placement") == "rebuilt_parent") == 1
+  })
+}
+
+// ## Previews
+
+test "a preview counts what would come back, and changes nothing" with scenarios {
+  with_server(() => {
+    ann = member("ann")
+    office = office_with_two_deletions(ann)
+    _ = upload(ann, office.work, "plan.txt", "123")
+    tuesday = trash(ann, office.work)
+    _ = upload(ann, "root", "work")
+
+    preview = ann.get("/trash/{tuesday}/preview")
+    expect preview.json_at("contents") == `{"files":2,"folders":2,"bytes":7,"earlier_deletions":2}`
+    expect preview.text_at("outcome.path") == "/Work (restored)"
+    expect preview.json_at("outcome.is_renamed") == "true"
+    expect ann.get("/trash/{office.a}/preview").int_at("contents.bytes") == 4
+    expect names_in(ann, "root") == ["work"] and paths_in_trash(ann).size == 3
+  })
+}
+
+test "a restore with a preview's tag is refused once the outcome has changed" with scenarios {
+  with_server(() => {
+    ann = member("ann")
+    office = office_with_two_deletions(ann)
+    tag = ann.get("/trash/{office.a}/preview").text_at("tag")
+    path = "/trash/{office.a}/restore?tag={tag}"
+    clash = upload(ann, office.reports, "a.txt")
+    expect_refusal(ann.post(path, ""), 409, "stale_preview")
+
+    _ = rename(ann, clash, "z.txt")
+    expect_refusal(ann.post("/trash/{office.a}/restore?tag=", ""), 409, "stale_preview")
+    expect ann.post(path, "").text_at("path") == "/Work/Reports/a.txt"
   })
 }

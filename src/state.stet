@@ -55,6 +55,7 @@ pub fn Item.file(self) -> File? {
 pub data ItemIndexes {
   place: store.Index<(Text, Text)>,  // attached items, by parent and then by name
   subfolder_of: store.Index<Text>,   // attached folders, by parent
+  detached_from: store.Index<Text>,  // all other items, by parent
   deletion: store.Index<Text>,
   stands_in_for: store.Index<MissingFolder>,
 }
@@ -62,6 +63,7 @@ pub data ItemIndexes {
 pub ItemIndexes is store.Indexes<Text, Item> {
   fn add_keys(edit self, _id: Text, item: Item) {
     if item.stands_in_for is some(missing) { @stands_in_for.add(missing) }
+    if not item.is_attached() { @detached_from.add(item.parent) }
     match item.status {
       :attached => {
         // The store refuses any change that would leave a folder with two items of one name.

@@ -1,6 +1,7 @@
 // The trash. A deletion only marks the item that was deleted. What's inside it stays where it is,
 // out of everyone's reach, and so comes back with it. An earlier deletion has a mark of its own.
 import error
+import json { Json }
 import ./state { Deletion, Item, Stamp, State }
 import ./tree
 
@@ -24,4 +25,33 @@ pub fn delete(edit state: State, item_id: Str, deletion_id: Str, deleted: Stamp)
   item.status = :trashed(deletion)
   state.items.put(item_id, item)
   Trashed { deletion, item_id, item }
+}
+
+// What a deletion holds, counting the item itself. `earlier_deletions` were made from its folders,
+// and aren't part of it.
+pub data Contents is Json {
+  files: Int = 0,
+  folders: Int = 0,
+  bytes: Int = 0,
+  earlier_deletions: Int = 0,
+}
+
+pub fn contents(state: State, trashed: Trashed) -> Contents {
+  if trashed.item.file() is some(file) { return Contents { files: 1, bytes: file.blob.size } }
+
+  var total = Contents {}, unvisited: List<Text> = [trashed.item_id]
+  while unvisited.pop() is some(folder) {
+    total.folders += 1
+    total.earlier_deletions += state.items.count_by(it => it.detached_from, folder)
+    for child in state.items.all_by(it => it.place).under(folder) {
+      if child.value().file() is some(file) {
+        total.files += 1
+        total.bytes += file.blob.size
+      } else {
+        unvisited.push(child.key())
+      }
+    }
+  }
+
+  total
 }
