@@ -9,6 +9,7 @@ import server/http
 import server/members
 import server/saved_state
 import ./accounts
+import ./erase
 import ./item_routes
 import ./state { admin_role, database, first_admin_role, store_options }
 import ./trash_routes
@@ -17,6 +18,7 @@ fn add_routes(edit router: http.Router<Text>) {
   accounts.add_routes(edit router)
   item_routes.add_routes(edit router)
   trash_routes.add_routes(edit router)
+  erase.sweep_in_background(edit router)
   router.health("/healthz", () => true)
 }
 

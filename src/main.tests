@@ -532,3 +532,48 @@ test "a restore with a preview's tag is refused once the outcome has changed" wi
     expect ann.post(path, "").text_at("path") == "/Work/Reports/a.txt"
   })
 }
+
+// ## Erasing
+
+test "only an administrator erases a deletion, and it can't be restored afterward" with scenarios {
+  with_server(() => {
+    (boss, ann) = (log_in("boss"), member("ann"))
+    office = office_with_two_deletions(ann)
+    expect ann.delete("/trash/{office.a}").status() == 403
+    expect boss.delete("/trash/{office.a}").status() == 204
+    expect boss.delete("/trash/{office.a}").status() == 404
+    expect try_restore(ann, office.a).status() == 404
+    expect paths_in_trash(ann) == ["/Work/Reports/b.txt"]
+  })
+}
+
+test "Monday's file outlasts the erasing of Tuesday's folder" with scenarios {
+  with_server(() => {
+    (boss, ann) = (log_in("boss"), member("ann"))
+    office = office_with_two_deletions(ann)
+    _ = rename(ann, office.reports, "2026")
+    expect boss.delete("/trash/{trash(ann, office.work)}").status() == 204
+    wait(each(0s, 1h))
+
+    outcome = try_restore(ann, office.a)
+    expect outcome.text_at("path") == "/Work/2026/a.txt"
+    expect ann.get("/files/{outcome.text_at("item")}/content").body == "text"
+    expect restore(ann, office.b) == "/Work/2026/b.txt"
+    expect names_in(ann, parent_of(ann, outcome)) == ["a.txt", "b.txt"]
+  })
+}
+
+test "when a deletion is restored and erased at once, just one of those happens" with scenarios {
+  with_server(() => {
+    (boss, ann) = (log_in("boss"), member("ann"))
+    file = upload(ann, "root", "a.txt")
+    deletion = trash(ann, file)
+    statuses = simulate(only: [], () => tasks.map_index(2, i => {
+      if i == 0 { try_restore(ann, deletion) } else { boss.delete("/trash/{deletion}") }
+    })).map(reply => reply.status())
+
+    wait(1h)
+    expect statuses == [200, 404] or statuses == [404, 204]
+    expect ann.get("/files/{file}/content").status() == statuses[0]
+  })
+}

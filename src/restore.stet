@@ -1,4 +1,5 @@
 // Bringing a deletion back. `plan` decides where it goes, and `apply` does just what that says.
+import ./erase
 import ./names { Name }
 import ./state { Item, MissingFolder, Stamp, State, root }
 import ./trash { Trashed }
@@ -106,4 +107,5 @@ pub fn apply(edit state: State, trashed: Trashed, plan: Plan, new_ids: [Text], c
 
   Trashed { item_id, item, .. } = trashed
   state.items.put(item_id, Item { ..item, parent, name: plan.name, status: :attached })
+  erase.forget_unneeded(edit state, item.parent)
 }

@@ -21,7 +21,13 @@ pub type Content = folder | file(File)
 pub data Deletion { id: Text, deleted: Stamp, path: Text }
 
 // An item is *live* if it and every folder above it are attached.
-pub type Status = attached | trashed(Deletion)
+pub type Status =
+  | attached
+  | trashed(Deletion)
+  // It's out of the trash for good, with the deletion whose id this is, and awaits the sweep.
+  | erasing(Text)
+  // An erased folder keeps its name and place while another deletion may need it rebuilt.
+  | erased(Text)
 
 // A folder, and the deletion that took it. If it's restored and trashed again, that's another one.
 pub data MissingFolder { id: Text, deletion: Text }
@@ -43,6 +49,7 @@ pub fn Item.deletion_id(self) -> Text? {
   match @status {
     :attached => none
     :trashed(deletion) => deletion.id
+    :erasing(id) | :erased(id) => id
   }
 }
 
@@ -57,6 +64,7 @@ pub data ItemIndexes {
   subfolder_of: store.Index<Text>,   // attached folders, by parent
   detached_from: store.Index<Text>,  // all other items, by parent
   deletion: store.Index<Text>,
+  erasing: store.Index<Text>,
   stands_in_for: store.Index<MissingFolder>,
 }
 
@@ -71,16 +79,32 @@ pub ItemIndexes is store.Indexes<Text, Item> {
         if item.is_folder() { @subfolder_of.add(item.parent) }
       }
       :trashed(deletion) => @deletion.add_unique(deletion.id)
+      :erasing(deletion_id) => @erasing.add(deletion_id)
+      :erased(_) => {}
     }
   }
 }
 
-pub type State { pub items: store.Table<Text, Item, store.InMemory, ItemIndexes> = store.Table() }
+pub data TimerIndexes { due: store.Due }
+
+pub TimerIndexes is store.Indexes<Text, Moment> {
+  fn add_keys(edit self, _name: Text, at: Moment) { @due.add(at) }
+}
+
+pub type State {
+  pub items: store.Table<Text, Item, store.InMemory, ItemIndexes> = store.Table(),
+  pub timers: store.Table<Text, Moment, store.InMemory, TimerIndexes> = store.Table(),
+}
 
 pub State is store.Tables
 
 pub fn State.has_folder(self, id: Str) -> Bool {
   id == root or (@items.get(id) is some(item) and item.is_folder())
+}
+
+pub fn State.has_children(self, id: Str) -> Bool {
+  @items.all_by(it => it.place).under(id).limit(1).count() > 0
+    or @items.count_by(it => it.detached_from, id) > 0
 }
 
 pub const database = saved_state.Database<State>.new()
@@ -100,27 +124,36 @@ pub State is saved_state.Stored {
   keeps_files = true
 
   fn rules(before: State, after: State, edit tx: Tx) {
-    State { items } = after  // A new table won't compile until it's listed here.
+    State { items, timers: _ } = after  // A new table won't compile until it's listed here.
 
     has_folder = items.all_new_values(before.items, item => item.parent, id => after.has_folder(id))
+      and items.all_changes(
+        before.items,
+        (id, _, now) => now is not none or not after.has_children(id),
+      )
     tx.guard_rule("every item is in a folder", has_folder)
 
-    has_no_loop = items.all_new_values(
-      before.items,
-      item => item.parent,
-      id => after.reaches_top(id, _ => true),
-    )
+    has_no_loop =
+      items.all_new_values(before.items, item => item.parent, id => after.reaches_top(id))
     tx.guard_rule("no folder is inside itself", has_no_loop)
 
     keeps_content = items.all_changes(before.items, (_, was, now) => {
-      was is none or was?.content == now?.content
+      was is none or now is none or was?.content == now?.content
     })
 
-    tx.guard_rule("nothing is overwritten or lost", keeps_content)
+    tx.guard_rule("nothing is overwritten", keeps_content)
+
+    is_admin = tx.role >= admin_role
+    erases_rightly = items.all_changes(before.items, (id, was, _) => {
+      was is none or may_go(before.standing(id), after.standing(id), is_admin)
+    })
+
+    tx.guard_rule("only an administrator erases, from the trash and for good", erases_rightly)
 
     trash_is_sealed = items.all_changes(before.items, (id, was, now) => {
-      was_in_reach = was is none or before.is_live(id) or was?.status is some(:trashed(_))
-      was_in_reach and (now?.status is not some(:attached) or after.is_live(id))
+      leaves_a_deletion = was?.is_attached() == true and before.standing(id) is :in_trash
+      joins_a_deletion = now?.is_attached() == true and after.standing(id) is not :live
+      not leaves_a_deletion and not joins_a_deletion
     })
 
     tx.guard_rule("what was trashed together stays together", trash_is_sealed)
@@ -128,16 +161,38 @@ pub State is saved_state.Stored {
 }
 
 // The rules do their own walking, so that a slip in tree.stet can't be in them too.
-fn State.is_live(self, id: Str) -> Bool { @reaches_top(id, item => item.status is :attached) }
 
-// Whether going up from `id` leads to the top folder, through items that all pass `is_open`.
-fn State.reaches_top(self, id: Str, is_open: fn(Item) -> Bool) -> Bool {
+type Standing = live | in_trash | gone
+
+table may_go(from: Standing, to: Standing, is_admin: Bool) -> Bool {
+  :live or :in_trash | :live or :in_trash | _    => true
+  :in_trash          | :gone              | true => true
+  :gone              | :gone              | _    => true
+  _                  | _                  | _    => false
+}
+
+// An item shares the fate of the nearest one, at or above it, that isn't attached.
+fn State.standing(self, id: Str) -> Standing {
+  var at: Text = id
+  for _ in 0..=@items.size() {
+    if at == root { return :live }
+    item = @items.get(at) else break
+    match item.status {
+      :attached => at = item.parent
+      :trashed(_) => return :in_trash
+      :erasing(_) | :erased(_) => break
+    }
+  }
+
+  :gone
+}
+
+// Whether going up from `id` leads to the top folder, and not round in a loop.
+fn State.reaches_top(self, id: Str) -> Bool {
   var at: Text = id
   for _ in 0..@items.size() {
     if at == root { break }
-    item = @items.get(at) else return false
-    if not is_open(item) { return false }
-    at = item.parent
+    at = @items.get(at)?.parent else return false
   }
 
   at == root

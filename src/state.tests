@@ -5,16 +5,18 @@ import server/attachments { fake_file }
 const made = Stamp { by: "ann", at: Moment.epoch() }
 
 // Returns the rule that this edit breaks, or "". It starts from /outer/inner/file, and from
-// /binned/packed, whose folder is in the trash.
-fn broken_rule(make_edit: fn(edit State)) -> Text {
+// /binned/packed, whose folder is in the trash, and /doomed/scrap, whose folder is being erased.
+fn broken_rule(make_edit: fn(edit State), role: Int = 0) -> Text {
   var before = State {}
   put(edit before, "outer", root, :folder)
   put(edit before, "inner", "outer", :folder)
   put(edit before, "file", "inner", :file(fake_file("first")))
   put(edit before, "binned", root, :folder, trashed("d1"))
   put(edit before, "packed", "binned", :folder)
+  put(edit before, "doomed", root, :folder, :erasing("d0"))
+  put(edit before, "scrap", "doomed", :folder)
 
-  var after = copy before, tx = saved_state.fake_tx("ann", Moment.epoch())
+  var after = copy before, tx = saved_state.fake_tx("ann", Moment.epoch(), role)
   make_edit(edit after)
   saved_state.run_rules(before, after, edit tx)
   tx.broken_rule.map(broken => "{broken}") else ""
@@ -30,6 +32,7 @@ test "every item is in a folder" {
   expect broken_rule(state => put(edit state, "new", "inner", :folder)) == ""
   expect broken_rule(state => put(edit state, "new", each("file", "nowhere"), :folder))
     == "every item is in a folder"
+  expect broken_rule(state => state.items.remove("doomed")) == "every item is in a folder"
 }
 
 test "no folder is inside itself" {
@@ -38,10 +41,22 @@ test "no folder is inside itself" {
     == "no folder is inside itself"
 }
 
-test "nothing is overwritten or lost" {
-  rule = "nothing is overwritten or lost"
-  expect broken_rule(state => put(edit state, "file", "inner", :file(fake_file("second")))) == rule
-  expect broken_rule(state => state.items.remove("file")) == rule
+test "nothing is overwritten" {
+  expect broken_rule(state => put(edit state, "file", "inner", :file(fake_file("second"))))
+    == "nothing is overwritten"
+}
+
+test "only an administrator erases, from the trash and for good" {
+  rule = "only an administrator erases, from the trash and for good"
+  expect broken_rule(state => put(edit state, "binned", root, :folder, :erasing("d1")), 1) == ""
+  expect broken_rule(state => put(edit state, "binned", root, :folder, :erasing("d1")), 0) == rule
+  expect broken_rule(state => state.items.remove("scrap")) == ""
+  expect broken_rule(state => state.items.remove("packed")) == rule
+
+  role = each(0, 1)
+  expect broken_rule(state => state.items.remove("file"), role) == rule
+  expect broken_rule(state => put(edit state, "outer", "scrap", :folder), role) == rule
+  expect broken_rule(state => put(edit state, each("doomed", "scrap"), root, :folder), role) == rule
 }
 
 test "what was trashed together stays together" {
@@ -49,6 +64,7 @@ test "what was trashed together stays together" {
   expect broken_rule(state => put(edit state, "outer", root, :folder, trashed("d2"))) == ""
   expect broken_rule(state => put(edit state, "binned", "inner", :folder)) == ""
   expect broken_rule(state => put(edit state, each("new", "outer"), "packed", :folder)) == rule
+  expect broken_rule(state => put(edit state, "new", "scrap", :folder)) == rule
   expect broken_rule(state => put(edit state, "packed", root, :folder)) == rule
   expect broken_rule(state => put(edit state, "packed", "binned", :folder, trashed("d2"))) == rule
 }

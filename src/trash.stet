@@ -42,7 +42,10 @@ pub fn contents(state: State, trashed: Trashed) -> Contents {
   var total = Contents {}, unvisited: List<Text> = [trashed.item_id]
   while unvisited.pop() is some(folder) {
     total.folders += 1
-    total.earlier_deletions += state.items.count_by(it => it.detached_from, folder)
+    for detached in state.items.all_with_key(it => it.detached_from, folder) {
+      if detached.value().status is :trashed(_) { total.earlier_deletions += 1 }
+    }
+
     for child in state.items.all_by(it => it.place).under(folder) {
       if child.value().file() is some(file) {
         total.files += 1

@@ -3,8 +3,9 @@ import codec
 import error
 import json { Json }
 import sha256
-import server/http { Request, Response, SignedIn }
+import server/http { Request, Response, SignedIn, Staff }
 import server/verbs { Verbs }
+import ./erase
 import ./replies { Kind, PageWanted, kind_of }
 import ./restore { Placement, Plan }
 import ./state { State, database, stamp }
@@ -16,6 +17,7 @@ pub fn add_routes(edit router: http.Router<Text>) {
   router.read("GET /trash", list)
   router.read("GET /trash/:id/preview", preview)
   router.write("POST /trash/:id/restore", bring_back)
+  router.write("DELETE /trash/:id", erase_one)
 }
 
 data DeletionReply is Json {
@@ -45,6 +47,7 @@ fn deletion_reply(trashed: Trashed) -> DeletionReply {
 
 fn delete(caller: SignedIn<Text>, request: Request, id: Str) -> Response {
   database.write(request, caller, (state, tx) => {
+    tx.allow_when_full()  // since making room starts here
     deletion_id = tx.new_id()
     http.json_of(200, deletion_reply(trash.delete(edit state, id, deletion_id, stamp(tx))))
   })
@@ -116,5 +119,13 @@ fn bring_back(caller: SignedIn<Text>, request: Request, id: Str, previewed: Prev
     new_ids = plan.rebuilt.map(_ => tx.new_id())
     restore.apply(edit state, trashed, plan, new_ids, stamp(tx))
     http.json_of(200, outcome)
+  })
+}
+
+fn erase_one(admin: Staff<Text>, request: Request, id: Str) -> Response {
+  database.write(request, admin, (state, tx) => {
+    tx.allow_when_full()
+    erase.erase(edit state, id, tx.now)
+    http.empty(204)
   })
 }
