@@ -1,5 +1,5 @@
-// Erasing for good. A deletion leaves the trash in one small change, however much it holds, and
-// the sweep then removes its rows and files a batch at a time.
+// Erasing for good. Deletions leave the trash in one small change, however much they hold, and
+// the sweep then removes their rows and files a batch at a time.
 import server/http
 import server/jobs
 import server/saved_state { Tx }
@@ -10,6 +10,19 @@ pub fn erase(edit state: State, deletion_id: Str, now: Moment) {
   trashed = trash.find(state, deletion_id)
   set_status(edit state, trashed.item_id, :erasing(deletion_id))
   schedule_sweep(edit state, now)
+}
+
+// Erases this deletion and all earlier ones.
+pub fn empty_through(edit state: State, deletion_id: Str, now: Moment) {
+  state.emptied_through = trash.find(state, deletion_id).deletion.id
+  schedule_sweep(edit state, now)
+}
+
+pub fn empty(edit state: State, now: Moment) {
+  in_trash = state.items.all_by(it => it.deletion).after(state.emptied_through)
+  [newest] = in_trash.reversed().limit(1).values() else return
+  :trashed(deletion) = newest.status else panic("only trashed items are indexed")
+  empty_through(edit state, deletion.id, now)
 }
 
 fn set_status(edit state: State, id: Str, status: Status) {
@@ -39,21 +52,31 @@ fn sweep_batch(edit state: State, edit tx: Tx, _timer: Str) {
 
 // Takes one item a step closer to being gone. Returns false if there's nothing left to do.
 pub fn sweep_step(edit state: State) -> Bool {
-  [(id, item)] = state.items.all_by(it => it.erasing).limit(1).to_list() else return false
-  :erasing(deletion_id) = item.status else panic("only items that are being erased are indexed")
-
-  if state.items.all_by(it => it.place).under(id).limit(1).to_list() is [(child_id, child)] {
-    if child.is_folder() {
-      set_status(edit state, child_id, :erasing(deletion_id))
-    } else {
-      state.items.remove(child_id)
-    }
-  } else {
-    set_status(edit state, id, :erased(deletion_id))
-    forget_unneeded(edit state, id)
+  if state.items.all_by(it => it.erasing).limit(1).to_list() is [(id, item)] {
+    :erasing(deletion_id) = item.status else panic("only items that are being erased are indexed")
+    erase_part(edit state, id, deletion_id)
+    return true
   }
 
+  emptied = state.items.all_by(it => it.deletion).through(state.emptied_through)
+  [(id, item)] = emptied.limit(1).to_list() else return false
+  :trashed(deletion) = item.status else panic("only trashed items are indexed")
+  set_status(edit state, id, :erasing(deletion.id))
   true
+}
+
+// Erases one thing that's attached to the item, or the item itself if there's none.
+fn erase_part(edit state: State, id: Str, deletion_id: Str) {
+  [(child_id, child)] = state.items.all_by(it => it.place).under(id).limit(1).to_list() else {
+    set_status(edit state, id, :erased(deletion_id))
+    return forget_unneeded(edit state, id)
+  }
+
+  if child.is_folder() {
+    set_status(edit state, child_id, :erasing(deletion_id))
+  } else {
+    state.items.remove(child_id)
+  }
 }
 
 // Removes the row of an erased item, and of those above it, unless something still leads to it.

@@ -1,7 +1,10 @@
 // These tests run the real server on a simulated network, disk and clock.
 import json
 import tasks
-import server/scenarios { Reply, TestClient, anonymous, as_user, day, kill, start, wait }
+import server/scenarios {
+  Reply, TestClient, anonymous, as_user, count_files_containing, day, kill, start, stored_rows,
+  wait,
+}
 
 fn with_server(scene: fn()) {
   scenarios.run(main, settings: ["ADMIN_NAME=boss", "ADMIN_PASSWORD=boss password"], scene)
@@ -575,5 +578,39 @@ test "when a deletion is restored and erased at once, just one of those happens"
     wait(1h)
     expect statuses == [200, 404] or statuses == [404, 204]
     expect ann.get("/files/{file}/content").status() == statuses[0]
+  })
+}
+
+test "only an administrator empties the trash, which removes its rows and files" with scenarios {
+  with_server(() => {
+    (boss, ann) = (log_in("boss"), member("ann"))
+    office = office_with_two_deletions(ann)
+    _ = upload(ann, office.reports, "secret.txt", "the secret figures")
+    live = upload(ann, "root", "live.txt", "still wanted")
+    tuesday = trash(ann, office.work)
+    expect ann.delete("/trash").status() == 403
+    expect count_files_containing("the secret figures") == 1
+
+    for _ in 0..2 { expect boss.delete("/trash").status() == 204 }
+    expect paths_in_trash(ann) == [] and try_restore(ann, tuesday).status() == 404
+    wait(1h)
+    expect stored_rows("items").size == 1 and count_files_containing("the secret figures") == 0
+    expect ann.get("/files/{live}/content").body == "still wanted"
+    expect restore(ann, trash(ann, live)) == "/live.txt"
+  })
+}
+
+test "the trash can be emptied up to a deletion, sparing later ones" with scenarios {
+  with_server(() => {
+    boss = log_in("boss")
+    office = office_with_two_deletions(boss)
+    tuesday = trash(boss, office.work)
+    for bad in ["", "zzz"] { expect boss.delete("/trash?through={bad}").status() == 404 }
+
+    expect boss.delete("/trash?through={office.b}").status() == 204
+    expect paths_in_trash(boss) == ["/Work"]
+    expect boss.get("/trash/{tuesday}/preview").int_at("contents.earlier_deletions") == 0
+    wait(1h)
+    expect restore(boss, tuesday) == "/Work" and names_in(boss, office.reports) == ["kept.txt"]
   })
 }

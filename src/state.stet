@@ -94,6 +94,9 @@ pub TimerIndexes is store.Indexes<Text, Moment> {
 pub type State {
   pub items: store.Table<Text, Item, store.InMemory, ItemIndexes> = store.Table(),
   pub timers: store.Table<Text, Moment, store.InMemory, TimerIndexes> = store.Table(),
+  // Emptying the trash only moves this. Deletions with ids up to it are gone, though their items
+  // are marked as trashed until the sweep gets to them.
+  pub emptied_through: Text = "",
 }
 
 pub State is store.Tables
@@ -124,7 +127,8 @@ pub State is saved_state.Stored {
   keeps_files = true
 
   fn rules(before: State, after: State, edit tx: Tx) {
-    State { items, timers: _ } = after  // A new table won't compile until it's listed here.
+    // A new field won't compile until it's listed here.
+    State { items, timers: _, emptied_through } = after
 
     has_folder = items.all_new_values(before.items, item => item.parent, id => after.has_folder(id))
       and items.all_changes(
@@ -149,6 +153,10 @@ pub State is saved_state.Stored {
     })
 
     tx.guard_rule("only an administrator erases, from the trash and for good", erases_rightly)
+
+    empties_rightly = emptied_through == before.emptied_through
+      or (is_admin and emptied_through > before.emptied_through)
+    tx.guard_rule("only an administrator empties the trash, and for good", empties_rightly)
 
     trash_is_sealed = items.all_changes(before.items, (id, was, now) => {
       leaves_a_deletion = was?.is_attached() == true and before.standing(id) is :in_trash
@@ -179,8 +187,8 @@ fn State.standing(self, id: Str) -> Standing {
     item = @items.get(at) else break
     match item.status {
       :attached => at = item.parent
-      :trashed(_) => return :in_trash
-      :erasing(_) | :erased(_) => break
+      :trashed(deletion) if deletion.id > @emptied_through => return :in_trash
+      :trashed(_) | :erasing(_) | :erased(_) => break
     }
   }
 

@@ -7,7 +7,7 @@ const made = Stamp { by: "ann", at: Moment.epoch() }
 // Returns the rule that this edit breaks, or "". It starts from /outer/inner/file, and from
 // /binned/packed, whose folder is in the trash, and /doomed/scrap, whose folder is being erased.
 fn broken_rule(make_edit: fn(edit State), role: Int = 0) -> Text {
-  var before = State {}
+  var before = State { emptied_through: "d0" }
   put(edit before, "outer", root, :folder)
   put(edit before, "inner", "outer", :folder)
   put(edit before, "file", "inner", :file(fake_file("first")))
@@ -57,6 +57,18 @@ test "only an administrator erases, from the trash and for good" {
   expect broken_rule(state => state.items.remove("file"), role) == rule
   expect broken_rule(state => put(edit state, "outer", "scrap", :folder), role) == rule
   expect broken_rule(state => put(edit state, each("doomed", "scrap"), root, :folder), role) == rule
+}
+
+test "only an administrator empties the trash, and for good" {
+  rule = "only an administrator empties the trash, and for good"
+  expect broken_rule(state => state.emptied_through = "d1", 1) == ""
+  expect broken_rule(state => state.emptied_through = "d1", 0) == rule
+  expect broken_rule(state => state.emptied_through = "", 1) == rule
+}
+
+test "a new deletion can't count as emptied already" {
+  expect broken_rule(state => put(edit state, "outer", root, :folder, trashed("a")), each(0, 1))
+    == "only an administrator erases, from the trash and for good"
 }
 
 test "what was trashed together stays together" {

@@ -8,15 +8,22 @@ import ./tree
 // A deletion, and the item that it marks.
 pub data Trashed { deletion: Deletion, item_id: Text, item: Item }
 
-pub fn trashed(item_id: Str, item: Item) -> Trashed? {
-  if item.status is :trashed(deletion) { Trashed { deletion, item_id, item } } else { none }
+// Returns none unless the item marks a deletion that's still in the trash.
+pub fn trashed(state: State, item_id: Str, item: Item) -> Trashed? {
+  if item.status is :trashed(deletion) and deletion.id > state.emptied_through {
+    return Trashed { deletion, item_id, item }
+  }
+
+  none
 }
 
 pub fn find(state: State, deletion_id: Str) -> Trashed {
-  (item_id, item) = state.items.find(it => it.deletion, deletion_id)
-    else fail error.not_found("There's no such deletion in the trash.")
+  if state.items.find(it => it.deletion, deletion_id) is some((item_id, item))
+      and trashed(state, item_id, item) is some(found) {
+    return found
+  }
 
-  trashed(item_id, item) else panic("only trashed items are indexed")
+  fail error.not_found("There's no such deletion in the trash.")
 }
 
 pub fn delete(edit state: State, item_id: Str, deletion_id: Str, deleted: Stamp) -> Trashed {
@@ -36,14 +43,16 @@ pub data Contents is Json {
   earlier_deletions: Int = 0,
 }
 
-pub fn contents(state: State, trashed: Trashed) -> Contents {
-  if trashed.item.file() is some(file) { return Contents { files: 1, bytes: file.blob.size } }
+pub fn contents(state: State, top: Trashed) -> Contents {
+  if top.item.file() is some(file) { return Contents { files: 1, bytes: file.blob.size } }
 
-  var total = Contents {}, unvisited: List<Text> = [trashed.item_id]
+  var total = Contents {}, unvisited: List<Text> = [top.item_id]
   while unvisited.pop() is some(folder) {
     total.folders += 1
     for detached in state.items.all_with_key(it => it.detached_from, folder) {
-      if detached.value().status is :trashed(_) { total.earlier_deletions += 1 }
+      if trashed(state, detached.key(), detached.value()) is not none {
+        total.earlier_deletions += 1
+      }
     }
 
     for child in state.items.all_by(it => it.place).under(folder) {

@@ -18,6 +18,7 @@ pub fn add_routes(edit router: http.Router<Text>) {
   router.read("GET /trash/:id/preview", preview)
   router.write("POST /trash/:id/restore", bring_back)
   router.write("DELETE /trash/:id", erase_one)
+  router.write("DELETE /trash", empty)
 }
 
 data DeletionReply is Json {
@@ -58,9 +59,9 @@ Listing is Json { writes_null = true }
 
 fn list(_: SignedIn<Text>, request: Request, wanted: PageWanted) -> Listing {
   database.read(request, state => {
-    newest_first = state.items.all_by(it => it.deletion).reversed()
+    newest_first = state.items.all_by(it => it.deletion).after(state.emptied_through).reversed()
     page = newest_first.page(wanted.from, wanted.limit, (item_id, item) => {
-      deletion_reply(trash.trashed(item_id, item) else panic("only trashed items are indexed"))
+      deletion_reply(trash.trashed(state, item_id, item) else panic("the walk is of the trash"))
     })
 
     Listing { deletions: page.items, next: page.next }
@@ -126,6 +127,24 @@ fn erase_one(admin: Staff<Text>, request: Request, id: Str) -> Response {
   database.write(request, admin, (state, tx) => {
     tx.allow_when_full()
     erase.erase(edit state, id, tx.now)
+    http.empty(204)
+  })
+}
+
+// `through` is the newest deletion to erase, so that an administrator can spare what was deleted
+// after they last looked. A blank one mustn't be taken to mean everything.
+data Emptying { through: Text? }
+Emptying is http.Query { null_is_none = false }
+
+fn empty(admin: Staff<Text>, request: Request, emptying: Emptying) -> Response {
+  database.write(request, admin, (state, tx) => {
+    tx.allow_when_full()
+    if emptying.through is some(newest) {
+      erase.empty_through(edit state, newest, tx.now)
+    } else {
+      erase.empty(edit state, tx.now)
+    }
+
     http.empty(204)
   })
 }
