@@ -1,0 +1,142 @@
+// Runs long histories on both the real State and the model in model.tests.
+import error
+import random
+import server/attachments { fake_file }
+import server/saved_state
+import ./model { Model, Node }
+import ./state { Content, admin_role }
+
+// With so few names, they often clash.
+const some_names: List<Name> = ["a", "A", "b", "a (restored)"]
+
+// A number picks an item, a folder, a name or a deletion, by its remainder.
+type Step =
+  | add(parent: Size, name: Size, is_folder: Bool)
+  | move(item: Size, parent: Size, name: Size)
+  | delete(item: Size)
+  | restore(deletion: Size)
+  | erase(deletion: Size)
+  | empty_through(deletion: Size)
+  | sweep(steps: u8)
+
+const made = Stamp { by: "ann", at: Moment.epoch() }
+
+type Offices { real: State = State {}, model: Model = Model {}, placements: List<Placement> = [] }
+
+// Mostly picks a live item, but now and then any that there has ever been.
+fn pick(model: Model, choice: Int, wants_folder: Bool) -> Text {
+  likely = model.live().filter(node => node.is_folder or not wants_folder)
+  ids: List<Text> =
+    (if choice % 7 == 6 { model.nodes } else { likely }).map(node => node.id) + [root]
+  ids[choice / 7 % ids.size]
+}
+
+fn succeeds_at(action: fn() fails error.Error) -> Bool {
+  action() catch _ { return false }
+  true
+}
+
+// `id` is greater than any before it.
+fn Offices.take_step(edit self, step: Step, id: Text) {
+  in_trash = @model.trash.size
+  match step {
+    :add(parent_choice, name_choice, is_folder) => {
+      (parent, name) = (pick(@model, parent_choice, true), some_names[name_choice % 4])
+      content: Content = if is_folder { :folder } else { :file(fake_file(id)) }
+      expect succeeds_at(() => tree.add(edit @real, id, Item {
+        parent,
+        name,
+        content,
+        created: made,
+      })) == @model.add(Node { id, parent, name, is_folder })
+    }
+    :move(item_choice, parent_choice, name_choice) => {
+      (item, parent) = (pick(@model, item_choice, false), pick(@model, parent_choice, true))
+      name = some_names[name_choice % 4]
+      expect succeeds_at(() => tree.move(edit @real, item, parent, name))
+        == @model.move(item, parent, name)
+    }
+    :delete(choice) => {
+      item = pick(@model, choice, false)
+      expect succeeds_at(() => { _ = trash.delete(edit @real, item, id, made) })
+        == @model.delete(item, id)
+    }
+    :restore(choice) => if in_trash > 0 { @restore(choice % in_trash, id) }
+    :erase(choice) => if in_trash > 0 {
+      erase.erase(edit @real, @model.trash.remove(choice % in_trash).0, made.at)
+    }
+    :empty_through(choice) => if in_trash > 0 {
+      erase.empty_through(edit @real, @model.trash[choice % in_trash].0, made.at)
+      @model.trash.remove_range(0, choice % in_trash + 1)
+    }
+    :sweep(steps) => for _ in 0..steps { _ = erase.sweep_step(edit @real) }
+  }
+}
+
+fn Offices.restore(edit self, position: Int, id: Str) {
+  trashed = trash.find(@real, @model.trash[position].0)
+  planned = plan(@real, trashed)
+  new_ids = List.filled_by(tree.max_depth, n => "{id}-{n.zero_pad(3)}")
+  apply(edit @real, trashed, planned, new_ids[..planned.rebuilt.size], made)
+  @model.restore(position, new_ids)
+  @placements.push(planned.placement)
+}
+
+fn Offices.expect_agreement(self) {
+  rows = @real.items.all().to_list()
+  live = rows.filter(((id, _)) => tree.is_live(@real, id))
+  expect live.map(((id, item)) => "{id} {item.parent} {item.name} {item.is_folder()}")
+    == @model.live().map(node => "{node.id} {node.parent} {node.name} {node.is_folder}")
+
+  in_trash = rows.filter_map(((id, item)) => trash.trashed(@real, id, item))
+  expect in_trash.map(trashed => (trashed.deletion.id, trashed.item_id)).sorted() == @model.trash
+}
+
+// Returns where each restore went.
+fn run_history(steps: [Step]) -> List<Placement> {
+  var offices = Offices {}
+  for number, step in steps {
+    before = copy offices.real
+    offices.take_step(step, number.zero_pad(6))
+    offices.expect_agreement()
+
+    role = if step is :erase(_) | :empty_through(_) { admin_role } else { 0 }
+    var tx = saved_state.fake_tx("ann", made.at, role)
+    saved_state.run_rules(before, offices.real, edit tx)
+    expect tx.broken_rule is none
+  }
+
+  // Once the trash is emptied and swept, only what's live has a row.
+  erase.empty(edit offices.real, made.at)
+  while erase.sweep_step(edit offices.real) {}
+  expect offices.real.items.all().keys() == offices.model.live().map(node => node.id)
+  offices.placements
+}
+
+test "any steps agree with the model" (steps: List<Step>) { _ = run_history(steps) }
+
+fn random_step(edit rng: random.Rng) -> Step {
+  (a, b, c) = (rng.below(10_000), rng.below(10_000), rng.below(10_000))
+  match rng.below(100) {
+    0..=34 => :add(a, b, c % 4 > 0)
+    35..=49 => :move(a, b, c)
+    50..=73 => :delete(a)
+    74..=89 => :restore(a)
+    90..=94 => :erase(a)
+    95 => :empty_through(a % 2)
+    else => :sweep(u8(a % 6))
+  }
+}
+
+test "long, busy histories agree with the model" {
+  set_time_limit(120s)
+  var placements = List<Placement>(), rng = random.new(1)
+  for _ in 0..600 {
+    placements.append(run_history(List.filled_by(150, _ => random_step(edit rng))))
+  }
+
+  // The histories are only worth running if they often reach the hard cases.
+  for wanted in [Placement.original_parent, :replacement, :rebuilt_parent] {
+    expect placements.count(placement => placement == wanted) > 200
+  }
+}
