@@ -1,6 +1,8 @@
 // These tests run the real server on a simulated network, disk and clock.
 import json
 import tasks
+import server/access_test { Customer }
+import server/request_search
 import server/scenarios {
   Reply, TestClient, anonymous, as_user, count_files_containing, day, kill, start, stored_rows,
   wait,
@@ -613,4 +615,96 @@ test "the trash can be emptied up to a deletion, sparing later ones" with scenar
     wait(1h)
     expect restore(boss, tuesday) == "/Work" and names_in(boss, office.reports) == ["kept.txt"]
   })
+}
+
+// ## Faults and strangers
+
+// Sends a request with faults, and then again with the same key, as a client does if it's unsure.
+fn send_through_faults(
+  client: TestClient,
+  status: Int,
+  send: concurrent fn(TestClient) -> Reply,
+) -> Reply {
+  keyed = client.with_header("idempotency-key", "key")
+  first = simulate(() => send(keyed))
+  second = send(keyed)
+  expect second.status() == status
+  if first.end == second.end { expect first.body == second.body }
+
+  second
+}
+
+test "whatever fails, an upload is kept whole, and once" with scenarios {
+  with_server(() => {
+    ann = member("ann")
+    id = send_through_faults(ann, 201, client => try_upload(client, "root", "a", "text"))
+      .text_at("id")
+    expect names_in(ann, "root") == ["a"] and ann.get("/files/{id}/content").body == "text"
+  })
+}
+
+test "whatever fails, a restore happens whole, and once" with scenarios {
+  with_server(() => {
+    ann = member("ann")
+    office = office_with_two_deletions(ann)
+    _ = (trash(ann, office.work), upload(ann, "root", "Work"))
+    outcome = send_through_faults(ann, 200, client => try_restore(client, office.a))
+    expect path_of(ann, outcome.text_at("item")) == "/Work (restored)/Reports/a.txt"
+    expect names_in(ann, "root") == ["Work", "Work (restored)"]
+    expect paths_in_trash(ann) == ["/Work", "/Work/Reports/b.txt"]
+  })
+}
+
+test "whatever fails, the sweep ends, and spares other deletions" with scenarios {
+  with_server(() => {
+    boss = log_in("boss")
+    office = office_with_two_deletions(boss)
+    _ = upload(boss, office.work, "secret.txt", "the secret figures")
+    tuesday = trash(boss, office.work)
+    _ = send_through_faults(boss, 204, client => {
+      reply = client.delete("/trash/{tuesday}")
+      wait(5s)
+      reply
+    })
+
+    wait(1h)
+    expect stored_rows("items").size == 4  // the two deletions, and their two erased folders
+    expect count_files_containing("the secret figures") == 0
+    expect restore(boss, office.a) == "/Work/Reports/a.txt"
+  })
+}
+
+// The next two tests find each route by themselves. This shows them a request that works for each.
+fn set_up_customer(name: Str) -> Customer {
+  (boss, added) = (log_in("boss"), member(name))
+  same = json.object().put("old_password", "{name} password").put("new_password", "{name} password")
+  _ = added.put("/me/password", same.finish())
+  person = log_in(name)
+  top = folder(person, "root", "{name} top")
+  inner = folder(person, top, "{name} inner")
+  file = upload(person, inner, "{name}.txt", "{name} wrote this")
+  _ = (rename(person, file, "{name} notes.txt"), person.get("/files/{file}/content"))
+  _ = restore(person, trash(person, file))
+  _ = boss.delete("/trash?through={trash(person, folder(person, top, "{name} scrap"))}")
+  _ = trash(person, upload(person, inner, "{name} old.txt"))
+  _ = trash(person, folder(person, top, "{name} old"))
+
+  leaver_id = try_add_member(boss, "ex-{name}").text_at("id")
+  leaver = log_in("ex-{name}")
+  _ = boss.delete("/members/{leaver_id}")
+  Customer {
+    people: [person],
+    staff: [boss],
+    staff_only: ["/members/*", "DELETE /trash/*"],
+    refused: [(leaver, "/* except /login /healthz")],
+  }
+}
+
+test "each route turns away strangers, and members who were removed" with scenarios {
+  set_time_limit(5m)
+  access_test.run(with_server, set_up_customer, [:shared("/*")])
+}
+
+test "no sequence of requests breaks a rule" (seed: request_search.Seed) with scenarios {
+  request_search.run(with_server, seed, set_up_customer)
 }
