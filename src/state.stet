@@ -62,7 +62,7 @@ pub fn Item.file(self) -> File? {
 pub data ItemIndexes {
   place: store.Index<(Text, Text)>,  // attached items, by parent and then by name
   subfolder_of: store.Index<Text>,   // attached folders, by parent
-  detached_from: store.Index<Text>,  // all other items, by parent
+  parent: store.Index<Text>,         // all items
   deletion: store.Index<Text>,
   erasing: store.Index<Text>,
   stands_in_for: store.Index<MissingFolder>,
@@ -71,7 +71,7 @@ pub data ItemIndexes {
 pub ItemIndexes is store.Indexes<Text, Item> {
   fn add_keys(edit self, _id: Text, item: Item) {
     if item.stands_in_for is some(missing) { @stands_in_for.add(missing) }
-    if not item.is_attached() { @detached_from.add(item.parent) }
+    @parent.add(item.parent)
     match item.status {
       :attached => {
         // The store refuses any change that would leave a folder with two items of one name.
@@ -105,10 +105,7 @@ pub fn State.has_folder(self, id: Str) -> Bool {
   id == root or (@items.get(id) is some(item) and item.is_folder())
 }
 
-pub fn State.has_children(self, id: Str) -> Bool {
-  @items.all_by(it => it.place).under(id).limit(1).count() > 0
-    or @items.count_by(it => it.detached_from, id) > 0
-}
+pub fn State.has_children(self, id: Str) -> Bool { @items.count_by(it => it.parent, id) > 0 }
 
 pub const database = saved_state.Database<State>.new()
 

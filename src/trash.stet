@@ -49,18 +49,15 @@ pub fn contents(state: State, top: Trashed) -> Contents {
   var total = Contents {}, unvisited: List<Text> = [top.item_id]
   while unvisited.pop() is some(folder) {
     total.folders += 1
-    for detached in state.items.all_with_key(it => it.detached_from, folder) {
-      if trashed(state, detached.key(), detached.value()) is not none {
-        total.earlier_deletions += 1
-      }
-    }
-
-    for child in state.items.all_by(it => it.place).under(folder) {
-      if child.value().file() is some(file) {
+    for row in state.items.all_with_key(it => it.parent, folder) {
+      (id, child) = (row.key(), row.value())
+      if not child.is_attached() {
+        if trashed(state, id, child) is not none { total.earlier_deletions += 1 }
+      } else if child.file() is some(file) {
         total.files += 1
         total.bytes += file.blob.size
       } else {
-        unvisited.push(child.key())
+        unvisited.push(id)
       }
     }
   }
