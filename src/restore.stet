@@ -19,6 +19,12 @@ pub data Rebuilt { name: Name, stands_in_for: MissingFolder }
 pub data Plan { placement: Placement, folder: Text, rebuilt: List<Rebuilt> = [], name: Name }
 
 pub fn plan(state: State, trashed: Trashed) -> Plan {
+  // What a restore puts in an existing folder has a name that's free there.
+  claim state.is_free(
+    result.folder,
+    if result.rebuilt.is_empty() { result.name } else { result.rebuilt[0].name },
+  )
+
   Trashed { item_id, item, .. } = trashed
   route = follow_replacements(state, follow_stand_in(state, original_route(state, item.parent)))
   depth = tree.depth(state, route.folder) + route.missing.size + tree.height(state, item_id)
@@ -85,6 +91,9 @@ fn follow_replacements(state: State, route: Route) -> Route {
 
 // The item's own name if that's free in `folder`, and otherwise the first alternative that is.
 fn free_name(state: State, folder: Str, item: Item) -> Name {
+  claim state.is_free(folder, result)
+  claim if state.is_free(folder, item.name) { result == item.name }
+
   var name = item.name, attempt = 0
   while tree.child_named(state, folder, name) is not none {
     attempt += 1
@@ -97,6 +106,29 @@ fn free_name(state: State, folder: Str, item: Item) -> Name {
 // `new_ids` has an id for each folder that the plan rebuilds.
 pub fn apply(edit state: State, trashed: Trashed, plan: Plan, new_ids: [Text], created: Stamp) {
   require new_ids.size == plan.rebuilt.size
+  proved require identical(state.items.row(trashed.item_id), some(trashed.item))
+
+  // The item itself comes back, with the contents that it had.
+  claim state.items.row(trashed.item_id) is some(item)
+    and item.is_attached()
+    and item.name == plan.name
+    and item.content == trashed.item.content
+
+  // Whatever is live, is inside the item or is in another deletion stays just as it was.
+  claim every id: Text {
+    if id != trashed.item_id
+        and (old state).items.row(id) is some(item)
+        and item.status is not :erased(_) {
+      identical(state.items.row(id), some(item))
+    }
+  }
+
+  // All that it adds is folders.
+  claim every id: Text {
+    if (old state).items.row(id) is none and state.items.row(id) is some(item) { item.is_folder() }
+  }
+
+  claim state.emptied_through == old state.emptied_through
 
   var parent = plan.folder
   for at, rebuilt in plan.rebuilt {

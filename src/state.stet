@@ -107,6 +107,15 @@ pub fn State.has_folder(self, id: Str) -> Bool {
 
 pub fn State.has_children(self, id: Str) -> Bool { @items.count_by(it => it.parent, id) > 0 }
 
+// Whether nothing that's attached to `folder` has a name that clashes with `name`.
+pub spec fn State.is_free(self, folder: Str, name: Str) -> Bool {
+  every id: Text {
+    if @items.row(id) is some(item) and item.status is :attached and item.parent == folder {
+      names.key(item.name) != names.key(name)
+    }
+  }
+}
+
 pub const database = saved_state.Database<State>.new()
 
 // Each member's quota. Their files count until they're erased from the trash.
@@ -142,7 +151,8 @@ pub State is saved_state.Stored {
       was is none or now is none or was?.content == now?.content
     })
 
-    tx.guard_rule("nothing is overwritten", keeps_content)
+    kept_content = tx.keeps_rule("nothing is overwritten", keeps_content)
+    proved require kept_content
 
     is_admin = tx.role >= admin_role
     erases_rightly = items.all_changes(before.items, (id, was, _) => {

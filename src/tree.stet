@@ -46,6 +46,8 @@ pub fn path(state: State, folder: Str, name: Str) -> Text {
 
 // The item in `folder` whose name clashes with `name`, and its id.
 pub fn child_named(state: State, folder: Str, name: Str) -> (Text, Item)? {
+  claim (result is none) == state.is_free(folder, name)
+
   state.items.find(it => it.place, (folder, names.key(name)))
 }
 
