@@ -3,6 +3,7 @@
 import server/http
 import server/jobs
 import server/saved_state { Tx }
+import ./shape { is_tree }
 import ./state { Item, State, Status, database }
 import ./trash
 
@@ -14,6 +15,8 @@ pub fn erase(edit state: State, deletion_id: Str, now: Moment) {
 
 // Erases this deletion and all earlier ones.
 pub fn empty_through(edit state: State, deletion_id: Str, now: Moment) {
+  claim if is_tree(old state) { is_tree(state) } by { shape.pruning_keeps_tree(old state, state) }
+
   state.emptied_through = trash.find(state, deletion_id).deletion.id
   schedule_sweep(edit state, now)
 }
@@ -26,6 +29,8 @@ pub fn empty(edit state: State, now: Moment) {
 }
 
 fn set_status(edit state: State, id: Str, status: Status) {
+  claim if is_tree(old state) { is_tree(state) } by { shape.pruning_keeps_tree(old state, state) }
+
   item = state.items.get(id) else panic("the item was just found")
   state.items.put(id, Item { ..item, status })
 }
@@ -39,12 +44,24 @@ pub fn sweep_in_background(edit router: http.Router<Text>) {
   router.background(() => jobs.when_due(database, s => s.timers.times(it => it.due), sweep_batch))
 }
 
-fn schedule_sweep(edit state: State, at: Moment) { state.timers.put(sweep_timer, at) }
+fn schedule_sweep(edit state: State, at: Moment) {
+  claim if is_tree(old state) { is_tree(state) } by { shape.pruning_keeps_tree(old state, state) }
+
+  state.timers.put(sweep_timer, at)
+}
+
+fn stop_sweep(edit state: State) {
+  claim if is_tree(old state) { is_tree(state) } by { shape.pruning_keeps_tree(old state, state) }
+
+  state.timers.remove(sweep_timer)
+}
 
 fn sweep_batch(edit state: State, edit tx: Tx, _timer: Str) {
   tx.allow_when_full()  // since this is what makes room
   for _ in 0..steps_per_change {
-    if not sweep_step(edit state) { return state.timers.remove(sweep_timer) }
+    invariant if is_tree(old state) { is_tree(state) }
+
+    if not sweep_step(edit state) { return stop_sweep(edit state) }
   }
 
   schedule_sweep(edit state, tx.now + 1ms)
@@ -75,17 +92,37 @@ fn erase_part(edit state: State, id: Str, deletion_id: Str) {
   if child.is_folder() {
     set_status(edit state, child_id, :erasing(deletion_id))
   } else {
-    state.items.remove(child_id)
+    remove(edit state, child_id)
   }
 }
 
 // Removes the row of an erased item, and of those above it, unless something still leads to it.
 pub fn forget_unneeded(edit state: State, id: Str) {
+  claim only_forgets_erased(old state, state)
+  claim if is_tree(old state) { is_tree(state) }
+
   var at: Text = id
   while state.items.get(at) is some(item)
       and item.status is :erased(_)
       and not state.has_children(at) {
-    state.items.remove(at)
+    invariant only_forgets_erased(old state, state)
+    invariant if is_tree(old state) { is_tree(state) }
+
+    remove(edit state, at)
     at = item.parent
   }
+}
+
+pub spec fn only_forgets_erased(before: State, after: State) -> Bool {
+  after.emptied_through == before.emptied_through and every id: Text {
+    identical(after.items.row(id), before.items.row(id))
+      or (before.items.row(id)?.status is some(:erased(_)) and after.items.row(id) is none)
+  }
+}
+
+fn remove(edit state: State, id: Str) {
+  require not state.has_children(id)
+  claim if is_tree(old state) { is_tree(state) } by { shape.pruning_keeps_tree(old state, state) }
+
+  state.items.remove(id)
 }

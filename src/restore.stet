@@ -1,6 +1,7 @@
 // Bringing a deletion back. `plan` decides where it goes, and `apply` does just what that says.
 import ./erase
 import ./names { Name }
+import ./shape { is_tree }
 import ./state { Item, MissingFolder, Stamp, State, root }
 import ./trash { Trashed }
 import ./tree
@@ -19,12 +20,15 @@ pub data Rebuilt { name: Name, stands_in_for: MissingFolder }
 pub data Plan { placement: Placement, folder: Text, rebuilt: List<Rebuilt> = [], name: Name }
 
 pub fn plan(state: State, trashed: Trashed) -> Plan {
+  claim shape.is_live(state, result.folder)
+
   // What a restore puts in an existing folder has a name that's free there.
   claim state.is_free(
     result.folder,
     if result.rebuilt.is_empty() { result.name } else { result.rebuilt[0].name },
   )
 
+  proof shape.top_is_live(state)
   Trashed { item_id, item, .. } = trashed
   route = follow_replacements(state, follow_stand_in(state, original_route(state, item.parent)))
   depth = tree.depth(state, route.folder) + route.missing.size + tree.height(state, item_id)
@@ -49,8 +53,16 @@ data Route { folder: Text, missing: List<Gap> }
 data Gap { key: MissingFolder, item: Item }
 
 fn original_route(state: State, parent: Str) -> Route {
+  claim shape.is_live(state, result.folder)
+
+  proof shape.top_is_live(state)
+  entries = tree.ancestry(state, parent)
   var route = Route { folder: root, missing: [] }, taken_by: Text? = none
-  for entry in reverse tree.ancestry(state, parent) {
+  for at, entry in reverse entries {
+    invariant shape.is_live(state, route.folder)
+    invariant if taken_by is none { route.folder == shape.id_at(entries, at, root) }
+
+    proof shape.child_is_live(state, entry.id)
     taken_by = entry.item.deletion_id() else taken_by
     if taken_by is some(deletion) {
       route.missing.push(Gap { key: MissingFolder { id: entry.id, deletion }, item: entry.item })
@@ -65,6 +77,8 @@ fn original_route(state: State, parent: Str) -> Route {
 // If an earlier restore has rebuilt one of the missing folders, the route starts from the innermost
 // of those, wherever it is now. So things that were in one folder come back to one folder.
 fn follow_stand_in(state: State, route: Route) -> Route {
+  claim if shape.is_live(state, route.folder) { shape.is_live(state, result.folder) }
+
   for at, gap in reverse route.missing {
     stand_ins = state.items.all_with_key(it => it.stands_in_for, gap.key).keys()
     if stand_ins.last_where(id => tree.is_live(state, id)) is some(newest) {
@@ -77,9 +91,12 @@ fn follow_stand_in(state: State, route: Route) -> Route {
 
 // A live folder that has a missing one's place and name is used in its stead.
 fn follow_replacements(state: State, route: Route) -> Route {
+  claim if shape.is_live(state, route.folder) { shape.is_live(state, result.folder) }
+
   var folder = route.folder
   for at, gap in route.missing {
     if tree.child_named(state, folder, gap.item.name) is some((id, item)) and item.is_folder() {
+      proof shape.child_is_live(state, id)
       folder = id
     } else {
       return Route { folder, missing: route.missing[at..] }
@@ -107,6 +124,8 @@ fn free_name(state: State, folder: Str, item: Item) -> Name {
 pub fn apply(edit state: State, trashed: Trashed, plan: Plan, new_ids: [Text], created: Stamp) {
   require new_ids.size == plan.rebuilt.size
   proved require identical(state.items.row(trashed.item_id), some(trashed.item))
+  proved require not trashed.item.is_attached() and shape.is_live(state, plan.folder)
+  claim if is_tree(old state) { is_tree(state) }
 
   // The item itself comes back, with the contents that it had.
   claim state.items.row(trashed.item_id) is some(item)
@@ -130,14 +149,39 @@ pub fn apply(edit state: State, trashed: Trashed, plan: Plan, new_ids: [Text], c
 
   claim state.emptied_through == old state.emptied_through
 
+  Trashed { item_id, item, .. } = trashed
+  parent = rebuild(edit state, plan, new_ids, created)
+  spec before = state
+  state.items.put(item_id, Item { ..item, parent, name: plan.name, status: :attached })
+  proof shape.placing_keeps_tree(before, state, item_id, item_id)
+  erase.forget_unneeded(edit state, item.parent)
+}
+
+// Makes the plan's folders, and returns the one that the item goes in.
+fn rebuild(edit state: State, plan: Plan, new_ids: [Text], created: Stamp) -> Text {
+  proved require shape.is_live(state, plan.folder)
+  claim only_adds_folders(old state, state)
+  claim shape.is_live(state, result)
+  claim if is_tree(old state) { is_tree(state) }
+
   var parent = plan.folder
   for at, rebuilt in plan.rebuilt {
+    invariant only_adds_folders(old state, state) and shape.is_live(state, parent)
+    invariant if is_tree(old state) { is_tree(state) }
+
+    spec before = state
     Rebuilt { name, stands_in_for } = rebuilt
     state.items.insert(new_ids[at], Item { parent, name, content: :folder, created, stands_in_for })
+    proof shape.adding_keeps_tree(before, state, new_ids[at])
     parent = new_ids[at]
   }
 
-  Trashed { item_id, item, .. } = trashed
-  state.items.put(item_id, Item { ..item, parent, name: plan.name, status: :attached })
-  erase.forget_unneeded(edit state, item.parent)
+  parent
+}
+
+spec fn only_adds_folders(before: State, after: State) -> Bool {
+  after.emptied_through == before.emptied_through and every id: Text {
+    identical(after.items.row(id), before.items.row(id))
+      or (before.items.row(id) is none and after.items.row(id)?.content is some(:folder))
+  }
 }

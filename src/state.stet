@@ -3,6 +3,7 @@ import server/attachments { File }
 import server/saved_state { Tx }
 import server/store
 import ./names { Name }
+import ./shape
 
 // The id of the top folder. It has no row, so nothing can rename, move or trash it.
 pub const root = "root"
@@ -146,6 +147,9 @@ pub State is saved_state.Stored {
     has_no_loop =
       items.all_new_values(before.items, item => item.parent, id => after.reaches_top(id))
     tx.guard_rule("no folder is inside itself", has_no_loop)
+    if not tx.skips_proof {
+      proved require if shape.is_tree(before) { shape.is_tree(after) }
+    }
 
     keeps_content = items.all_changes(before.items, (_, was, now) => {
       was is none or now is none or was?.content == now?.content

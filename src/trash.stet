@@ -2,6 +2,7 @@
 // out of everyone's reach, and so comes back with it. An earlier deletion has a mark of its own.
 import error
 import json { Json }
+import ./shape { is_tree }
 import ./state { Deletion, Item, Stamp, State }
 import ./tree
 
@@ -27,6 +28,8 @@ pub fn find(state: State, deletion_id: Str) -> Trashed {
 }
 
 pub fn delete(edit state: State, item_id: Str, deletion_id: Str, deleted: Stamp) -> Trashed {
+  claim if is_tree(old state) { is_tree(state) } by { shape.pruning_keeps_tree(old state, state) }
+
   var item = tree.live_item(state, item_id)
   deletion = Deletion { id: deletion_id, deleted, path: tree.path(state, item.parent, item.name) }
   item.status = :trashed(deletion)

@@ -1,6 +1,7 @@
 // Finding and arranging files and folders.
 import error
 import ./names { Name }
+import ./shape { is_tree }
 import ./state { Item, State, root }
 
 // How deep folders may nest, which also bounds the length of a path. Files don't count.
@@ -12,8 +13,17 @@ pub data Entry { id: Text, item: Item }
 
 // The item `id`, its parent, and so on up to the top folder, which is left out.
 pub fn ancestry(state: State, id: Str) -> List<Entry> {
+  claim shape.leads_up(state, id, result, root)
+  claim every other: Text {
+    if every entry in result { entry.id != other } { shape.is_outside(state, id, other) }
+  } by {
+    shape.ancestry_avoids(state, id, result, other, 0)
+  }
+
   var entries = List<Entry>(), at: Text = id
   while at != root {
+    invariant shape.leads_up(state, id, entries, at)
+
     item = state.items.get(at) else panic("every item is in a folder")
     entries.push(Entry { id: at, item })
     at = item.parent
@@ -47,12 +57,17 @@ pub fn path(state: State, folder: Str, name: Str) -> Text {
 // The item in `folder` whose name clashes with `name`, and its id.
 pub fn child_named(state: State, folder: Str, name: Str) -> (Text, Item)? {
   claim (result is none) == state.is_free(folder, name)
+  claim if result is some((id, item)) {
+    identical(state.items.row(id), some(item)) and item.is_attached() and item.parent == folder
+  }
 
   state.items.find(it => it.place, (folder, names.key(name)))
 }
 
 // Whether neither the item nor any folder above it is in the trash.
 pub fn is_live(state: State, id: Str) -> Bool {
+  claim if result { shape.is_live(state, id) }
+
   ancestry(state, id).all(entry => entry.item.is_attached())
 }
 
@@ -85,14 +100,19 @@ pub fn check_vacant(state: State, folder: Str, name: Name) {
 }
 
 pub fn add(edit state: State, id: Str, item: Item) {
+  claim if is_tree(old state) { is_tree(state) }
+
   check_vacant(state, item.parent, item.name)
   if item.is_folder() and depth(state, item.parent) >= max_depth { fail too_deep() }
 
   state.items.insert(id, item)
+  proof shape.placing_keeps_tree(old state, state, id, id)
 }
 
 // Gives an item another folder, another name or both. What's inside it goes along.
 pub fn move(edit state: State, id: Str, folder: Str, name: Name) {
+  claim if is_tree(old state) { is_tree(state) }
+
   item = live_item(state, id)
   check_folder(state, folder)
   above = ancestry(state, folder)
@@ -106,4 +126,5 @@ pub fn move(edit state: State, id: Str, folder: Str, name: Name) {
   if goes_deeper and above.size + height(state, id) > max_depth { fail too_deep() }
 
   state.items.put(id, Item { ..item, parent: folder, name })
+  proof shape.placing_keeps_tree(old state, state, id, id)
 }
