@@ -92,7 +92,7 @@ fn erase_part(edit state: State, id: Str, deletion_id: Str) {
   if child.is_folder() {
     set_status(edit state, child_id, :erasing(deletion_id))
   } else {
-    remove(edit state, child_id)
+    remove(edit state, child_id)  // allow(slow-guard): it's one lookup in an index
   }
 }
 
@@ -108,7 +108,7 @@ pub fn forget_unneeded(edit state: State, id: Str) {
     invariant only_forgets_erased(old state, state)
     invariant if is_tree(old state) { is_tree(state) }
 
-    remove(edit state, at)
+    remove(edit state, at)  // allow(slow-guard): it's one lookup in an index
     at = item.parent
   }
 }

@@ -66,11 +66,13 @@ pub data ItemIndexes {
   parent: store.Index<Text>,         // all items
   deletion: store.Index<Text>,
   erasing: store.Index<Text>,
+  folder_made_by: store.Index<Text>,
   stands_in_for: store.Index<MissingFolder>,
 }
 
 pub ItemIndexes is store.Indexes<Text, Item> {
   fn add_keys(edit self, _id: Text, item: Item) {
+    if item.is_folder() { @folder_made_by.add(item.created.by) }
     if item.stands_in_for is some(missing) { @stands_in_for.add(missing) }
     @parent.add(item.parent)
     match item.status {

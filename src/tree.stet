@@ -7,6 +7,9 @@ import ./state { Item, State, root }
 // How deep folders may nest, which also bounds the length of a path. Files don't count.
 pub const max_depth = 100
 
+// Folders in the trash count too. A restore may go over this, since it's never refused.
+const max_folders_per_member = 100_000
+
 // ## Finding
 
 pub data Entry { id: Text, item: Item }
@@ -103,7 +106,12 @@ pub fn add(edit state: State, id: Str, item: Item) {
   claim if is_tree(old state) { is_tree(state) }
 
   check_vacant(state, item.parent, item.name)
-  if item.is_folder() and depth(state, item.parent) >= max_depth { fail too_deep() }
+  if item.is_folder() {
+    if depth(state, item.parent) >= max_depth { fail too_deep() }
+    if state.items.count_by(it => it.folder_made_by, item.created.by) >= max_folders_per_member {
+      fail error.forbidden("You've made too many folders.", code: "over_quota")
+    }
+  }
 
   state.items.insert(id, item)
   proof shape.placing_keeps_tree(old state, state, id, id)
