@@ -1,0 +1,75 @@
+#!/usr/bin/env python3
+"""Takes the largest file, at the longest path, through the trash and a crash of the built server."""
+import hashlib
+import http.client
+import json
+import os
+import shutil
+import subprocess
+import sys
+
+MIB = 1 << 20
+LARGEST = 1 << 30
+LOGIN = {"name": "boss", "password": "a long password"}
+headers = {}
+
+
+def start():
+    settings = {"ADMIN_NAME": LOGIN["name"], "ADMIN_PASSWORD": LOGIN["password"]}
+    started = subprocess.Popen(
+        [os.environ["PROGRAM"]], env={**os.environ, **settings}, stdout=subprocess.PIPE
+    )
+    started.stdout.readline()  # It prints a line once it's ready.
+    return started
+
+
+def send(method, path, body, more_headers):
+    connection = http.client.HTTPConnection("127.0.0.1", int(os.environ["PORT"]), timeout=120)
+    connection.request(method, path, body, {**headers, **more_headers})
+    return connection.getresponse()
+
+
+def call(method, path, body=None):
+    reply = send(method, path, body and json.dumps(body), {"content-type": "application/json"})
+    assert reply.status in (200, 201), (method, path, reply.status, reply.read())
+    return json.load(reply)
+
+
+if shutil.disk_usage(".").free < 2 * LARGEST:
+    with open(os.environ["SKIP_FILE"], "w") as reason:
+        reason.write("it needs 2 GiB of free disk")
+    sys.exit(0)
+
+server = start()
+try:
+    headers["authorization"] = "Bearer " + call("POST", "/login", LOGIN)["token"]
+    folders = ["root"]
+    for _ in range(100):
+        folders.append(call("POST", f"/folders/{folders[-1]}/folders", {"name": "d" * 255})["id"])
+
+    upload = f"/folders/{folders[-1]}/files?name={'f' * 255}"
+    assert send("POST", upload, None, {"content-length": LARGEST + 1}).status == 413
+    chunks = [os.urandom(MIB)] * (LARGEST // MIB)
+    file = json.load(send("POST", upload, chunks, {"content-length": LARGEST}))
+    assert file["size"] == LARGEST and len(file["path"]) == 101 * 256, file
+
+    deletion = call("DELETE", f"/items/{file['id']}")["id"]
+    call("DELETE", f"/items/{folders[1]}")
+    server.kill()
+    server.wait()
+    server = start()
+
+    assert len(call("GET", "/trash")["deletions"]) == 2
+    preview = call("GET", f"/trash/{deletion}/preview")
+    outcome = call("POST", f"/trash/{deletion}/restore?tag={preview['tag']}")
+    assert outcome["path"] == file["path"] and len(outcome["rebuilt_folders"]) == 100
+
+    download = send("GET", f"/files/{file['id']}/content", None, {})
+    digest = hashlib.sha256()
+    for chunk in chunks:
+        assert download.read(MIB) == chunk
+        digest.update(chunk)
+    assert download.read() == b"" and digest.hexdigest() == file["sha256"]
+finally:
+    server.kill()
+    server.wait()
