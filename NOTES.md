@@ -2,8 +2,9 @@
 
 ## Open questions about the spec
 - **Should a restored folder merge with a live folder of its name?** Here it doesn't: it comes back
-  whole, as "Reports (2)". That's so even if the live "Reports" was rebuilt for an earlier restore,
-  since a merged folder would no longer be exactly what was trashed.
+  whole, as "Reports (restored)". That's so even if the live "Reports" was rebuilt for an earlier
+  restore, since a merged folder would no longer be exactly what was trashed.
+- **Can one file be taken out of a trashed folder?** Here it can't. A deletion is restored whole.
 - **Who is a member?** Everyone sees every file, so nobody can sign up. An administrator adds them.
 - **Does the trash expire?** Here it doesn't, since only administrators may empty it.
 
@@ -17,3 +18,24 @@
 6. Whatever is in the trash can be restored, and goes where its preview said, if nothing has changed
    in between.
 7. Only members can see or change anything.
+
+## Other rules
+- Any member may change, trash or restore anything, whoever made or deleted it.
+- Names clash if they differ only in case, or in how an accent was typed.
+- A name has 1 to 255 bytes, with no slash, backslash or control character, and no space at either
+  end. It can't be "." or "..". A restore cuts a long name short to fit "(restored)".
+- An upload or a move to a name that's taken is refused. To replace a file, trash it first.
+- An item keeps its id through moves and restores. A rebuilt folder has a new one.
+- An item in the trash gets 404 from every route but the trash's own.
+- A deletion's `original_path` is where the item was at the time. Its preview has where it would go.
+- Later restores follow a rebuilt folder even if it's moved or renamed, while it's live. Once the
+  original has been restored, they follow that again.
+- Erasing a folder spares earlier deletions from it. Its name and place are kept while one of those
+  may need it rebuilt.
+- An erased deletion leaves the trash at once, and its files leave the disk soon after. Its names can
+  stay in the store's own files for about a day more.
+- A file may have 1 GiB. Folders nest 100 deep. Each member may have 100 GiB, 250,000 files and
+  100,000 folders, counting what's in the trash. No quota stops a restore.
+- A removed member's files and deletions stay, under their name.
+- Only the first administrator can remove another administrator, and can't be removed.
+- A forgotten password can't be reset. An administrator removes the member, and adds them again.
