@@ -15,7 +15,7 @@ pub fn erase(edit state: State, deletion_id: Str, now: Moment) {
 
 // Erases this deletion and all earlier ones.
 pub fn empty_through(edit state: State, deletion_id: Str, now: Moment) {
-  claim if is_tree(old state) { is_tree(state) } by { shape.pruning_keeps_tree(old state, state) }
+  claim if is_tree(old state) { is_tree(state) }
 
   state.emptied_through = trash.find(state, deletion_id).deletion.id
   schedule_sweep(edit state, now)
@@ -45,13 +45,13 @@ pub fn sweep_in_background(edit router: http.Router<Text>) {
 }
 
 fn schedule_sweep(edit state: State, at: Moment) {
-  claim if is_tree(old state) { is_tree(state) } by { shape.pruning_keeps_tree(old state, state) }
+  claim if is_tree(old state) { is_tree(state) }
 
   state.timers.put(sweep_timer, at)
 }
 
 fn stop_sweep(edit state: State) {
-  claim if is_tree(old state) { is_tree(state) } by { shape.pruning_keeps_tree(old state, state) }
+  claim if is_tree(old state) { is_tree(state) }
 
   state.timers.remove(sweep_timer)
 }

@@ -28,7 +28,6 @@ pub fn plan(state: State, trashed: Trashed) -> Plan {
     if result.rebuilt.is_empty() { result.name } else { result.rebuilt[0].name },
   )
 
-  proof shape.top_is_live(state)
   Trashed { item_id, item, .. } = trashed
   route = follow_replacements(state, follow_stand_in(state, original_route(state, item.parent)))
   depth = tree.depth(state, route.folder) + route.missing.size + tree.height(state, item_id)
@@ -59,7 +58,6 @@ fn original_route(state: State, parent: Str) -> Route {
   entries = tree.ancestry(state, parent)
   var route = Route { folder: root, missing: [] }, taken_by: Text? = none
   for at, entry in reverse entries {
-    invariant shape.is_live(state, route.folder)
     invariant if taken_by is none { route.folder == shape.id_at(entries, at, root) }
 
     proof shape.child_is_live(state, entry.id)
@@ -166,9 +164,6 @@ fn rebuild(edit state: State, plan: Plan, new_ids: [Text], created: Stamp) -> Te
 
   var parent = plan.folder
   for at, rebuilt in plan.rebuilt {
-    invariant only_adds_folders(old state, state) and shape.is_live(state, parent)
-    invariant if is_tree(old state) { is_tree(state) }
-
     spec before = state
     Rebuilt { name, stands_in_for } = rebuilt
     state.items.insert(new_ids[at], Item { parent, name, content: :folder, created, stands_in_for })

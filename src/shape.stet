@@ -37,11 +37,6 @@ pub proof fn new_state_is_tree() { claim is_tree(State {}) }
 
 // ## Climbing
 
-pub proof fn top_is_outside(state: State, other: Str) {
-  claim is_outside(state, root, other)
-  prove climbs(state, root, other, Steps { count: 0 })
-}
-
 pub proof fn step_down(state: State, id: Str, other: Str) {
   require id != other or id == root
   require state.items.row(id) is some(item) and is_outside(state, item.parent, other)
@@ -93,9 +88,7 @@ proof fn climb_meets(before: State, after: State, edited: Str, id: Str, steps: S
   claim is_rooted(after, id)
   decreases max(steps.count, 0)
 
-  if id == root {
-    top_is_outside(after, root)
-  } else if id != edited and before.items.row(id) is some(item) {
+  if id != root and id != edited and before.items.row(id) is some(item) {
     climb_meets(before, after, edited, item.parent, one_less(steps))
     step_down(after, id, root)
   }
@@ -119,7 +112,6 @@ pub proof fn placing_keeps_tree(before: State, after: State, id: Str, avoided: S
     }
 
     step_down(after, id, root)
-    if avoided != id { step_down(after, id, avoided) }
     prove every other: Text, steps: Steps {
       if climbs(before, other, root, steps) { is_rooted(after, other) }
     } by {
@@ -169,10 +161,7 @@ pub spec fn is_live(state: State, id: Str) -> Bool {
   }
 }
 
-pub proof fn top_is_live(state: State) {
-  claim is_live(state, root)
-  prove every other: Text { is_outside(state, root, other) } by { top_is_outside(state, other) }
-}
+pub proof fn top_is_live(state: State) { claim is_live(state, root) }
 
 pub proof fn child_is_live(state: State, id: Str) {
   claim if state.items.row(id) is some(item)
@@ -232,9 +221,7 @@ pub proof fn ancestry_avoids(state: State, id: Str, entries: [Entry], other: Str
   claim is_outside(state, id_at(entries, from, root), other)
   decreases entries.size - from
 
-  if from == entries.size {
-    top_is_outside(state, other)
-  } else {
+  if from < entries.size {
     ancestry_avoids(state, id, entries, other, from + 1)
     step_down(state, entries[from].id, other)
   }
