@@ -1,9 +1,15 @@
 // Bringing a deletion back. `plan` decides where it goes, and `apply` does just what that says.
+// Both are private, so a route can only restore through `bring_back`.
+import codec
+import error
+import json { Json }
+import sha256
+import server/saved_state { Tx }
 import ./erase
 import ./names { Name }
 import ./shape { is_tree }
 import ./state { Item, MissingFolder, Stamp, State, root }
-import ./trash { Trashed }
+import ./trash { Contents, Trashed }
 import ./tree
 
 pub type Placement =
@@ -12,14 +18,70 @@ pub type Placement =
   | rebuilt_parent
   | top_folder  // since it would be nested too deep otherwise
 
+// Where a restore puts the item. `rebuilt_folders` names the last folders of `path`, which are new.
+pub data Outcome is Json {
+  item: Text,
+  path: Text,
+  placement: Placement,
+  rebuilt_folders: List<Text>,
+  is_renamed: Bool,
+}
+
+pub data Preview is Json { outcome: Outcome, contents: Contents, tag: Text }
+
+pub fn preview(state: State, deletion_id: Str) -> Preview {
+  trashed = trash.find(state, deletion_id)
+  planned = plan(state, trashed)
+  outcome = outcome_of(state, trashed, planned)
+  Preview { outcome, contents: trash.contents(state, trashed), tag: tag_of(outcome, planned) }
+}
+
+// With a preview's `tag`, the restore has that outcome or doesn't happen.
+pub fn bring_back(
+  edit state: State,
+  deletion_id: Str,
+  tag: Text?,
+  created: Stamp,
+  edit tx: Tx,
+) -> Outcome {
+  trashed = trash.find(state, deletion_id)
+  planned = plan(state, trashed)
+  outcome = outcome_of(state, trashed, planned)
+  if tag is some(previewed) and previewed != tag_of(outcome, planned) {
+    fail error.conflict("The outcome has changed since that preview.", code: "stale_preview")
+  }
+
+  new_ids = planned.rebuilt.map(_ => tx.new_id())
+  apply(edit state, trashed, planned, new_ids, created)
+  outcome
+}
+
+fn outcome_of(state: State, trashed: Trashed, plan: Plan) -> Outcome {
+  rebuilt_folders = plan.rebuilt.map(folder => "{folder.name}")
+  Outcome {
+    item: trashed.item_id,
+    path: tree.path(state, plan.folder, (rebuilt_folders + ["{plan.name}"]).join("/")),
+    placement: plan.placement,
+    rebuilt_folders,
+    is_renamed: plan.name != trashed.item.name,
+  }
+}
+
+// It covers the folder's id as well, since another folder may have taken the same path.
+fn tag_of(outcome: Outcome, plan: Plan) -> Text {
+  codec.hex(sha256.sha256("{plan.folder} {json.encode(outcome)}"))
+}
+
+// ## Planning
+
 // A folder that a restore makes, in place of one that's missing.
-pub data Rebuilt { name: Name, stands_in_for: MissingFolder }
+data Rebuilt { name: Name, stands_in_for: MissingFolder }
 
 // The `rebuilt` folders are made in `folder`, which is live, each inside the last. The item then
 // goes in the innermost, under `name`.
-pub data Plan { placement: Placement, folder: Text, rebuilt: List<Rebuilt> = [], name: Name }
+data Plan { placement: Placement, folder: Text, rebuilt: List<Rebuilt> = [], name: Name }
 
-pub fn plan(state: State, trashed: Trashed) -> Plan {
+fn plan(state: State, trashed: Trashed) -> Plan {
   claim shape.is_live(state, result.folder)
 
   // What a restore puts in an existing folder has a name that's free there.
@@ -118,8 +180,10 @@ fn free_name(state: State, folder: Str, item: Item) -> Name {
   name
 }
 
+// ## Carrying out a plan
+
 // `new_ids` has an id for each folder that the plan rebuilds.
-pub fn apply(edit state: State, trashed: Trashed, plan: Plan, new_ids: [Text], created: Stamp) {
+fn apply(edit state: State, trashed: Trashed, plan: Plan, new_ids: [Text], created: Stamp) {
   require new_ids.size == plan.rebuilt.size
   proved require identical(state.items.row(trashed.item_id), some(trashed.item))
   proved require not trashed.item.is_attached() and shape.is_live(state, plan.folder)

@@ -21,7 +21,13 @@ type Step =
 
 const made = Stamp { by: "ann", at: Moment.epoch() }
 
-type Offices { real: State = State {}, model: Model = Model {}, placements: List<Placement> = [] }
+// `ids` only makes ids, each greater than the last.
+type Offices {
+  ids: Tx,
+  real: State = State {},
+  model: Model = Model {},
+  placements: List<Placement> = [],
+}
 
 // Mostly picks a live item, but now and then any that there has ever been.
 fn pick(model: Model, choice: Int, wants_folder: Bool) -> Text {
@@ -36,9 +42,8 @@ fn succeeds_at(action: fn() fails error.Error) -> Bool {
   true
 }
 
-// `id` is greater than any before it.
-fn Offices.take_step(edit self, step: Step, id: Text) {
-  in_trash = @model.trash.size
+fn Offices.take_step(edit self, step: Step) {
+  (id, in_trash) = (@ids.new_id(), @model.trash.size)
   match step {
     :add(parent_choice, name_choice, is_folder) => {
       (parent, name) = (pick(@model, parent_choice, true), some_names[name_choice % 4])
@@ -61,7 +66,7 @@ fn Offices.take_step(edit self, step: Step, id: Text) {
       expect succeeds_at(() => { _ = trash.delete(edit @real, item, id, made) })
         == @model.delete(item, id)
     }
-    :restore(choice) => if in_trash > 0 { @restore(choice % in_trash, id) }
+    :restore(choice) => if in_trash > 0 { @restore(choice % in_trash) }
     :erase(choice) => if in_trash > 0 {
       erase.erase(edit @real, @model.trash.remove(choice % in_trash).0, made.at)
     }
@@ -73,13 +78,11 @@ fn Offices.take_step(edit self, step: Step, id: Text) {
   }
 }
 
-fn Offices.restore(edit self, position: Int, id: Str) {
-  trashed = trash.find(@real, @model.trash[position].0)
-  planned = plan(@real, trashed)
-  new_ids = List.filled_by(tree.max_depth, n => "{id}-{n.zero_pad(3)}")
-  apply(edit @real, trashed, planned, new_ids[..planned.rebuilt.size], made)
-  @model.restore(position, new_ids)
-  @placements.push(planned.placement)
+fn Offices.restore(edit self, position: Int) {
+  before = copy @real
+  outcome = bring_back(edit @real, @model.trash[position].0, none, made, edit @ids)
+  @model.restore(position, @real.items.all().keys().filter(id => not before.items.has(id)))
+  @placements.push(outcome.placement)
 }
 
 fn Offices.expect_agreement(self) {
@@ -94,10 +97,10 @@ fn Offices.expect_agreement(self) {
 
 // Returns where each restore went.
 fn run_history(steps: [Step]) -> List<Placement> {
-  var offices = Offices {}
-  for number, step in steps {
+  var offices = Offices { ids: saved_state.fake_tx("ann", made.at) }
+  for step in steps {
     before = copy offices.real
-    offices.take_step(step, number.zero_pad(6))
+    offices.take_step(step)
     offices.expect_agreement()
 
     role = if step is :erase(_) | :empty_through(_) { admin_role } else { 0 }

@@ -1,16 +1,12 @@
 // The routes for the trash, which the whole office shares.
-import codec
-import error
 import json { Json }
-import sha256
 import server/http { Request, Response, SignedIn, Staff }
 import server/verbs { Verbs }
 import ./erase
 import ./replies { Kind, PageWanted, kind_of }
-import ./restore { Placement, Plan }
-import ./state { State, database, stamp }
-import ./trash { Contents, Trashed }
-import ./tree
+import ./restore { Preview }
+import ./state { database, stamp }
+import ./trash { Trashed }
 
 pub fn add_routes(edit router: http.Router<Text>) {
   router.write("DELETE /items/:id", delete)
@@ -68,58 +64,16 @@ fn list(_: SignedIn<Text>, request: Request, wanted: PageWanted) -> Listing {
   })
 }
 
-// Where a restore puts the item. `rebuilt_folders` names the last folders of `path`, which are new.
-data Outcome is Json {
-  item: Text,
-  path: Text,
-  placement: Placement,
-  rebuilt_folders: List<Text>,
-  is_renamed: Bool,
-}
-
-fn outcome_of(state: State, trashed: Trashed, plan: Plan) -> Outcome {
-  rebuilt_folders = plan.rebuilt.map(folder => "{folder.name}")
-  Outcome {
-    item: trashed.item_id,
-    path: tree.path(state, plan.folder, (rebuilt_folders + ["{plan.name}"]).join("/")),
-    placement: plan.placement,
-    rebuilt_folders,
-    is_renamed: plan.name != trashed.item.name,
-  }
-}
-
-// It covers the folder's id as well, since another folder may have taken the same path.
-fn tag_of(outcome: Outcome, plan: Plan) -> Text {
-  codec.hex(sha256.sha256("{plan.folder} {json.encode(outcome)}"))
-}
-
-data Preview is Json { outcome: Outcome, contents: Contents, tag: Text }
-
 fn preview(_: SignedIn<Text>, request: Request, id: Str) -> Preview {
-  database.read(request, state => {
-    trashed = trash.find(state, id)
-    plan = restore.plan(state, trashed)
-    outcome = outcome_of(state, trashed, plan)
-    Preview { outcome, contents: trash.contents(state, trashed), tag: tag_of(outcome, plan) }
-  })
+  database.read(request, state => restore.preview(state, id))
 }
 
-// With a preview's tag, a restore has that outcome or doesn't happen.
 data Previewed { tag: Text? }
 Previewed is http.Query { null_is_none = false }
 
 fn bring_back(caller: SignedIn<Text>, request: Request, id: Str, previewed: Previewed) -> Response {
   database.write(request, caller, (state, tx) => {
-    trashed = trash.find(state, id)
-    plan = restore.plan(state, trashed)
-    outcome = outcome_of(state, trashed, plan)
-    if previewed.tag is some(tag) and tag != tag_of(outcome, plan) {
-      fail error.conflict("The outcome has changed since that preview.", code: "stale_preview")
-    }
-
-    new_ids = plan.rebuilt.map(_ => tx.new_id())
-    restore.apply(edit state, trashed, plan, new_ids, stamp(tx))
-    http.json_of(200, outcome)
+    http.json_of(200, restore.bring_back(edit state, id, previewed.tag, stamp(tx), edit tx))
   })
 }
 
