@@ -1,11 +1,13 @@
 // A slow, plain office to compare the real one with. It calls none of the real code. A deletion is
 // written on every item that it takes, and nothing is ever forgotten.
+import json { Json }
 
 pub data Node {
   id: Text,
   parent: Text,
   name: Text,
   is_folder: Bool,
+  size: Int = 0,
   taken_by: Text? = none,
   rebuilt_for: (Text, Text)? = none,  // a folder, and the deletion that had taken it
 }
@@ -27,8 +29,18 @@ fn Model.is_within(self, id: Str, outer: Str) -> Bool {
   id == outer or (id != "root" and @is_within(@nodes[@at(id)].parent, outer))
 }
 
+pub fn Model.path(self, id: Str) -> Text {
+  if id == "root" { return "" }
+
+  node = @nodes[@at(id)]
+  "{@path(node.parent)}/{node.name}"
+}
+
+// The only accent that the histories use is é, in both cases and typed in both ways.
+fn folded(name: Str) -> Text { name.lower_ascii().replace("É", "é").replace("e\u{301}", "é") }
+
 fn Model.holder(self, parent: Str, name: Str) -> Node? {
-  @live().first_where(node => node.parent == parent and node.name.equals_no_case_ascii(name))
+  @live().first_where(node => node.parent == parent and folded(node.name) == folded(name))
 }
 
 // These three return false if they're refused.
@@ -69,15 +81,51 @@ fn Model.place(edit self, id: Str, parent: Str, name: Str) {
   @nodes[at].name = name
 }
 
+// These two are the replies that README.md describes, and are compared with the real ones as JSON.
+
+pub data Counts is Json { files: Int, folders: Int, bytes: Int, earlier_deletions: Int }
+
+pub data Landing is Json {
+  item: Text,
+  path: Text,
+  placement: Text,
+  rebuilt_folders: List<Text>,
+  is_renamed: Bool,
+}
+
+pub fn Model.counts(self, position: Int) -> Counts {
+  taken = @nodes.filter(node => node.taken_by == @trash[position].0)
+  Counts {
+    files: taken.count(node => not node.is_folder),
+    folders: taken.count(node => node.is_folder),
+    bytes: taken.sum(node => node.size),
+    earlier_deletions: @trash.count(((_, id)) => {
+      taken.any(node => node.id == @nodes[@at(id)].parent)
+    }),
+  }
+}
+
 // Rebuilt folders take their ids from the front of `new_ids`.
-pub fn Model.restore(edit self, position: Int, take new_ids: List<Text>) {
+pub fn Model.restore(edit self, position: Int, take new_ids: List<Text>) -> Landing {
   (deletion, id) = @trash.remove(position)
-  node = @nodes[@at(id)]
+  (node, old_size) = (@nodes[@at(id)], @nodes.size)
   parent = @home_for(node.parent, edit new_ids)
-  @place(id, parent, @free_name(parent, node.name))
+  name = @free_name(parent, node)
+  @place(id, parent, name)
   for edit each_node in @nodes {
     if each_node.taken_by == deletion { each_node.taken_by = none }
   }
+
+  rebuilt_folders = @nodes[old_size..].map(rebuilt => rebuilt.name)
+  placement = if parent == node.parent {
+    "original_parent"
+  } else if rebuilt_folders.is_empty() {
+    "replacement"
+  } else {
+    "rebuilt_parent"
+  }
+
+  Landing { item: id, path: @path(id), placement, rebuilt_folders, is_renamed: name != node.name }
 }
 
 // The live folder for what used to be in `id`: itself, one that was rebuilt for it, one that has
@@ -93,14 +141,19 @@ fn Model.home_for(edit self, id: Str, edit new_ids: List<Text>) -> Text {
   parent = @home_for(folder.parent, edit new_ids)
   if @holder(parent, folder.name) is some(other) and other.is_folder { return other.id }
 
-  (new_id, name) = (new_ids.remove(0), @free_name(parent, folder.name))
+  (new_id, name) = (new_ids.remove(0), @free_name(parent, folder))
   @nodes.push(Node { id: new_id, parent, name, is_folder: true, rebuilt_for: missing })
   new_id
 }
 
-fn Model.free_name(self, parent: Str, name: Str) -> Text {
-  var candidates: List<Text> = [name, "{name} (restored)"]
-  for number in 2..=@nodes.size { candidates.push("{name} (restored {number})") }
+fn Model.free_name(self, parent: Str, node: Node) -> Text {
+  (stem, ending) = match node.name.cut_last('.') {
+    (before, some(after)) if before != "" and not node.is_folder => ("{before}", ".{after}")
+    else => ("{node.name}", "")
+  }
+
+  var candidates: List<Text> = [node.name, "{stem} (restored){ending}"]
+  for number in 2..=@nodes.size { candidates.push("{stem} (restored {number}){ending}") }
 
   candidates.first_where(each_name => @holder(parent, each_name) is none) else panic("one is free")
 }

@@ -3,11 +3,16 @@ import error
 import random
 import server/attachments { fake_file }
 import server/saved_state
-import ./model { Model, Node }
+import ./model { Landing, Model, Node }
 import ./state { Content, admin_role }
 
-// With so few names, they often clash.
-const some_names: List<Name> = ["a", "A", "b", "a (restored)"]
+// A history takes all its names from one of these lists, so that they often clash.
+const name_lists: List<List<Name>> = [
+  ["a", "A", "b", "a (restored)"],
+  ["a.txt", "A.TXT", "a (restored).txt", "a.txt (restored)"],
+  ["é.b.c", "É.b.c", "e\u{301}.b.c", "e.b.c"],
+  [".a", ".A", "a.", "a"],
+]
 
 // A number picks an item, a folder, a name or a deletion, by its remainder.
 type Step =
@@ -24,9 +29,10 @@ const made = Stamp { by: "ann", at: Moment.epoch() }
 // `ids` only makes ids, each greater than the last.
 type Offices {
   ids: Tx,
+  names: List<Name>,
   real: State = State {},
   model: Model = Model {},
-  placements: List<Placement> = [],
+  landings: List<Landing> = [],
 }
 
 // Mostly picks a live item, but now and then any that there has ever been.
@@ -46,18 +52,19 @@ fn Offices.take_step(edit self, step: Step) {
   (id, in_trash) = (@ids.new_id(), @model.trash.size)
   match step {
     :add(parent_choice, name_choice, is_folder) => {
-      (parent, name) = (pick(@model, parent_choice, true), some_names[name_choice % 4])
-      content: Content = if is_folder { :folder } else { :file(fake_file(id)) }
+      (parent, name) = (pick(@model, parent_choice, true), @names[name_choice % 4])
+      size = if is_folder { 0 } else { name_choice % 100 }
+      content: Content = if is_folder { :folder } else { :file(fake_file("x".repeat(size))) }
       expect succeeds_at(() => tree.add(edit @real, id, Item {
         parent,
         name,
         content,
         created: made,
-      })) == @model.add(Node { id, parent, name, is_folder })
+      })) == @model.add(Node { id, parent, name, is_folder, size })
     }
     :move(item_choice, parent_choice, name_choice) => {
       (item, parent) = (pick(@model, item_choice, false), pick(@model, parent_choice, true))
-      name = some_names[name_choice % 4]
+      name = @names[name_choice % 4]
       expect succeeds_at(() => tree.move(edit @real, item, parent, name))
         == @model.move(item, parent, name)
     }
@@ -79,10 +86,15 @@ fn Offices.take_step(edit self, step: Step) {
 }
 
 fn Offices.restore(edit self, position: Int) {
-  before = copy @real
-  outcome = bring_back(edit @real, @model.trash[position].0, none, made, edit @ids)
-  @model.restore(position, @real.items.all().keys().filter(id => not before.items.has(id)))
-  @placements.push(outcome.placement)
+  (before, deletion) = (copy @real, @model.trash[position].0)
+  previewed = preview(@real, deletion)
+  expect json.encode(previewed.contents) == json.encode(@model.counts(position))
+
+  outcome = bring_back(edit @real, deletion, previewed.tag, made, edit @ids)
+  landing =
+    @model.restore(position, @real.items.all().keys().filter(id => not before.items.has(id)))
+  expect outcome == previewed.outcome and json.encode(outcome) == json.encode(landing)
+  @landings.push(landing)
 }
 
 fn Offices.expect_agreement(self) {
@@ -95,28 +107,37 @@ fn Offices.expect_agreement(self) {
   expect in_trash.map(trashed => (trashed.deletion.id, trashed.item_id)).sorted() == @model.trash
 }
 
-// Returns where each restore went.
-fn run_history(steps: [Step]) -> List<Placement> {
-  var offices = Offices { ids: saved_state.fake_tx("ann", made.at) }
-  for step in steps {
-    before = copy offices.real
-    offices.take_step(step)
-    offices.expect_agreement()
+fn Offices.take_checked_step(edit self, step: Step) {
+  before = copy @real
+  @take_step(step)
+  @expect_agreement()
 
-    role = if step is :erase(_) | :empty_through(_) { admin_role } else { 0 }
-    var tx = saved_state.fake_tx("ann", made.at, role)
-    saved_state.run_rules(before, offices.real, edit tx)
-    expect tx.broken_rule is none
-  }
-
-  // Once the trash is emptied and swept, only what's live has a row.
-  erase.empty(edit offices.real, made.at)
-  while erase.sweep_step(edit offices.real) {}
-  expect offices.real.items.all().keys() == offices.model.live().map(node => node.id)
-  offices.placements
+  role = if step is :erase(_) | :empty_through(_) { admin_role } else { 0 }
+  var tx = saved_state.fake_tx("ann", made.at, role)
+  saved_state.run_rules(before, @real, edit tx)
+  expect tx.broken_rule is none
 }
 
-test "any steps agree with the model" (steps: List<Step>) { _ = run_history(steps) }
+// Returns where each restore went.
+fn run_history(names: [Name], steps: [Step]) -> List<Landing> {
+  var offices = Offices { ids: saved_state.fake_tx("ann", made.at), names }
+  for step in steps { offices.take_checked_step(step) }
+
+  // Once the trash is emptied and swept, only what's live has a row.
+  var emptied = copy offices.real
+  erase.empty(edit emptied, made.at)
+  while erase.sweep_step(edit emptied) {}
+  expect emptied.items.all().keys() == offices.model.live().map(node => node.id)
+
+  // If it isn't emptied, all of it can be restored, in any order.
+  while not offices.model.trash.is_empty() { offices.take_checked_step(:restore(7919)) }
+
+  offices.landings
+}
+
+test "any steps agree with the model" (steps: List<Step>, list: u8) {
+  _ = run_history(name_lists[list % 4], steps)
+}
 
 fn random_step(edit rng: random.Rng) -> Step {
   (a, b, c) = (rng.below(10_000), rng.below(10_000), rng.below(10_000))
@@ -133,13 +154,17 @@ fn random_step(edit rng: random.Rng) -> Step {
 
 test "long, busy histories agree with the model" {
   set_time_limit(120s)
-  var placements = List<Placement>(), rng = random.new(1)
-  for _ in 0..600 {
-    placements.append(run_history(List.filled_by(150, _ => random_step(edit rng))))
+  list = each(0..4)
+  var landings = List<Landing>(), rng = random.new(u64(list))
+  for _ in 0..150 {
+    landings.append(run_history(name_lists[list], List.filled_by(150, _ => random_step(edit rng))))
   }
 
   // The histories are only worth running if they often reach the hard cases.
-  for wanted in [Placement.original_parent, :replacement, :rebuilt_parent] {
-    expect placements.count(placement => placement == wanted) > 200
+  for wanted in ["original_parent", "replacement", "rebuilt_parent"] {
+    expect landings.count(landing => landing.placement == wanted) > 50
   }
+
+  expect landings.count(landing => landing.is_renamed) > 50
+  expect landings.count(landing => landing.rebuilt_folders.size > 1) > 20
 }
