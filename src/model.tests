@@ -43,12 +43,24 @@ fn Model.holder(self, parent: Str, name: Str) -> Node? {
   @live().first_where(node => node.parent == parent and folded(node.name) == folded(name))
 }
 
+fn Model.depth(self, id: Str) -> Int {
+  if id == "root" { 0 } else { 1 + @depth(@nodes[@at(id)].parent) }
+}
+
+// Whether the live item `id` is, or holds, a folder that's nested more than 100 deep.
+fn Model.is_too_deep(self, id: Str) -> Bool {
+  @nodes[@at(id)].is_folder
+    and (@depth(id) > 100 or @live().any(node => node.parent == id and @is_too_deep(node.id)))
+}
+
 // These three return false if they're refused.
 
 pub fn Model.add(edit self, node: Node) -> Bool {
   if not @is_live_folder(node.parent) or @holder(node.parent, node.name) is not none {
     return false
   }
+
+  if node.is_folder and @depth(node.parent) == 100 { return false }
 
   @nodes.push(node)
   true
@@ -59,20 +71,27 @@ pub fn Model.move(edit self, id: Str, parent: Str, name: Str) -> Bool {
     and @is_live_folder(parent)
     and not @is_within(parent, id)
     and (@holder(parent, name)?.id else id) == id
-  if is_allowed { @place(id, parent, name) }
+  if not is_allowed { return false }
 
-  is_allowed
+  var moved = copy self
+  moved.place(id, parent, name)
+  if moved.is_too_deep(id) { return false }
+
+  self = moved
+  true
 }
 
 pub fn Model.delete(edit self, id: Str, deletion: Str) -> Bool {
   if not @live().any(node => node.id == id) { return false }
 
-  for node in @live() {
-    if @is_within(node.id, id) { @nodes[@at(node.id)].taken_by = deletion }
-  }
-
+  @mark_taken(id, deletion)
   @trash.push((deletion, id))
   true
+}
+
+fn Model.mark_taken(edit self, id: Str, deletion: Str) {
+  @nodes[@at(id)].taken_by = deletion
+  for child in @live().filter(node => node.parent == id) { @mark_taken(child.id, deletion) }
 }
 
 fn Model.place(edit self, id: Str, parent: Str, name: Str) {
@@ -105,19 +124,22 @@ pub fn Model.counts(self, position: Int) -> Counts {
   }
 }
 
-// Rebuilt folders take their ids from the front of `new_ids`.
-pub fn Model.restore(edit self, position: Int, take new_ids: List<Text>) -> Landing {
+// Rebuilt folders get their ids from `new_id`, which is given the path that each will have.
+pub fn Model.restore(edit self, position: Int, new_id: fn(Str) -> Text) -> Landing {
   (deletion, id) = @trash.remove(position)
-  (node, old_size) = (@nodes[@at(id)], @nodes.size)
-  parent = @home_for(node.parent, edit new_ids)
-  name = @free_name(parent, node)
-  @place(id, parent, name)
-  for edit each_node in @nodes {
-    if each_node.taken_by == deletion { each_node.taken_by = none }
+  (node, untouched) = (@nodes[@at(id)], copy self)
+  parent = @home_for(node.parent, new_id)
+  var name = @bring_back(deletion, node, parent)
+  is_too_deep = @depth(parent) > 100 or @is_too_deep(id)
+  if is_too_deep {
+    self = copy untouched
+    name = @bring_back(deletion, node, "root")
   }
 
-  rebuilt_folders = @nodes[old_size..].map(rebuilt => rebuilt.name)
-  placement = if parent == node.parent {
+  rebuilt_folders = @nodes[untouched.nodes.size..].map(rebuilt => rebuilt.name)
+  placement = if is_too_deep {
+    "top_folder"
+  } else if parent == node.parent {
     "original_parent"
   } else if rebuilt_folders.is_empty() {
     "replacement"
@@ -128,9 +150,20 @@ pub fn Model.restore(edit self, position: Int, take new_ids: List<Text>) -> Land
   Landing { item: id, path: @path(id), placement, rebuilt_folders, is_renamed: name != node.name }
 }
 
+// Returns the name that `node` comes back under.
+fn Model.bring_back(edit self, deletion: Str, node: Node, parent: Str) -> Text {
+  name = @free_name(parent, node)
+  @place(node.id, parent, name)
+  for edit each_node in @nodes {
+    if each_node.taken_by == deletion { each_node.taken_by = none }
+  }
+
+  name
+}
+
 // The live folder for what used to be in `id`: itself, one that was rebuilt for it, one that has
 // its place and name, or else a new one.
-fn Model.home_for(edit self, id: Str, edit new_ids: List<Text>) -> Text {
+fn Model.home_for(edit self, id: Str, new_id: fn(Str) -> Text) -> Text {
   if id == "root" { return id }
 
   folder = @nodes[@at(id)]
@@ -138,12 +171,13 @@ fn Model.home_for(edit self, id: Str, edit new_ids: List<Text>) -> Text {
   missing: (Text, Text) = (id, deletion)
   if @live().last_where(node => node.rebuilt_for == missing) is some(rebuilt) { return rebuilt.id }
 
-  parent = @home_for(folder.parent, edit new_ids)
+  parent = @home_for(folder.parent, new_id)
   if @holder(parent, folder.name) is some(other) and other.is_folder { return other.id }
 
-  (new_id, name) = (new_ids.remove(0), @free_name(parent, folder))
-  @nodes.push(Node { id: new_id, parent, name, is_folder: true, rebuilt_for: missing })
-  new_id
+  name = @free_name(parent, folder)
+  rebuilt_id = new_id("{@path(parent)}/{name}")
+  @nodes.push(Node { id: rebuilt_id, parent, name, is_folder: true, rebuilt_for: missing })
+  rebuilt_id
 }
 
 fn Model.free_name(self, parent: Str, node: Node) -> Text {

@@ -18,6 +18,7 @@ const name_lists: List<List<Name>> = [
 type Step =
   | add(parent: Size, name: Size, is_folder: Bool)
   | move(item: Size, parent: Size, name: Size)
+  | sink(deletion: Size)  // moves the folder that a deletion came from to the end of the trunk
   | delete(item: Size)
   | restore(deletion: Size)
   | erase(deletion: Size)
@@ -26,21 +27,38 @@ type Step =
 
 const made = Stamp { by: "ann", at: Moment.epoch() }
 
-// `ids` only makes ids, each greater than the last.
+// `ids` only makes ids, each greater than the last. The first `trunk` items are folders, each
+// inside the last. A history leaves them as they are, but puts things in the deepest.
 type Offices {
   ids: Tx,
   names: List<Name>,
+  trunk: Int,
   real: State = State {},
   model: Model = Model {},
   landings: List<Landing> = [],
 }
 
 // Mostly picks a live item, but now and then any that there has ever been.
-fn pick(model: Model, choice: Int, wants_folder: Bool) -> Text {
-  likely = model.live().filter(node => node.is_folder or not wants_folder)
-  ids: List<Text> =
-    (if choice % 7 == 6 { model.nodes } else { likely }).map(node => node.id) + [root]
+fn Offices.pick(self, choice: Int, wants_folder: Bool) -> Text {
+  nodes = @model.nodes[@trunk..]
+  likely = nodes.filter(node => node.taken_by is none and (node.is_folder or not wants_folder))
+  var ids: List<Text> = (if choice % 7 == 6 { nodes } else { likely }).map(node => node.id) + [root]
+  if wants_folder and @trunk > 0 { ids.push(@model.nodes[@trunk - 1].id) }
+
   ids[choice / 7 % ids.size]
+}
+
+fn new_offices(names: [Name], trunk: Int) -> Offices {
+  var offices = Offices { ids: saved_state.fake_tx("ann", made.at), names, trunk }
+  var parent: Text = root
+  for _ in 0..trunk {
+    id = offices.ids.new_id()
+    tree.add(edit offices.real, id, Item { parent, name: "d", content: :folder, created: made })
+    expect offices.model.add(Node { id, parent, name: "d", is_folder: true })
+    parent = id
+  }
+
+  offices
 }
 
 fn succeeds_at(action: fn() fails error.Error) -> Bool {
@@ -52,7 +70,7 @@ fn Offices.take_step(edit self, step: Step) {
   (id, in_trash) = (@ids.new_id(), @model.trash.size)
   match step {
     :add(parent_choice, name_choice, is_folder) => {
-      (parent, name) = (pick(@model, parent_choice, true), @names[name_choice % 4])
+      (parent, name) = (@pick(parent_choice, true), @names[name_choice % 4])
       size = if is_folder { 0 } else { name_choice % 100 }
       content: Content = if is_folder { :folder } else { :file(fake_file("x".repeat(size))) }
       expect succeeds_at(() => tree.add(edit @real, id, Item {
@@ -63,13 +81,14 @@ fn Offices.take_step(edit self, step: Step) {
       })) == @model.add(Node { id, parent, name, is_folder, size })
     }
     :move(item_choice, parent_choice, name_choice) => {
-      (item, parent) = (pick(@model, item_choice, false), pick(@model, parent_choice, true))
-      name = @names[name_choice % 4]
-      expect succeeds_at(() => tree.move(edit @real, item, parent, name))
-        == @model.move(item, parent, name)
+      @move(@pick(item_choice, false), @pick(parent_choice, true), name_choice)
+    }
+    :sink(choice) => if in_trash > 0 and @trunk > 0 {
+      folder = trash.find(@real, @model.trash[choice % in_trash].0).item.parent
+      @move(folder, @model.nodes[@trunk - 1].id, choice)
     }
     :delete(choice) => {
-      item = pick(@model, choice, false)
+      item = @pick(choice, false)
       expect succeeds_at(() => { _ = trash.delete(edit @real, item, id, made) })
         == @model.delete(item, id)
     }
@@ -85,23 +104,32 @@ fn Offices.take_step(edit self, step: Step) {
   }
 }
 
+fn Offices.move(edit self, item: Text, parent: Text, name_choice: Int) {
+  name = @names[name_choice % 4]
+  expect succeeds_at(() => tree.move(edit @real, item, parent, name))
+    == @model.move(item, parent, name)
+}
+
 fn Offices.restore(edit self, position: Int) {
   (before, deletion) = (copy @real, @model.trash[position].0)
   previewed = preview(@real, deletion)
   expect json.encode(previewed.contents) == json.encode(@model.counts(position))
 
   outcome = bring_back(edit @real, deletion, previewed.tag, made, edit @ids)
-  landing =
-    @model.restore(position, @real.items.all().keys().filter(id => not before.items.has(id)))
+  added = @real.items.all().to_list().filter(((id, _)) => not before.items.has(id))
+  landing = @model.restore(position, path => {
+    added.first_where(((_, item)) => tree.path(@real, item.parent, item.name) == path)?.0 else path
+  })
+
   expect outcome == previewed.outcome and json.encode(outcome) == json.encode(landing)
   @landings.push(landing)
 }
 
 fn Offices.expect_agreement(self) {
-  rows = @real.items.all().to_list()
+  rows = @real.items.all().to_list()[@trunk..]
   live = rows.filter(((id, _)) => tree.is_live(@real, id))
   expect live.map(((id, item)) => "{id} {item.parent} {item.name} {item.is_folder()}")
-    == @model.live().map(node => "{node.id} {node.parent} {node.name} {node.is_folder}")
+    == @model.live()[@trunk..].map(node => "{node.id} {node.parent} {node.name} {node.is_folder}")
 
   in_trash = rows.filter_map(((id, item)) => trash.trashed(@real, id, item))
   expect in_trash.map(trashed => (trashed.deletion.id, trashed.item_id)).sorted() == @model.trash
@@ -119,8 +147,8 @@ fn Offices.take_checked_step(edit self, step: Step) {
 }
 
 // Returns where each restore went.
-fn run_history(names: [Name], steps: [Step]) -> List<Landing> {
-  var offices = Offices { ids: saved_state.fake_tx("ann", made.at), names }
+fn run_history(names: [Name], steps: [Step], trunk: Int = 0) -> List<Landing> {
+  var offices = new_offices(names, trunk)
   for step in steps { offices.take_checked_step(step) }
 
   // Once the trash is emptied and swept, only what's live has a row.
@@ -167,4 +195,22 @@ test "long, busy histories agree with the model" {
 
   expect landings.count(landing => landing.is_renamed) > 50
   expect landings.count(landing => landing.rebuilt_folders.size > 1) > 20
+}
+
+test "histories at the limit on depth agree with the model" {
+  set_time_limit(120s)
+  var landings = List<Landing>(), rng = random.new(1)
+  for number in 0..60 {
+    steps = List.filled_by(150, at => {
+      if at % 4 == 3 { Step.sink(rng.below(10_000)) } else { random_step(edit rng) }
+    })
+
+    landings.append(run_history(name_lists[number % 4], steps, trunk: 97 + number % 3))
+  }
+
+  expect landings.count(landing => landing.placement == "top_folder") > 20
+
+  // A rarer case is folders that are rebuilt at the limit, and only just fit.
+  deepest = landings.filter(landing => landing.path.count("/") >= 100)
+  expect deepest.any(landing => landing.placement == "rebuilt_parent")
 }
