@@ -1,12 +1,14 @@
 // These tests run the real server on a simulated network, disk and clock.
 import json
+import random
 import tasks
 import server/access_test { Customer }
 import server/request_search
 import server/scenarios {
   Reply, TestClient, anonymous, as_user, count_files_containing, day, kill, start, stored_rows,
-  wait,
+  wait, move_clock,
 }
+import ./model { Model, Node }
 
 fn with_server(scene: fn()) {
   scenarios.run(main, settings: ["ADMIN_NAME=boss", "ADMIN_PASSWORD=boss password"], scene)
@@ -140,6 +142,23 @@ test "a member replaces the password that they were given" with scenarios {
     expect member("ann").put("/me/password", change).status() == 200
     expect try_log_in("ann", "ann password").status() == 401
     expect try_log_in("ann", "only ann knows").status() == 200
+  })
+}
+
+test "an upload is refused if its member is removed while it arrives" with scenarios {
+  with_server(() => {
+    (boss, ann) = (log_in("boss"), member("ann"))
+    ann_id = boss.get("/members").text_at("members.1.id")
+    statuses = tasks.map_index(2, i => {
+      if i == 0 {
+        return try_upload(ann.with_slow_body(10s), "root", "a", "slow text").status()
+      }
+
+      wait(5s)
+      boss.delete("/members/{ann_id}").status()
+    })
+
+    expect statuses == [401, 204] and names_in(boss, "root") == []
   })
 }
 
@@ -538,6 +557,21 @@ test "a restore with a preview's tag is refused once the outcome has changed" wi
   })
 }
 
+test "a preview's tag is stale if another folder has taken the previewed path" with scenarios {
+  with_server(() => {
+    ann = member("ann")
+    office = office_with_two_deletions(ann)
+    _ = trash(ann, office.reports)
+    first = folder(ann, office.work, "Reports")
+    preview = ann.get("/trash/{office.a}/preview")
+    _ = (rename(ann, first, "Other"), folder(ann, office.work, "Reports"))
+
+    expect ann.get("/trash/{office.a}/preview").json_at("outcome") == preview.json_at("outcome")
+    stale = ann.post("/trash/{office.a}/restore?tag={preview.text_at("tag")}", "")
+    expect_refusal(stale, 409, "stale_preview")
+  })
+}
+
 // ## Erasing
 
 test "only an administrator erases a deletion, and it can't be restored afterward" with scenarios {
@@ -614,6 +648,116 @@ test "the trash can be emptied up to a deletion, sparing later ones" with scenar
     expect boss.get("/trash/{tuesday}/preview").int_at("contents.earlier_deletions") == 0
     wait(1h)
     expect restore(boss, tuesday) == "/Work" and names_in(boss, office.reports) == ["kept.txt"]
+  })
+}
+
+test "a deletion outlasts an earlier emptying, even if the clock was set back" with scenarios {
+  with_server(() => {
+    boss = log_in("boss")
+    file = upload(boss, "root", "kept.txt")
+    wait(2h)
+    _ = trash(boss, upload(boss, "root", "scrap.txt"))
+    expect boss.delete("/trash").status() == 204
+
+    kill()
+    move_clock(0s - 1h)
+    start([])
+    deletion = trash(boss, file)
+    wait(3h)
+    expect restore(boss, deletion) == "/kept.txt"
+  })
+}
+
+// ## The routes against the model
+// restore.tests runs far more histories, but without the routes or the store.
+
+// The ids of all that can be reached by listing `parent`, by path.
+fn listed_ids(client: TestClient, parent: Str) -> Map<Text, Text> {
+  listing = client.get("/folders/{parent}/items?limit=200")
+  var ids = Map<Text, Text>()
+  for at, id in column(listing, "items", "id") {
+    ids[listing.text_at("items.{at}.path")] = id
+    if listing.text_at("items.{at}.kind") == "folder" {
+      for path, inner in listed_ids(client, id) { ids[path] = inner }
+    }
+  }
+
+  ids
+}
+
+// Returns the restore's placement.
+fn restore_in_both(client: TestClient, edit office: Model, position: Int) -> Text {
+  deletion = office.trash[position].0
+  preview = client.get("/trash/{deletion}/preview")
+  expect preview.json_at("contents") == json.encode(office.counts(position))
+
+  reply = client.post("/trash/{deletion}/restore?tag={preview.text_at("tag")}", "")
+  ids = listed_ids(client, "root")
+  landing = office.restore(position, path => ids.get(path) else path)
+  expect reply.body == json.encode(landing) and reply.body == preview.json_at("outcome")
+  landing.placement
+}
+
+// Makes one request that adds, moves or trashes an item.
+fn edit_in_both(client: TestClient, edit office: Model, edit rng: random.Rng) {
+  live = office.live()
+  folders: List<Text> = live.filter(node => node.is_folder).map(node => node.id) + ["root"]
+  parent = folders[rng.below(folders.size)]
+  name = ["é.txt", "E\u{301}.txt", "b"][rng.below(3)]
+  kind = rng.below(10)
+  if kind < 6 or live.is_empty() {
+    (is_folder, size) = if kind < 4 { (true, 0) } else { (false, rng.below(9)) }
+    reply = if is_folder {
+      try_folder(client, parent, name)
+    } else {
+      try_upload(client, parent, name, "x".repeat(size))
+    }
+
+    id = if reply.status() == 201 { reply.text_at("id") } else { "" }
+    expect reply.status()
+      == if office.add(Node { id, parent, name, is_folder, size }) { 201 } else { 409 }
+    return
+  }
+
+  item = live[rng.below(live.size)].id
+  if kind == 6 {
+    place = json.object().put("parent", parent).put("name", name).finish()
+    expect client.patch("/items/{item}", place).status()
+      == if office.move(item, parent, name) { 200 } else { 409 }
+  } else {
+    expect office.delete(item, trash(client, item))
+  }
+}
+
+test "the routes agree with the model, through sweeps and crashes" with scenarios {
+  set_time_limit(120s)
+  with_server(() => {
+    (boss, ann) = (log_in("boss"), member("ann"))
+    var office = Model {}, placements = Set<Text>(), rng = random.new(each(1, 2, 3))
+    for _ in 0..150 {
+      position = rng.below(max(office.trash.size, 1))
+      match rng.below(if office.trash.is_empty() { 80 } else { 100 }) {
+        0..=76 => edit_in_both(ann, edit office, edit rng)
+        77 | 78 => wait(1m)
+        79 => {
+          kill()
+          start([])
+        }
+        80..=96 => placements.add(restore_in_both(ann, edit office, position))
+        97 | 98 => expect boss.delete("/trash/{office.trash.remove(position).0}").status() == 204
+        else => {
+          expect boss.delete("/trash?through={office.trash[position].0}").status() == 204
+          office.trash.remove_range(0, position + 1)
+        }
+      }
+
+      expect listed_ids(ann, "root")
+        == Map.of(office.live(), node => (office.path(node.id), node.id))
+      expect column(ann.get("/trash?limit=200"), "deletions", "id")
+        == office.trash.map(((id, _)) => id).reversed()
+    }
+
+    expect placements.has("original_parent") and placements.has("rebuilt_parent")
   })
 }
 

@@ -37,7 +37,9 @@ pub fn Model.path(self, id: Str) -> Text {
 }
 
 // The only accent that the histories use is é, in both cases and typed in both ways.
-fn folded(name: Str) -> Text { name.lower_ascii().replace("É", "é").replace("e\u{301}", "é") }
+fn folded(name: Str) -> Text {
+  name.lower_ascii().replace("É", "é").replace("e\u{301}", "é")
+}
 
 fn Model.holder(self, parent: Str, name: Str) -> Node? {
   @live().first_where(node => node.parent == parent and folded(node.name) == folded(name))
