@@ -44,6 +44,16 @@ pub fn bring_back(
   created: Stamp,
   edit tx: Tx,
 ) -> Outcome {
+  claim if is_tree(old state) { is_tree(state) }
+  claim if is_tree(old state) and (old state).has_unique_names() { state.has_unique_names() }
+
+  // No file's contents change.
+  claim every id: Text {
+    if (old state).items.row(id) is some(was) and state.items.row(id) is some(now) {
+      now.content == was.content
+    }
+  }
+
   trashed = trash.find(state, deletion_id)
   planned = plan(state, trashed)
   outcome = outcome_of(state, trashed, planned)
@@ -81,14 +91,16 @@ data Rebuilt { name: Name, stands_in_for: MissingFolder }
 // goes in the innermost, under `name`.
 data Plan { placement: Placement, folder: Text, rebuilt: List<Rebuilt> = [], name: Name }
 
+// The name of what's put `level` folders below `folder`: a rebuilt folder, or after those the item.
+spec fn Plan.name_at(self, level: Int) -> Name {
+  if 0 <= level < @rebuilt.size { @rebuilt[level].name } else { @name }
+}
+
 fn plan(state: State, trashed: Trashed) -> Plan {
   claim shape.is_live(state, result.folder)
 
   // What a restore puts in an existing folder has a name that's free there.
-  claim state.is_free(
-    result.folder,
-    if result.rebuilt.is_empty() { result.name } else { result.rebuilt[0].name },
-  )
+  claim state.is_free(result.folder, result.name_at(0))
 
   Trashed { item_id, item, .. } = trashed
   route = follow_replacements(state, follow_stand_in(state, original_route(state, item.parent)))
@@ -187,7 +199,9 @@ fn apply(edit state: State, trashed: Trashed, plan: Plan, new_ids: [Text], creat
   require new_ids.size == plan.rebuilt.size
   proved require identical(state.items.row(trashed.item_id), some(trashed.item))
   proved require not trashed.item.is_attached() and shape.is_live(state, plan.folder)
+  proved require state.is_free(plan.folder, plan.name_at(0))
   claim if is_tree(old state) { is_tree(state) }
+  claim if is_tree(old state) and (old state).has_unique_names() { state.has_unique_names() }
 
   // The item itself comes back, with the contents that it had.
   claim state.items.row(trashed.item_id) is some(item)
@@ -221,13 +235,18 @@ fn apply(edit state: State, trashed: Trashed, plan: Plan, new_ids: [Text], creat
 
 // Makes the plan's folders, and returns the one that the item goes in.
 fn rebuild(edit state: State, plan: Plan, new_ids: [Text], created: Stamp) -> Text {
-  proved require shape.is_live(state, plan.folder)
+  require every id in new_ids { id != root }
+  proved require shape.is_live(state, plan.folder), state.is_free(plan.folder, plan.name_at(0))
   claim only_adds_folders(old state, state)
   claim shape.is_live(state, result)
-  claim if is_tree(old state) { is_tree(state) }
+  claim if is_tree(old state) { is_tree(state) and state.is_free(result, plan.name) }
+  claim if is_tree(old state) and (old state).has_unique_names() { state.has_unique_names() }
 
   var parent = plan.folder
   for at, rebuilt in plan.rebuilt {
+    invariant if is_tree(old state) { is_tree(state) and state.is_free(parent, plan.name_at(at)) }
+    invariant if is_tree(old state) and (old state).has_unique_names() { state.has_unique_names() }
+
     spec before = state
     Rebuilt { name, stands_in_for } = rebuilt
     state.items.insert(new_ids[at], Item { parent, name, content: :folder, created, stands_in_for })

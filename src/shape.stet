@@ -26,14 +26,23 @@ pub spec fn is_outside(state: State, id: Str, other: Str) -> Bool {
 // A climb ends at the top folder, so avoiding that rules nothing out.
 pub spec fn is_rooted(state: State, id: Str) -> Bool { is_outside(state, id, root) }
 
-// Going up from any item, even one in the trash, leads to the top folder. So there's no loop.
+// Going up from any item, even one in the trash, leads to the top folder, which has no row. So
+// there's no loop.
 pub spec fn is_tree(state: State) -> Bool {
-  every id: Text {
+  state.items.row(root) is none and every id: Text {
     if state.items.row(id) is not none { is_rooted(state, id) }
   }
 }
 
 pub proof fn new_state_is_tree() { claim is_tree(State {}) }
+
+pub spec fn is_childless(state: State, id: Str) -> Bool {
+  every other: Text { state.items.row(other)?.parent != id }
+}
+
+pub proof fn unused_id_is_childless(state: State, id: Str) {
+  claim if is_tree(state) and id != root and state.items.row(id) is none { is_childless(state, id) }
+}
 
 // ## Climbing
 
@@ -99,7 +108,7 @@ proof fn climb_meets(before: State, after: State, edited: Str, id: Str, steps: S
 pub proof fn placing_keeps_tree(before: State, after: State, id: Str, avoided: Str) {
   require moves_only(before, after, id), avoided == id or before.items.row(id) is none
   require after.items.row(id) is some(item) and is_outside(before, item.parent, avoided)
-  claim if is_tree(before) { is_tree(after) }
+  claim if is_tree(before) and id != root { is_tree(after) }
   claim if avoided != id { is_outside(after, id, avoided) }
 
   if after.items.row(id) is some(item) {
@@ -182,7 +191,7 @@ pub proof fn child_is_live(state: State, id: Str) {
 }
 
 pub proof fn adding_keeps_tree(before: State, after: State, id: Str) {
-  require moves_only(before, after, id), before.items.row(id) is none
+  require moves_only(before, after, id), before.items.row(id) is none, id != root
   require every other: Text {
     if other != id { identical(after.items.row(other), before.items.row(other)) }
   }
@@ -191,8 +200,9 @@ pub proof fn adding_keeps_tree(before: State, after: State, id: Str) {
     and item.status is :attached
     and is_live(before, item.parent)
   claim is_live(after, id)
-  claim if is_tree(before) { is_tree(after) }
+  claim if is_tree(before) { is_tree(after) and is_childless(after, id) }
 
+  unused_id_is_childless(before, id)
   placing_keeps_tree(before, after, id, id)
   prove every other: Text {
     if after.items.row(other)?.status is not some(:attached) { is_outside(after, id, other) }

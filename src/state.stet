@@ -119,6 +119,31 @@ pub spec fn State.is_free(self, folder: Str, name: Str) -> Bool {
   }
 }
 
+// No folder holds two items whose names clash. That includes a folder in the trash, so that it can
+// be restored as it is.
+pub spec fn State.has_unique_names(self) -> Bool {
+  every a: Text, b: Text {
+    if a != b
+        and @items.row(a) is some(first)
+        and @items.row(b) is some(second)
+        and first.status is :attached
+        and second.status is :attached
+        and first.parent == second.parent {
+      are_distinct(first.name, second.name)
+    }
+  }
+}
+
+// A call of `key` that panics has no answer to compare. The index makes the same call, so such a
+// name couldn't be saved.
+spec fn are_distinct(first: Name, second: Name) -> Bool {
+  if names.key(first) returns first_key {
+    if names.key(second) returns second_key { first_key != second_key }
+  }
+}
+
+pub proof fn new_state_has_unique_names() { claim State {}.has_unique_names() }
+
 pub const database = saved_state.Database<State>.new()
 
 // Each member's quota. Their files count until they're erased from the trash.
@@ -151,6 +176,11 @@ pub State is saved_state.Stored {
     tx.guard_rule("no folder is inside itself", has_no_loop)
     if not tx.skips_proof {
       proved require if shape.is_tree(before) { shape.is_tree(after) }
+
+      // As the server runs, it's the index `place` that checks this.
+      proved require if shape.is_tree(before) and before.has_unique_names() {
+        after.has_unique_names()
+      }
     }
 
     keeps_content = items.all_changes(before.items, (_, was, now) => {

@@ -19,7 +19,20 @@ fn broken_rule(make_edit: fn(edit State), role: Int = 0) -> Text {
   var after = copy before, tx = saved_state.fake_tx("ann", Moment.epoch(), role)
   make_edit(edit after)
   saved_state.run_rules(before, after, edit tx)
-  tx.broken_rule.map(broken => "{broken}") else ""
+  if tx.broken_rule is some(broken) { return "{broken}" }
+
+  if has_repeated_key(after) { "a key is unique" } else { "" }
+}
+
+// The store keeps this rule itself, for each key that `add_keys` calls unique.
+fn has_repeated_key(state: State) -> Bool {
+  var earlier = State {}
+  for (id, item) in state.items.all().to_list() {
+    if earlier.items.has_conflict(id, item) { return true }
+    earlier.items.put(id, item)
+  }
+
+  false
 }
 
 fn put(edit state: State, id: Name, parent: Str, content: Content, status: Status = :attached) {
@@ -39,6 +52,34 @@ test "no folder is inside itself" {
   expect broken_rule(state => put(edit state, "inner", root, :folder)) == ""
   expect broken_rule(state => put(edit state, "outer", each("outer", "inner"), :folder))
     == "no folder is inside itself"
+}
+
+fn put_named(edit state: State, id: Str, parent: Str, name: Name) {
+  state.items.put(id, Item { parent, name, content: :folder, created: made })
+}
+
+test "no folder holds two live items with one name" {
+  rule = "a key is unique"
+  expect broken_rule(state => put_named(edit state, "new", "inner", each("file", "FILE"))) == rule
+  expect broken_rule(state => put_named(edit state, "inner", root, "outer")) == rule
+  expect broken_rule(state => put_named(edit state, "binned", root, "outer")) == rule
+
+  // A name is free in another folder, and if what has it is in the trash.
+  expect broken_rule(state => put_named(edit state, "new", "outer", "file")) == ""
+  expect broken_rule(state => put_named(edit state, "new", root, each("binned", "doomed"))) == ""
+}
+
+test "a name is the same however its accent was typed" {
+  (name, rule) = each(("CAFE\u{301}", "a key is unique"), ("Cafe", ""))
+  expect broken_rule(state => {
+    put_named(edit state, "first", root, "Café")
+    put_named(edit state, "second", root, name)
+  }) == rule
+}
+
+test "two deletions can't share an id" {
+  expect broken_rule(state => put(edit state, "outer", root, :folder, trashed("d1")))
+    == "a key is unique"
 }
 
 test "nothing is overwritten" {

@@ -103,6 +103,7 @@ pub fn check_vacant(state: State, folder: Str, name: Name) {
 }
 
 pub fn add(edit state: State, id: Str, item: Item) {
+  require id != root
   claim if is_tree(old state) { is_tree(state) }
 
   check_vacant(state, item.parent, item.name)
