@@ -6,6 +6,7 @@ import json { Json }
 import sha256
 import server/saved_state { Tx }
 import ./erase
+import ./fate { goes_with, is_deletion, is_live }
 import ./names { Name }
 import ./shape { is_tree }
 import ./state { Item, MissingFolder, Stamp, State, root }
@@ -97,11 +98,12 @@ spec fn Plan.name_at(self, level: Int) -> Name {
 }
 
 fn plan(state: State, trashed: Trashed) -> Plan {
-  claim shape.is_live(state, result.folder)
+  claim is_live(state, result.folder)
 
   // What a restore puts in an existing folder has a name that's free there.
   claim state.is_free(result.folder, result.name_at(0))
 
+  proof fate.step(state, root, root)
   Trashed { item_id, item, .. } = trashed
   route = follow_replacements(state, follow_stand_in(state, original_route(state, item.parent)))
   depth = tree.depth(state, route.folder) + route.missing.size + tree.height(state, item_id)
@@ -126,15 +128,15 @@ data Route { folder: Text, missing: List<Gap> }
 data Gap { key: MissingFolder, item: Item }
 
 fn original_route(state: State, parent: Str) -> Route {
-  claim shape.is_live(state, result.folder)
+  claim is_live(state, result.folder)
 
-  proof shape.top_is_live(state)
+  proof fate.step(state, root, root)
   entries = tree.ancestry(state, parent)
   var route = Route { folder: root, missing: [] }, taken_by: Text? = none
   for at, entry in reverse entries {
     invariant if taken_by is none { route.folder == shape.id_at(entries, at, root) }
 
-    proof shape.child_is_live(state, entry.id)
+    proof fate.step(state, entry.id, root)
     taken_by = entry.item.deletion_id() else taken_by
     if taken_by is some(deletion) {
       route.missing.push(Gap { key: MissingFolder { id: entry.id, deletion }, item: entry.item })
@@ -149,7 +151,7 @@ fn original_route(state: State, parent: Str) -> Route {
 // If an earlier restore has rebuilt one of the missing folders, the route starts from the innermost
 // of those, wherever it is now. So things that were in one folder come back to one folder.
 fn follow_stand_in(state: State, route: Route) -> Route {
-  claim if shape.is_live(state, route.folder) { shape.is_live(state, result.folder) }
+  claim if is_live(state, route.folder) { is_live(state, result.folder) }
 
   for at, gap in reverse route.missing {
     stand_ins = state.items.all_with_key(it => it.stands_in_for, gap.key).keys()
@@ -163,12 +165,12 @@ fn follow_stand_in(state: State, route: Route) -> Route {
 
 // A live folder that has a missing one's place and name is used in its stead.
 fn follow_replacements(state: State, route: Route) -> Route {
-  claim if shape.is_live(state, route.folder) { shape.is_live(state, result.folder) }
+  claim if is_live(state, route.folder) { is_live(state, result.folder) }
 
   var folder = route.folder
   for at, gap in route.missing {
     if tree.child_named(state, folder, gap.item.name) is some((id, item)) and item.is_folder() {
-      proof shape.child_is_live(state, id)
+      proof fate.step(state, id, root)
       folder = id
     } else {
       return Route { folder, missing: route.missing[at..] }
@@ -198,68 +200,147 @@ fn free_name(state: State, folder: Str, item: Item) -> Name {
 fn apply(edit state: State, trashed: Trashed, plan: Plan, new_ids: [Text], created: Stamp) {
   require new_ids.size == plan.rebuilt.size
   proved require identical(state.items.row(trashed.item_id), some(trashed.item))
-  proved require not trashed.item.is_attached() and shape.is_live(state, plan.folder)
+  proved require not trashed.item.is_attached() and is_live(state, plan.folder)
   proved require state.is_free(plan.folder, plan.name_at(0))
   claim if is_tree(old state) { is_tree(state) }
   claim if is_tree(old state) and (old state).has_unique_names() { state.has_unique_names() }
 
-  // The item itself comes back, with the contents that it had.
-  claim state.items.row(trashed.item_id) is some(item)
-    and item.is_attached()
-    and item.name == plan.name
-    and item.content == trashed.item.content
+  // The item goes where the plan says, and is otherwise as it was.
+  claim has_folders(state, plan, new_ids, new_ids.size)
+  claim identical(
+    state.items.row(trashed.item_id),
+    some(Item {
+      ..trashed.item,
+      parent: plan.folder_at(new_ids, new_ids.size),
+      name: plan.name,
+      status: :attached,
+    }),
+  )
 
-  // Whatever is live, is inside the item or is in another deletion stays just as it was.
-  claim every id: Text {
-    if id != trashed.item_id
-        and (old state).items.row(id) is some(item)
-        and item.status is not :erased(_) {
-      identical(state.items.row(id), some(item))
-    }
-  }
-
-  // All that it adds is folders.
-  claim every id: Text {
-    if (old state).items.row(id) is none and state.items.row(id) is some(item) { item.is_folder() }
-  }
-
-  claim state.emptied_through == old state.emptied_through
+  claim changes_only(old state, state, trashed.item_id)
+  claim if is_tree(old state) { revives_exactly(old state, state, trashed.item_id) }
+  claim if is_tree(old state) { spares_other_deletions(old state, state, trashed.item_id) }
 
   Trashed { item_id, item, .. } = trashed
   parent = rebuild(edit state, plan, new_ids, created)
-  spec before = state
+  spec rebuilt = state
   state.items.put(item_id, Item { ..item, parent, name: plan.name, status: :attached })
-  proof shape.placing_keeps_tree(before, state, item_id, item_id)
+  prove if is_tree(old state) { is_tree(state) } by {
+    fate.live_is_outside(rebuilt, plan.folder_at(new_ids, new_ids.size), item_id)
+    shape.placing_keeps_tree(rebuilt, state, item_id, item_id)
+  }
+
   erase.forget_unneeded(edit state, item.parent)
+  prove fate.rehangs_only(rebuilt, state, item_id)
+  prove if is_tree(old state) { revives_exactly(old state, state, item_id) } by {
+    fate.attaching_revives(rebuilt, state, item_id)
+  }
+
+  prove every other: Text, id: Text {
+    if is_tree(old state)
+        and other != item_id
+        and is_deletion(old state, other)
+        and goes_with(old state, id, other) {
+      goes_with(state, id, other) and not is_live(state, id)
+    }
+  } by {
+    fate.step(old state, id, other)
+    fate.attaching_spares(rebuilt, state, item_id, other, id)
+  }
 }
 
 // Makes the plan's folders, and returns the one that the item goes in.
 fn rebuild(edit state: State, plan: Plan, new_ids: [Text], created: Stamp) -> Text {
+  require new_ids.size == plan.rebuilt.size
   require every id in new_ids { id != root }
-  proved require shape.is_live(state, plan.folder), state.is_free(plan.folder, plan.name_at(0))
+  proved require is_live(state, plan.folder), state.is_free(plan.folder, plan.name_at(0))
   claim only_adds_folders(old state, state)
-  claim shape.is_live(state, result)
-  claim if is_tree(old state) { is_tree(state) and state.is_free(result, plan.name) }
+  claim has_folders(state, plan, new_ids, new_ids.size)
+  claim every id in new_ids { (old state).items.row(id) is none }
+  claim result == plan.folder_at(new_ids, new_ids.size)
+  claim if is_tree(old state) {
+    is_tree(state)
+      and fate.only_adds_live(old state, state)
+      and is_live(state, result)
+      and state.is_free(result, plan.name)
+  }
+
   claim if is_tree(old state) and (old state).has_unique_names() { state.has_unique_names() }
 
   var parent = plan.folder
   for at, rebuilt in plan.rebuilt {
+    invariant only_adds_folders(old state, state)
+    invariant has_folders(state, plan, new_ids, at) and parent == plan.folder_at(new_ids, at)
+    invariant every level in 0..at { (old state).items.row(new_ids[level]) is none }
     invariant if is_tree(old state) { is_tree(state) and state.is_free(parent, plan.name_at(at)) }
+    invariant if is_tree(old state) {
+      fate.only_adds_live(old state, state) and is_live(state, parent)
+    }
+
     invariant if is_tree(old state) and (old state).has_unique_names() { state.has_unique_names() }
 
     spec before = state
     Rebuilt { name, stands_in_for } = rebuilt
     state.items.insert(new_ids[at], Item { parent, name, content: :folder, created, stands_in_for })
-    proof shape.adding_keeps_tree(before, state, new_ids[at])
+    proof fate.adding_is_live(before, state, new_ids[at])
     parent = new_ids[at]
   }
 
   parent
 }
 
+// The id of the folder that's `level` rebuilt folders below the plan's own.
+spec fn Plan.folder_at(self, new_ids: [Text], level: Int) -> Text {
+  if 0 < level <= new_ids.size { new_ids[level - 1] } else { @folder }
+}
+
+// Whether the first `count` of the plan's folders are there, each inside the last.
+spec fn has_folders(state: State, plan: Plan, new_ids: [Text], count: Int) -> Bool {
+  every level in 0..min(count, new_ids.size) {
+    state.items.row(new_ids[level]) is some(folder)
+      and folder.status is :attached
+      and folder.content is :folder
+      and folder.parent == plan.folder_at(new_ids, level)
+      and folder.name == plan.name_at(level)
+  }
+}
+
 spec fn only_adds_folders(before: State, after: State) -> Bool {
   after.emptied_through == before.emptied_through and every id: Text {
     identical(after.items.row(id), before.items.row(id))
       or (before.items.row(id) is none and after.items.row(id)?.content is some(:folder))
+  }
+}
+
+// ## What a restore of `item_id` promises
+
+// Whatever is live, is inside the item or is in another deletion stays just as it was. All that's
+// added is folders, and all that's dropped is folders that were already erased.
+spec fn changes_only(before: State, after: State, item_id: Str) -> Bool {
+  after.emptied_through == before.emptied_through and every id: Text {
+    id == item_id
+      or identical(after.items.row(id), before.items.row(id))
+      or (before.items.row(id) is none and after.items.row(id)?.content is some(:folder))
+      or (before.items.row(id)?.status is some(:erased(_)) and after.items.row(id) is none)
+  }
+}
+
+// What's live afterward is what was live, what was trashed with the item, and what's new.
+spec fn revives_exactly(before: State, after: State, item_id: Str) -> Bool {
+  every id: Text {
+    if fate.exists(before, id) {
+      is_live(after, id) == (is_live(before, id) or goes_with(before, id, item_id))
+    } else {
+      not fate.exists(after, id) or is_live(after, id)
+    }
+  }
+}
+
+// Every other deletion is still in the trash with all that it held, even if it's inside the item.
+spec fn spares_other_deletions(before: State, after: State, item_id: Str) -> Bool {
+  every other: Text, id: Text {
+    if other != item_id and is_deletion(before, other) and goes_with(before, id, other) {
+      is_deletion(after, other) and goes_with(after, id, other) and not is_live(after, id)
+    }
   }
 }

@@ -161,62 +161,13 @@ pub proof fn pruning_keeps_tree(before: State, after: State) {
   }
 }
 
-// ## Live items
-
-// Whether `id` is outside everything that's in the trash or erased.
-pub spec fn is_live(state: State, id: Str) -> Bool {
-  every other: Text {
-    if state.items.row(other)?.status is not some(:attached) { is_outside(state, id, other) }
-  }
-}
-
-pub proof fn top_is_live(state: State) { claim is_live(state, root) }
-
-pub proof fn child_is_live(state: State, id: Str) {
-  claim if state.items.row(id) is some(item)
-      and item.status is :attached
-      and is_live(state, item.parent) {
-    is_live(state, id)
-  }
-
-  if state.items.row(id) is some(item)
-      and item.status is :attached
-      and is_live(state, item.parent) {
-    prove every other: Text {
-      if state.items.row(other)?.status is not some(:attached) { is_outside(state, id, other) }
-    } by {
-      step_down(state, id, other)
-    }
-  }
-}
-
-pub proof fn adding_keeps_tree(before: State, after: State, id: Str) {
-  require moves_only(before, after, id), before.items.row(id) is none, id != root
-  require every other: Text {
-    if other != id { identical(after.items.row(other), before.items.row(other)) }
-  }
-
-  require after.items.row(id) is some(item)
-    and item.status is :attached
-    and is_live(before, item.parent)
-  claim is_live(after, id)
-  claim if is_tree(before) { is_tree(after) and is_childless(after, id) }
-
-  unused_id_is_childless(before, id)
-  placing_keeps_tree(before, after, id, id)
-  prove every other: Text {
-    if after.items.row(other)?.status is not some(:attached) { is_outside(after, id, other) }
-  } by {
-    placing_keeps_tree(before, after, id, other)
-  }
-}
-
 // ## Ancestries
 
 // Whether `entries` are the item `id`, its parent and so on, and `next` is the one above the last.
 pub spec fn leads_up(state: State, id: Str, entries: [Entry], next: Str) -> Bool {
   id_at(entries, 0, next) == id and every at in 0..entries.size {
-    identical(state.items.row(entries[at].id), some(entries[at].item))
+    entries[at].id != root
+      and identical(state.items.row(entries[at].id), some(entries[at].item))
       and entries[at].item.parent == id_at(entries, at + 1, next)
   }
 }

@@ -1,5 +1,6 @@
 // Finding and arranging files and folders.
 import error
+import ./fate
 import ./names { Name }
 import ./shape { is_tree }
 import ./state { Item, State, root }
@@ -69,9 +70,11 @@ pub fn child_named(state: State, folder: Str, name: Str) -> (Text, Item)? {
 
 // Whether neither the item nor any folder above it is in the trash.
 pub fn is_live(state: State, id: Str) -> Bool {
-  claim if result { shape.is_live(state, id) }
+  claim result == fate.is_live(state, id)
 
-  ancestry(state, id).all(entry => entry.item.is_attached())
+  entries = ancestry(state, id)
+  proof fate.ancestry_is_live(state, id, entries, 0)
+  entries.all(entry => entry.item.is_attached())
 }
 
 pub fn live_item(state: State, id: Str) -> Item {
