@@ -275,3 +275,21 @@ pub proof fn attaching_spares(before: State, after: State, top: Str, other: Str,
     detached_is_not_live(after, id, other)
   }
 }
+
+// A live item keeps its path through an edit that changes nothing live.
+pub proof fn path_stays(before: State, after: State, id: Str, path: [u8]) {
+  require is_live(before, id), shape.has_path(before, id, path)
+  require every other: Text {
+    if holder(before, other) is not none {
+      identical(after.items.row(other), before.items.row(other))
+    }
+  }
+
+  claim shape.has_path(after, id, path)
+  decreases path.size
+
+  step(before, id, root)
+  if id != root and before.items.row(id) is some(item) {
+    path_stays(before, after, item.parent, path[..path.size - item.name.size - 1])
+  }
+}

@@ -31,6 +31,8 @@ pub data Outcome is Json {
 pub data Preview is Json { outcome: Outcome, contents: Contents, tag: Text }
 
 pub fn preview(state: State, deletion_id: Str) -> Preview {
+  claim succeeds == any item_id: Text { trash.marks(state, deletion_id, item_id) }
+
   trashed = trash.find(state, deletion_id)
   planned = plan(state, trashed)
   outcome = outcome_of(state, trashed, planned)
@@ -48,12 +50,31 @@ pub fn bring_back(
   claim if is_tree(old state) { is_tree(state) }
   claim if is_tree(old state) and (old state).has_unique_names() { state.has_unique_names() }
 
-  // No file's contents change.
-  claim every id: Text {
-    if (old state).items.row(id) is some(was) and state.items.row(id) is some(now) {
-      now.content == was.content
-    }
+  // Whatever is in the trash can be restored, and a restore that's refused changes nothing.
+  claim if tag is none {
+    succeeds == any item_id: Text { trash.marks(old state, deletion_id, item_id) }
   }
+
+  claim if fails { identical(state, old state) }
+
+  // It does what a preview would have shown, and takes that preview's tag and no other.
+  claim if preview(old state, deletion_id) returns shown {
+    if tag is none or tag == shown.tag { succeeds and result == shown.outcome } else { fails }
+  }
+
+  // It brings back the deletion that was asked for, all of it, and nothing else.
+  claim if succeeds {
+    trash.marks(old state, deletion_id, result.item) and changes_only(old state, state, result.item)
+  }
+
+  claim if succeeds and is_tree(old state) {
+    revives_exactly(old state, state, result.item)
+      and spares_other_deletions(old state, state, result.item)
+  }
+
+  // The reply is true.
+  claim if succeeds { tells_of_item(old state, state, result) }
+  claim if succeeds and is_tree(old state) { shape.has_path(state, result.item, result.path) }
 
   trashed = trash.find(state, deletion_id)
   planned = plan(state, trashed)
@@ -64,16 +85,33 @@ pub fn bring_back(
 
   new_ids = planned.rebuilt.map(_ => tx.new_id())
   apply(edit state, trashed, planned, new_ids, created)
+  prove if is_tree(old state) { shape.has_path(state, outcome.item, outcome.path) } by {
+    spec start = tree.folder_path(old state, planned.folder)
+    fate.path_stays(old state, state, planned.folder, start)
+    folders_have_paths(state, planned, new_ids, start, new_ids.size)
+    shape.path_grows(state, outcome.item, planned.path_at(start, new_ids.size))
+  }
+
   outcome
 }
 
 fn outcome_of(state: State, trashed: Trashed, plan: Plan) -> Outcome {
-  rebuilt_folders = plan.rebuilt.map(folder => "{folder.name}")
+  claim result.path == plan.path_at(tree.folder_path(state, plan.folder), plan.rebuilt.size + 1)
+
+  var path = tree.folder_path(state, plan.folder)
+  spec start = path
+  for at, folder in plan.rebuilt {
+    invariant path == plan.path_at(start, at)
+
+    path.add("/{folder.name}")
+  }
+
+  path.add("/{plan.name}")
   Outcome {
     item: trashed.item_id,
-    path: tree.path(state, plan.folder, (rebuilt_folders + ["{plan.name}"]).join("/")),
+    path,
     placement: plan.placement,
-    rebuilt_folders,
+    rebuilt_folders: plan.rebuilt.map(folder => "{folder.name}"),
     is_renamed: plan.name != trashed.item.name,
   }
 }
@@ -95,6 +133,11 @@ data Plan { placement: Placement, folder: Text, rebuilt: List<Rebuilt> = [], nam
 // The name of what's put `level` folders below `folder`: a rebuilt folder, or after those the item.
 spec fn Plan.name_at(self, level: Int) -> Name {
   if 0 <= level < @rebuilt.size { @rebuilt[level].name } else { @name }
+}
+
+// The path of what's `level` steps below `folder`, whose own is `start`.
+spec fn Plan.path_at(self, start: [u8], level: Int) -> [u8] {
+  if level <= 0 { start } else { @path_at(start, level - 1) + "/" + @name_at(level - 1) }
 }
 
 fn plan(state: State, trashed: Trashed) -> Plan {
@@ -305,6 +348,20 @@ spec fn has_folders(state: State, plan: Plan, new_ids: [Text], count: Int) -> Bo
   }
 }
 
+proof fn folders_have_paths(state: State, plan: Plan, new_ids: [Text], start: [u8], level: Int) {
+  require is_tree(state),
+    has_folders(state, plan, new_ids, new_ids.size),
+    0 <= level <= new_ids.size
+  require shape.has_path(state, plan.folder, start)
+  claim shape.has_path(state, plan.folder_at(new_ids, level), plan.path_at(start, level))
+  decreases level
+
+  if level > 0 {
+    folders_have_paths(state, plan, new_ids, start, level - 1)
+    shape.path_grows(state, new_ids[level - 1], plan.path_at(start, level - 1))
+  }
+}
+
 spec fn only_adds_folders(before: State, after: State) -> Bool {
   after.emptied_through == before.emptied_through and every id: Text {
     identical(after.items.row(id), before.items.row(id))
@@ -343,4 +400,12 @@ spec fn spares_other_deletions(before: State, after: State, item_id: Str) -> Boo
       is_deletion(after, other) and goes_with(after, id, other) and not is_live(after, id)
     }
   }
+}
+
+// The item is as it was, but for its place, and the outcome says truly whether that has changed.
+spec fn tells_of_item(before: State, after: State, outcome: Outcome) -> Bool {
+  before.items.row(outcome.item) is some(was)
+    and after.items.row(outcome.item) is some(now)
+    and identical(now, Item { ..was, parent: now.parent, name: now.name, status: :attached })
+    and outcome.is_renamed == (now.name != was.name)
 }

@@ -187,3 +187,29 @@ pub proof fn ancestry_avoids(state: State, id: Str, entries: [Entry], other: Str
     step_down(state, entries[from].id, other)
   }
 }
+
+// ## Paths
+
+// Whether `path` is the name of each item from the top folder down to `id`, each after a slash.
+pub spec fn has_path(state: State, id: Str, path: [u8]) -> Bool {
+  decreases path.size
+
+  if id == root { return path.size == 0 }
+
+  item = state.items.row(id) else return false
+  slash = path.size - item.name.size - 1
+  slash >= 0 and path[slash..] == "/" + item.name and has_path(state, item.parent, path[..slash])
+}
+
+pub proof fn path_grows(state: State, id: Str, above: [u8]) {
+  claim if id != root
+      and state.items.row(id) is some(item)
+      and has_path(state, item.parent, above) {
+    has_path(state, id, above + "/" + item.name)
+  }
+
+  if state.items.row(id) is some(item) {
+    spec path = above + "/" + item.name
+    prove path[..above.size] == above and path[above.size..] == "/" + item.name
+  }
+}

@@ -18,7 +18,21 @@ pub fn trashed(state: State, item_id: Str, item: Item) -> Trashed? {
   none
 }
 
+// Whether the deletion is in the trash, and `item_id` is what was deleted.
+pub spec fn marks(state: State, deletion_id: Str, item_id: Str) -> Bool {
+  state.items.row(item_id)?.status is some(:trashed(deletion))
+    and deletion.id == deletion_id
+    and deletion.id > state.emptied_through
+}
+
 pub fn find(state: State, deletion_id: Str) -> Trashed {
+  claim succeeds == any item_id: Text { marks(state, deletion_id, item_id) }
+  claim if succeeds {
+    marks(state, deletion_id, result.item_id)
+      and identical(state.items.row(result.item_id), some(result.item))
+      and result.deletion.id == deletion_id
+  }
+
   if state.items.find(it => it.deletion, deletion_id) is some((item_id, item))
       and trashed(state, item_id, item) is some(found) {
     return found

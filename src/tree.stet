@@ -51,11 +51,22 @@ pub fn height(state: State, id: Str) -> Int {
 }
 
 // The path of an item called `name` in `folder`, such as "/Reports/Q1.pdf".
-pub fn path(state: State, folder: Str, name: Str) -> Text {
-  var text = ""
-  for entry in reverse ancestry(state, folder) { text.add("/{entry.item.name}") }
+pub fn path(state: State, folder: Str, name: Str) -> Text { "{folder_path(state, folder)}/{name}" }
 
-  "{text}/{name}"
+// The top folder's is empty.
+pub fn folder_path(state: State, folder: Str) -> Text {
+  claim shape.has_path(state, folder, result)
+
+  entries = ancestry(state, folder)
+  var text = ""
+  for at, entry in reverse entries {
+    invariant shape.has_path(state, shape.id_at(entries, at, root), text)
+
+    proof shape.path_grows(state, entry.id, text)
+    text.add("/{entry.item.name}")
+  }
+
+  text
 }
 
 // The item in `folder` whose name clashes with `name`, and its id.
