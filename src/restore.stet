@@ -74,7 +74,9 @@ pub fn bring_back(
 
   // The reply is true.
   claim if succeeds { tells_of_item(old state, state, result) }
-  claim if succeeds and is_tree(old state) { shape.has_path(state, result.item, result.path) }
+  claim if succeeds and is_tree(old state) {
+    shape.has_path(state, result.item, result.path) and tells_of_folder(old state, state, result)
+  }
 
   trashed = trash.find(state, deletion_id)
   planned = plan(state, trashed)
@@ -143,6 +145,20 @@ spec fn Plan.path_at(self, start: [u8], level: Int) -> [u8] {
 fn plan(state: State, trashed: Trashed) -> Plan {
   claim is_live(state, result.folder)
 
+  // A restore follows a parent that's still live, unless it would be nested too deep there.
+  claim match result.placement {
+    :original_parent => result.folder == trashed.item.parent
+    :replacement | :rebuilt_parent => not is_live(state, trashed.item.parent)
+    :top_folder => result.folder == root
+  }
+
+  claim (result.placement is :rebuilt_parent) == (result.rebuilt.size > 0)
+
+  // The item is only renamed if its name is taken.
+  claim if result.name != trashed.item.name {
+    result.rebuilt.is_empty() and not state.is_free(result.folder, trashed.item.name)
+  }
+
   // What a restore puts in an existing folder has a name that's free there.
   claim state.is_free(result.folder, result.name_at(0))
 
@@ -172,12 +188,15 @@ data Gap { key: MissingFolder, item: Item }
 
 fn original_route(state: State, parent: Str) -> Route {
   claim is_live(state, result.folder)
+  claim if is_live(state, parent) { result.folder == parent and result.missing.is_empty() }
 
   proof fate.step(state, root, root)
   entries = tree.ancestry(state, parent)
+  proof fate.ancestry_is_live(state, parent, entries, 0)
   var route = Route { folder: root, missing: [] }, taken_by: Text? = none
   for at, entry in reverse entries {
     invariant if taken_by is none { route.folder == shape.id_at(entries, at, root) }
+    invariant if is_live(state, parent) { taken_by is none and route.missing.is_empty() }
 
     proof fate.step(state, entry.id, root)
     taken_by = entry.item.deletion_id() else taken_by
@@ -195,6 +214,7 @@ fn original_route(state: State, parent: Str) -> Route {
 // of those, wherever it is now. So things that were in one folder come back to one folder.
 fn follow_stand_in(state: State, route: Route) -> Route {
   claim if is_live(state, route.folder) { is_live(state, result.folder) }
+  claim if route.missing.is_empty() { result.folder == route.folder and result.missing.is_empty() }
 
   for at, gap in reverse route.missing {
     stand_ins = state.items.all_with_key(it => it.stands_in_for, gap.key).keys()
@@ -209,6 +229,7 @@ fn follow_stand_in(state: State, route: Route) -> Route {
 // A live folder that has a missing one's place and name is used in its stead.
 fn follow_replacements(state: State, route: Route) -> Route {
   claim if is_live(state, route.folder) { is_live(state, result.folder) }
+  claim if route.missing.is_empty() { result.folder == route.folder and result.missing.is_empty() }
 
   var folder = route.folder
   for at, gap in route.missing {
@@ -250,6 +271,7 @@ fn apply(edit state: State, trashed: Trashed, plan: Plan, new_ids: [Text], creat
 
   // The item goes where the plan says, and is otherwise as it was.
   claim has_folders(state, plan, new_ids, new_ids.size)
+  claim every id in new_ids { not fate.exists(old state, id) }
   claim identical(
     state.items.row(trashed.item_id),
     some(Item {
@@ -402,10 +424,25 @@ spec fn spares_other_deletions(before: State, after: State, item_id: Str) -> Boo
   }
 }
 
-// The item is as it was, but for its place, and the outcome says truly whether that has changed.
+// The item is as it was, but for its place. It's only renamed if its name was taken, and then the
+// outcome says so.
 spec fn tells_of_item(before: State, after: State, outcome: Outcome) -> Bool {
   before.items.row(outcome.item) is some(was)
     and after.items.row(outcome.item) is some(now)
     and identical(now, Item { ..was, parent: now.parent, name: now.name, status: :attached })
     and outcome.is_renamed == (now.name != was.name)
+    and not (outcome.is_renamed and before.is_free(now.parent, was.name))
+}
+
+// The item is in the kind of folder that the outcome's `placement` says.
+spec fn tells_of_folder(before: State, after: State, outcome: Outcome) -> Bool {
+  was = before.items.row(outcome.item) else return false
+  now = after.items.row(outcome.item) else return false
+  (outcome.placement is :rebuilt_parent) == (outcome.rebuilt_folders.size > 0)
+    and match outcome.placement {
+      :original_parent => now.parent == was.parent
+      :replacement => not is_live(before, was.parent) and is_live(before, now.parent)
+      :rebuilt_parent => not is_live(before, was.parent) and not fate.exists(before, now.parent)
+      :top_folder => now.parent == root
+    }
 }

@@ -4,7 +4,7 @@ import server/http { Request, Response, SignedIn, Staff }
 import server/verbs { Verbs }
 import ./erase
 import ./replies { Kind, PageWanted, kind_of }
-import ./restore { Preview }
+import ./restore { Outcome, Preview }
 import ./state { database, stamp }
 import ./trash { Trashed }
 
@@ -73,6 +73,20 @@ Previewed is http.Query { null_is_none = false }
 
 fn bring_back(caller: SignedIn<Text>, request: Request, id: Str, previewed: Previewed) -> Response {
   database.write(request, caller, (state, tx) => {
+    // The reply is the outcome of one restore, of the deletion that was asked for.
+    claim restore.bring_back.calls.size <= 1
+    claim before restore.bring_back(_, deletion_id, tag, _, _) {
+      deletion_id == id and tag == previewed.tag
+    }
+
+    claim before http.json_of<Outcome>(_, reply) {
+      last restore.bring_back returned outcome and reply == outcome
+    }
+
+    claim if succeeds {
+      last http.json_of<Outcome> returned reply and identical(result, reply)
+    }
+
     http.json_of(200, restore.bring_back(edit state, id, previewed.tag, stamp(tx), edit tx))
   })
 }
