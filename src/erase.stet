@@ -3,19 +3,55 @@
 import server/http
 import server/jobs
 import server/saved_state { Tx }
+import ./erasing { erases_only_trash, is_kept, touches_only_gone }
+import ./fate { goes_with }
 import ./shape { is_tree }
-import ./state { Item, State, Status, database }
+import ./state { Item, State, Status, database, root }
 import ./trash
 
 pub fn erase(edit state: State, deletion_id: Str, now: Moment) {
+  claim if is_tree(old state) { is_tree(state) and erases_only_trash(old state, state) }
+
+  // Just what was trashed in that deletion goes, and not an earlier one from inside it.
+  claim if succeeds and is_tree(old state) {
+    any top: Text {
+      trash.marks(old state, deletion_id, top) and erases_just(old state, state, top)
+    }
+  }
+
   trashed = trash.find(state, deletion_id)
   set_status(edit state, trashed.item_id, :erasing(deletion_id))
   schedule_sweep(edit state, now)
+  prove if is_tree(old state) { erases_just(old state, state, trashed.item_id) } by {
+    erasing.detached_fate(state, trashed.item_id)
+    erasing.edit_decides(old state, state, trashed.item_id)
+  }
+
+  prove every id: Text {
+    if is_tree(old state) and fate.is_live(old state, id) { is_kept(state, id) }
+  } by {
+    fate.step(old state, id, root)
+    fate.detached_is_not_live(old state, id, trashed.item_id)
+  }
+}
+
+spec fn erases_just(before: State, after: State, top: Str) -> Bool {
+  every id: Text {
+    if fate.exists(before, id) {
+      is_kept(after, id) == (is_kept(before, id) and not goes_with(before, id, top))
+    }
+  }
 }
 
 // Erases this deletion and all earlier ones.
 pub fn empty_through(edit state: State, deletion_id: Str, now: Moment) {
   claim if is_tree(old state) { is_tree(state) }
+  claim if is_tree(old state) { erases_only_trash(old state, state) } by {
+    erasing.same_items_go_alike(old state, state)
+  }
+
+  claim identical(state.items, old state.items)
+  claim if succeeds { state.emptied_through == deletion_id }
 
   state.emptied_through = trash.find(state, deletion_id).deletion.id
   schedule_sweep(edit state, now)
@@ -30,6 +66,13 @@ pub fn empty(edit state: State, now: Moment) {
 
 fn set_status(edit state: State, id: Str, status: Status) {
   claim if is_tree(old state) { is_tree(state) } by { shape.pruning_keeps_tree(old state, state) }
+  claim if is_tree(old state)
+      and not is_kept(old state, id)
+      and status is :erasing(_) | :erased(_) {
+    touches_only_gone(old state, state)
+  } by {
+    erasing.sweeping_is_harmless(old state, state, id)
+  }
 
   item = state.items.get(id) else panic("the item was just found")
   state.items.put(id, Item { ..item, status })
@@ -46,20 +89,30 @@ pub fn sweep_in_background(edit router: http.Router<Text>) {
 
 fn schedule_sweep(edit state: State, at: Moment) {
   claim if is_tree(old state) { is_tree(state) }
+  claim if is_tree(old state) { touches_only_gone(old state, state) } by {
+    erasing.same_items_go_alike(old state, state)
+  }
 
   state.timers.put(sweep_timer, at)
 }
 
 fn stop_sweep(edit state: State) {
   claim if is_tree(old state) { is_tree(state) }
+  claim if is_tree(old state) { touches_only_gone(old state, state) } by {
+    erasing.same_items_go_alike(old state, state)
+  }
 
   state.timers.remove(sweep_timer)
 }
 
 fn sweep_batch(edit state: State, edit tx: Tx, _timer: Str) {
+  claim changes_no_contents(old state, state)
+  claim if is_tree(old state) { is_tree(state) and touches_only_gone(old state, state) }
+
   tx.allow_when_full()  // since this is what makes room
   for _ in 0..steps_per_change {
-    invariant if is_tree(old state) { is_tree(state) }
+    invariant changes_no_contents(old state, state)
+    invariant if is_tree(old state) { is_tree(state) and touches_only_gone(old state, state) }
 
     if not sweep_step(edit state) { return stop_sweep(edit state) }
   }
@@ -67,8 +120,17 @@ fn sweep_batch(edit state: State, edit tx: Tx, _timer: Str) {
   schedule_sweep(edit state, tx.now + 1ms)
 }
 
+spec fn changes_no_contents(before: State, after: State) -> Bool {
+  every id: Text {
+    if after.items.row(id) is some(item) { before.items.row(id)?.content == item.content }
+  }
+}
+
 // Takes one item a step closer to being gone. Returns false if there's nothing left to do.
 pub fn sweep_step(edit state: State) -> Bool {
+  claim changes_no_contents(old state, state)
+  claim if is_tree(old state) { is_tree(state) and touches_only_gone(old state, state) }
+
   if state.items.all_by(it => it.erasing).limit(1).to_list() is [(id, item)] {
     :erasing(deletion_id) = item.status else panic("only items that are being erased are indexed")
     erase_part(edit state, id, deletion_id)
@@ -78,17 +140,26 @@ pub fn sweep_step(edit state: State) -> Bool {
   emptied = state.items.all_by(it => it.deletion).through(state.emptied_through)
   [(id, item)] = emptied.limit(1).to_list() else return false
   :trashed(deletion) = item.status else panic("only trashed items are indexed")
+  proof erasing.detached_fate(state, id)
   set_status(edit state, id, :erasing(deletion.id))
   true
 }
 
 // Erases one thing that's attached to the item, or the item itself if there's none.
 fn erase_part(edit state: State, id: Str, deletion_id: Str) {
+  proved require state.items.row(id)?.status is some(:erasing(_))
+  claim if is_tree(old state) { is_tree(state) and touches_only_gone(old state, state) }
+
+  proof erasing.detached_fate(state, id)
   [(child_id, child)] = state.items.all_by(it => it.place).under(id).limit(1).to_list() else {
     set_status(edit state, id, :erased(deletion_id))
     return forget_unneeded(edit state, id)
   }
 
+  prove child.parent == id
+  proof fate.step(state, id, id)
+  proof fate.step(state, child_id, id)
+  proof erasing.shares_fate(state, child_id, id)
   if child.is_folder() {
     set_status(edit state, child_id, :erasing(deletion_id))
   } else {
@@ -99,15 +170,16 @@ fn erase_part(edit state: State, id: Str, deletion_id: Str) {
 // Removes the row of an erased item, and of those above it, unless something still leads to it.
 pub fn forget_unneeded(edit state: State, id: Str) {
   claim only_forgets_erased(old state, state)
-  claim if is_tree(old state) { is_tree(state) }
+  claim if is_tree(old state) { is_tree(state) and touches_only_gone(old state, state) }
 
   var at: Text = id
   while state.items.get(at) is some(item)
       and item.status is :erased(_)
       and not state.has_children(at) {
     invariant only_forgets_erased(old state, state)
-    invariant if is_tree(old state) { is_tree(state) }
+    invariant if is_tree(old state) { is_tree(state) and touches_only_gone(old state, state) }
 
+    proof erasing.detached_fate(state, at)
     remove(edit state, at)  // allow(slow-guard): it's one lookup in an index
     at = item.parent
   }
@@ -123,6 +195,11 @@ pub spec fn only_forgets_erased(before: State, after: State) -> Bool {
 fn remove(edit state: State, id: Str) {
   require not state.has_children(id)
   claim if is_tree(old state) { is_tree(state) } by { shape.pruning_keeps_tree(old state, state) }
+  claim if is_tree(old state) and not is_kept(old state, id) {
+    touches_only_gone(old state, state)
+  } by {
+    erasing.sweeping_is_harmless(old state, state, id)
+  }
 
   state.items.remove(id)
 }

@@ -147,6 +147,16 @@ pub proof fn ancestry_is_live(state: State, id: Str, entries: [Entry], from: Int
   if from < entries.size { ancestry_is_live(state, id, entries, from + 1) }
 }
 
+pub proof fn ancestry_is_apart(state: State, id: Str, entries: [Entry], other: Str, from: Int) {
+  require shape.leads_up(state, id, entries, root), 0 <= from <= entries.size, other != root
+  require every entry in entries { entry.id != other }
+  claim not goes_with(state, shape.id_at(entries, from, root), other)
+  decreases entries.size - from
+
+  step(state, shape.id_at(entries, from, root), other)
+  if from < entries.size { ancestry_is_apart(state, id, entries, other, from + 1) }
+}
+
 // ## Edits
 
 // Whether each item of `before` has the same holder in `after`, except perhaps `edited`.

@@ -6,6 +6,7 @@ import json { Json }
 import sha256
 import server/saved_state { Tx }
 import ./erase
+import ./erasing { erases_nothing }
 import ./fate { goes_with, is_deletion, is_live }
 import ./names { Name }
 import ./shape { is_tree }
@@ -47,7 +48,7 @@ pub fn bring_back(
   created: Stamp,
   edit tx: Tx,
 ) -> Outcome {
-  claim if is_tree(old state) { is_tree(state) }
+  claim if is_tree(old state) { is_tree(state) and erases_nothing(old state, state) }
   claim if is_tree(old state) and (old state).has_unique_names() { state.has_unique_names() }
 
   // Whatever is in the trash can be restored, and a restore that's refused changes nothing.
@@ -264,9 +265,10 @@ fn free_name(state: State, folder: Str, item: Item) -> Name {
 fn apply(edit state: State, trashed: Trashed, plan: Plan, new_ids: [Text], created: Stamp) {
   require new_ids.size == plan.rebuilt.size
   proved require identical(state.items.row(trashed.item_id), some(trashed.item))
-  proved require not trashed.item.is_attached() and is_live(state, plan.folder)
+  proved require trash.marks(state, trashed.deletion.id, trashed.item_id)
+  proved require is_live(state, plan.folder)
   proved require state.is_free(plan.folder, plan.name_at(0))
-  claim if is_tree(old state) { is_tree(state) }
+  claim if is_tree(old state) { is_tree(state) and erases_nothing(old state, state) }
   claim if is_tree(old state) and (old state).has_unique_names() { state.has_unique_names() }
 
   // The item goes where the plan says, and is otherwise as it was.
@@ -299,6 +301,12 @@ fn apply(edit state: State, trashed: Trashed, plan: Plan, new_ids: [Text], creat
   prove fate.rehangs_only(rebuilt, state, item_id)
   prove if is_tree(old state) { revives_exactly(old state, state, item_id) } by {
     fate.attaching_revives(rebuilt, state, item_id)
+  }
+
+  prove if is_tree(old state) { erases_nothing(old state, state) } by {
+    erasing.adding_is_harmless(old state, rebuilt)
+    fate.step(old state, item_id, item_id)
+    erasing.edit_is_harmless(rebuilt, state, item_id)
   }
 
   prove every other: Text, id: Text {

@@ -2,6 +2,7 @@
 import server/attachments { File }
 import server/saved_state { Tx }
 import server/store
+import ./erasing
 import ./names { Name }
 import ./shape
 
@@ -196,10 +197,21 @@ pub State is saved_state.Stored {
     })
 
     tx.guard_rule("only an administrator erases, from the trash and for good", erases_rightly)
+    if not tx.skips_proof {
+      proved require if shape.is_tree(before) {
+        if is_admin {
+          erasing.erases_only_trash(before, after)
+        } else {
+          erasing.erases_nothing(before, after)
+        }
+      }
+    }
 
     empties_rightly = emptied_through == before.emptied_through
       or (is_admin and emptied_through > before.emptied_through)
-    tx.guard_rule("only an administrator empties the trash, and for good", empties_rightly)
+    kept_emptying =
+      tx.keeps_rule("only an administrator empties the trash, and for good", empties_rightly)
+    proved require kept_emptying
 
     trash_is_sealed = items.all_changes(before.items, (id, was, now) => {
       leaves_a_deletion = was?.is_attached() == true and before.standing(id) is :in_trash

@@ -2,6 +2,7 @@
 // out of everyone's reach, and so comes back with it. An earlier deletion has a mark of its own.
 import error
 import json { Json }
+import ./erasing { erases_nothing }
 import ./shape { is_tree }
 import ./state { Deletion, Item, Stamp, State }
 import ./tree
@@ -42,7 +43,12 @@ pub fn find(state: State, deletion_id: Str) -> Trashed {
 }
 
 pub fn delete(edit state: State, item_id: Str, deletion_id: Str, deleted: Stamp) -> Trashed {
+  require deletion_id > state.emptied_through  // or it would count as emptied already
   claim if is_tree(old state) { is_tree(state) } by { shape.pruning_keeps_tree(old state, state) }
+  claim if is_tree(old state) { erases_nothing(old state, state) } by {
+    erasing.detached_fate(state, item_id)
+    erasing.edit_is_harmless(old state, state, item_id)
+  }
 
   var item = tree.live_item(state, item_id)
   deletion = Deletion { id: deletion_id, deleted, path: tree.path(state, item.parent, item.name) }

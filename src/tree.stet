@@ -1,5 +1,6 @@
 // Finding and arranging files and folders.
 import error
+import ./erasing { erases_nothing }
 import ./fate
 import ./names { Name }
 import ./shape { is_tree }
@@ -117,8 +118,8 @@ pub fn check_vacant(state: State, folder: Str, name: Name) {
 }
 
 pub fn add(edit state: State, id: Str, item: Item) {
-  require id != root
-  claim if is_tree(old state) { is_tree(state) }
+  require id != root, item.is_attached()
+  claim if is_tree(old state) { is_tree(state) and erases_nothing(old state, state) }
 
   check_vacant(state, item.parent, item.name)
   if item.is_folder() {
@@ -129,12 +130,15 @@ pub fn add(edit state: State, id: Str, item: Item) {
   }
 
   state.items.insert(id, item)
-  proof shape.placing_keeps_tree(old state, state, id, id)
+  proof fate.adding_is_live(old state, state, id)
+  prove if is_tree(old state) { erases_nothing(old state, state) } by {
+    erasing.adding_is_harmless(old state, state)
+  }
 }
 
 // Gives an item another folder, another name or both. What's inside it goes along.
 pub fn move(edit state: State, id: Str, folder: Str, name: Name) {
-  claim if is_tree(old state) { is_tree(state) }
+  claim if is_tree(old state) { is_tree(state) and erases_nothing(old state, state) }
 
   item = live_item(state, id)
   check_folder(state, folder)
@@ -150,4 +154,12 @@ pub fn move(edit state: State, id: Str, folder: Str, name: Name) {
 
   state.items.put(id, Item { ..item, parent: folder, name })
   proof shape.placing_keeps_tree(old state, state, id, id)
+  prove if is_tree(old state) { fate.is_live(state, id) } by {
+    fate.step(old state, id, root)
+    fate.ancestry_is_apart(old state, folder, above, id, 0)
+    fate.goes_alike(old state, state, id, folder, root)
+    fate.step(state, id, root)
+  }
+
+  proof erasing.edit_is_harmless(old state, state, id)
 }
