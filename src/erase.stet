@@ -5,12 +5,14 @@ import server/jobs
 import server/saved_state { Tx }
 import ./erasing { erases_only_trash, is_kept, touches_only_gone }
 import ./fate { goes_with }
+import ./sealing { keeps_deletions_whole }
 import ./shape { is_tree }
 import ./state { Item, State, Status, database, root }
 import ./trash
 
 pub fn erase(edit state: State, deletion_id: Str, now: Moment) {
   claim if is_tree(old state) { is_tree(state) and erases_only_trash(old state, state) }
+  claim if is_tree(old state) { keeps_deletions_whole(old state, state) }
 
   // Just what was trashed in that deletion goes, and not an earlier one from inside it.
   claim if succeeds and is_tree(old state) {
@@ -22,6 +24,7 @@ pub fn erase(edit state: State, deletion_id: Str, now: Moment) {
   trashed = trash.find(state, deletion_id)
   set_status(edit state, trashed.item_id, :erasing(deletion_id))
   schedule_sweep(edit state, now)
+  proof sealing.edit_keeps_deletions(old state, state, trashed.item_id)
   prove if is_tree(old state) { erases_just(old state, state, trashed.item_id) } by {
     erasing.detached_fate(state, trashed.item_id)
     erasing.edit_decides(old state, state, trashed.item_id)
@@ -46,7 +49,9 @@ spec fn erases_just(before: State, after: State, top: Str) -> Bool {
 // Erases this deletion and all earlier ones.
 pub fn empty_through(edit state: State, deletion_id: Str, now: Moment) {
   claim if is_tree(old state) { is_tree(state) }
-  claim if is_tree(old state) { erases_only_trash(old state, state) } by {
+  claim if is_tree(old state) {
+    erases_only_trash(old state, state) and keeps_deletions_whole(old state, state)
+  } by {
     erasing.same_items_go_alike(old state, state)
   }
 

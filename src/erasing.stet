@@ -1,6 +1,7 @@
 // What a change may do to the items that are kept, and why each kind of edit does no more. None of
 // this runs. `State.rules` has it proved of every change.
 import ./fate { exists, goes_with, holder, is_deletion, is_live, rehangs_only }
+import ./sealing
 import ./shape { is_tree }
 import ./state { State, root }
 
@@ -128,10 +129,13 @@ pub proof fn same_items_go_alike(before: State, after: State) {
 // Whether the same items are kept, each just as it was. Unlike `erases_nothing`, this adds up over
 // any number of edits.
 pub spec fn touches_only_gone(before: State, after: State) -> Bool {
-  after.emptied_through == before.emptied_through and every id: Text {
-    is_kept(after, id) == is_kept(before, id)
-      and (identical(after.items.row(id), before.items.row(id)) or not is_kept(before, id))
-  }
+  after.emptied_through == before.emptied_through
+    and every id: Text {
+      is_kept(after, id) == is_kept(before, id)
+        and (identical(after.items.row(id), before.items.row(id)) or not is_kept(before, id))
+        and (not is_deletion(before, id) or is_deletion(after, id))
+    }
+    and sealing.keeps_deletions_whole(before, after)
 }
 
 // Marking an item that's gone as erased, or removing its row, does no more than that.
@@ -146,7 +150,9 @@ pub proof fn sweeping_is_harmless(before: State, after: State, swept: Str) {
 
   fate.step(before, root, root)
   edit_decides(before, after, swept)
+  detached_fate(before, swept)
   detached_fate(after, swept)
+  sealing.edit_keeps_deletions(before, after, swept)
   prove every id: Text {
     if not exists(before, id) and id != swept { not is_kept(before, id) and not is_kept(after, id) }
   } by {

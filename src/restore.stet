@@ -9,6 +9,7 @@ import ./erase
 import ./erasing { erases_nothing }
 import ./fate { goes_with, is_deletion, is_live }
 import ./names { Name }
+import ./sealing { keeps_deletions_whole }
 import ./shape { is_tree }
 import ./state { Item, MissingFolder, Stamp, State, root }
 import ./trash { Contents, Trashed }
@@ -49,6 +50,7 @@ pub fn bring_back(
   edit tx: Tx,
 ) -> Outcome {
   claim if is_tree(old state) { is_tree(state) and erases_nothing(old state, state) }
+  claim if is_tree(old state) { keeps_deletions_whole(old state, state) }
   claim if is_tree(old state) and (old state).has_unique_names() { state.has_unique_names() }
 
   // Whatever is in the trash can be restored, and a restore that's refused changes nothing.
@@ -269,6 +271,7 @@ fn apply(edit state: State, trashed: Trashed, plan: Plan, new_ids: [Text], creat
   proved require is_live(state, plan.folder)
   proved require state.is_free(plan.folder, plan.name_at(0))
   claim if is_tree(old state) { is_tree(state) and erases_nothing(old state, state) }
+  claim if is_tree(old state) { keeps_deletions_whole(old state, state) }
   claim if is_tree(old state) and (old state).has_unique_names() { state.has_unique_names() }
 
   // The item goes where the plan says, and is otherwise as it was.
@@ -307,6 +310,11 @@ fn apply(edit state: State, trashed: Trashed, plan: Plan, new_ids: [Text], creat
     erasing.adding_is_harmless(old state, rebuilt)
     fate.step(old state, item_id, item_id)
     erasing.edit_is_harmless(rebuilt, state, item_id)
+  }
+
+  prove if is_tree(old state) { keeps_deletions_whole(old state, state) } by {
+    sealing.adding_keeps_deletions(old state, rebuilt)
+    sealing.edit_keeps_deletions(rebuilt, state, item_id)
   }
 
   prove every other: Text, id: Text {

@@ -4,6 +4,7 @@ import server/saved_state { Tx }
 import server/store
 import ./erasing
 import ./names { Name }
+import ./sealing
 import ./shape
 
 // The id of the top folder. It has no row, so nothing can rename, move or trash it.
@@ -220,6 +221,9 @@ pub State is saved_state.Stored {
     })
 
     tx.guard_rule("what was trashed together stays together", trash_is_sealed)
+    if not tx.skips_proof {
+      proved require if shape.is_tree(before) { sealing.keeps_deletions_whole(before, after) }
+    }
   }
 }
 

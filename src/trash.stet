@@ -3,8 +3,10 @@
 import error
 import json { Json }
 import ./erasing { erases_nothing }
+import ./fate { goes_with, is_live }
+import ./sealing { keeps_deletions_whole }
 import ./shape { is_tree }
-import ./state { Deletion, Item, Stamp, State }
+import ./state { Deletion, Item, Stamp, State, root }
 import ./tree
 
 // A deletion, and the item that it marks.
@@ -48,6 +50,31 @@ pub fn delete(edit state: State, item_id: Str, deletion_id: Str, deleted: Stamp)
   claim if is_tree(old state) { erases_nothing(old state, state) } by {
     erasing.detached_fate(state, item_id)
     erasing.edit_is_harmless(old state, state, item_id)
+  }
+
+  claim if is_tree(old state) { keeps_deletions_whole(old state, state) } by {
+    sealing.edit_keeps_deletions(old state, state, item_id)
+  }
+
+  // The deletion holds what went with the item while it was live, and only that stops being live.
+  claim if succeeds { marks(state, deletion_id, item_id) }
+  claim if succeeds and is_tree(old state) { sealing.holds_same(old state, state, item_id) } by {
+    sealing.edit_keeps_own_contents(old state, state, item_id)
+  }
+
+  claim every id: Text {
+    if succeeds and is_tree(old state) {
+      is_live(state, id) == (is_live(old state, id) and not goes_with(old state, id, item_id))
+    }
+  } by {
+    fate.step(old state, id, root)
+    fate.step(state, id, root)
+    if fate.exists(old state, id) {
+      fate.goes_alike(old state, state, item_id, id, item_id)
+      fate.goes_alike(old state, state, item_id, id, root)
+    }
+
+    fate.detached_is_not_live(state, id, item_id)
   }
 
   var item = tree.live_item(state, item_id)

@@ -3,6 +3,7 @@ import error
 import ./erasing { erases_nothing }
 import ./fate
 import ./names { Name }
+import ./sealing { keeps_deletions_whole }
 import ./shape { is_tree }
 import ./state { Item, State, root }
 
@@ -120,6 +121,7 @@ pub fn check_vacant(state: State, folder: Str, name: Name) {
 pub fn add(edit state: State, id: Str, item: Item) {
   require id != root, item.is_attached()
   claim if is_tree(old state) { is_tree(state) and erases_nothing(old state, state) }
+  claim if is_tree(old state) { keeps_deletions_whole(old state, state) }
 
   check_vacant(state, item.parent, item.name)
   if item.is_folder() {
@@ -134,11 +136,14 @@ pub fn add(edit state: State, id: Str, item: Item) {
   prove if is_tree(old state) { erases_nothing(old state, state) } by {
     erasing.adding_is_harmless(old state, state)
   }
+
+  proof sealing.edit_keeps_deletions(old state, state, id)
 }
 
 // Gives an item another folder, another name or both. What's inside it goes along.
 pub fn move(edit state: State, id: Str, folder: Str, name: Name) {
   claim if is_tree(old state) { is_tree(state) and erases_nothing(old state, state) }
+  claim if is_tree(old state) { keeps_deletions_whole(old state, state) }
 
   item = live_item(state, id)
   check_folder(state, folder)
@@ -162,4 +167,5 @@ pub fn move(edit state: State, id: Str, folder: Str, name: Name) {
   }
 
   proof erasing.edit_is_harmless(old state, state, id)
+  proof sealing.edit_keeps_deletions(old state, state, id)
 }
