@@ -15,6 +15,13 @@ import ./state { admin_role, database, first_admin_role, store_options }
 import ./trash_routes
 
 fn add_routes(edit router: http.Router<Text>) {
+  // Only signing in and the health check are open to strangers.
+  claim before http.Router.adds(_, route, _) {
+    route.entry is :credential | :staff
+      or route.text == "POST /login"
+      or route.text == "GET /healthz"
+  }
+
   accounts.add_routes(edit router)
   item_routes.add_routes(edit router)
   trash_routes.add_routes(edit router)
