@@ -24,6 +24,8 @@
 - Names clash if they differ only in case, or in how an accent was typed.
 - A name has 1 to 255 bytes, with no slash, backslash or control character, and no space at either
   end. It can't be "." or "..". A restore cuts a long name short to fit "(restored)".
+- If "(restored 1000)" is taken too, the numbers jump to a long one, made from the time that the item
+  was created.
 - An upload or a move to a name that's taken is refused. To replace a file, trash it first.
 - An item keeps its id through moves and restores. A rebuilt folder has a new one.
 - An item in the trash gets 404 from every route but the trash's own.

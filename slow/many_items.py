@@ -11,6 +11,7 @@ import tempfile
 import threading
 import time
 from concurrent.futures import ThreadPoolExecutor
+from urllib.parse import quote
 
 FOLDERS = 100_000
 FILES = 250_000
@@ -50,6 +51,15 @@ def folder(parent, name):
     return call("POST", f"/folders/{parent}/folders", {"name": name}, 201)["id"]
 
 
+def upload(parent, name, body):
+    return call("POST", f"/folders/{parent}/files?name={quote(name)}", body, 201)["id"]
+
+
+def file_name(number):
+    """What a restore's attempt of that number would call the first file. It's slow to compare."""
+    return "É" * 115 + {0: "", 1: " (restored)"}.get(number, f" (restored {number})")
+
+
 def trash(item):
     return call("DELETE", f"/items/{item}")["id"]
 
@@ -63,9 +73,14 @@ def exercise(data):
     (big, other) = (folder("root", "big"), folder("root", "other"))
     folders = in_parallel(lambda n: folder(big, f"folder {n}"), range(FOLDERS - 2))
     call("POST", "/folders/root/folders", {"name": "one too many"}, 403)
-    files = in_parallel(
-        lambda n: call("POST", f"/folders/{big}/files?name={n}.txt", n, 201)["id"], range(FILES)
-    )
+    files = in_parallel(lambda n: upload(big, file_name(n), n), range(FILES))
+
+    # The first file's name is taken meanwhile, and so is each numbered alternative to it.
+    deletion = trash(files[0])
+    call("PATCH", f"/items/{files[-1]}", {"name": file_name(0)})
+    assert timed("restore past clashes", "POST", f"/trash/{deletion}/restore")["is_renamed"]
+    call("PATCH", f"/items/{files[-1]}", {"name": file_name(FILES - 1)})
+    call("PATCH", f"/items/{files[0]}", {"name": "0.txt"})
 
     timed("list", "GET", f"/folders/{big}/items?limit=200")
     timed("move deeper", "PATCH", f"/items/{big}", {"parent": other})

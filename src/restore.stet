@@ -247,6 +247,10 @@ fn follow_replacements(state: State, route: Route) -> Route {
   Route { folder, missing: [] }
 }
 
+// Trying every number in a full folder would take longer than a change may, and so the restore
+// would be refused. Past this one, each item counts on from a number of its own.
+const last_shared_attempt = 1_000
+
 // The item's own name if that's free in `folder`, and otherwise the first alternative that is.
 fn free_name(state: State, folder: Str, item: Item) -> Name {
   claim state.is_free(folder, result)
@@ -254,6 +258,7 @@ fn free_name(state: State, folder: Str, item: Item) -> Name {
 
   var name = item.name, attempt = 0
   while tree.child_named(state, folder, name) is not none {
+    if attempt == last_shared_attempt { attempt += item.created.at.ms().abs() }
     attempt += 1
     name = names.alternative(item.name, attempt, keeps_extension: not item.is_folder())
   }

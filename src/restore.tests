@@ -214,3 +214,19 @@ test "histories at the limit on depth agree with the model" {
   deepest = landings.filter(landing => landing.path.count("/") >= 100)
   expect deepest.any(landing => landing.placement == "rebuilt_parent")
 }
+
+test "a restore doesn't search through more than 1,000 of its name's alternatives" {
+  (taken, path) = each((999, "/a (restored 1000)"), (1_000, "/a (restored 5001001)"))
+  var state = State {}, tx = saved_state.fake_tx("ann", made.at)
+  created = Stamp { by: "ann", at: Moment.from_ms(5_000_000) }
+  item = Item { parent: root, name: "a", content: :folder, created }
+  tree.add(edit state, "first", item)
+  _ = trash.delete(edit state, "first", "deletion", made)
+
+  tree.add(edit state, "second", item)
+  for number in 1..=taken {
+    tree.add(edit state, "{number}", Item { ..item, name: names.alternative("a", number, false) })
+  }
+
+  expect bring_back(edit state, "deletion", none, made, edit tx).path == path
+}
