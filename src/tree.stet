@@ -75,7 +75,10 @@ pub fn folder_path(state: State, folder: Str) -> Text {
 pub fn child_named(state: State, folder: Str, name: Str) -> (Text, Item)? {
   claim (result is none) == state.is_free(folder, name)
   claim if result is some((id, item)) {
-    identical(state.items.row(id), some(item)) and item.is_attached() and item.parent == folder
+    identical(state.items.row(id), some(item))
+      and item.is_attached()
+      and item.parent == folder
+      and names.key(item.name) == names.key(name)
   }
 
   state.items.find(it => it.place, (folder, names.key(name)))
@@ -122,6 +125,7 @@ pub fn add(edit state: State, id: Str, item: Item) {
   require id != root, item.is_attached()
   claim if is_tree(old state) { is_tree(state) and erases_nothing(old state, state) }
   claim if is_tree(old state) { keeps_deletions_whole(old state, state) }
+  claim if (old state).has_unique_names() { state.has_unique_names() }
 
   check_vacant(state, item.parent, item.name)
   if item.is_folder() {
@@ -144,6 +148,7 @@ pub fn add(edit state: State, id: Str, item: Item) {
 pub fn move(edit state: State, id: Str, folder: Str, name: Name) {
   claim if is_tree(old state) { is_tree(state) and erases_nothing(old state, state) }
   claim if is_tree(old state) { keeps_deletions_whole(old state, state) }
+  claim if (old state).has_unique_names() { state.has_unique_names() }
 
   item = live_item(state, id)
   check_folder(state, folder)
