@@ -51,8 +51,6 @@ pub fn empty_through(edit state: State, deletion_id: Str, now: Moment) {
   claim if is_tree(old state) { is_tree(state) }
   claim if is_tree(old state) {
     erases_only_trash(old state, state) and keeps_deletions_whole(old state, state)
-  } by {
-    erasing.same_items_go_alike(old state, state)
   }
 
   claim identical(state.items, old state.items)
@@ -94,18 +92,14 @@ pub fn sweep_in_background(edit router: http.Router<Text>) {
 
 fn schedule_sweep(edit state: State, at: Moment) {
   claim if is_tree(old state) { is_tree(state) }
-  claim if is_tree(old state) { touches_only_gone(old state, state) } by {
-    erasing.same_items_go_alike(old state, state)
-  }
+  claim if is_tree(old state) { touches_only_gone(old state, state) }
 
   state.timers.put(sweep_timer, at)
 }
 
 fn stop_sweep(edit state: State) {
   claim if is_tree(old state) { is_tree(state) }
-  claim if is_tree(old state) { touches_only_gone(old state, state) } by {
-    erasing.same_items_go_alike(old state, state)
-  }
+  claim if is_tree(old state) { touches_only_gone(old state, state) }
 
   state.timers.remove(sweep_timer)
 }
@@ -116,7 +110,6 @@ fn sweep_batch(edit state: State, edit tx: Tx, _timer: Str) {
 
   tx.allow_when_full()  // since this is what makes room
   for _ in 0..steps_per_change {
-    invariant changes_no_contents(old state, state)
     invariant if is_tree(old state) { is_tree(state) and touches_only_gone(old state, state) }
 
     if not sweep_step(edit state) { return stop_sweep(edit state) }

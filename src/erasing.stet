@@ -34,26 +34,12 @@ pub proof fn shares_fate(state: State, id: Str, top: Str) {
   claim if goes_with(state, id, top) { is_kept(state, id) == is_kept(state, top) }
 
   fate.follows(state, id, top, root)
-  prove every end: Text {
-    if goes_with(state, id, top) and is_deletion(state, end) {
-      goes_with(state, id, end) == goes_with(state, top, end)
-    }
-  } by {
-    fate.follows(state, id, top, end)
-  }
 }
 
 // One that isn't attached is only kept if it's a deletion's item.
 pub proof fn detached_fate(state: State, id: Str) {
   claim if id != root and holder(state, id) is none {
     is_kept(state, id) == is_deletion(state, id) and not is_live(state, id)
-  }
-
-  fate.step(state, id, root)
-  prove every top: Text {
-    if holder(state, id) is none { goes_with(state, id, top) == (id == top) }
-  } by {
-    fate.step(state, id, top)
   }
 }
 
@@ -79,10 +65,10 @@ pub proof fn edit_decides(before: State, after: State, edited: Str) {
       }
     }
   } by {
+    // The same items go with `edited` before and after, so they share its fate in both.
     shares_fate(before, id, edited)
     shares_fate(after, id, edited)
     fate.goes_alike(before, after, edited, id, edited)
-    fate.goes_alike(before, after, edited, id, root)
     prove every top: Text {
       if not goes_with(before, id, edited) {
         goes_with(after, id, top) == goes_with(before, id, top)
@@ -106,22 +92,6 @@ pub proof fn edit_is_harmless(before: State, after: State, edited: Str) {
 pub proof fn adding_is_harmless(before: State, after: State) {
   require is_tree(before), fate.only_adds_live(before, after)
   claim erases_nothing(before, after)
-
-  prove every id: Text, top: Text {
-    if exists(before, id) and goes_with(before, id, top) { exists(before, top) }
-  } by {
-    fate.unused_id_is_alone(before, id, top)
-  }
-}
-
-// An edit to something other than the items, or one that only empties the trash further.
-pub proof fn same_items_go_alike(before: State, after: State) {
-  require identical(after.items, before.items), is_tree(before)
-  claim every id: Text, top: Text { goes_with(after, id, top) == goes_with(before, id, top) } by {
-    if exists(before, id) { fate.goes_alike(before, after, root, id, top) }
-    fate.step(before, id, top)
-    fate.step(after, id, top)
-  }
 }
 
 // ## The sweep
@@ -153,10 +123,4 @@ pub proof fn sweeping_is_harmless(before: State, after: State, swept: Str) {
   detached_fate(before, swept)
   detached_fate(after, swept)
   sealing.edit_keeps_deletions(before, after, swept)
-  prove every id: Text {
-    if not exists(before, id) and id != swept { not is_kept(before, id) and not is_kept(after, id) }
-  } by {
-    detached_fate(before, id)
-    detached_fate(after, id)
-  }
 }

@@ -46,8 +46,6 @@ pub proof fn step(state: State, id: Str, top: Str) {
   claim goes_with(state, id, top)
     == (id == top or (holder(state, id) is some(parent) and goes_with(state, parent, top)))
 
-  prove if id == top { hangs_from(state, id, top, Steps { count: 0 }) }
-
   if holder(state, id) is some(parent) {
     prove every steps: Steps {
       if hangs_from(state, parent, top, steps) { goes_with(state, id, top) }
@@ -90,7 +88,6 @@ pub proof fn detached_is_not_live(state: State, id: Str, top: Str) {
   }
 
   follows(state, id, top, root)
-  step(state, top, root)
 }
 
 proof fn hangs_from_existing(state: State, id: Str, top: Str, steps: Steps) {
@@ -99,7 +96,6 @@ proof fn hangs_from_existing(state: State, id: Str, top: Str, steps: Steps) {
   decreases max(steps.count, 0)
 
   if id != top and holder(state, id) is some(parent) {
-    shape.unused_id_is_childless(state, parent)
     hangs_from_existing(state, parent, top, one_less(steps))
   }
 }
@@ -153,7 +149,6 @@ pub proof fn ancestry_is_apart(state: State, id: Str, entries: [Entry], other: S
   claim not goes_with(state, shape.id_at(entries, from, root), other)
   decreases entries.size - from
 
-  step(state, shape.id_at(entries, from, root), other)
   if from < entries.size { ancestry_is_apart(state, id, entries, other, from + 1) }
 }
 
@@ -176,7 +171,6 @@ proof fn hangs_alike(before: State, after: State, edited: Str, id: Str, top: Str
 
   step(before, id, edited)
   if id != top and steps.count > 0 and holder(before, id) is some(parent) {
-    shape.unused_id_is_childless(before, parent)
     hangs_alike(before, after, edited, parent, top, one_less(steps))
   }
 }
@@ -235,7 +229,6 @@ pub proof fn adding_is_live(before: State, after: State, id: Str) {
     }
 
     step(before, parent, root)
-    step(after, id, root)
   }
 }
 
@@ -252,13 +245,12 @@ pub proof fn attaching_revives(before: State, after: State, top: Str) {
 
   if holder(after, top) is some(parent) {
     step(before, parent, root)
-    detached_is_not_live(before, parent, top)
     goes_alike(before, after, top, parent, root)
-    step(after, top, root)
+
+    // Its new folder doesn't go with it, and so is still live.
     prove is_live(after, top)
   }
 
-  step(after, root, root)
   prove every id: Text {
     if exists(before, id) {
       is_live(after, id) == (is_live(before, id) or goes_with(before, id, top))
@@ -278,9 +270,7 @@ pub proof fn attaching_spares(before: State, after: State, top: Str, other: Str,
   }
 
   if other != top and is_deletion(before, other) and goes_with(before, id, other) {
-    step(before, id, other)
     follows(before, id, top, other)
-    step(before, top, other)
     goes_alike(before, after, top, id, other)
     detached_is_not_live(after, id, other)
   }
@@ -298,7 +288,6 @@ pub proof fn path_stays(before: State, after: State, id: Str, path: [u8]) {
   claim shape.has_path(after, id, path)
   decreases path.size
 
-  step(before, id, root)
   if id != root and before.items.row(id) is some(item) {
     path_stays(before, after, item.parent, path[..path.size - item.name.size - 1])
   }

@@ -165,7 +165,6 @@ fn plan(state: State, trashed: Trashed) -> Plan {
   // What a restore puts in an existing folder has a name that's free there.
   claim state.is_free(result.folder, result.name_at(0))
 
-  proof fate.step(state, root, root)
   Trashed { item_id, item, .. } = trashed
   route = follow_replacements(state, follow_stand_in(state, original_route(state, item.parent)))
   depth = tree.depth(state, route.folder) + route.missing.size + tree.height(state, item_id)
@@ -193,7 +192,6 @@ fn original_route(state: State, parent: Str) -> Route {
   claim is_live(state, result.folder)
   claim if is_live(state, parent) { result.folder == parent and result.missing.is_empty() }
 
-  proof fate.step(state, root, root)
   entries = tree.ancestry(state, parent)
   proof fate.ancestry_is_live(state, parent, entries, 0)
   var route = Route { folder: root, missing: [] }, taken_by: Text? = none
@@ -201,7 +199,6 @@ fn original_route(state: State, parent: Str) -> Route {
     invariant if taken_by is none { route.folder == shape.id_at(entries, at, root) }
     invariant if is_live(state, parent) { taken_by is none and route.missing.is_empty() }
 
-    proof fate.step(state, entry.id, root)
     taken_by = entry.item.deletion_id() else taken_by
     if taken_by is some(deletion) {
       route.missing.push(Gap { key: MissingFolder { id: entry.id, deletion }, item: entry.item })
@@ -306,7 +303,6 @@ fn apply(edit state: State, trashed: Trashed, plan: Plan, new_ids: [Text], creat
   }
 
   erase.forget_unneeded(edit state, item.parent)
-  prove fate.rehangs_only(rebuilt, state, item_id)
   prove if is_tree(old state) { revives_exactly(old state, state, item_id) } by {
     fate.attaching_revives(rebuilt, state, item_id)
   }
@@ -330,7 +326,6 @@ fn apply(edit state: State, trashed: Trashed, plan: Plan, new_ids: [Text], creat
       goes_with(state, id, other) and not is_live(state, id)
     }
   } by {
-    fate.step(old state, id, other)
     fate.attaching_spares(rebuilt, state, item_id, other, id)
   }
 }
@@ -362,8 +357,6 @@ fn rebuild(edit state: State, plan: Plan, new_ids: [Text], created: Stamp) -> Te
     invariant if is_tree(old state) {
       fate.only_adds_live(old state, state) and is_live(state, parent)
     }
-
-    invariant if is_tree(old state) and (old state).has_unique_names() { state.has_unique_names() }
 
     spec before = state
     Rebuilt { name, stands_in_for } = rebuilt
@@ -399,10 +392,7 @@ proof fn folders_have_paths(state: State, plan: Plan, new_ids: [Text], start: [u
   claim shape.has_path(state, plan.folder_at(new_ids, level), plan.path_at(start, level))
   decreases level
 
-  if level > 0 {
-    folders_have_paths(state, plan, new_ids, start, level - 1)
-    shape.path_grows(state, new_ids[level - 1], plan.path_at(start, level - 1))
-  }
+  if level > 0 { folders_have_paths(state, plan, new_ids, start, level - 1) }
 }
 
 spec fn only_adds_folders(before: State, after: State) -> Bool {

@@ -39,8 +39,6 @@ pub proof fn edit_keeps_own_contents(before: State, after: State, edited: Str) {
       and (id == edited or not goes_with(before, id, edited) or holder(before, id) is not none)
   } by {
     if exists(before, id) { fate.goes_alike(before, after, edited, id, edited) }
-    fate.step(before, id, edited)
-    fate.step(after, id, edited)
   }
 }
 
@@ -50,7 +48,6 @@ proof fn edit_misses(before: State, after: State, edited: Str, top: Str) {
   require not goes_with(before, edited, top), not goes_with(after, edited, top)
   claim holds_same(before, after, top)
 
-  fate.step(before, edited, top)
   prove every id: Text {
     goes_with(after, id, top) == goes_with(before, id, top)
       and (id == top or not goes_with(before, id, top) or holder(before, id) is not none)
@@ -61,9 +58,6 @@ proof fn edit_misses(before: State, after: State, edited: Str, top: Str) {
     }
 
     fate.follows(before, id, edited, top)
-    fate.follows(after, id, edited, top)
-    fate.step(before, id, top)
-    fate.step(after, id, top)
   }
 }
 
@@ -93,8 +87,6 @@ pub proof fn edit_keeps_deletions(before: State, after: State, edited: Str) {
     } else {
       fate.step(before, edited, top)
       fate.step(after, edited, top)
-      fate.detached_is_not_live(before, edited, top)
-      fate.detached_is_not_live(after, edited, top)
       edit_misses(before, after, edited, top)
     }
   }
@@ -109,8 +101,6 @@ pub proof fn adding_keeps_deletions(before: State, after: State) {
       not goes_with(before, id, top) and not goes_with(after, id, top)
     }
   } by {
-    fate.step(before, id, top)
-    fate.step(after, id, top)
     fate.detached_is_not_live(after, id, top)
   }
 }

@@ -207,9 +207,4 @@ pub proof fn path_grows(state: State, id: Str, above: [u8]) {
       and has_path(state, item.parent, above) {
     has_path(state, id, above + "/" + item.name)
   }
-
-  if state.items.row(id) is some(item) {
-    spec path = above + "/" + item.name
-    prove path[..above.size] == above and path[above.size..] == "/" + item.name
-  }
 }

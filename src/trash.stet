@@ -67,12 +67,7 @@ pub fn delete(edit state: State, item_id: Str, deletion_id: Str, deleted: Stamp)
       is_live(state, id) == (is_live(old state, id) and not goes_with(old state, id, item_id))
     }
   } by {
-    fate.step(old state, id, root)
-    fate.step(state, id, root)
-    if fate.exists(old state, id) {
-      fate.goes_alike(old state, state, item_id, id, item_id)
-      fate.goes_alike(old state, state, item_id, id, root)
-    }
+    if fate.exists(old state, id) { fate.goes_alike(old state, state, item_id, id, root) }
 
     fate.detached_is_not_live(state, id, item_id)
   }

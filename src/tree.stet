@@ -64,7 +64,6 @@ pub fn folder_path(state: State, folder: Str) -> Text {
   for at, entry in reverse entries {
     invariant shape.has_path(state, shape.id_at(entries, at, root), text)
 
-    proof shape.path_grows(state, entry.id, text)
     text.add("/{entry.item.name}")
   }
 
@@ -137,10 +136,6 @@ pub fn add(edit state: State, id: Str, item: Item) {
 
   state.items.insert(id, item)
   proof fate.adding_is_live(old state, state, id)
-  prove if is_tree(old state) { erases_nothing(old state, state) } by {
-    erasing.adding_is_harmless(old state, state)
-  }
-
   proof sealing.edit_keeps_deletions(old state, state, id)
 }
 
