@@ -3,56 +3,13 @@
 
 PROGRAM names the server. It takes a few minutes, and about 2 GB of disk.
 """
-import http.client
-import json
 import os
-import subprocess
-import tempfile
-import threading
 import time
-from concurrent.futures import ThreadPoolExecutor
-from urllib.parse import quote
+
+from client import call, folder, in_parallel, new_server, timed, trash, upload
 
 FOLDERS = 100_000
 FILES = 250_000
-PORT = int(os.environ.get("PORT", 8080))
-LOGIN = {"name": "boss", "password": "a long password"}
-
-headers = {}
-per_thread = threading.local()
-
-
-def call(method, path, body=None, status=200):
-    if not hasattr(per_thread, "connection"):
-        per_thread.connection = http.client.HTTPConnection("127.0.0.1", PORT, timeout=60)
-    sent = json.dumps(body).encode() if body is not None else b""
-    per_thread.connection.request(method, path, sent, {"content-type": "application/json", **headers})
-    reply = per_thread.connection.getresponse()
-    text = reply.read()
-    assert reply.status == status, (method, path, reply.status, text)
-    return json.loads(text) if text else None
-
-
-def timed(label, *request, **options):
-    began = time.monotonic()
-    reply = call(*request, **options)
-    print(f"{label}: {time.monotonic() - began:.3f} s", flush=True)
-    return reply
-
-
-def in_parallel(action, inputs):
-    with ThreadPoolExecutor(16) as pool:
-        results = list(pool.map(action, inputs))
-    vars(per_thread).clear()  # This thread's connection may have timed out meanwhile.
-    return results
-
-
-def folder(parent, name):
-    return call("POST", f"/folders/{parent}/folders", {"name": name}, 201)["id"]
-
-
-def upload(parent, name, body):
-    return call("POST", f"/folders/{parent}/files?name={quote(name)}", body, 201)["id"]
 
 
 def file_name(number):
@@ -60,16 +17,11 @@ def file_name(number):
     return "É" * 115 + {0: "", 1: " (restored)"}.get(number, f" (restored {number})")
 
 
-def trash(item):
-    return call("DELETE", f"/items/{item}")["id"]
-
-
 def stored_file_count(data):
     return sum(not name.startswith("-") for name in os.listdir(f"{data}/blobs"))
 
 
 def exercise(data):
-    headers["authorization"] = "Bearer " + call("POST", "/login", LOGIN)["token"]
     (big, other) = (folder("root", "big"), folder("root", "other"))
     folders = in_parallel(lambda n: folder(big, f"folder {n}"), range(FOLDERS - 2))
     call("POST", "/folders/root/folders", {"name": "one too many"}, 403)
@@ -104,22 +56,5 @@ def exercise(data):
     print(f"sweep: {time.monotonic() - began:.0f} s")
 
 
-with tempfile.TemporaryDirectory() as scratch:
-    settings = {
-        "DATA": f"{scratch}/data",
-        "PORT": str(PORT),
-        "ADMIN_NAME": LOGIN["name"],
-        "ADMIN_PASSWORD": LOGIN["password"],
-    }
-    server = subprocess.Popen(
-        [os.environ["PROGRAM"]],
-        env={**os.environ, **settings},
-        stdout=subprocess.PIPE,
-        stderr=subprocess.DEVNULL,
-    )
-    try:
-        server.stdout.readline()  # It prints a line once it's ready.
-        exercise(settings["DATA"])
-    finally:
-        server.kill()
-        server.wait()
+with new_server() as data_folder:
+    exercise(data_folder)

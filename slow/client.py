@@ -1,0 +1,81 @@
+"""Starts the built server that PROGRAM names, and calls it, for the scripts beside this file."""
+import contextlib
+import http.client
+import json
+import os
+import subprocess
+import tempfile
+import threading
+import time
+from concurrent.futures import ThreadPoolExecutor
+from urllib.parse import quote
+
+PORT = int(os.environ.get("PORT", 8080))
+LOGIN = {"name": "boss", "password": "a long password"}
+
+headers = {}
+per_thread = threading.local()
+
+
+def call(method, path, body=None, status=200):
+    if not hasattr(per_thread, "connection"):
+        per_thread.connection = http.client.HTTPConnection("127.0.0.1", PORT, timeout=60)
+    sent = json.dumps(body).encode() if body is not None else b""
+    per_thread.connection.request(method, path, sent, {"content-type": "application/json", **headers})
+    reply = per_thread.connection.getresponse()
+    text = reply.read()
+    assert reply.status == status, (method, path, reply.status, text)
+    return json.loads(text) if text else None
+
+
+def timed(label, *request, **options):
+    began = time.monotonic()
+    reply = call(*request, **options)
+    print(f"{label}: {time.monotonic() - began:.3f} s", flush=True)
+    return reply
+
+
+def in_parallel(action, inputs):
+    with ThreadPoolExecutor(16) as pool:
+        results = list(pool.map(action, inputs))
+    vars(per_thread).clear()  # This thread's connection may have timed out meanwhile.
+    return results
+
+
+def folder(parent, name):
+    return call("POST", f"/folders/{parent}/folders", {"name": name}, 201)["id"]
+
+
+def upload(parent, name, body):
+    return call("POST", f"/folders/{parent}/files?name={quote(name)}", body, 201)["id"]
+
+
+def trash(item):
+    return call("DELETE", f"/items/{item}")["id"]
+
+
+@contextlib.contextmanager
+def new_server():
+    """Runs a server with no data, and signs in as its administrator. Yields its data folder."""
+    with tempfile.TemporaryDirectory() as scratch:
+        settings = {
+            "DATA": f"{scratch}/data",
+            "PORT": str(PORT),
+            "ADMIN_NAME": LOGIN["name"],
+            "ADMIN_PASSWORD": LOGIN["password"],
+        }
+        server = subprocess.Popen(
+            [os.environ["PROGRAM"]],
+            env={**os.environ, **settings},
+            stdout=subprocess.PIPE,
+            stderr=subprocess.DEVNULL,
+        )
+        try:
+            server.stdout.readline()  # It prints a line once it's ready.
+            headers["authorization"] = "Bearer " + call("POST", "/login", LOGIN)["token"]
+            yield settings["DATA"]
+        finally:
+            server.kill()
+            server.wait()
+            headers.clear()
+            vars(per_thread).clear()
