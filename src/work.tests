@@ -1,0 +1,133 @@
+// The server stops a change that runs for about a second, and it would stop a restore again each
+// time it was tried. So nothing that members can pile up may add to the work of a restore, or of a
+// step of the sweep. These tests count the steps that each takes, which doesn't depend on the
+// machine.
+import runtime
+import server/attachments { fake_file }
+import server/saved_state { Tx }
+import ./erase
+import ./names { Name }
+import ./restore { Outcome }
+import ./state { Content, Item, Stamp, State, root }
+import ./trash
+import ./tree
+
+const made = Stamp { by: "ann", at: Moment.epoch() }
+
+// What a deleted folder has many of.
+type Inside = folders | files | earlier_deletions
+
+// What there are then many of around it.
+type Around = neighbors | taken_names | rebuilt_parents | trashed_ancestors | erased_ancestors
+
+type Office { state: State = State {}, tx: Tx }
+
+fn Office.add(edit self, parent: Str, name: Str, content: Content = :folder) -> Text {
+  (id, valid) = (@tx.new_id(), Name.of(name) else panic("the tests' names are valid"))
+  tree.add(edit @state, id, Item { parent, name: valid, content, created: made })
+  id
+}
+
+fn Office.trash(edit self, id: Str) -> Text {
+  trash.delete(edit @state, id, @tx.new_id(), made).deletion.id
+}
+
+fn Office.restore(edit self, deletion: Str) -> Outcome {
+  restore.bring_back(edit @state, deletion, none, made, edit @tx)
+}
+
+fn Office.fill(edit self, folder: Str, inside: Inside, count: Int) {
+  for number in 0..count {
+    id = @add(folder, "{number}", if inside is :files { :file(fake_file()) } else { :folder })
+    if inside is :earlier_deletions { _ = @trash(id) }
+  }
+}
+
+// `deletion` is of "wanted", from `parent`, which is in the top folder.
+fn Office.surround(edit self, parent: Str, deletion: Str, around: Around, count: Int) {
+  match around {
+    :neighbors => {
+      @fill(parent, :earlier_deletions, count)
+      @fill(parent, :folders, count)
+    }
+    :taken_names => {
+      _ = @add(parent, "wanted")
+      for number in 1..=1_000 { _ = @add(parent, names.alternative("wanted", number, false)) }
+
+      // Wherever the numbers go on from there, a preview gives it away.
+      for _ in 0..count by 50 {
+        path = restore.preview(@state, deletion).outcome.path
+        next = path.trim_prefix("/parent/wanted (restored ").trim_suffix(")").to_int()
+          else panic("the name has a number")
+        for more in 0..50 {
+          _ = @add(parent, names.alternative("wanted", next + more, false))
+        }
+      }
+    }
+    :rebuilt_parents => {
+      var others = List<Text>()
+      for _ in 0..count { others.push(@trash(@add(parent, "other"))) }
+
+      _ = @trash(parent)
+      for other in others {
+        restored = @restore(other).item
+        _ = @trash(tree.live_item(@state, restored).parent)
+      }
+    }
+    :trashed_ancestors | :erased_ancestors => {
+      var inner: Text = parent
+      for number in 0..count {
+        outer = @add(root, "{number}")
+        tree.move(edit @state, inner, outer, "inner")
+        buried = @trash(inner)
+        if around is :erased_ancestors { erase.erase(edit @state, buried, made.at) }
+        inner = outer
+      }
+
+      while erase.sweep_step(edit @state) {}
+    }
+  }
+}
+
+// Returns the office, and the deletion that the piles are in and around.
+fn piled_up(inside: Inside, around: Around, count: Int) -> (Office, Text) {
+  var office = Office { tx: saved_state.fake_tx("ann", made.at) }
+  parent = office.add(root, "parent")
+  wanted = office.add(parent, "wanted")
+  office.fill(wanted, inside, count)
+  deletion = office.trash(wanted)
+  office.surround(parent, deletion, around, count)
+  (office, deletion)
+}
+
+fn steps_so_far() -> Int {
+  runtime.read(:test_steps) else panic("a test counts its steps")
+}
+
+// The work of restoring the deletion, and of the sweep's hardest step once it's erased instead.
+data Work { restore: Int, sweep_step: Int }
+
+fn work_with(inside: Inside, around: Around, count: Int) -> Work {
+  (piled, deletion) = piled_up(inside, around, count)
+  var restoring = copy piled, erasing = copy piled.state, began = steps_so_far()
+  _ = restoring.restore(deletion)
+  var work = Work { restore: steps_so_far() - began, sweep_step: 0 }
+
+  erase.erase(edit erasing, deletion, made.at)
+  loop {
+    began = steps_so_far()
+    if not erase.sweep_step(edit erasing) { return work }
+    work.sweep_step = max(work.sweep_step, steps_so_far() - began)
+  }
+}
+
+// Tables get a little slower as they grow, and now and then an edit has to split or join a page.
+fn most_allowed(steps_with_few: Int) -> Int { steps_with_few * 3 / 2 + 300_000 }
+
+test "ten times as much in and around a deletion takes little more work" {
+  set_time_limit(120s)
+  (inside, around) = (each(Inside.all), each(Around.all))
+  (few, many) = (work_with(inside, around, 150), work_with(inside, around, 1_500))
+  expect many.restore <= most_allowed(few.restore)
+  expect many.sweep_step <= most_allowed(few.sweep_step)
+}
