@@ -15,8 +15,8 @@
 3. No folder ends up inside itself.
 4. No folder holds two live items with one name.
 5. No file is lost or changed, unless an administrator erases it from the trash.
-6. Whatever is in the trash can be restored, and goes where its preview said, if nothing has changed
-   in between.
+6. Whatever is in the trash can be restored, however much is in it or around it. It goes where its
+   preview said, if nothing has changed in between.
 7. Only members can see or change anything.
 
 ## Other rules
@@ -24,14 +24,13 @@
 - Names clash if they differ only in case, or in how an accent was typed.
 - A name has 1 to 255 bytes, with no slash, backslash or control character, and no space at either
   end. It can't be "." or "..". A restore cuts a long name short to fit "(restored)".
-- If "(restored 1000)" is taken too, the numbers jump to a long one, made from the time that the item
-  was created.
+- If "(restored 1000)" is taken too, the numbers jump to a free one from 1000000000 on.
 - An upload or a move to a name that's taken is refused. To replace a file, trash it first.
 - An item keeps its id through moves and restores. A rebuilt folder has a new one.
 - An item in the trash gets 404 from every route but the trash's own.
 - A deletion's `original_path` is where the item was at the time. Its preview has where it would go.
-- Later restores follow a rebuilt folder even if it's moved or renamed, while it's live. Once the
-  original has been restored, they follow that again.
+- Later restores follow a rebuilt folder even if it's moved or renamed, while it's live and is among
+  the last 10 rebuilt for that folder. Once the original has been restored, they follow that again.
 - Erasing a folder spares earlier deletions from it. Its name and place are kept while one of those
   may need it rebuilt.
 - An erased deletion leaves the trash at once, and its files leave the disk soon after. Its names can

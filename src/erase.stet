@@ -131,7 +131,7 @@ pub fn sweep_step(edit state: State) -> Bool {
 
   if state.items.all_by(it => it.erasing).limit(1).to_list() is [(id, item)] {
     :erasing(deletion_id) = item.status else panic("only items that are being erased are indexed")
-    erase_part(edit state, id, deletion_id)
+    erase_part(edit state, id, item.parent, deletion_id)
     return true
   }
 
@@ -144,14 +144,17 @@ pub fn sweep_step(edit state: State) -> Bool {
 }
 
 // Erases one thing that's attached to the item, or the item itself if there's none.
-fn erase_part(edit state: State, id: Str, deletion_id: Str) {
+fn erase_part(edit state: State, id: Str, parent: Str, deletion_id: Str) {
   proved require state.items.row(id)?.status is some(:erasing(_))
   claim if is_tree(old state) { is_tree(state) and touches_only_gone(old state, state) }
 
   proof erasing.detached_fate(state, id)
   [(child_id, child)] = state.items.all_by(it => it.place).under(id).limit(1).to_list() else {
-    set_status(edit state, id, :erased(deletion_id))
-    return forget_unneeded(edit state, id)
+    if state.has_children(id) { return set_status(edit state, id, :erased(deletion_id)) }
+
+    remove(edit state, id)  // allow(slow-guard): it's one lookup in an index
+    _ = reopen_if_unneeded(edit state, parent)
+    return
   }
 
   prove child.parent == id
@@ -165,29 +168,39 @@ fn erase_part(edit state: State, id: Str, deletion_id: Str) {
   }
 }
 
-// Removes the row of an erased item, and of those above it, unless something still leads to it.
-pub fn forget_unneeded(edit state: State, id: Str) {
-  claim only_forgets_erased(old state, state)
+// Call this when something has left `folder`. If that's erased, the sweep may now remove its row.
+pub fn release(edit state: State, folder: Str, now: Moment) {
+  claim only_releases(old state, state)
   claim if is_tree(old state) { is_tree(state) and touches_only_gone(old state, state) }
 
-  var at: Text = id
-  while state.items.get(at) is some(item)
-      and item.status is :erased(_)
-      and not state.has_children(at) {
-    invariant only_forgets_erased(old state, state)
-    invariant if is_tree(old state) { is_tree(state) and touches_only_gone(old state, state) }
+  if reopen_if_unneeded(edit state, folder) { schedule_sweep(edit state, now) }
+}
 
-    proof erasing.detached_fate(state, at)
-    remove(edit state, at)  // allow(slow-guard): it's one lookup in an index
-    at = item.parent
+// Hands an erased folder back to the sweep, once nothing leads to it. Those above it wait their
+// turns, since there can be any number. Returns false if there's nothing to do.
+fn reopen_if_unneeded(edit state: State, folder: Str) -> Bool {
+  claim only_releases(old state, state)
+  claim if is_tree(old state) { is_tree(state) and touches_only_gone(old state, state) }
+
+  some(:erased(deletion_id)) = state.items.get(folder)?.status else return false
+  if state.has_children(folder) { return false }
+
+  proof erasing.detached_fate(state, folder)
+  set_status(edit state, folder, :erasing(deletion_id))
+  true
+}
+
+spec fn only_releases(before: State, after: State) -> Bool {
+  after.emptied_through == before.emptied_through and every id: Text {
+    identical(after.items.row(id), before.items.row(id)) or is_released(before, after, id)
   }
 }
 
-pub spec fn only_forgets_erased(before: State, after: State) -> Bool {
-  after.emptied_through == before.emptied_through and every id: Text {
-    identical(after.items.row(id), before.items.row(id))
-      or (before.items.row(id)?.status is some(:erased(_)) and after.items.row(id) is none)
-  }
+// Whether the item was erased, and has only been handed back to the sweep.
+pub spec fn is_released(before: State, after: State, id: Str) -> Bool {
+  before.items.row(id) is some(was)
+    and was.status is :erased(deletion_id)
+    and identical(after.items.row(id), some(Item { ..was, status: :erasing(deletion_id) }))
 }
 
 fn remove(edit state: State, id: Str) {

@@ -133,16 +133,6 @@ pub proof fn live_is_outside(state: State, id: Str, other: Str) {
   }
 }
 
-pub proof fn ancestry_is_live(state: State, id: Str, entries: [Entry], from: Int) {
-  require shape.leads_up(state, id, entries, root), 0 <= from <= entries.size
-  claim is_live(state, shape.id_at(entries, from, root))
-    == every at in from..entries.size { entries[at].item.status is :attached }
-  decreases entries.size - from
-
-  step(state, shape.id_at(entries, from, root), root)
-  if from < entries.size { ancestry_is_live(state, id, entries, from + 1) }
-}
-
 pub proof fn ancestry_is_apart(state: State, id: Str, entries: [Entry], other: Str, from: Int) {
   require shape.leads_up(state, id, entries, root), 0 <= from <= entries.size, other != root
   require every entry in entries { entry.id != other }

@@ -602,6 +602,19 @@ test "Monday's file outlasts the erasing of Tuesday's folder" with scenarios {
   })
 }
 
+test "an erased folder's row goes once no deletion needs it" with scenarios {
+  with_server(() => {
+    boss = log_in("boss")
+    office = office_with_two_deletions(boss)
+    expect boss.delete("/trash/{trash(boss, office.work)}").status() == 204
+    wait(1h)
+    for deletion in [office.a, office.b] { _ = restore(boss, deletion) }
+
+    wait(1h)
+    expect stored_rows("items").size == 4  // the two files, and their two rebuilt folders
+  })
+}
+
 test "when a deletion is restored and erased at once, just one of those happens" with scenarios {
   with_server(() => {
     (boss, ann) = (log_in("boss"), member("ann"))

@@ -1,5 +1,8 @@
 // Bringing a deletion back. `plan` decides where it goes, and `apply` does just what that says.
 // Both are private, so a route can only restore through `bring_back`.
+//
+// The server stops a change after about a second, and a restore that needs longer could never be
+// done. So each loop here has a limit that doesn't depend on what's stored (see work.tests).
 import codec
 import error
 import json { Json }
@@ -19,7 +22,7 @@ pub type Placement =
   | original_parent  // wherever that is now
   | replacement      // a live folder that has taken the missing parent's place
   | rebuilt_parent
-  | top_folder  // since it would be nested too deep otherwise
+  | top_folder  // since it might be nested too deep otherwise
 
 // Where a restore puts the item. `rebuilt_folders` names the last folders of `path`, which are new.
 pub data Outcome is Json {
@@ -165,14 +168,12 @@ fn plan(state: State, trashed: Trashed) -> Plan {
   // What a restore puts in an existing folder has a name that's free there.
   claim state.is_free(result.folder, result.name_at(0))
 
-  Trashed { item_id, item, .. } = trashed
-  route = follow_replacements(state, follow_stand_in(state, original_route(state, item.parent)))
-  depth = tree.depth(state, route.folder) + route.missing.size + tree.height(state, item_id)
-  if depth > tree.max_depth {
-    return Plan { placement: :top_folder, folder: root, name: free_name(state, root, item) }
-  }
+  item = trashed.item
+  route = route_to(state, item.parent) else return plan_for_top(state, item)
+  depth = tree.depth(state, route.folder) + route.missing.size
+  if not fits_at(state, trashed, depth) { return plan_for_top(state, item) }
 
-  Route { folder, missing } = route
+  Route { folder, missing } = follow_replacements(state, route)
   if missing.is_empty() {
     placement: Placement = if folder == item.parent { :original_parent } else { :replacement }
     return Plan { placement, folder, name: free_name(state, folder, item) }
@@ -184,46 +185,57 @@ fn plan(state: State, trashed: Trashed) -> Plan {
   Plan { placement: :rebuilt_parent, folder, rebuilt, name: item.name }
 }
 
+// A deletion with more folders than this is taken not to fit any deeper than it was.
+const most_folders_measured = 100_000
+
+// Its contents haven't changed in the trash, so it fits at any depth that's no more than it had.
+fn fits_at(state: State, trashed: Trashed, depth: Int) -> Bool {
+  depth <= trashed.deletion.folder_depth()
+    or tree.fits_at(state, trashed.item_id, depth, most_folders_measured)
+}
+
+fn plan_for_top(state: State, item: Item) -> Plan {
+  Plan { placement: :top_folder, folder: root, name: free_name(state, root, item) }
+}
+
 // The way down to an item's parent: a live folder, and then those that aren't, outermost first.
 data Route { folder: Text, missing: List<Gap> }
 data Gap { key: MissingFolder, item: Item }
 
-fn original_route(state: State, parent: Str) -> Route {
-  claim is_live(state, result.folder)
-  claim if is_live(state, parent) { result.folder == parent and result.missing.is_empty() }
-
-  entries = tree.ancestry(state, parent)
-  proof fate.ancestry_is_live(state, parent, entries, 0)
-  var route = Route { folder: root, missing: [] }, taken_by: Text? = none
-  for at, entry in reverse entries {
-    invariant if taken_by is none { route.folder == shape.id_at(entries, at, root) }
-    invariant if is_live(state, parent) { taken_by is none and route.missing.is_empty() }
-
-    taken_by = entry.item.deletion_id() else taken_by
-    if taken_by is some(deletion) {
-      route.missing.push(Gap { key: MissingFolder { id: entry.id, deletion }, item: entry.item })
-    } else {
-      route.folder = entry.id
-    }
+// Goes up from `parent` to the first folder that's live, or that an earlier restore has rebuilt,
+// wherever that is now. So things that were in one folder come back to one folder. It gives up once
+// more folders are missing than could be nested.
+fn route_to(state: State, parent: Str) -> Route? {
+  claim if result is some(route) { is_live(state, route.folder) }
+  claim if is_live(state, parent) {
+    result is some(route) and route.folder == parent and route.missing.is_empty()
   }
 
-  route
+  var folder: Text = parent, missing = List<Gap>()
+  while tree.taken_by(state, folder) is some(deletion) {
+    invariant if is_live(state, parent) { folder == parent and missing.is_empty() }
+
+    key = MissingFolder { id: folder, deletion }
+    if stand_in(state, key) is some(rebuilt) { return Route { folder: rebuilt, missing } }
+    if missing.size == tree.max_depth { return none }
+
+    item = state.items.get(folder) else panic("every item is in a folder")
+    missing.insert(0, Gap { key, item })
+    folder = item.parent
+  }
+
+  Route { folder, missing }
 }
 
-// If an earlier restore has rebuilt one of the missing folders, the route starts from the innermost
-// of those, wherever it is now. So things that were in one folder come back to one folder.
-fn follow_stand_in(state: State, route: Route) -> Route {
-  claim if is_live(state, route.folder) { is_live(state, result.folder) }
-  claim if route.missing.is_empty() { result.folder == route.folder and result.missing.is_empty() }
+// A folder is rebuilt again whenever all that stand in for it have been trashed.
+const most_stand_ins_tried = 10
 
-  for at, gap in reverse route.missing {
-    stand_ins = state.items.all_with_key(it => it.stands_in_for, gap.key).keys()
-    if stand_ins.last_where(id => tree.is_live(state, id)) is some(newest) {
-      return Route { folder: newest, missing: route.missing[at + 1..] }
-    }
-  }
+// The newest live one of the last few folders that were rebuilt for this one.
+fn stand_in(state: State, missing: MissingFolder) -> Text? {
+  claim if result is some(id) { is_live(state, id) }
 
-  route
+  newest_first = state.items.all_with_key(it => it.stands_in_for, missing).reversed()
+  newest_first.limit(most_stand_ins_tried).keys().first_where(id => tree.is_live(state, id))
 }
 
 // A live folder that has a missing one's place and name is used in its stead.
@@ -244,23 +256,42 @@ fn follow_replacements(state: State, route: Route) -> Route {
   Route { folder, missing: [] }
 }
 
-// Trying every number in a full folder would take longer than a change may, and so the restore
-// would be refused. Past this one, each item counts on from a number of its own.
-const last_shared_attempt = 1_000
+// Alternatives are tried in order up to this number.
+const last_short_number = 1_000
 
-// The item's own name if that's free in `folder`, and otherwise the first alternative that is.
+// The item's own name if that's free in `folder`, and otherwise an alternative that is.
 fn free_name(state: State, folder: Str, item: Item) -> Name {
   claim state.is_free(folder, result)
   claim if state.is_free(folder, item.name) { result == item.name }
 
-  var name = item.name, attempt = 0
-  while tree.child_named(state, folder, name) is not none {
-    if attempt == last_shared_attempt { attempt += item.created.at.ms().abs() }
-    attempt += 1
-    name = names.alternative(item.name, attempt, keeps_extension: not item.is_folder())
+  if tree.child_named(state, folder, item.name) is none { return item.name }
+
+  for number in 1..=last_short_number {
+    name = numbered(item, number)
+    if tree.child_named(state, folder, name) is none { return name }
   }
 
+  name = numbered(item, free_long_number(state, folder, item))
+  if tree.child_named(state, folder, name) is not none { panic("no name sorts in its range") }
   name
+}
+
+fn numbered(item: Item, number: Int) -> Name {
+  names.alternative(item.name, number, keeps_extension: not item.is_folder())
+}
+
+// These numbers all have ten digits, so their names sort as they do, and no folder has that many
+// items. Halving a range that has fewer names than numbers leaves one that has too. So this ends
+// at a number with no name, in 30 steps, whichever names have been taken.
+fn free_long_number(state: State, folder: Str, item: Item) -> Int {
+  var low = 1_000_000_000, high = 2_000_000_000
+  while high - low > 1 {
+    middle = (low + high) / 2
+    taken = tree.count_between(state, folder, numbered(item, low), numbered(item, middle))
+    if taken < middle - low { high = middle } else { low = middle }
+  }
+
+  low
 }
 
 // ## Carrying out a plan
@@ -302,7 +333,7 @@ fn apply(edit state: State, trashed: Trashed, plan: Plan, new_ids: [Text], creat
     shape.placing_keeps_tree(rebuilt, state, item_id, item_id)
   }
 
-  erase.forget_unneeded(edit state, item.parent)
+  erase.release(edit state, item.parent, created.at)
   prove if is_tree(old state) { revives_exactly(old state, state, item_id) } by {
     fate.attaching_revives(rebuilt, state, item_id)
   }
@@ -405,13 +436,13 @@ spec fn only_adds_folders(before: State, after: State) -> Bool {
 // ## What a restore of `item_id` promises
 
 // Whatever is live, is inside the item or is in another deletion stays just as it was. All that's
-// added is folders, and all that's dropped is folders that were already erased.
+// added is folders, and an erased folder may be handed back to the sweep.
 spec fn changes_only(before: State, after: State, item_id: Str) -> Bool {
   after.emptied_through == before.emptied_through and every id: Text {
     id == item_id
       or identical(after.items.row(id), before.items.row(id))
       or (before.items.row(id) is none and after.items.row(id)?.content is some(:folder))
-      or (before.items.row(id)?.status is some(:erased(_)) and after.items.row(id) is none)
+      or erase.is_released(before, after, id)
   }
 }
 

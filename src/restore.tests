@@ -215,18 +215,90 @@ test "histories at the limit on depth agree with the model" {
   expect deepest.any(landing => landing.placement == "rebuilt_parent")
 }
 
-test "a restore doesn't search through more than 1,000 of its name's alternatives" {
-  (taken, path) = each((999, "/a (restored 1000)"), (1_000, "/a (restored 5001001)"))
-  var state = State {}, tx = saved_state.fake_tx("ann", made.at)
-  created = Stamp { by: "ann", at: Moment.from_ms(5_000_000) }
-  item = Item { parent: root, name: "a", content: :folder, created }
-  tree.add(edit state, "first", item)
-  _ = trash.delete(edit state, "first", "deletion", made)
+// ## The limits on a restore's work
+// Histories are too short to reach these, and the model has none.
 
-  tree.add(edit state, "second", item)
-  for number in 1..=taken {
-    tree.add(edit state, "{number}", Item { ..item, name: names.alternative("a", number, false) })
+fn add_folder(edit state: State, id: Str, parent: Str, name: Name) {
+  tree.add(edit state, id, Item { parent, name, content: :folder, created: made })
+}
+
+// The deletion has the item's id.
+fn trash_item(edit state: State, id: Str) { _ = trash.delete(edit state, id, id, made) }
+
+fn restored_path(before: State, deletion: Str) -> Text {
+  // At a later time, it makes other ids than a test's own Tx does.
+  var state = copy before, tx = saved_state.fake_tx("ann", made.at + 1h)
+  bring_back(edit state, deletion, none, made, edit tx).path
+}
+
+// "a" is in the trash, and its name is taken, as are its alternatives up to the number `last`.
+fn state_with_names_taken(last: Int) -> State {
+  var state = State {}
+  add_folder(edit state, "wanted", root, "a")
+  trash_item(edit state, "wanted")
+  add_folder(edit state, "live", root, "a")
+  for number in 1..=last {
+    add_folder(edit state, "{number}", root, names.alternative("a", number, false))
   }
 
-  expect bring_back(edit state, "deletion", none, made, edit tx).path == path
+  state
+}
+
+test "a restore doesn't search through more than 1,000 of its name's alternatives" {
+  (taken, path) = each((999, "/a (restored 1000)"), (1_000, "/a (restored 1000000000)"))
+  expect restored_path(state_with_names_taken(taken), "wanted") == path
+}
+
+// Only the first ending makes a name that the restore could want. The others sort among those.
+test "a long number is free, whichever are taken" (taken: List<(u8, u8)>) {
+  var state = state_with_names_taken(1_000)
+  for (number, ending) in taken {
+    text = "A (RESTORED {1_000_000_000 + Int(number) % 12}" + [")", ").txt", "0)", ""][ending % 4]
+    name = Name.of(text) else panic("it's a valid name")
+    if tree.child_named(state, root, name) is none { add_folder(edit state, name, root, name) }
+  }
+
+  path = restored_path(state, "wanted")
+  expect path.starts_with("/a (restored 1000000")
+    and tree.child_named(state, root, path[1..]) is none
+}
+
+test "a restore follows any of the last 10 folders that were rebuilt for its own" {
+  (rebuilds, path) = each((10, "/Rescued/wanted"), (11, "/Reports/wanted"))
+  var state = State {}, tx = saved_state.fake_tx("ann", made.at), rebuilt = List<Text>()
+  add_folder(edit state, "reports", root, "Reports")
+  for id in List.filled_by(rebuilds, number => "{number}") + ["wanted"] {
+    add_folder(edit state, id, "reports", "wanted")
+    trash_item(edit state, id)
+  }
+
+  trash_item(edit state, "reports")
+  for number in 0..rebuilds {
+    _ = bring_back(edit state, "{number}", none, made, edit tx)
+    rebuilt.push(tree.live_item(state, "{number}").parent)
+    trash_item(edit state, "{number}")
+    trash_item(edit state, rebuilt[number])
+  }
+
+  _ = bring_back(edit state, rebuilt[0], none, made, edit tx)
+  tree.move(edit state, rebuilt[0], root, "Rescued")
+  expect restored_path(state, "wanted") == path
+}
+
+test "a deletion of over 100,000 folders follows its parent, unless that has gone deeper" {
+  set_time_limit(120s)
+  (count, path) = each((100_000, "/Archive/Reports/big"), (100_001, "/big"))
+  var state = State {}
+  add_folder(edit state, "archive", root, "Archive")
+  add_folder(edit state, "reports", root, "Reports")
+  add_folder(edit state, "big", "reports", "big")
+  for number in 0..count {
+    name = Name.of("{number}") else panic("it's a valid name")
+    state.items.insert(name, Item { parent: "big", name, content: :folder, created: made })
+  }
+
+  trash_item(edit state, "big")
+  expect restored_path(state, "big") == "/Reports/big"
+  tree.move(edit state, "reports", "archive", "Reports")
+  expect restored_path(state, "big") == path
 }

@@ -20,8 +20,11 @@ pub data Stamp { by: Text, at: Moment }
 
 pub type Content = folder | file(File)
 
-// Later deletions have greater ids. `path` is where the item was, and is only for people to read.
+// Later deletions have greater ids. `path` is where the item was at the time.
 pub data Deletion { id: Text, deleted: Stamp, path: Text }
+
+// How deep the item's folder was at the time. No name has a slash.
+pub fn Deletion.folder_depth(self) -> Int { @path.count("/") - 1 }
 
 // An item is *live* if it and every folder above it are attached.
 pub type Status =

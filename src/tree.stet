@@ -1,5 +1,6 @@
 // Finding and arranging files and folders.
 import error
+import system
 import ./erasing { erases_nothing }
 import ./fate
 import ./names { Name }
@@ -41,15 +42,25 @@ pub fn ancestry(state: State, id: Str) -> List<Entry> {
 // How many folders deep `folder` is. The top folder is at 0.
 pub fn depth(state: State, folder: Str) -> Int { ancestry(state, folder).size }
 
-// How many levels of folders the item takes up: 0 for a file, and 1 for a folder with no others.
-pub fn height(state: State, id: Str) -> Int {
-  var levels = 0, level: List<Text> = if state.has_folder(id) { [id] } else { [] }
+// Whether the item can go in a folder that's `depth` deep, with no folder nested too deep. It's
+// also false if the item holds more than `most_folders`, since no more than that are looked at.
+pub fn fits_at(state: State, id: Str, depth: Int, most_folders: Int = system.no_limit) -> Bool {
+  var deepest = depth, seen = 0, level: List<Text> = if state.has_folder(id) { [id] } else { [] }
   while not level.is_empty() {
-    levels += 1
-    level = level.flat_map(folder => state.items.all_with_key(it => it.subfolder_of, folder).keys())
+    var below = List<Text>()
+    for folder in level {
+      for row in state.items.all_with_key(it => it.subfolder_of, folder) {
+        if seen == most_folders { return false }
+        seen += 1
+        below.push(row.key())
+      }
+    }
+
+    deepest += 1
+    level = below
   }
 
-  levels
+  deepest <= max_depth
 }
 
 // The path of an item called `name` in `folder`, such as "/Reports/Q1.pdf".
@@ -83,14 +94,32 @@ pub fn child_named(state: State, folder: Str, name: Str) -> (Text, Item)? {
   state.items.find(it => it.place, (folder, names.key(name)))
 }
 
-// Whether neither the item nor any folder above it is in the trash.
-pub fn is_live(state: State, id: Str) -> Bool {
-  claim result == fate.is_live(state, id)
-
-  entries = ancestry(state, id)
-  proof fate.ancestry_is_live(state, id, entries, 0)
-  entries.all(entry => entry.item.is_attached())
+// How many names in `folder` sort from `first` up to just before `end`. It doesn't visit each.
+pub fn count_between(state: State, folder: Str, first: Str, end: Str) -> Int {
+  places = state.items.all_by(it => it.place)
+  places.from((folder, names.key(first))).before((folder, names.key(end))).count()
 }
+
+// The id of the deletion that took the item, by itself or with a folder. It's none if it's live.
+// Trashed folders can lie in one another to any depth, so this goes no further up than it must.
+pub fn taken_by(state: State, id: Str) -> Text? {
+  claim (result is none) == fate.is_live(state, id)
+
+  var at: Text = id
+  while at != root {
+    invariant fate.is_live(state, at) == fate.is_live(state, id)
+
+    proof fate.step(state, at, root)
+    item = state.items.get(at) else panic("every item is in a folder")
+    if item.deletion_id() is some(deletion) { return deletion }
+    at = item.parent
+  }
+
+  none
+}
+
+// Whether neither the item nor any folder above it is in the trash.
+pub fn is_live(state: State, id: Str) -> Bool { taken_by(state, id) is none }
 
 pub fn live_item(state: State, id: Str) -> Item {
   if state.items.get(id) is some(item) and is_live(state, id) { return item }
@@ -155,7 +184,7 @@ pub fn move(edit state: State, id: Str, folder: Str, name: Name) {
   if child_named(state, folder, name) is some((other, _)) and other != id { fail name_taken() }
 
   goes_deeper = above.size > depth(state, item.parent)
-  if goes_deeper and above.size + height(state, id) > max_depth { fail too_deep() }
+  if goes_deeper and not fits_at(state, id, above.size) { fail too_deep() }
 
   state.items.put(id, Item { ..item, parent: folder, name })
   proof shape.placing_keeps_tree(old state, state, id, id)
