@@ -120,7 +120,6 @@ pub proof fn sweeping_is_harmless(before: State, after: State, swept: Str) {
 
   fate.step(before, root, root)
   edit_decides(before, after, swept)
-  detached_fate(before, swept)
   detached_fate(after, swept)
   sealing.edit_keeps_deletions(before, after, swept)
 }

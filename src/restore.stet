@@ -213,8 +213,6 @@ fn route_to(state: State, parent: Str) -> Route? {
 
   var folder: Text = parent, missing = List<Gap>()
   while tree.taken_by(state, folder) is some(deletion) {
-    invariant if is_live(state, parent) { folder == parent and missing.is_empty() }
-
     key = MissingFolder { id: folder, deletion }
     if stand_in(state, key) is some(rebuilt) { return Route { folder: rebuilt, missing } }
     if missing.size == tree.max_depth { return none }

@@ -48,7 +48,6 @@ pub fn delete(edit state: State, item_id: Str, deletion_id: Str, deleted: Stamp)
   require deletion_id > state.emptied_through  // or it would count as emptied already
   claim if is_tree(old state) { is_tree(state) } by { shape.pruning_keeps_tree(old state, state) }
   claim if is_tree(old state) { erases_nothing(old state, state) } by {
-    erasing.detached_fate(state, item_id)
     erasing.edit_is_harmless(old state, state, item_id)
   }
 

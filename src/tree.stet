@@ -107,6 +107,7 @@ pub fn taken_by(state: State, id: Str) -> Text? {
 
   var at: Text = id
   while at != root {
+    // Everything that's been passed is attached, so the item shares the fate of `at`.
     invariant fate.is_live(state, at) == fate.is_live(state, id)
 
     proof fate.step(state, at, root)
