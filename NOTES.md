@@ -1,6 +1,18 @@
 # Notes
 
 ## Open questions about the spec
+- **Should a quota ever stop a restore?** Here none does, so the folders that restores rebuild have
+  no limit. One member who keeps trashing and restoring a deep file can fill 512 MB of memory in
+  half a minute. Deletions with very long paths, at 25 KB each, can fill it too. Nobody can then
+  upload, or restore what needs a folder rebuilt, until an administrator empties the trash. The
+  alternative is a quota on those, past which a restore goes to the top folder.
+- **Should emptying the whole trash have to be asked for by name?** Here `DELETE /trash` ignores
+  what it doesn't know. So if `through` is misspelled, or sent in the body, everything is erased
+  for good. A restore's `tag` is likewise ignored. The alternative is to refuse such a request, or
+  to require `through`.
+- **Should a huge deletion always follow its parent?** Here one with over 100,000 folders comes back
+  in the top folder if its place has gone deeper since, as measuring it could take too long. The
+  alternative is to store each folder's height, and convert the existing data.
 - **Should a restored folder merge with a live folder of its name?** Here it doesn't: it comes back
   whole, as "Reports (restored)". That's so even if the live "Reports" was rebuilt for an earlier
   restore, since a merged folder would no longer be exactly what was trashed.
@@ -21,13 +33,14 @@
 
 ## Other rules
 - Any member may change, trash or restore anything, whoever made or deleted it.
-- Names clash if they differ only in case, or in how an accent was typed.
+- Names clash if they differ only in case, or in how an accent was typed. By Unicode's rules for
+  case, "Maße" clashes with "Masse". An invisible character makes a name different.
 - A name has 1 to 255 bytes, with no slash, backslash or control character, and no space at either
   end. It can't be "." or "..". A restore cuts a long name short to fit "(restored)".
 - If "(restored 1000)" is taken too, the numbers jump to a free one from 1000000000 on.
 - An upload or a move to a name that's taken is refused. To replace a file, trash it first.
 - An item keeps its id through moves and restores. A rebuilt folder has a new one.
-- An item in the trash gets 404 from every route but the trash's own.
+- An item in the trash gets 404 from every route but the trash's own. So does `/items/root`.
 - A deletion's `original_path` is where the item was at the time. Its preview has where it would go.
 - Later restores follow a rebuilt folder even if it's moved or renamed, while it's live and is among
   the last 10 rebuilt for that folder. Once the original has been restored, they follow that again.
@@ -35,6 +48,7 @@
   may need it rebuilt.
 - An erased deletion leaves the trash at once, and its files leave the disk soon after. Its names can
   stay in the store's own files for about a day more.
+- While a member's erased files are leaving the disk, their uploads wait, and get 503 after 20 s.
 - A file may have 1 GiB. Folders nest 100 deep. Each member may have 100 GiB, 250,000 files and
   100,000 folders, counting what's in the trash. No quota stops a restore.
 - A removed member's files and deletions stay, under their name.
