@@ -681,6 +681,122 @@ test "a deletion outlasts an earlier emptying, even if the clock was set back" w
   })
 }
 
+// ## Slips in a request
+
+// Trashes a.txt, b.txt and c.txt in that order, and returns the first deletion's id.
+fn trash_three(client: TestClient) -> Text {
+  ["a.txt", "b.txt", "c.txt"].map(name => trash(client, upload(client, "root", name)))[0]
+}
+
+fn has_all_three(client: TestClient) -> Bool {
+  paths_in_trash(client) == ["/c.txt", "/b.txt", "/a.txt"]
+}
+
+fn expect_bad_field(reply: Reply, field: Str) {
+  expect reply.status() == 400 and reply.text_at("field") == field
+}
+
+// Sends the body a byte at a time, with no content-length.
+fn call_in_chunks(client: TestClient, method: Str, path: Str, body: Str) -> Reply {
+  var request = "{method} {path} HTTP/1.1\r\nhost: 127.0.0.1\r\ntransfer-encoding: chunked\r\n"
+  for (name, value) in client.headers { request.add("{name}: {value}\r\n") }
+  request.add("connection: close\r\n\r\n")
+  for byte in body.bytes { request.add("1\r\n{Char(byte)}\r\n") }
+  request.add("0\r\n\r\n")
+
+  var received = List<u8>()
+  scenarios.exchange(scenarios.port, request, 5000, 0, edit received)
+}
+
+test "nothing is erased by a request with a parameter that its route doesn't take" with scenarios {
+  with_server(() => {
+    boss = log_in("boss")
+    a = trash_three(boss)
+    expect_bad_field(boss.delete("/trash?thru={a}"), "thru")
+    expect_bad_field(boss.delete("/trash?Through={a}"), "Through")
+    expect_bad_field(boss.delete("/trash?id={a}"), "id")
+    expect_bad_field(boss.delete("/trash?{a}"), a)
+    expect_bad_field(boss.delete("/trash?through={a}&dry_run=1"), "dry_run")
+    expect_bad_field(boss.delete("/trash/{a}?dry_run=1"), "dry_run")
+    expect has_all_three(boss)
+
+    kill()
+    start([])
+    expect has_all_three(boss)
+  })
+}
+
+test "the trash isn't emptied by a request with a body" with scenarios {
+  with_server(() => {
+    boss = log_in("boss")
+    a = trash_three(boss)
+    body = json.object().put("through", a).finish()
+    expect boss.call("DELETE", "/trash", body).status() == 400
+    expect call_in_chunks(boss, "DELETE", "/trash", body).status() == 400
+    expect boss.call("DELETE", "/trash", "through={a}", :form).status() == 400
+    expect has_all_three(boss)
+  })
+}
+
+test "someone who may not erase is told that, and not of their slip" with scenarios {
+  with_server(() => {
+    (boss, ann) = (log_in("boss"), member("ann"))
+    a = trash_three(boss)
+    for (client, status) in [(anonymous(), 401), (ann, 403)] {
+      expect client.delete("/trash?thru={a}").status() == status
+      expect client.call("DELETE", "/trash/{a}", "dry_run=1", :form).status() == status
+    }
+
+    expect boss.delete("/trash?through={a}").status() == 204
+    expect paths_in_trash(boss) == ["/c.txt", "/b.txt"]
+    expect boss.delete("/trash").status() == 204
+    expect paths_in_trash(boss) == []
+  })
+}
+
+test "a restore is refused if its tag is misspelled, or is in the body" with scenarios {
+  with_server(() => {
+    ann = member("ann")
+    a = trash_three(ann)
+    (path, tag) = ("/trash/{a}/restore", ann.get("/trash/{a}/preview").text_at("tag"))
+    _ = upload(ann, "root", "a.txt")
+    expect_bad_field(ann.post("{path}?tga={tag}", ""), "tga")
+    expect ann.post(path, json.object().put("tag", tag).finish()).status() == 400
+    expect ann.post(path, `{"parent":"root"}`).status() == 400
+    expect_refusal(ann.post("{path}?tag={tag}", ""), 409, "stale_preview")
+    expect has_all_three(ann)
+
+    outcome = ann.post(path, `{}`)
+    expect outcome.status() == 200 and outcome.text_at("path") == "/a (restored).txt"
+  })
+}
+
+test "no item is changed by a request with a parameter that its route doesn't take" with scenarios {
+  with_server(() => {
+    ann = member("ann")
+    _ = trash_three(ann)
+    (f, g) = (upload(ann, "root", "z.txt"), folder(ann, "root", "G"))
+    expect_bad_field(ann.delete("/items/{f}?permanent=true"), "permanent")
+    expect_bad_field(ann.patch("/items/{f}?parent={g}", `{}`), "parent")
+    expect_bad_field(ann.post("/folders/root/files?name=w.txt&replace=1", "text"), "replace")
+    expect_bad_field(ann.post("/folders/root/folders?parent={g}", `{"name":"H"}`), "parent")
+
+    // The slip is what's named, and not the field that's missing because of it.
+    expect_bad_field(ann.post("/folders/root/files?nmae=w.txt", "text"), "nmae")
+    expect_bad_field(ann.post("/folders/root/folders?title=H", `{}`), "title")
+    expect names_in(ann, "root") == ["G", "z.txt"] and has_all_three(ann)
+  })
+}
+
+test "reads and the routes for accounts ignore what they don't take" with scenarios {
+  with_server(() => {
+    ann = member("ann")
+    _ = trash_three(ann)
+    expect column(ann.get("/trash?limt=1"), "deletions", "name") == ["c.txt", "b.txt", "a.txt"]
+    expect ann.post("/logout?everywhere=1", "goodbye", :text).status() == 204
+  })
+}
+
 // ## The routes against the model
 // restore.tests runs far more histories, but without the routes or the store.
 
