@@ -2,11 +2,12 @@
 import json
 import random
 import tasks
+import url
 import server/access_test { Customer }
 import server/request_search
 import server/scenarios {
-  Reply, TestClient, anonymous, as_user, count_files_containing, day, kill, start, stored_rows,
-  wait, move_clock,
+  BodyType, Reply, TestClient, anonymous, as_user, count_files_containing, day, kill, start,
+  stored_rows, wait, move_clock,
 }
 import ./model { Model, Node }
 
@@ -794,6 +795,105 @@ test "reads and the routes for accounts ignore what they don't take" with scenar
     _ = trash_three(ann)
     expect column(ann.get("/trash?limt=1"), "deletions", "name") == ["c.txt", "b.txt", "a.txt"]
     expect ann.post("/logout?everywhere=1", "goodbye", :text).status() == 204
+  })
+}
+
+// A request that works, and that has every parameter that its route takes.
+data Write { method: Text, path: Text, query: List<url.Param> = [], body: Text? = none }
+
+// Returns none for a route that isn't a write to files, folders or the trash.
+fn working_write(client: TestClient, method: Str, pattern: Str) -> Write? {
+  route = "{method} {pattern}"
+  is_for_accounts = pattern is "/login" | "/logout" | "/me/password" | "/members" | "/members/:id"
+  if method is "GET" | "HEAD" or is_for_accounts { return none }
+
+  place = folder(client, "root", route.replace("/", "_"))
+  deletion = trash(client, upload(client, place, "old.txt"))
+  id = if pattern.starts_with("/trash") { deletion } else { place }
+  bare = Write { method, path: pattern.replace(":id", id) }
+  match route {
+    "DELETE /items/:id" | "DELETE /trash/:id" => bare
+    "DELETE /trash" => Write { ..bare, query: url.parse_query("through={deletion}") }
+    "POST /trash/:id/restore" => {
+      tag = client.get("/trash/{deletion}/preview").text_at("tag")
+      Write { ..bare, query: url.parse_query("tag={tag}") }
+    }
+    "PATCH /items/:id" | "POST /folders/:id/folders" => Write { ..bare, body: `{"name":"New"}` }
+    "POST /folders/:id/files" => Write { ..bare, query: url.parse_query("name=a"), body: "text" }
+    else => panic("add a request that works for {route}")
+  }
+}
+
+// Runs `check` on each write that the server has, including any that's added later.
+fn for_each_write(check: fn(TestClient, Write)) {
+  with_server(() => {
+    boss = log_in("boss")
+    var checked = 0
+    for (method, pattern) in scenarios.served_routes() {
+      check(boss, working_write(boss, method, pattern) else continue)
+      checked += 1
+    }
+
+    expect checked >= 7
+  })
+}
+
+fn Write.target(self) -> Text {
+  if @query.is_empty() { @path } else { "{@path}?{url.build_query(@query)}" }
+}
+
+test "each write refuses any parameter that it doesn't take" (drawn: Text) with scenarios {
+  set_time_limit(120s)
+  for_each_write((boss, write) => {
+    (taken, body) = (write.query.map(param => param.name), write.body else "")
+    near_misses = taken.flat_map(name => [name.upper_ascii(), "{name} ", "{name}[]", name[1..]])
+    before = stored_rows()
+    for name in near_misses + ["id", "name", "parent", "tag", "through", "x{drawn}"] {
+      if taken.has(name) { continue }
+
+      (stray, rest) = (name.percent_encode(), url.build_query(write.query))
+      for query in [stray, "{stray}=1&{rest}", "{rest}&{stray}="] {
+        expect_bad_field(boss.call(write.method, "{write.path}?{query}", body), name)
+      }
+    }
+
+    expect stored_rows() == before
+    expect boss.call(write.method, write.target(), body).status() is 200 | 201 | 204
+  })
+}
+
+test "each write refuses any body that it doesn't take" (drawn: List<u8>) with scenarios {
+  set_time_limit(120s)
+  for_each_write((boss, write) => {
+    if write.path.ends_with("/files") { return }  // An upload takes any body.
+
+    (method, target, before) = (write.method, write.target(), stored_rows())
+    for body in [`{"dry_run":true}`, `{"":null}`, "dry_run=1", "[]", "null", " ", `{}{}`] {
+      for body_type in [BodyType.json, :form, :text] {
+        expect boss.call(method, target, body, body_type).status() == 400
+      }
+
+      expect call_in_chunks(boss, method, target, body).status() == 400
+    }
+
+    expect boss.call_with_bytes(method, target, concat([drawn, "!"])).status() == 400
+    expect stored_rows() == before
+    expect boss.call(method, target, write.body else "").status() is 200 | 201 | 204
+  })
+}
+
+test "each write that takes no body lets an empty one by, or an empty object" with scenarios {
+  (body, in_chunks) = (each("", `{}`, "\{ }\n"), each(false, true))
+  for_each_write((boss, write) => {
+    if write.body is not none { return }
+
+    reply = if in_chunks {
+      call_in_chunks(boss, write.method, write.target(), body)
+    } else {
+      boss.call(write.method, write.target(), body, :form)
+    }
+
+    expect reply.status() is 200 | 204
   })
 }
 
