@@ -6,10 +6,6 @@
   half a minute. Deletions with very long paths, at 25 KB each, can fill it too. Nobody can then
   upload, or restore what needs a folder rebuilt, until an administrator empties the trash. The
   alternative is a quota on those, past which a restore goes to the top folder.
-- **Should emptying the whole trash have to be asked for by name?** Here `DELETE /trash` ignores
-  what it doesn't know. So if `through` is misspelled, or sent in the body, everything is erased
-  for good. A restore's `tag` is likewise ignored. The alternative is to refuse such a request, or
-  to require `through`.
 - **Should a huge deletion always follow its parent?** Here one with over 100,000 folders comes back
   in the top folder if its place has gone deeper since, as measuring it could take too long. The
   alternative is to store each folder's height, and convert the existing data.
@@ -30,6 +26,8 @@
 6. Whatever is in the trash can be restored, however much is in it or around it. It goes where its
    preview said, if nothing has changed in between.
 7. Only members can see or change anything.
+8. A write to files, folders or the trash is never carried out with a parameter or a body ignored.
+9. A request that's refused erases nothing and restores nothing.
 
 ## Other rules
 - Any member may change, trash or restore anything, whoever made or deleted it.
@@ -41,6 +39,10 @@
 - An upload or a move to a name that's taken is refused. To replace a file, trash it first.
 - An item keeps its id through moves and restores. A rebuilt folder has a new one.
 - An item in the trash gets 404 from every route but the trash's own. So does `/items/root`.
+- A stray parameter or body gets its 400 before any 404 for the item or the deletion. If there are
+  several slips, `field` has the first stray parameter.
+- The `{}` that stands for no body may have white space in it or around it. White space alone is a
+  body. One of over 64 KiB gets 413, as it does on any route but an upload.
 - A deletion's `original_path` is where the item was at the time. Its preview has where it would go.
 - Later restores follow a rebuilt folder even if it's moved or renamed, while it's live and is among
   the last 10 rebuilt for that folder. Once the original has been restored, they follow that again.

@@ -8,6 +8,7 @@ import server/verbs { Verbs }
 import ./names { Name }
 import ./replies { ItemReply, PageWanted, item_reply }
 import ./state { Item, database, stamp }
+import ./strict { NoParams, NoParamsBut }
 import ./tree
 
 const max_file_bytes = 1 << 30
@@ -30,7 +31,13 @@ fn show(_: SignedIn<Text>, request: Request, id: Str) -> ItemReply {
 data NewPlace { parent: Text?, name: Name? }
 NewPlace is Json { null_is_none = false }
 
-fn move(caller: SignedIn<Text>, request: Request, id: Str, place: NewPlace) -> Response {
+fn move(
+  caller: SignedIn<Text>,
+  request: Request,
+  id: Str,
+  _: NoParams,
+  place: NewPlace,
+) -> Response {
   database.write(request, caller, (state, _) => {
     item = tree.live_item(state, id)
     tree.move(edit state, id, place.parent else item.parent, place.name else item.name)
@@ -52,7 +59,13 @@ fn list(_: SignedIn<Text>, request: Request, id: Str, wanted: PageWanted) -> Lis
 
 data NewFolder is Json { name: Name }
 
-fn create_folder(caller: SignedIn<Text>, request: Request, id: Str, new: NewFolder) -> Response {
+fn create_folder(
+  caller: SignedIn<Text>,
+  request: Request,
+  id: Str,
+  _: NoParams,
+  new: NewFolder,
+) -> Response {
   database.write(request, caller, (state, tx) => {
     folder_id = tx.new_id()
     folder = Item { parent: id, name: new.name, content: :folder, created: stamp(tx) }
@@ -63,7 +76,14 @@ fn create_folder(caller: SignedIn<Text>, request: Request, id: Str, new: NewFold
 
 data NewFile is http.Query { name: Name }
 
-fn upload(caller: SignedIn<Text>, edit out: http.Stream, request: Request, id: Str, new: NewFile) {
+fn upload(
+  caller: SignedIn<Text>,
+  edit out: http.Stream,
+  request: Request,
+  id: Str,
+  _: NoParamsBut<NewFile>,
+  new: NewFile,
+) {
   attachments.receive(
     request,
     rules.caller(caller),

@@ -6,6 +6,7 @@ import ./erase
 import ./replies { Kind, PageWanted, kind_of }
 import ./restore { Outcome, Preview }
 import ./state { database, stamp }
+import ./strict { NoBody, NoParams, NoParamsBut }
 import ./trash { Trashed }
 
 pub fn add_routes(edit router: http.Router<Text>) {
@@ -42,7 +43,7 @@ fn deletion_reply(trashed: Trashed) -> DeletionReply {
   }
 }
 
-fn delete(caller: SignedIn<Text>, request: Request, id: Str) -> Response {
+fn delete(caller: SignedIn<Text>, request: Request, id: Str, _: NoParams, _: NoBody) -> Response {
   database.write(request, caller, (state, tx) => {
     tx.allow_when_full()  // since making room starts here
     deletion_id = tx.new_id()
@@ -71,7 +72,14 @@ fn preview(_: SignedIn<Text>, request: Request, id: Str) -> Preview {
 data Previewed { tag: Text? }
 Previewed is http.Query { null_is_none = false }
 
-fn bring_back(caller: SignedIn<Text>, request: Request, id: Str, previewed: Previewed) -> Response {
+fn bring_back(
+  caller: SignedIn<Text>,
+  request: Request,
+  id: Str,
+  _: NoParamsBut<Previewed>,
+  previewed: Previewed,
+  _: NoBody,
+) -> Response {
   database.write(request, caller, (state, tx) => {
     // The reply is the outcome of one restore, of the deletion that was asked for.
     claim restore.bring_back.calls.size <= 1
@@ -91,7 +99,7 @@ fn bring_back(caller: SignedIn<Text>, request: Request, id: Str, previewed: Prev
   })
 }
 
-fn erase_one(admin: Staff<Text>, request: Request, id: Str) -> Response {
+fn erase_one(admin: Staff<Text>, request: Request, id: Str, _: NoParams, _: NoBody) -> Response {
   database.write(request, admin, (state, tx) => {
     tx.allow_when_full()
     erase.erase(edit state, id, tx.now)
@@ -104,7 +112,13 @@ fn erase_one(admin: Staff<Text>, request: Request, id: Str) -> Response {
 data Emptying { through: Text? }
 Emptying is http.Query { null_is_none = false }
 
-fn empty(admin: Staff<Text>, request: Request, emptying: Emptying) -> Response {
+fn empty(
+  admin: Staff<Text>,
+  request: Request,
+  _: NoParamsBut<Emptying>,
+  emptying: Emptying,
+  _: NoBody,
+) -> Response {
   database.write(request, admin, (state, tx) => {
     tx.allow_when_full()
     if emptying.through is some(newest) {
