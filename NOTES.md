@@ -28,6 +28,8 @@
 7. Only members can see or change anything.
 8. A write to files, folders or the trash is never carried out with a parameter or a body ignored.
 9. A request that's refused erases nothing and restores nothing.
+10. When memory is full, an administrator can still sign in and make room by erasing chosen
+    deletions, without losing anyone else's.
 
 ## Other rules
 - Any member may change, trash or restore anything, whoever made or deleted it.

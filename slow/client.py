@@ -17,6 +17,10 @@ headers = {}
 per_thread = threading.local()
 
 
+class MemoryFull(Exception):
+    """The server had no room to save a request."""
+
+
 def call(method, path, body=None, status=200):
     if not hasattr(per_thread, "connection"):
         per_thread.connection = http.client.HTTPConnection("127.0.0.1", PORT, timeout=60)
@@ -24,6 +28,8 @@ def call(method, path, body=None, status=200):
     per_thread.connection.request(method, path, sent, {"content-type": "application/json", **headers})
     reply = per_thread.connection.getresponse()
     text = reply.read()
+    if reply.status == 507 and json.loads(text)["error"] == "memory":
+        raise MemoryFull(method, path)
     assert reply.status == status, (method, path, reply.status, text)
     return json.loads(text) if text else None
 
@@ -46,6 +52,15 @@ def folder(parent, name):
     return call("POST", f"/folders/{parent}/folders", {"name": name}, 201)["id"]
 
 
+def nest(parent, count, name):
+    """Makes folders, each inside the last, and returns their ids."""
+    ids = []
+    for _ in range(count):
+        parent = folder(parent, name)
+        ids.append(parent)
+    return ids
+
+
 def upload(parent, name, body):
     return call("POST", f"/folders/{parent}/files?name={quote(name)}", body, 201)["id"]
 
@@ -54,28 +69,48 @@ def trash(item):
     return call("DELETE", f"/items/{item}")["id"]
 
 
+def restore(deletion):
+    return call("POST", f"/trash/{deletion}/restore")
+
+
+def log_in(login):
+    """Returns a token for `act_as`."""
+    headers.clear()
+    return call("POST", "/login", login)["token"]
+
+
+def act_as(token):
+    headers["authorization"] = f"Bearer {token}"
+
+
+@contextlib.contextmanager
+def running(data, **more_settings):
+    """Runs a server on that data folder, signs in as its administrator, and kills it afterward."""
+    settings = {
+        "DATA": data,
+        "PORT": str(PORT),
+        "ADMIN_NAME": LOGIN["name"],
+        "ADMIN_PASSWORD": LOGIN["password"],
+    }
+    server = subprocess.Popen(
+        [os.environ["PROGRAM"]],
+        env={**os.environ, **settings, **more_settings},
+        stdout=subprocess.PIPE,
+        stderr=subprocess.DEVNULL,
+    )
+    try:
+        server.stdout.readline()  # It prints a line once it's ready.
+        act_as(log_in(LOGIN))
+        yield
+    finally:
+        server.kill()
+        server.wait()
+        headers.clear()
+        vars(per_thread).clear()
+
+
 @contextlib.contextmanager
 def new_server():
-    """Runs a server with no data, and signs in as its administrator. Yields its data folder."""
-    with tempfile.TemporaryDirectory() as scratch:
-        settings = {
-            "DATA": f"{scratch}/data",
-            "PORT": str(PORT),
-            "ADMIN_NAME": LOGIN["name"],
-            "ADMIN_PASSWORD": LOGIN["password"],
-        }
-        server = subprocess.Popen(
-            [os.environ["PROGRAM"]],
-            env={**os.environ, **settings},
-            stdout=subprocess.PIPE,
-            stderr=subprocess.DEVNULL,
-        )
-        try:
-            server.stdout.readline()  # It prints a line once it's ready.
-            headers["authorization"] = "Bearer " + call("POST", "/login", LOGIN)["token"]
-            yield settings["DATA"]
-        finally:
-            server.kill()
-            server.wait()
-            headers.clear()
-            vars(per_thread).clear()
+    """Runs a server with no data. Yields its data folder."""
+    with tempfile.TemporaryDirectory() as scratch, running(f"{scratch}/data"):
+        yield f"{scratch}/data"

@@ -5,22 +5,9 @@ PROGRAM names the server. It takes about 6 minutes, and about 1 GB of memory.
 """
 import sys
 
-from client import call, folder, in_parallel, new_server, timed, trash, upload
+from client import call, folder, in_parallel, nest, new_server, restore, timed, trash, upload
 
 LONG = "d" * 255
-
-
-def nest(parent, count, name):
-    """Makes folders, each inside the last, and returns their ids."""
-    ids = []
-    for _ in range(count):
-        parent = folder(parent, name)
-        ids.append(parent)
-    return ids
-
-
-def restore(deletion):
-    return call("POST", f"/trash/{deletion}/restore")
 
 
 def only_child(parent):

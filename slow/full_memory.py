@@ -1,0 +1,108 @@
+#!/usr/bin/env python3
+"""Fills the built server's memory, and has an administrator make room.
+
+PROGRAM names the server. It takes about a minute.
+"""
+import tempfile
+import time
+
+from client import (
+    LOGIN, MemoryFull, act_as, call, folder, log_in, nest, restore, running, trash, upload,
+)
+
+
+def has_room(action):
+    try:
+        action()
+        return True
+    except MemoryFull:
+        return False
+
+
+def can_upload(who, name):
+    act_as(who)
+    return has_room(lambda: upload("root", name, "figures"))
+
+
+def upload_after_sweep(who, name):
+    deadline = time.monotonic() + 60
+    while not can_upload(who, name):
+        assert time.monotonic() < deadline, "the sweep didn't make room"
+        time.sleep(0.2)
+
+
+def member(name):
+    login = {"name": name, "password": f"{name} password"}
+    act_as(log_in(LOGIN))
+    call("POST", "/members", login, 201)
+    return log_in(login)
+
+
+def deletions_by(name):
+    """Returns their ids, oldest first."""
+    (found, cursor) = ([], "")
+    while cursor is not None:
+        page = call("GET", f"/trash?limit=200&from={cursor}")
+        found += [each["id"] for each in page["deletions"] if each["deleted_by"] == name]
+        cursor = page["next"]
+    return found[::-1]
+
+
+def rebuild_until_full(name):
+    """Each restore rebuilds 100 folders, which no quota stops. `name` has to be listed first."""
+    file = upload(nest("root", 100, name)[-1], "f", 0)
+
+    def rebuild():
+        deletion = trash(file)
+        [outermost] = call("GET", "/folders/root/items?limit=1")["items"]
+        trash(outermost["id"])
+        restore(deletion)
+
+    assert not all(has_room(rebuild) for _ in range(3000)), "memory never filled"
+
+
+def fill_memory(rebuilder, tidier, letter):
+    """Returns the tidier's deletions.
+
+    At the first 507, a small write may still fit, since the server's own use of memory varies by
+    some 150 KB. Trashing is allowed past that point, so 700 paths of 1 KB leave it clearly full.
+    """
+    act_as(tidier)
+    shelf = nest("root", 4, f"t{letter * 254}")[-1]
+    scraps = [folder(shelf, f"{number}") for number in range(700)]
+    act_as(rebuilder)
+    rebuild_until_full(letter * 255)
+    act_as(tidier)
+    return [trash(scrap) for scrap in scraps]
+
+
+with tempfile.TemporaryDirectory() as scratch:
+    with running(f"{scratch}/data", STET_MEMORY="200M"):
+        (bo, ann, cy) = (member("bo"), member("ann"), member("cy"))
+        act_as(bo)
+        reports = folder("root", "Reports")
+        q1 = upload(reports, "q1.txt", "figures")
+        his = [trash(q1), trash(reports)]
+        tidied = fill_memory(ann, cy, "d")
+        assert not can_upload(bo, "q2.txt")
+
+    with running(f"{scratch}/data", STET_MEMORY="200M"):
+        assert not can_upload(bo, "q2.txt")
+        act_as(log_in(LOGIN))
+        hers = deletions_by("ann")
+        half = len(hers) // 2
+        for deletion in hers[:half]:
+            call("DELETE", f"/trash/{deletion}", status=204)
+
+        upload_after_sweep(bo, "q2.txt")
+        assert [deletions_by(name) for name in ["bo", "ann", "cy"]] == [his, hers[half:], tidied]
+        assert restore(his[0])["path"] == "/Reports/q1.txt"
+        assert call("GET", f"/files/{q1}/content") == "figures"
+
+        # Emptying the trash up to a deletion makes room too, and needs no restart.
+        tidied += fill_memory(ann, cy, "c")
+        assert not can_upload(bo, "q3.txt")
+        act_as(log_in(LOGIN))
+        call("DELETE", f"/trash?through={hers[-1]}", status=204)
+        upload_after_sweep(bo, "q3.txt")
+        assert deletions_by("cy") == tidied
