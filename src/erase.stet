@@ -107,6 +107,7 @@ fn stop_sweep(edit state: State) {
 fn sweep_batch(edit state: State, edit tx: Tx, _timer: Str) {
   claim changes_no_contents(old state, state)
   claim if is_tree(old state) { is_tree(state) and touches_only_gone(old state, state) }
+  claim Tx.allow_when_full called
 
   tx.allow_when_full()  // since this is what makes room
   for _ in 0..steps_per_change {

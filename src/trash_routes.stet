@@ -1,6 +1,7 @@
 // The routes for the trash, which the whole office shares.
 import json { Json }
 import server/http { Request, Response, SignedIn, Staff }
+import server/saved_state { Tx }
 import server/verbs { Verbs }
 import ./erase
 import ./replies { Kind, PageWanted, kind_of }
@@ -45,6 +46,8 @@ fn deletion_reply(trashed: Trashed) -> DeletionReply {
 
 fn delete(caller: SignedIn<Text>, request: Request, id: Str, _: NoParams, _: NoBody) -> Response {
   database.write(request, caller, (state, tx) => {
+    claim if succeeds { Tx.allow_when_full called }
+
     tx.allow_when_full()  // since making room starts here
     deletion_id = tx.new_id()
     http.json_of(200, deletion_reply(trash.delete(edit state, id, deletion_id, stamp(tx))))
@@ -101,6 +104,8 @@ fn bring_back(
 
 fn erase_one(admin: Staff<Text>, request: Request, id: Str, _: NoParams, _: NoBody) -> Response {
   database.write(request, admin, (state, tx) => {
+    claim if succeeds { Tx.allow_when_full called }
+
     tx.allow_when_full()
     erase.erase(edit state, id, tx.now)
     http.empty(204)
@@ -120,6 +125,8 @@ fn empty(
   _: NoBody,
 ) -> Response {
   database.write(request, admin, (state, tx) => {
+    claim if succeeds { Tx.allow_when_full called }
+
     tx.allow_when_full()
     if emptying.through is some(newest) {
       erase.empty_through(edit state, newest, tx.now)
