@@ -1,12 +1,11 @@
 # Notes
 
 ## Open questions about the spec
-- **Should a body of over 64 KiB get 400 from a route that takes none?** Here it gets 413, as on any
-  route but an upload, since the server refuses it before the route sees it. It changes nothing.
+None.
 
 ## What must always hold
-1. Restoring a folder brings back exactly what was trashed with it. Earlier deletions stay in the
-   trash.
+1. Restoring a deletion, or a part of one, brings back exactly that item and what the deletion still
+   holds inside it. Everything else stays in its own deletion, earlier ones from inside it included.
 2. A restore never overwrites, moves or renames anything that's live.
 3. No folder ends up inside itself.
 4. No folder holds two live items with one name.
@@ -18,14 +17,25 @@
 9. A request that's refused erases nothing and restores nothing.
 10. When memory is full, an administrator can still sign in and make room by erasing chosen
     deletions, without losing anyone else's.
+11. Nothing joins a deletion. An item leaves one only by being restored, or erased by an
+    administrator. Once restored, it's untouched by restoring or erasing the rest.
+12. A search finds every match in the trash, and nothing that's live or erased. Restoring or erasing
+    between its pages never makes it skip or repeat a match that's still there.
+13. Once a deletion is erased or emptied, nothing of it can be listed, found, downloaded or restored.
 
 ## Other rules
 - Nobody can sign up, since everyone sees every file. An administrator adds members.
 - The trash doesn't expire.
-- A deletion is restored whole, for now. One file can't be taken out of a trashed folder.
+- A part goes where it would if it had been deleted alone, just before the rest. The rest stays in
+  the trash as the same deletion, even if only an empty folder is left.
+- Restoring a part makes the earlier tags of all that deletion's folders stale, but not its files'.
+- A search compares names as clashes do, so "cafe" doesn't find "Café", and "ss" finds "Maße". Spaces
+  at the ends of its text count. Text that no name could hold, such as "a/b", finds nothing.
+- A search doesn't go back for deletions made since its first page. A `from` that didn't come from a
+  search for the same text gets the first page.
 - A restored folder doesn't merge with a live one of its name, even one that an earlier restore
   rebuilt. It comes back as "Reports (restored)".
-- A deletion of over 100,000 folders goes to the top folder if its place has gone deeper since.
+- A deletion or a part of over 100,000 folders goes to the top folder if its place has gone deeper.
 - No quota stops a restore, so the folders that restores rebuild have no limit. Members are
   colleagues, and one who fills the store can be removed.
 - Any member may change, trash or restore anything, whoever made or deleted it.
@@ -39,6 +49,7 @@
 - An item in the trash gets 404 from every route but the trash's own. So does `/items/root`.
 - A stray parameter or body gets its 400 before any 404 for the item or the deletion. If there are
   several slips, `field` has the first stray parameter.
+- A body of over 64 KiB gets 413 from any route but an upload, even one that takes no body.
 - The `{}` that stands for no body may have white space in it or around it. White space alone is a
   body.
 - A deletion's `original_path` is where the item was at the time. Its preview has where it would go.
