@@ -1,5 +1,4 @@
 // The routes for live files and folders. Every member may use all of them.
-import error
 import json { Json }
 import server/attachments
 import server/http { Created, Reply, Request, Response, SignedIn }
@@ -107,8 +106,5 @@ fn upload(
 
 fn download(_: SignedIn<Text>, edit out: http.Stream, request: Request, id: Str) {
   item = database.read(request, state => tree.live_item(state, id))
-  :file(bytes) = item.content else fail error.not_found("There's no such file.")
-
-  media_type = "application/octet-stream"
-  attachments.send(request, database.upload_folder(), bytes, media_type, item.name, edit out)
+  replies.send_file(request, item, edit out)
 }

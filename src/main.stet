@@ -9,6 +9,7 @@ import server/http
 import server/members
 import server/saved_state
 import ./accounts
+import ./browse_routes
 import ./erase
 import ./item_routes
 import ./state { admin_role, database, first_admin_role, store_options }
@@ -25,6 +26,7 @@ fn add_routes(edit router: http.Router<Text>) {
   accounts.add_routes(edit router)
   item_routes.add_routes(edit router)
   trash_routes.add_routes(edit router)
+  browse_routes.add_routes(edit router)
   erase.sweep_in_background(edit router)
   router.health("/healthz", () => true)
 }

@@ -682,6 +682,117 @@ test "a deletion outlasts an earlier emptying, even if the clock was set back" w
   })
 }
 
+// ## Looking inside a deletion
+
+// The ids of /Clients and all that was in it. "old invoice.pdf" was trashed as the deletion `m`,
+// and then Clients as `t`.
+data Clients {
+  top: Text,
+  acme: Text,
+  bolt: Text,
+  notes: Text,
+  one: Text,
+  two: Text,
+  older: Text,
+  m: Text,
+  t: Text,
+}
+
+fn trashed_clients(client: TestClient) -> Clients {
+  top = folder(client, "root", "Clients")
+  notes = upload(client, top, "notes.txt", "notes")
+  (acme, bolt) = (folder(client, top, "Acme"), folder(client, top, "Bolt"))
+  one = upload(client, acme, "Invoice 1.pdf", "one")
+  two = upload(client, acme, "invoice 2.pdf", "two")
+  older = upload(client, acme, "old invoice.pdf", "old")
+  _ = upload(client, bolt, "Café.txt", "menu")
+  m = trash(client, older)
+  Clients { top, acme, bolt, notes, one, two, older, m, t: trash(client, top) }
+}
+
+fn list_in(client: TestClient, deletion: Str, item: Str) -> Reply {
+  client.get("/trash/{deletion}/folders/{item}/items")
+}
+
+fn download_from(client: TestClient, deletion: Str, item: Str) -> Reply {
+  client.get("/trash/{deletion}/files/{item}/content")
+}
+
+test "a trashed folder lists what was trashed with it, by name, a page at a time" with scenarios {
+  with_server(() => {
+    (clients, bo) = (trashed_clients(member("ann")), member("bo"))
+    path = "/trash/{clients.t}/folders/{clients.top}/items?limit=2"
+    first = bo.get(path)
+    expect column(first, "items", "name") == ["Acme", "Bolt"]
+    expect column(first, "items", "kind") == ["folder", "folder"]
+    second = bo.get("{path}&from={first.text_at("next")}")
+    expect column(second, "items", "name") == ["notes.txt"] and second.json_at("next") == "null"
+
+    acme = list_in(bo, clients.t, clients.acme)
+    expect column(acme, "items", "name") == ["Invoice 1.pdf", "invoice 2.pdf"]
+    expect acme.json_at("items.0")
+      == json.object()
+        .put("id", clients.one)
+        .put("kind", "file")
+        .put("name", "Invoice 1.pdf")
+        .put("size", 3)
+        .put("sha256", "7692c3ad3540bb803c020b3aee66cd8887123234ea0c6e7143c0add73ff431ed")
+        .put("deletion", clients.t)
+        .put("deleted_by", "ann")
+        .put("deleted_at", bo.get("/trash").text_at("deletions.0.deleted_at"))
+        .put("original_path", "/Clients/Acme/Invoice 1.pdf")
+        .finish()
+  })
+}
+
+test "an item is only reached through the deletion that holds it, and as what it is"
+    with scenarios {
+  with_server(() => {
+    ann = member("ann")
+    Clients { acme, notes, one, older, m, t, .. } = trashed_clients(ann)
+    expect download_from(ann, t, one).body == "one" and download_from(ann, m, older).body == "old"
+
+    replies = [
+      download_from(ann, t, older),
+      download_from(ann, t, acme),
+      download_from(ann, t, upload(ann, "root", "live.txt")),
+      download_from(ann, t, "nothing"),
+      list_in(ann, m, acme),
+      list_in(ann, t, notes),
+      list_in(ann, t, "root"),
+      ann.get("/files/{one}/content"),
+    ]
+    expect replies.all(reply => reply.status() == 404)
+
+    stranger = anonymous()
+    refusals = [list_in(stranger, t, acme), download_from(stranger, t, one)]
+    expect refusals.all(reply => reply.status() == 401)
+  })
+}
+
+test "an item's original path is where it was when its deletion was made" with scenarios {
+  with_server(() => {
+    ann = member("ann")
+    office = office_with_two_deletions(ann)
+    deletion = trash(ann, office.reports)
+    _ = rename(ann, office.work, "Play")
+    expect column(list_in(ann, deletion, office.reports), "items", "original_path")
+      == ["/Work/Reports/kept.txt"]
+  })
+}
+
+test "nothing of a deletion is shown once it's erased or emptied" with scenarios {
+  with_server(() => {
+    boss = log_in("boss")
+    Clients { top, acme, one, t, .. } = trashed_clients(boss)
+    expect boss.delete(each("/trash/{t}", "/trash?through={t}")).status() == 204
+    wait(each(0s, 1h))
+
+    replies = [list_in(boss, t, top), list_in(boss, t, acme), download_from(boss, t, one)]
+    expect replies.all(reply => reply.status() == 404)
+  })
+}
+
 // ## Slips in a request
 
 // Trashes a.txt, b.txt and c.txt in that order, and returns the first deletion's id.
@@ -1060,7 +1171,10 @@ fn set_up_customer(name: Str) -> Customer {
   _ = restore(person, trash(person, file))
   _ = boss.delete("/trash?through={trash(person, folder(person, top, "{name} scrap"))}")
   _ = trash(person, upload(person, inner, "{name} old.txt"))
-  _ = trash(person, folder(person, top, "{name} old"))
+  binned = folder(person, top, "{name} old")
+  packed = upload(person, binned, "{name} packed.txt")
+  deletion = trash(person, binned)
+  _ = (list_in(person, deletion, binned), download_from(person, deletion, packed))
 
   leaver_id = try_add_member(boss, "ex-{name}").text_at("id")
   leaver = log_in("ex-{name}")

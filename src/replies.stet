@@ -1,7 +1,9 @@
 // The parts of requests and replies that several routes share.
+import error
 import json { Json }
+import server/attachments
 import server/http
-import ./state { Item, State }
+import ./state { Item, State, database }
 import ./tree
 
 pub type PageSize = Int where 1 <= it <= 200
@@ -38,4 +40,11 @@ pub fn item_reply(state: State, id: Str, item: Item) -> ItemReply {
     created_by: item.created.by,
     created_at: item.created.at,
   }
+}
+
+pub fn send_file(request: http.Request, item: Item, edit out: http.Stream) {
+  :file(bytes) = item.content else fail error.not_found("There's no such file.")
+
+  media_type = "application/octet-stream"
+  attachments.send(request, database.upload_folder(), bytes, media_type, item.name, edit out)
 }

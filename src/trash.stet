@@ -44,6 +44,42 @@ pub fn find(state: State, deletion_id: Str) -> Trashed {
   fail error.not_found("There's no such deletion in the trash.")
 }
 
+// An item that a deletion holds, with all that it holds inside that. `top_id` is the deletion's own
+// item, which may be this one. `path` is where the item was when the deletion was made.
+pub data Part { deletion: Deletion, top_id: Text, item_id: Text, item: Item, path: Text }
+
+// Whether the deletion is in the trash, and the item is its own or is still there with that.
+pub spec fn holds(state: State, deletion_id: Str, item_id: Str) -> Bool {
+  any top: Text {
+    marks(state, deletion_id, top) and goes_with(state, item_id, top)
+  }
+}
+
+// Returns none unless the deletion holds the item.
+pub fn part_of(state: State, whole: Trashed, item_id: Str) -> Part? {
+  var at: Text = item_id, way_up = List<Text>()
+  while at != whole.item_id {
+    inner = try state.items.get(at)  // The top folder has no row.
+    if not inner.is_attached() { return none }
+    way_up.push(inner.name)
+    at = inner.parent
+  }
+
+  way_up.push(whole.deletion.path)
+  Part {
+    deletion: whole.deletion,
+    top_id: whole.item_id,
+    item_id,
+    item: try state.items.get(item_id),
+    path: way_up.reversed().join("/"),
+  }
+}
+
+pub fn find_part(state: State, deletion_id: Str, item_id: Str) -> Part {
+  part_of(state, find(state, deletion_id), item_id)
+    else fail error.not_found("There's no such item in that deletion.")
+}
+
 pub fn delete(edit state: State, item_id: Str, deletion_id: Str, deleted: Stamp) -> Trashed {
   require deletion_id > state.emptied_through  // or it would count as emptied already
   claim if is_tree(old state) { is_tree(state) } by { shape.pruning_keeps_tree(old state, state) }
