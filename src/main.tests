@@ -718,6 +718,14 @@ fn download_from(client: TestClient, deletion: Str, item: Str) -> Reply {
   client.get("/trash/{deletion}/files/{item}/content")
 }
 
+fn preview_part(client: TestClient, deletion: Str, item: Str) -> Reply {
+  client.get("/trash/{deletion}/items/{item}/preview")
+}
+
+fn try_restore_part(client: TestClient, deletion: Str, item: Str, query: Str = "") -> Reply {
+  client.post("/trash/{deletion}/items/{item}/restore{query}", "")
+}
+
 test "a trashed folder lists what was trashed with it, by name, a page at a time" with scenarios {
   with_server(() => {
     (clients, bo) = (trashed_clients(member("ann")), member("bo"))
@@ -754,6 +762,9 @@ test "an item is only reached through the deletion that holds it, and as what it
 
     replies = [
       download_from(ann, t, older),
+      preview_part(ann, t, older),
+      try_restore_part(ann, t, older),
+      try_restore_part(ann, m, acme),
       download_from(ann, t, acme),
       download_from(ann, t, upload(ann, "root", "live.txt")),
       download_from(ann, t, "nothing"),
@@ -765,7 +776,12 @@ test "an item is only reached through the deletion that holds it, and as what it
     expect replies.all(reply => reply.status() == 404)
 
     stranger = anonymous()
-    refusals = [list_in(stranger, t, acme), download_from(stranger, t, one)]
+    refusals = [
+      list_in(stranger, t, acme),
+      download_from(stranger, t, one),
+      preview_part(stranger, t, one),
+      try_restore_part(stranger, t, one),
+    ]
     expect refusals.all(reply => reply.status() == 401)
   })
 }
@@ -788,8 +804,145 @@ test "nothing of a deletion is shown once it's erased or emptied" with scenarios
     expect boss.delete(each("/trash/{t}", "/trash?through={t}")).status() == 204
     wait(each(0s, 1h))
 
-    replies = [list_in(boss, t, top), list_in(boss, t, acme), download_from(boss, t, one)]
+    replies = [
+      list_in(boss, t, top),
+      list_in(boss, t, acme),
+      download_from(boss, t, one),
+      preview_part(boss, t, one),
+      try_restore_part(boss, t, one),
+    ]
     expect replies.all(reply => reply.status() == 404)
+  })
+}
+
+// ## Restoring a part
+
+fn with_tag(preview: Reply) -> Text { "?tag={preview.text_at("tag")}" }
+
+// Returns the outcome, which has to be the one that was previewed.
+fn restore_part(client: TestClient, deletion: Str, item: Str) -> Reply {
+  preview = preview_part(client, deletion, item)
+  reply = try_restore_part(client, deletion, item, with_tag(preview))
+  expect reply.status() == 200 and reply.body == preview.json_at("outcome")
+  expect path_of(client, item) == reply.text_at("path")
+  reply
+}
+
+fn expect_outcome(outcome: Reply, path: Str, placement: Str) {
+  expect outcome.text_at("path") == path and outcome.text_at("placement") == placement
+}
+
+test "parts and earlier deletions come back to one folder, and the rest follows" with scenarios {
+  with_server(() => {
+    ann = member("ann")
+    Clients { top, acme, bolt, one, two, m, t, .. } = trashed_clients(ann)
+    listed = ann.get("/trash").json_at("deletions.0")
+    expect preview_part(ann, t, one).json_at("contents")
+      == `{"files":1,"folders":0,"bytes":3,"earlier_deletions":0}`
+    outcome = restore_part(ann, t, one)
+    expect_outcome(outcome, "/Clients/Acme/Invoice 1.pdf", "rebuilt_parent")
+    expect outcome.json_at("rebuilt_folders") == `["Clients","Acme"]`
+
+    _ = rename(ann, parent_of(ann, outcome), "Acme Ltd")
+    expect_outcome(restore_part(ann, t, two), "/Clients/Acme Ltd/invoice 2.pdf", "replacement")
+    expect_outcome(try_restore(ann, m), "/Clients/Acme Ltd/old invoice.pdf", "replacement")
+    expect ann.get("/trash").json_at("deletions") == "[{listed}]"
+
+    rest = ann.get("/trash/{t}/preview")
+    expect rest.json_at("contents") == `{"files":2,"folders":3,"bytes":9,"earlier_deletions":0}`
+    expect preview_part(ann, t, top).body == rest.body
+    restored = if each(false, true) { try_restore(ann, t) } else { restore_part(ann, t, top) }
+    expect restored.text_at("path") == "/Clients (restored)" and paths_in_trash(ann) == []
+    expect names_in(ann, top) == ["Acme", "Bolt", "notes.txt"]
+    expect names_in(ann, acme) == [] and names_in(ann, bolt) == ["Café.txt"]
+  })
+}
+
+test "each part that's restored makes the tags of folders stale, but not of files" with scenarios {
+  with_server(() => {
+    ann = member("ann")
+    Clients { bolt, notes, one, t, .. } = trashed_clients(ann)
+    hers = upload(ann, folder(ann, folder(ann, "root", "clients"), "Acme"), "INVOICE 1.PDF", "hers")
+    whole_tag = with_tag(ann.get("/trash/{t}/preview"))
+    bolt_tag = with_tag(preview_part(ann, t, bolt))
+    notes_tag = with_tag(preview_part(ann, t, notes))
+
+    outcome = restore_part(ann, t, one)
+    expect_outcome(outcome, "/clients/Acme/Invoice 1 (restored).pdf", "replacement")
+    expect outcome.json_at("is_renamed") == "true"
+    expect path_of(ann, hers) == "/clients/Acme/INVOICE 1.PDF"
+    expect ann.get("/files/{hers}/content").body == "hers"
+
+    kill()
+    start([])
+    expect_refusal(ann.post("/trash/{t}/restore{whole_tag}", ""), 409, "stale_preview")
+    expect_refusal(try_restore_part(ann, t, bolt, bolt_tag), 409, "stale_preview")
+    second_tag = with_tag(preview_part(ann, t, bolt))
+    expect try_restore_part(ann, t, notes, notes_tag).text_at("path") == "/clients/notes.txt"
+    expect_refusal(try_restore_part(ann, t, bolt, second_tag), 409, "stale_preview")
+  })
+}
+
+test "a restored part outlasts the erasing of the rest" with scenarios {
+  with_server(() => {
+    (boss, ann) = (log_in("boss"), member("ann"))
+    Clients { acme, notes, one, two, m, t, .. } = trashed_clients(ann)
+    expect preview_part(ann, t, acme).json_at("contents")
+      == `{"files":2,"folders":1,"bytes":6,"earlier_deletions":1}`
+    outcome = restore_part(ann, t, acme)
+    expect_outcome(outcome, "/Clients/Acme", "rebuilt_parent")
+    expect outcome.json_at("rebuilt_folders") == `["Clients"]`
+    expect names_in(ann, acme) == ["Invoice 1.pdf", "invoice 2.pdf"]
+    expect column(ann.get("/trash"), "deletions", "id") == [t, m]
+
+    expect boss.delete("/trash/{t}").status() == 204
+    expect download_from(ann, t, notes).status() == 404
+    expect try_restore_part(ann, t, notes).status() == 404
+
+    wait(1h)
+    expect stored_rows("items").size == 5  // the new Clients, Acme and the three invoices
+    kill()
+    start([])
+    expect [one, two].map(id => ann.get("/files/{id}/content").body) == ["one", "two"]
+    expect_outcome(try_restore(ann, m), "/Clients/Acme/old invoice.pdf", "original_parent")
+  })
+}
+
+test "a part is restored once, and doesn't rejoin its deletion if trashed again" with scenarios {
+  with_server(() => {
+    ann = member("ann")
+    Clients { acme, one, m, t, .. } = trashed_clients(ann)
+    before = stored_rows()
+    expect_bad_field(try_restore_part(ann, t, one, "?tga=x"), "tga")
+    expect stored_rows() == before
+
+    keyed = ann.with_header("idempotency-key", "key")
+    (first, second) = (try_restore_part(keyed, t, one), try_restore_part(keyed, t, one))
+    expect first.status() == 200 and second.status() == 200 and first.body == second.body
+    expect try_restore_part(ann, t, one).status() == 404
+
+    w = trash(ann, one)
+    _ = restore(ann, t)
+    expect names_in(ann, acme) == ["invoice 2.pdf"]
+    expect column(ann.get("/trash"), "deletions", "id") == [w, m]
+  })
+}
+
+test "a part that's too deep goes to the top, and the rest then fits" with scenarios {
+  with_server(() => {
+    ann = member("ann")
+    a = folder(ann, "root", "A")
+    b = folder(ann, a, "B")
+    c = folder(ann, b, "C")
+    _ = nest(ann, c, 97)
+    d = trash(ann, b)
+    expect move(ann, a, folder(ann, "root", "X")).status() == 200
+
+    expect ann.get("/trash/{d}/preview").text_at("outcome.placement") == "top_folder"
+    expect column(list_in(ann, d, b), "items", "original_path") == ["/A/B/C"]
+    expect_outcome(restore_part(ann, d, c), "/C", "top_folder")
+    expect_outcome(try_restore(ann, d), "/X/A/B", "original_parent")
+    expect names_in(ann, b) == []
   })
 }
 
@@ -919,14 +1072,15 @@ fn working_write(client: TestClient, method: Str, pattern: Str) -> Write? {
   if method is "GET" | "HEAD" or is_for_accounts { return none }
 
   place = folder(client, "root", route.replace("/", "_"))
-  deletion = trash(client, upload(client, place, "old.txt"))
+  binned = folder(client, place, "Old")
+  (item, deletion) = (upload(client, binned, "old.txt"), trash(client, binned))
   id = if pattern.starts_with("/trash") { deletion } else { place }
-  bare = Write { method, path: pattern.replace(":id", id) }
+  bare = Write { method, path: pattern.replace(":id", id).replace(":item", item) }
   match route {
     "DELETE /items/:id" | "DELETE /trash/:id" => bare
     "DELETE /trash" => Write { ..bare, query: url.parse_query("through={deletion}") }
-    "POST /trash/:id/restore" => {
-      tag = client.get("/trash/{deletion}/preview").text_at("tag")
+    "POST /trash/:id/restore" | "POST /trash/:id/items/:item/restore" => {
+      tag = client.get(bare.path.replace("restore", "preview")).text_at("tag")
       Write { ..bare, query: url.parse_query("tag={tag}") }
     }
     "PATCH /items/:id" | "POST /folders/:id/folders" => Write { ..bare, body: `{"name":"New"}` }
@@ -945,7 +1099,7 @@ fn for_each_write(check: fn(TestClient, Write)) {
       checked += 1
     }
 
-    expect checked >= 7
+    expect checked >= 8
   })
 }
 
@@ -1173,8 +1327,10 @@ fn set_up_customer(name: Str) -> Customer {
   _ = trash(person, upload(person, inner, "{name} old.txt"))
   binned = folder(person, top, "{name} old")
   packed = upload(person, binned, "{name} packed.txt")
+  wanted = upload(person, binned, "{name} wanted.txt")
   deletion = trash(person, binned)
   _ = (list_in(person, deletion, binned), download_from(person, deletion, packed))
+  _ = restore_part(person, deletion, wanted)
 
   leaver_id = try_add_member(boss, "ex-{name}").text_at("id")
   leaver = log_in("ex-{name}")

@@ -1,5 +1,5 @@
-// Bringing a deletion back. `plan` decides where it goes, and `apply` does just what that says.
-// Both are private, so a route can only restore through `bring_back`.
+// Bringing back a deletion, or a part of one. `plan` decides where it goes, and `apply` does just
+// what that says. Both are private, so a route can only restore through `bring_back`.
 //
 // The server stops a change after about a second, and a restore that needs longer could never be
 // done. So each loop here has a limit that doesn't depend on what's stored (see work.tests).
@@ -14,8 +14,8 @@ import ./fate { goes_with, is_deletion, is_live }
 import ./names { Name }
 import ./sealing { keeps_deletions_whole }
 import ./shape { is_tree }
-import ./state { Item, MissingFolder, Stamp, State, root }
-import ./trash { Contents, Trashed }
+import ./state { Deletion, Item, MissingFolder, Stamp, State, root }
+import ./trash { Contents, Part }
 import ./tree
 
 pub type Placement =
@@ -35,19 +35,21 @@ pub data Outcome is Json {
 
 pub data Preview is Json { outcome: Outcome, contents: Contents, tag: Text }
 
-pub fn preview(state: State, deletion_id: Str) -> Preview {
-  claim succeeds == any item_id: Text { trash.marks(state, deletion_id, item_id) }
+// Here and in `bring_back`, an `item_id` of none stands for the deletion's own item.
+pub fn preview(state: State, deletion_id: Str, item_id: Text?) -> Preview {
+  claim succeeds == trash.holds(state, deletion_id, item_id)
 
-  trashed = trash.find(state, deletion_id)
-  planned = plan(state, trashed)
-  outcome = outcome_of(state, trashed, planned)
-  Preview { outcome, contents: trash.contents(state, trashed), tag: tag_of(outcome, planned) }
+  part = trash.find_part(state, deletion_id, item_id)
+  planned = plan(state, part)
+  outcome = outcome_of(state, part, planned)
+  Preview { outcome, contents: trash.contents(state, part), tag: tag_of(part, outcome, planned) }
 }
 
 // With a preview's `tag`, the restore has that outcome or doesn't happen.
 pub fn bring_back(
   edit state: State,
   deletion_id: Str,
+  item_id: Text?,
   tag: Text?,
   created: Stamp,
   edit tx: Tx,
@@ -57,14 +59,11 @@ pub fn bring_back(
   claim if is_tree(old state) and (old state).has_unique_names() { state.has_unique_names() }
 
   // Whatever is in the trash can be restored, and a restore that's refused changes nothing.
-  claim if tag is none {
-    succeeds == any item_id: Text { trash.marks(old state, deletion_id, item_id) }
-  }
-
+  claim if tag is none { succeeds == trash.holds(old state, deletion_id, item_id) }
   claim if fails { identical(state, old state) }
 
   // It does what a preview would have shown, and takes that preview's tag and no other.
-  claim if preview(old state, deletion_id) returns shown {
+  claim if preview(old state, deletion_id, item_id) returns shown {
     if tag is none or tag == shown.tag { succeeds and result == shown.outcome } else { fails }
   }
 
@@ -84,15 +83,15 @@ pub fn bring_back(
     shape.has_path(state, result.item, result.path) and tells_of_folder(old state, state, result)
   }
 
-  trashed = trash.find(state, deletion_id)
-  planned = plan(state, trashed)
-  outcome = outcome_of(state, trashed, planned)
-  if tag is some(previewed) and previewed != tag_of(outcome, planned) {
+  part = trash.find_part(state, deletion_id, item_id)
+  planned = plan(state, part)
+  outcome = outcome_of(state, part, planned)
+  if tag is some(previewed) and previewed != tag_of(part, outcome, planned) {
     fail error.conflict("The outcome has changed since that preview.", code: "stale_preview")
   }
 
   new_ids = planned.rebuilt.map(_ => tx.new_id())
-  apply(edit state, trashed, planned, new_ids, created)
+  apply(edit state, part, planned, new_ids, created)
   prove if is_tree(old state) { shape.has_path(state, outcome.item, outcome.path) } by {
     spec start = tree.folder_path(old state, planned.folder)
     fate.path_stays(old state, state, planned.folder, start)
@@ -103,7 +102,7 @@ pub fn bring_back(
   outcome
 }
 
-fn outcome_of(state: State, trashed: Trashed, plan: Plan) -> Outcome {
+fn outcome_of(state: State, part: Part, plan: Plan) -> Outcome {
   claim result.path == plan.path_at(tree.folder_path(state, plan.folder), plan.rebuilt.size + 1)
 
   var path = tree.folder_path(state, plan.folder)
@@ -116,17 +115,23 @@ fn outcome_of(state: State, trashed: Trashed, plan: Plan) -> Outcome {
 
   path.add("/{plan.name}")
   Outcome {
-    item: trashed.item_id,
+    item: part.item_id,
     path,
     placement: plan.placement,
     rebuilt_folders: plan.rebuilt.map(folder => "{folder.name}"),
-    is_renamed: plan.name != trashed.item.name,
+    is_renamed: plan.name != part.item.name,
   }
 }
 
-// It covers the folder's id as well, since another folder may have taken the same path.
-fn tag_of(outcome: Outcome, plan: Plan) -> Text {
-  codec.hex(sha256.sha256("{plan.folder} {json.encode(outcome)}"))
+// It covers the folder's id as well, since another folder may have taken the same path. A
+// folder's tag changes with each part that leaves its deletion, since it may then hold less.
+fn tag_of(part: Part, outcome: Outcome, plan: Plan) -> Text {
+  var covered = "{plan.folder} {json.encode(outcome)}"
+  if part.item.is_folder() and part.deletion.parts_restored > 0 {
+    covered.add(" {part.deletion.id} {part.deletion.parts_restored}")
+  }
+
+  codec.hex(sha256.sha256(covered))
 }
 
 // ## Planning
@@ -148,30 +153,30 @@ spec fn Plan.path_at(self, start: [u8], level: Int) -> [u8] {
   if level <= 0 { start } else { @path_at(start, level - 1) + "/" + @name_at(level - 1) }
 }
 
-fn plan(state: State, trashed: Trashed) -> Plan {
+fn plan(state: State, part: Part) -> Plan {
   claim is_live(state, result.folder)
 
   // A restore follows a parent that's still live, unless it would be nested too deep there.
   claim match result.placement {
-    :original_parent => result.folder == trashed.item.parent
-    :replacement | :rebuilt_parent => not is_live(state, trashed.item.parent)
+    :original_parent => result.folder == part.item.parent
+    :replacement | :rebuilt_parent => not is_live(state, part.item.parent)
     :top_folder => result.folder == root
   }
 
   claim (result.placement is :rebuilt_parent) == (result.rebuilt.size > 0)
 
   // The item is only renamed if its name is taken.
-  claim if result.name != trashed.item.name {
-    result.rebuilt.is_empty() and not state.is_free(result.folder, trashed.item.name)
+  claim if result.name != part.item.name {
+    result.rebuilt.is_empty() and not state.is_free(result.folder, part.item.name)
   }
 
   // What a restore puts in an existing folder has a name that's free there.
   claim state.is_free(result.folder, result.name_at(0))
 
-  item = trashed.item
+  item = part.item
   route = route_to(state, item.parent) else return plan_for_top(state, item)
   depth = tree.depth(state, route.folder) + route.missing.size
-  if not fits_at(state, trashed, depth) { return plan_for_top(state, item) }
+  if not fits_at(state, part, depth) { return plan_for_top(state, item) }
 
   Route { folder, missing } = follow_replacements(state, route)
   if missing.is_empty() {
@@ -185,13 +190,12 @@ fn plan(state: State, trashed: Trashed) -> Plan {
   Plan { placement: :rebuilt_parent, folder, rebuilt, name: item.name }
 }
 
-// A deletion with more folders than this is taken not to fit any deeper than it was.
+// A part with more folders than this is taken not to fit any deeper than it was.
 const most_folders_measured = 100_000
 
-// Its contents haven't changed in the trash, so it fits at any depth that's no more than it had.
-fn fits_at(state: State, trashed: Trashed, depth: Int) -> Bool {
-  depth <= trashed.deletion.folder_depth()
-    or tree.fits_at(state, trashed.item_id, depth, most_folders_measured)
+// Nothing has joined it in the trash, so it fits at any depth that's no more than it had.
+fn fits_at(state: State, part: Part, depth: Int) -> Bool {
+  depth <= part.folder_depth() or tree.fits_at(state, part.item_id, depth, most_folders_measured)
 }
 
 fn plan_for_top(state: State, item: Item) -> Plan {
@@ -295,10 +299,11 @@ fn free_long_number(state: State, folder: Str, item: Item) -> Int {
 // ## Carrying out a plan
 
 // `new_ids` has an id for each folder that the plan rebuilds.
-fn apply(edit state: State, trashed: Trashed, plan: Plan, new_ids: [Text], created: Stamp) {
+fn apply(edit state: State, part: Part, plan: Plan, new_ids: [Text], created: Stamp) {
   require new_ids.size == plan.rebuilt.size
-  proved require identical(state.items.row(trashed.item_id), some(trashed.item))
-  proved require trash.marks(state, trashed.deletion.id, trashed.item_id)
+  proved require identical(state.items.row(part.item_id), some(part.item))
+  proved require trash.marks(state, part.deletion.id, part.top_id)
+  proved require goes_with(state, part.item_id, part.top_id)
   proved require is_live(state, plan.folder)
   proved require state.is_free(plan.folder, plan.name_at(0))
   claim if is_tree(old state) { is_tree(state) and erases_nothing(old state, state) }
@@ -309,20 +314,20 @@ fn apply(edit state: State, trashed: Trashed, plan: Plan, new_ids: [Text], creat
   claim has_folders(state, plan, new_ids, new_ids.size)
   claim every id in new_ids { not fate.exists(old state, id) }
   claim identical(
-    state.items.row(trashed.item_id),
+    state.items.row(part.item_id),
     some(Item {
-      ..trashed.item,
+      ..part.item,
       parent: plan.folder_at(new_ids, new_ids.size),
       name: plan.name,
       status: :attached,
     }),
   )
 
-  claim changes_only(old state, state, trashed.item_id)
-  claim if is_tree(old state) { revives_exactly(old state, state, trashed.item_id) }
-  claim if is_tree(old state) { spares_other_deletions(old state, state, trashed.item_id) }
+  claim changes_only(old state, state, part.item_id)
+  claim if is_tree(old state) { revives_exactly(old state, state, part.item_id) }
+  claim if is_tree(old state) { spares_other_deletions(old state, state, part.item_id) }
 
-  Trashed { item_id, item, .. } = trashed
+  Part { top_id, item_id, item, .. } = part
   parent = rebuild(edit state, plan, new_ids, created)
   spec rebuilt = state
   state.items.put(item_id, Item { ..item, parent, name: plan.name, status: :attached })
@@ -331,7 +336,12 @@ fn apply(edit state: State, trashed: Trashed, plan: Plan, new_ids: [Text], creat
     shape.placing_keeps_tree(rebuilt, state, item_id, item_id)
   }
 
-  erase.release(edit state, item.parent, created.at)
+  if item_id == top_id {
+    erase.release(edit state, item.parent, created.at)
+  } else {
+    count_restored_part(edit state, top_id)
+  }
+
   prove if is_tree(old state) { revives_exactly(old state, state, item_id) } by {
     fate.attaching_revives(rebuilt, state, item_id)
   }
@@ -357,6 +367,13 @@ fn apply(edit state: State, trashed: Trashed, plan: Plan, new_ids: [Text], creat
   } by {
     fate.attaching_spares(rebuilt, state, item_id, other, id)
   }
+}
+
+fn count_restored_part(edit state: State, top_id: Str) {
+  top = state.items.get(top_id) else panic("the deletion was just found")
+  :trashed(deletion) = top.status else panic("the rest is still in the trash")
+  counted = Deletion { ..deletion, parts_restored: deletion.parts_restored + 1 }
+  state.items.put(top_id, Item { ..top, status: :trashed(counted) })
 }
 
 // Makes the plan's folders, and returns the one that the item goes in.

@@ -20,11 +20,9 @@ pub data Stamp { by: Text, at: Moment }
 
 pub type Content = folder | file(File)
 
-// Later deletions have greater ids. `path` is where the item was at the time.
-pub data Deletion { id: Text, deleted: Stamp, path: Text }
-
-// How deep the item's folder was at the time. No name has a slash.
-pub fn Deletion.folder_depth(self) -> Int { @path.count("/") - 1 }
+// Later deletions have greater ids. `path` is where the item was at the time. `parts_restored`
+// counts the restores that have taken something out of it since.
+pub data Deletion { id: Text, deleted: Stamp, path: Text, parts_restored: Int = 0 }
 
 // An item is *live* if it and every folder above it are attached.
 pub type Status =
@@ -220,10 +218,10 @@ pub State is saved_state.Stored {
     trash_is_sealed = items.all_changes(before.items, (id, was, now) => {
       leaves_a_deletion = was?.is_attached() == true and before.standing(id) is :in_trash
       joins_a_deletion = now?.is_attached() == true and after.standing(id) is not :live
-      not leaves_a_deletion and not joins_a_deletion
+      not joins_a_deletion and (not leaves_a_deletion or is_restored_part(before, after, id))
     })
 
-    tx.guard_rule("what was trashed together stays together", trash_is_sealed)
+    tx.guard_rule("what was trashed together stays together until restored", trash_is_sealed)
     if not tx.skips_proof {
       proved require if shape.is_tree(before) { sealing.keeps_deletions_whole(before, after) }
     }
@@ -255,6 +253,17 @@ fn State.standing(self, id: Str) -> Standing {
   }
 
   :gone
+}
+
+// Whether the item, which was inside a deletion, is now live, and that deletion has counted it.
+fn is_restored_part(before: State, after: State, id: Str) -> Bool {
+  var top: Text = id
+  while before.items.get(top) is some(item) and item.is_attached() { top = item.parent }
+
+  after.standing(id) is :live
+    and before.items.get(top)?.status is some(:trashed(was))
+    and after.items.get(top)?.status is some(:trashed(now))
+    and now.parts_restored > was.parts_restored
 }
 
 // Whether going up from `id` leads to the top folder, and not round in a loop.

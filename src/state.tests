@@ -39,7 +39,9 @@ fn put(edit state: State, id: Name, parent: Str, content: Content, status: Statu
   state.items.put(id, Item { parent, name: id, content, created: made, status })
 }
 
-fn trashed(id: Str) -> Status { :trashed(Deletion { id, deleted: made, path: "" }) }
+fn trashed(id: Str, parts_restored: Int = 0) -> Status {
+  :trashed(Deletion { id, deleted: made, path: "", parts_restored })
+}
 
 test "every item is in a folder" {
   expect broken_rule(state => put(edit state, "new", "inner", :folder)) == ""
@@ -112,12 +114,25 @@ test "a new deletion can't count as emptied already" {
     == "only an administrator erases, from the trash and for good"
 }
 
-test "what was trashed together stays together" {
-  rule = "what was trashed together stays together"
+test "what was trashed together stays together until restored" {
+  rule = "what was trashed together stays together until restored"
   expect broken_rule(state => put(edit state, "outer", root, :folder, trashed("d2"))) == ""
   expect broken_rule(state => put(edit state, "binned", "inner", :folder)) == ""
   expect broken_rule(state => put(edit state, each("new", "outer"), "packed", :folder)) == rule
   expect broken_rule(state => put(edit state, "new", "scrap", :folder)) == rule
   expect broken_rule(state => put(edit state, "packed", root, :folder)) == rule
   expect broken_rule(state => put(edit state, "packed", "binned", :folder, trashed("d2"))) == rule
+}
+
+test "a part that its deletion counts may leave, but only to be live" {
+  rule = "what was trashed together stays together until restored"
+  (parent, status, broken) = each(
+    ("inner", Status.attached, ""),
+    ("inner", trashed("d2"), rule),
+    ("binned", trashed("d2"), rule),
+  )
+  expect broken_rule(state => {
+    put(edit state, "binned", root, :folder, trashed("d1", parts_restored: 1))
+    put(edit state, "packed", parent, :folder, status)
+  }) == broken
 }

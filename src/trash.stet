@@ -48,10 +48,13 @@ pub fn find(state: State, deletion_id: Str) -> Trashed {
 // item, which may be this one. `path` is where the item was when the deletion was made.
 pub data Part { deletion: Deletion, top_id: Text, item_id: Text, item: Item, path: Text }
 
+// How deep the item's folder was at the time. No name has a slash.
+pub fn Part.folder_depth(self) -> Int { @path.count("/") - 1 }
+
 // Whether the deletion is in the trash, and the item is its own or is still there with that.
-pub spec fn holds(state: State, deletion_id: Str, item_id: Str) -> Bool {
+pub spec fn holds(state: State, deletion_id: Str, item_id: Text?) -> Bool {
   any top: Text {
-    marks(state, deletion_id, top) and goes_with(state, item_id, top)
+    marks(state, deletion_id, top) and goes_with(state, item_id else top, top)
   }
 }
 
@@ -75,8 +78,10 @@ pub fn part_of(state: State, whole: Trashed, item_id: Str) -> Part? {
   }
 }
 
-pub fn find_part(state: State, deletion_id: Str, item_id: Str) -> Part {
-  part_of(state, find(state, deletion_id), item_id)
+// With no `item_id`, the part is the whole deletion.
+pub fn find_part(state: State, deletion_id: Str, item_id: Text?) -> Part {
+  whole = find(state, deletion_id)
+  part_of(state, whole, item_id else whole.item_id)
     else fail error.not_found("There's no such item in that deletion.")
 }
 
@@ -114,8 +119,8 @@ pub fn delete(edit state: State, item_id: Str, deletion_id: Str, deleted: Stamp)
   Trashed { deletion, item_id, item }
 }
 
-// What a deletion holds, counting the item itself. `earlier_deletions` were made from its folders,
-// and aren't part of it.
+// What a part holds, counting the item itself. `earlier_deletions` were made from its folders,
+// and don't come back with it.
 pub data Contents is Json {
   files: Int = 0,
   folders: Int = 0,
@@ -123,10 +128,10 @@ pub data Contents is Json {
   earlier_deletions: Int = 0,
 }
 
-pub fn contents(state: State, top: Trashed) -> Contents {
-  if top.item.file() is some(file) { return Contents { files: 1, bytes: file.blob.size } }
+pub fn contents(state: State, part: Part) -> Contents {
+  if part.item.file() is some(file) { return Contents { files: 1, bytes: file.blob.size } }
 
-  var total = Contents {}, unvisited: List<Text> = [top.item_id]
+  var total = Contents {}, unvisited: List<Text> = [part.item_id]
   while unvisited.pop() is some(folder) {
     total.folders += 1
     for row in state.items.all_with_key(it => it.parent, folder) {

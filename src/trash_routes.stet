@@ -13,8 +13,10 @@ import ./trash { Trashed }
 pub fn add_routes(edit router: http.Router<Text>) {
   router.write("DELETE /items/:id", delete)
   router.read("GET /trash", list)
-  router.read("GET /trash/:id/preview", preview)
-  router.write("POST /trash/:id/restore", bring_back)
+  router.read("GET /trash/:id/preview", preview_whole)
+  router.write("POST /trash/:id/restore", restore_whole)
+  router.read("GET /trash/:id/items/:item/preview", preview_part)
+  router.write("POST /trash/:id/items/:item/restore", restore_part)
   router.write("DELETE /trash/:id", erase_one)
   router.write("DELETE /trash", empty)
 }
@@ -68,14 +70,18 @@ fn list(_: SignedIn<Text>, request: Request, wanted: PageWanted) -> Listing {
   })
 }
 
-fn preview(_: SignedIn<Text>, request: Request, id: Str) -> Preview {
-  database.read(request, state => restore.preview(state, id))
+fn preview_whole(_: SignedIn<Text>, request: Request, id: Str) -> Preview {
+  database.read(request, state => restore.preview(state, id, none))
+}
+
+fn preview_part(_: SignedIn<Text>, request: Request, id: Str, item: Str) -> Preview {
+  database.read(request, state => restore.preview(state, id, item))
 }
 
 data Previewed { tag: Text? }
 Previewed is http.Query { null_is_none = false }
 
-fn bring_back(
+fn restore_whole(
   caller: SignedIn<Text>,
   request: Request,
   id: Str,
@@ -83,11 +89,33 @@ fn bring_back(
   previewed: Previewed,
   _: NoBody,
 ) -> Response {
+  bring_back(caller, request, id, none, previewed)
+}
+
+fn restore_part(
+  caller: SignedIn<Text>,
+  request: Request,
+  id: Str,
+  item: Str,
+  _: NoParamsBut<Previewed>,
+  previewed: Previewed,
+  _: NoBody,
+) -> Response {
+  bring_back(caller, request, id, item, previewed)
+}
+
+fn bring_back(
+  caller: SignedIn<Text>,
+  request: Request,
+  id: Str,
+  item: Text?,
+  previewed: Previewed,
+) -> Response {
   database.write(request, caller, (state, tx) => {
-    // The reply is the outcome of one restore, of the deletion that was asked for.
+    // The reply is the outcome of one restore, of what was asked for.
     claim restore.bring_back.calls.size <= 1
-    claim before restore.bring_back(_, deletion_id, tag, _, _) {
-      deletion_id == id and tag == previewed.tag
+    claim before restore.bring_back(_, deletion_id, item_id, tag, _, _) {
+      deletion_id == id and item_id == item and tag == previewed.tag
     }
 
     claim before http.json_of<Outcome>(_, reply) {
@@ -98,7 +126,7 @@ fn bring_back(
       last http.json_of<Outcome> returned reply and identical(result, reply)
     }
 
-    http.json_of(200, restore.bring_back(edit state, id, previewed.tag, stamp(tx), edit tx))
+    http.json_of(200, restore.bring_back(edit state, id, item, previewed.tag, stamp(tx), edit tx))
   })
 }
 

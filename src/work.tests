@@ -33,7 +33,7 @@ fn Office.trash(edit self, id: Str) -> Text {
 }
 
 fn Office.restore(edit self, deletion: Str) -> Outcome {
-  restore.bring_back(edit @state, deletion, none, made, edit @tx)
+  restore.bring_back(edit @state, deletion, none, none, made, edit @tx)
 }
 
 fn Office.fill(edit self, folder: Str, inside: Inside, count: Int) {
@@ -56,7 +56,7 @@ fn Office.surround(edit self, parent: Str, deletion: Str, around: Around, count:
 
       // Wherever the numbers go on from there, a preview gives it away.
       for _ in 0..count by 50 {
-        path = restore.preview(@state, deletion).outcome.path
+        path = restore.preview(@state, deletion, none).outcome.path
         next = path.trim_prefix("/parent/wanted (restored ").trim_suffix(")").to_int()
           else panic("the name has a number")
         for more in 0..50 {
