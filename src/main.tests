@@ -946,6 +946,40 @@ test "a part that's too deep goes to the top, and the rest then fits" with scena
   })
 }
 
+test "when parts and the rest are restored at once, each item comes back once" with scenarios {
+  with_server(() => {
+    people = [member("ann"), member("bo"), member("cy")]
+    Clients { top, acme, one, t, .. } = trashed_clients(people[0])
+    items = [one, acme, top]
+    replies =
+      simulate(only: [], () => tasks.map_index(3, i => try_restore_part(people[i], t, items[i])))
+
+    // A part is too late if something that holds it has already come back.
+    expect replies[2].status() == 200
+    for i, reply in replies {
+      expect reply.status() == 404 or reply.text_at("path") == path_of(people[0], items[i])
+    }
+
+    live = listed_ids(people[0], "root").values()
+    expect items.all(item => live.count(id => id == item) == 1)
+    expect paths_in_trash(people[0]) == ["/Clients/Acme/old invoice.pdf"]
+  })
+}
+
+test "a part that's restored as its deletion is erased is either kept or refused" with scenarios {
+  with_server(() => {
+    (boss, ann) = (log_in("boss"), member("ann"))
+    Clients { acme, one, t, .. } = trashed_clients(ann)
+    statuses = simulate(only: [], () => tasks.map_index(2, i => {
+      if i == 0 { try_restore_part(ann, t, acme) } else { boss.delete("/trash/{t}") }
+    })).map(reply => reply.status())
+
+    wait(1h)
+    expect statuses == [200, 204] or statuses == [404, 204]
+    expect ann.get("/files/{one}/content").status() == statuses[0]
+  })
+}
+
 // ## Slips in a request
 
 // Trashes a.txt, b.txt and c.txt in that order, and returns the first deletion's id.
@@ -1180,12 +1214,17 @@ fn listed_ids(client: TestClient, parent: Str) -> Map<Text, Text> {
 }
 
 // Returns the restore's placement.
-fn restore_in_both(client: TestClient, edit office: Model, position: Int) -> Text {
-  deletion = office.trash[position].0
-  preview = client.get("/trash/{deletion}/preview")
+fn restore_in_both(client: TestClient, edit office: Model, position: Int, part: Text?) -> Text {
+  var target = "/trash/{office.trash[position].0}"
+  if part is some(item) {
+    target.add("/items/{item}")
+    office.split_off(position, item)
+  }
+
+  preview = client.get("{target}/preview")
   expect preview.json_at("contents") == json.encode(office.counts(position))
 
-  reply = client.post("/trash/{deletion}/restore?tag={preview.text_at("tag")}", "")
+  reply = client.post("{target}/restore{with_tag(preview)}", "")
   ids = listed_ids(client, "root")
   landing = office.restore(position, path => ids.get(path) else path)
   expect reply.body == json.encode(landing) and reply.body == preview.json_at("outcome")
@@ -1228,20 +1267,25 @@ test "the routes agree with the model, through sweeps and crashes" with scenario
   with_server(() => {
     (boss, ann) = (log_in("boss"), member("ann"))
     var office = Model {}, placements = Set<Text>(), rng = random.new(each(1, 2, 3))
+    choices = each(100, 106)  // without parts, and with them
     for _ in 0..150 {
       position = rng.below(max(office.trash.size, 1))
-      match rng.below(if office.trash.is_empty() { 80 } else { 100 }) {
+      match rng.below(if office.trash.is_empty() { 80 } else { choices }) {
         0..=76 => edit_in_both(ann, edit office, edit rng)
         77 | 78 => wait(1m)
         79 => {
           kill()
           start([])
         }
-        80..=96 => placements.add(restore_in_both(ann, edit office, position))
+        80..=96 => placements.add(restore_in_both(ann, edit office, position, none))
         97 | 98 => expect boss.delete("/trash/{office.trash.remove(position).0}").status() == 204
-        else => {
+        99 => {
           expect boss.delete("/trash?through={office.trash[position].0}").status() == 204
           office.trash.remove_range(0, position + 1)
+        }
+        else => {
+          (holder, item) = office.pick_part(rng.below(10_000))
+          placements.add(restore_in_both(ann, edit office, holder, item))
         }
       }
 
@@ -1290,6 +1334,17 @@ test "whatever fails, a restore happens whole, and once" with scenarios {
     expect path_of(ann, outcome.text_at("item")) == "/Work (restored)/Reports/a.txt"
     expect names_in(ann, "root") == ["Work", "Work (restored)"]
     expect paths_in_trash(ann) == ["/Work", "/Work/Reports/b.txt"]
+  })
+}
+
+test "whatever fails, a part is restored whole, and once" with scenarios {
+  with_server(() => {
+    ann = member("ann")
+    Clients { top, acme, t, .. } = trashed_clients(ann)
+    _ = send_through_faults(ann, 200, client => try_restore_part(client, t, acme))
+    expect path_of(ann, acme) == "/Clients/Acme" and names_in(ann, "root") == ["Clients"]
+    expect names_in(ann, acme) == ["Invoice 1.pdf", "invoice 2.pdf"]
+    expect column(list_in(ann, t, top), "items", "name") == ["Bolt", "notes.txt"]
   })
 }
 

@@ -96,6 +96,37 @@ fn Model.mark_taken(edit self, id: Str, deletion: Str) {
   for child in @live().filter(node => node.parent == id) { @mark_taken(child.id, deletion) }
 }
 
+pub fn Model.held_by(self, position: Int) -> List<Node> {
+  @nodes.filter(node => node.taken_by == @trash[position].0)
+}
+
+// Picks an item in the trash, and returns its deletion's position too. It's seldom a deletion's own
+// item, unless there are no others.
+pub fn Model.pick_part(self, choice: Int) -> (Int, Text) {
+  var parts = List<(Int, Text)>()
+  for position in 0..@trash.size {
+    for node in @held_by(position) { parts.push((position, node.id)) }
+  }
+
+  inner = parts.filter(((position, id)) => id != @trash[position].1)
+  likely = if inner.is_empty() or choice % 7 == 6 { parts } else { inner }
+  likely[choice / 7 % likely.size]
+}
+
+// Makes it as if `id` had been deleted alone, just before the rest of its deletion. Restoring the
+// deletion that's then at `position` is restoring that part.
+pub fn Model.split_off(edit self, position: Int, id: Str) {
+  (deletion, top) = @trash[position]
+  if id == top { return }
+
+  alone = "{deletion} {id}"
+  for node in @held_by(position) {
+    if @is_within(node.id, id) { @nodes[@at(node.id)].taken_by = alone }
+  }
+
+  @trash.insert(position, (alone, id))
+}
+
 fn Model.place(edit self, id: Str, parent: Str, name: Str) {
   at = @at(id)
   @nodes[at].parent = parent
@@ -115,7 +146,7 @@ pub data Landing is Json {
 }
 
 pub fn Model.counts(self, position: Int) -> Counts {
-  taken = @nodes.filter(node => node.taken_by == @trash[position].0)
+  taken = @held_by(position)
   Counts {
     files: taken.count(node => not node.is_folder),
     folders: taken.count(node => node.is_folder),

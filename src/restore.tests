@@ -21,11 +21,15 @@ type Step =
   | sink(deletion: Size)  // moves the folder that a deletion came from to the end of the trunk
   | delete(item: Size)
   | restore(deletion: Size)
+  | restore_part(item: Size)
   | erase(deletion: Size)
   | empty_through(deletion: Size)
   | sweep(steps: u8)
 
 const made = Stamp { by: "ann", at: Moment.epoch() }
+
+// `is_part` says whether a restore left the rest of its deletion in the trash.
+data Restored { is_part: Bool, landing: Landing }
 
 // `ids` only makes ids, each greater than the last. The first `trunk` items are folders, each
 // inside the last. A history leaves them as they are, but puts things in the deepest.
@@ -35,7 +39,7 @@ type Offices {
   trunk: Int,
   real: State = State {},
   model: Model = Model {},
-  landings: List<Landing> = [],
+  restores: List<Restored> = [],
 }
 
 // Mostly picks a live item, but now and then any that there has ever been.
@@ -92,7 +96,11 @@ fn Offices.take_step(edit self, step: Step) {
       expect succeeds_at(() => { _ = trash.delete(edit @real, item, id, made) })
         == @model.delete(item, id)
     }
-    :restore(choice) => if in_trash > 0 { @restore(choice % in_trash) }
+    :restore(choice) => if in_trash > 0 { @restore(choice % in_trash, none) }
+    :restore_part(choice) => if in_trash > 0 {
+      (position, item) = @model.pick_part(choice)
+      @restore(position, item)
+    }
     :erase(choice) => if in_trash > 0 {
       erase.erase(edit @real, @model.trash.remove(choice % in_trash).0, made.at)
     }
@@ -110,19 +118,22 @@ fn Offices.move(edit self, item: Text, parent: Text, name_choice: Int) {
     == @model.move(item, parent, name)
 }
 
-fn Offices.restore(edit self, position: Int) {
+fn Offices.restore(edit self, position: Int, part: Text?) {
   (before, deletion) = (copy @real, @model.trash[position].0)
-  previewed = preview(@real, deletion, none)
+  is_part = part is some(id) and id != @model.trash[position].1
+  if part is some(id) { @model.split_off(position, id) }
+
+  previewed = preview(@real, deletion, part)
   expect json.encode(previewed.contents) == json.encode(@model.counts(position))
 
-  outcome = bring_back(edit @real, deletion, none, previewed.tag, made, edit @ids)
+  outcome = bring_back(edit @real, deletion, part, previewed.tag, made, edit @ids)
   added = @real.items.all().to_list().filter(((id, _)) => not before.items.has(id))
   landing = @model.restore(position, path => {
     added.first_where(((_, item)) => tree.path(@real, item.parent, item.name) == path)?.0 else path
   })
 
   expect outcome == previewed.outcome and json.encode(outcome) == json.encode(landing)
-  @landings.push(landing)
+  @restores.push(Restored { is_part, landing })
 }
 
 fn Offices.expect_agreement(self) {
@@ -147,7 +158,7 @@ fn Offices.take_checked_step(edit self, step: Step) {
 }
 
 // Returns where each restore went.
-fn run_history(names: [Name], steps: [Step], trunk: Int = 0) -> List<Landing> {
+fn run_history(names: [Name], steps: [Step], trunk: Int = 0) -> List<Restored> {
   var offices = new_offices(names, trunk)
   for step in steps { offices.take_checked_step(step) }
 
@@ -160,59 +171,81 @@ fn run_history(names: [Name], steps: [Step], trunk: Int = 0) -> List<Landing> {
   // If it isn't emptied, all of it can be restored, in any order.
   while not offices.model.trash.is_empty() { offices.take_checked_step(:restore(7919)) }
 
-  offices.landings
+  offices.restores
 }
 
 test "any steps agree with the model" (steps: List<Step>, list: u8) {
   _ = run_history(name_lists[list % 4], steps)
 }
 
-fn random_step(edit rng: random.Rng) -> Step {
+fn random_step(edit rng: random.Rng, with_parts: Bool = true) -> Step {
   (a, b, c) = (rng.below(10_000), rng.below(10_000), rng.below(10_000))
-  match rng.below(100) {
+  match rng.below(if with_parts { 106 } else { 100 }) {
     0..=34 => :add(a, b, c % 4 > 0)
     35..=49 => :move(a, b, c)
     50..=73 => :delete(a)
     74..=89 => :restore(a)
     90..=94 => :erase(a)
     95 => :empty_through(a % 2)
-    else => :sweep(u8(a % 6))
+    96..=99 => :sweep(u8(a % 6))
+    else => :restore_part(a)
   }
+}
+
+fn landings_of(restores: [Restored], is_part: Bool) -> List<Landing> {
+  restores.filter(restored => restored.is_part == is_part).map(restored => restored.landing)
 }
 
 test "long, busy histories agree with the model" {
   set_time_limit(120s)
   list = each(0..4)
-  var landings = List<Landing>(), rng = random.new(u64(list))
+  var restores = List<Restored>(), rng = random.new(u64(list))
   for _ in 0..150 {
-    landings.append(run_history(name_lists[list], List.filled_by(150, _ => random_step(edit rng))))
+    restores.append(run_history(name_lists[list], List.filled_by(150, _ => random_step(edit rng))))
   }
 
   // The histories are only worth running if they often reach the hard cases.
+  (wholes, parts) = (landings_of(restores, is_part: false), landings_of(restores, is_part: true))
   for wanted in ["original_parent", "replacement", "rebuilt_parent"] {
-    expect landings.count(landing => landing.placement == wanted) > 50
+    expect wholes.count(landing => landing.placement == wanted) > 50
   }
 
-  expect landings.count(landing => landing.is_renamed) > 50
-  expect landings.count(landing => landing.rebuilt_folders.size > 1) > 20
+  expect wholes.count(landing => landing.is_renamed) > 50
+  expect wholes.count(landing => landing.rebuilt_folders.size > 1) > 20
+  expect parts.count(landing => landing.placement == "replacement") > 50
+  expect parts.count(landing => landing.is_renamed) > 5
+  expect parts.count(landing => landing.rebuilt_folders.size > 1) > 20
 }
 
-test "histories at the limit on depth agree with the model" {
-  set_time_limit(120s)
-  var landings = List<Landing>(), rng = random.new(1)
+fn run_deep_histories(with_parts: Bool) -> List<Restored> {
+  var restores = List<Restored>(), rng = random.new(1)
   for number in 0..60 {
     steps = List.filled_by(150, at => {
-      if at % 4 == 3 { Step.sink(rng.below(10_000)) } else { random_step(edit rng) }
+      if at % 4 == 3 { Step.sink(rng.below(10_000)) } else { random_step(edit rng, with_parts) }
     })
 
-    landings.append(run_history(name_lists[number % 4], steps, trunk: 97 + number % 3))
+    restores.append(run_history(name_lists[number % 4], steps, trunk: 97 + number % 3))
   }
 
+  restores
+}
+
+// Restoring parts leaves deletions shallower, so these histories have none.
+test "histories at the limit on depth agree with the model" {
+  set_time_limit(120s)
+  landings = landings_of(run_deep_histories(with_parts: false), is_part: false)
   expect landings.count(landing => landing.placement == "top_folder") > 20
 
   // A rarer case is folders that are rebuilt at the limit, and only just fit.
   deepest = landings.filter(landing => landing.path.count("/") >= 100)
   expect deepest.any(landing => landing.placement == "rebuilt_parent")
+}
+
+test "parts that are restored at the limit on depth agree with the model" {
+  set_time_limit(120s)
+  landings = landings_of(run_deep_histories(with_parts: true), is_part: true)
+  expect landings.any(landing => landing.placement == "top_folder")
+  expect landings.any(landing => landing.path.count("/") >= 100)
 }
 
 // ## The limits on a restore's work

@@ -32,8 +32,8 @@ fn Office.trash(edit self, id: Str) -> Text {
   trash.delete(edit @state, id, @tx.new_id(), made).deletion.id
 }
 
-fn Office.restore(edit self, deletion: Str) -> Outcome {
-  restore.bring_back(edit @state, deletion, none, none, made, edit @tx)
+fn Office.restore(edit self, deletion: Str, part: Text? = none) -> Outcome {
+  restore.bring_back(edit @state, deletion, part, none, made, edit @tx)
 }
 
 fn Office.fill(edit self, folder: Str, inside: Inside, count: Int) {
@@ -89,30 +89,53 @@ fn Office.surround(edit self, parent: Str, deletion: Str, around: Around, count:
   }
 }
 
-// Returns the office, and the deletion that the piles are in and around.
-fn piled_up(inside: Inside, around: Around, count: Int) -> (Office, Text) {
+// Returns the office, the deletion that the piles are in and around, and a part with its own pile.
+fn piled_up(inside: Inside, around: Around, count: Int) -> (Office, Text, Text) {
   var office = Office { tx: saved_state.fake_tx("ann", made.at) }
   parent = office.add(root, "parent")
   wanted = office.add(parent, "wanted")
-  office.fill(wanted, inside, count)
+  part = office.add(wanted, "part")
+  for folder in [wanted, part] { office.fill(folder, inside, count) }
+
   deletion = office.trash(wanted)
   office.surround(parent, deletion, around, count)
-  (office, deletion)
+  (office, deletion, part)
 }
 
 fn steps_so_far() -> Int {
   runtime.read(:test_steps) else panic("a test counts its steps")
 }
 
-// The work of restoring the deletion, and of the sweep's hardest step once it's erased instead.
-data Work { restore: Int, sweep_step: Int }
+// The work of restoring the deletion, of restoring just a part, and of the sweep's hardest step
+// once it's erased instead.
+data Work { restore: Int, restore_part: Int, sweep_step: Int }
+
+fn steps_to_check(before: State, edit after: Office) -> Int {
+  began = steps_so_far()
+  saved_state.run_rules(before, after.state, edit after.tx)
+  steps_so_far() - began
+}
+
+// That includes checking the rules, which is part of the same change. The server gives them a list
+// of its edits, but a test finds those by comparing every row, so that much is taken off.
+fn steps_to_restore(before: Office, deletion: Str, part: Text?) -> Int {
+  var office = copy before
+  comparing = steps_to_check(before.state, edit office)
+  began = steps_so_far()
+  _ = office.restore(deletion, part)
+  restoring = steps_so_far() - began
+  restoring + steps_to_check(before.state, edit office) - comparing
+}
 
 fn work_with(inside: Inside, around: Around, count: Int) -> Work {
-  (piled, deletion) = piled_up(inside, around, count)
-  var restoring = copy piled, erasing = copy piled.state, began = steps_so_far()
-  _ = restoring.restore(deletion)
-  var work = Work { restore: steps_so_far() - began, sweep_step: 0 }
+  (piled, deletion, part) = piled_up(inside, around, count)
+  var work = Work {
+    restore: steps_to_restore(piled, deletion, none),
+    restore_part: steps_to_restore(piled, deletion, part),
+    sweep_step: 0,
+  }
 
+  var erasing = copy piled.state
   erase.erase(edit erasing, deletion, made.at)
   loop {
     began = steps_so_far()
@@ -129,5 +152,6 @@ test "ten times as much in and around a deletion takes little more work" {
   (inside, around) = (each(Inside.all), each(Around.all))
   (few, many) = (work_with(inside, around, 150), work_with(inside, around, 1_500))
   expect many.restore <= most_allowed(few.restore)
+  expect many.restore_part <= most_allowed(few.restore_part)
   expect many.sweep_step <= most_allowed(few.sweep_step)
 }
