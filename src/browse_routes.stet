@@ -3,11 +3,14 @@ import error
 import json { Json }
 import server/http { Request, SignedIn }
 import server/verbs { Verbs }
+import ./names
 import ./replies { Kind, PageWanted, kind_of }
+import ./search
 import ./state { database }
 import ./trash { Part }
 
 pub fn add_routes(edit router: http.Router<Text>) {
+  router.read("GET /trash/search", find_by_name)
   router.read("GET /trash/:id/folders/:item/items", list)
   router.stream("GET /trash/:id/files/:item/content", download)
 }
@@ -42,6 +45,21 @@ fn part_reply(part: Part) -> PartReply {
 
 data Listing { items: List<PartReply>, next: Text? }
 Listing is Json { writes_null = true }
+
+type SearchText = Text where 1 <= it.size <= names.max_bytes
+data Sought is http.Query { name: SearchText }
+
+fn find_by_name(
+  _: SignedIn<Text>,
+  request: Request,
+  sought: Sought,
+  wanted: PageWanted,
+) -> Listing {
+  database.read(request, state => {
+    page = search.page(state, sought.name, wanted.from, wanted.limit)
+    Listing { items: page.parts.map(part_reply), next: page.next }
+  })
+}
 
 fn list(_: SignedIn<Text>, request: Request, id: Str, item: Str, wanted: PageWanted) -> Listing {
   database.read(request, state => {

@@ -726,6 +726,17 @@ fn try_restore_part(client: TestClient, deletion: Str, item: Str, query: Str = "
   client.post("/trash/{deletion}/items/{item}/restore{query}", "")
 }
 
+fn try_search(client: TestClient, text: Str, query: Str = "") -> Reply {
+  client.get("/trash/search?name={text.percent_encode()}{query}")
+}
+
+// The original paths of the matches, which have to fit on one page.
+fn found(client: TestClient, text: Str) -> List<Text> {
+  reply = try_search(client, text)
+  expect reply.json_at("next") == "null"
+  column(reply, "items", "original_path")
+}
+
 test "a trashed folder lists what was trashed with it, by name, a page at a time" with scenarios {
   with_server(() => {
     (clients, bo) = (trashed_clients(member("ann")), member("bo"))
@@ -777,6 +788,7 @@ test "an item is only reached through the deletion that holds it, and as what it
 
     stranger = anonymous()
     refusals = [
+      try_search(stranger, "invoice"),
       list_in(stranger, t, acme),
       download_from(stranger, t, one),
       preview_part(stranger, t, one),
@@ -812,6 +824,72 @@ test "nothing of a deletion is shown once it's erased or emptied" with scenarios
       try_restore_part(boss, t, one),
     ]
     expect replies.all(reply => reply.status() == 404)
+    expect found(boss, "clients") == [] and found(boss, "invoice 1") == []
+  })
+}
+
+// ## Searching
+
+test "a search finds trashed items at any depth, the newest deletion's first" with scenarios {
+  with_server(() => {
+    ann = member("ann")
+    Clients { acme, m, t, .. } = trashed_clients(ann)
+    _ = upload(ann, "root", "invoice 3.pdf")
+    invoices = try_search(ann, "INVOICE")
+    expect column(invoices, "items", "name")
+      == ["Invoice 1.pdf", "invoice 2.pdf", "old invoice.pdf"]
+    expect column(invoices, "items", "deletion") == [t, t, m]
+    expect invoices.json_at("items.0") == list_in(ann, t, acme).json_at("items.0")
+
+    expect found(ann, "CAFE\u{301}") == ["/Clients/Bolt/Café.txt"]
+    expect found(ann, "clients") == ["/Clients"]
+    expect found(ann, " invoice") == ["/Clients/Acme/old invoice.pdf"]
+    for text in ["*", "cafe", "Clients/Acme", "\n", "a".repeat(255)] {
+      expect found(ann, text) == []
+    }
+  })
+}
+
+test "a search needs 1 to 255 bytes of text" with scenarios {
+  with_server(() => {
+    ann = member("ann")
+    for query in ["", "?name=", "?name={"a".repeat(256)}", "?name={"%C3%A9".repeat(128)}"] {
+      expect_bad_field(ann.get("/trash/search{query}"), "name")
+    }
+  })
+}
+
+test "a search gives each match once, though each is restored before the next page" with scenarios {
+  with_server(() => {
+    ann = member("ann")
+    Clients { one, two, older, .. } = trashed_clients(ann)
+    var from = ""
+    for id in [one, two, older] {
+      page = try_search(ann, "invoice", "&limit=1&from={from}")
+      expect column(page, "items", "id") == [id]
+      expect (page.json_at("next") == "null") == (id == older)
+      _ = restore_part(ann, page.text_at("items.0.deletion"), id)
+      if id != older { from = page.text_at("next") }
+    }
+  })
+}
+
+test "a search starts again if its cursor is damaged, or is for another text" with scenarios {
+  with_server(() => {
+    ann = member("ann")
+    Clients { one, two, .. } = trashed_clients(ann)
+    next = try_search(ann, "invoice", "&limit=1").text_at("next")
+    expect try_search(ann, "INVOICE", "&from={next}").text_at("items.0.id") == two
+    expect try_search(ann, "pdf", "&from={next}").text_at("items.0.id") == one
+    for from in [
+      "x",
+      ".",
+      next.first_bytes(20),
+      "{next}0",
+      ann.get("/trash?limit=1").text_at("next"),
+    ] {
+      expect try_search(ann, "invoice", "&from={from}").text_at("items.0.id") == one
+    }
   })
 }
 
@@ -896,7 +974,7 @@ test "a restored part outlasts the erasing of the rest" with scenarios {
     expect column(ann.get("/trash"), "deletions", "id") == [t, m]
 
     expect boss.delete("/trash/{t}").status() == 204
-    expect download_from(ann, t, notes).status() == 404
+    expect found(ann, "notes") == [] and download_from(ann, t, notes).status() == 404
     expect try_restore_part(ann, t, notes).status() == 404
 
     wait(1h)
@@ -922,6 +1000,7 @@ test "a part is restored once, and doesn't rejoin its deletion if trashed again"
     expect try_restore_part(ann, t, one).status() == 404
 
     w = trash(ann, one)
+    expect column(try_search(ann, "invoice 1"), "items", "deletion") == [w]
     _ = restore(ann, t)
     expect names_in(ann, acme) == ["invoice 2.pdf"]
     expect column(ann.get("/trash"), "deletions", "id") == [w, m]
@@ -1385,7 +1464,7 @@ fn set_up_customer(name: Str) -> Customer {
   wanted = upload(person, binned, "{name} wanted.txt")
   deletion = trash(person, binned)
   _ = (list_in(person, deletion, binned), download_from(person, deletion, packed))
-  _ = restore_part(person, deletion, wanted)
+  _ = (try_search(person, "wanted"), restore_part(person, deletion, wanted))
 
   leaver_id = try_add_member(boss, "ex-{name}").text_at("id")
   leaver = log_in("ex-{name}")

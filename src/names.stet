@@ -18,6 +18,10 @@ fn is_name(text: Str) -> Bool {
 // Two names clash if they have the same key, as "Café" and "CAFÉ" do, however the accent was typed.
 pub fn key(name: Str) -> Text { unicode.name_key(name) }
 
+// What the key of a name that contains `text` would contain. A key has no space at either end, so
+// the slashes are there to keep the text's.
+pub fn search_key(text: Str) -> Text { key("/{text}/").trim_prefix("/").trim_suffix("/") }
+
 // A longer ending than this, with its dot, is part of the name and not a file type.
 const max_extension_bytes = 32
 

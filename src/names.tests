@@ -12,6 +12,14 @@ expect Name.of("a".repeat(256)) is none
 expect key("Café") == key("CAFE\u{301}")
 expect key("Café") != key("Cafe")
 
+expect search_key(" CAFE\u{301} ") == " café "
+expect search_key("/") == "/"
+
+test "a search for a whole name looks for its key" (text: Text) {
+  name = Name.of(text) else return
+  expect search_key(name) == key(name)
+}
+
 expect alternative("a.txt", 1, keeps_extension: true) == "a (restored).txt"
 expect alternative("a.b.txt", 2, keeps_extension: true) == "a.b (restored 2).txt"
 expect alternative(".profile", 1, keeps_extension: true) == ".profile (restored)"
