@@ -9,6 +9,7 @@ pub data Node {
   is_folder: Bool,
   size: Int = 0,
   taken_by: Text? = none,
+  path_when_taken: Text = "",
   rebuilt_for: (Text, Text)? = none,  // a folder, and the deletion that had taken it
 }
 
@@ -93,11 +94,22 @@ pub fn Model.delete(edit self, id: Str, deletion: Str) -> Bool {
 
 fn Model.mark_taken(edit self, id: Str, deletion: Str) {
   @nodes[@at(id)].taken_by = deletion
+  @nodes[@at(id)].path_when_taken = @path(id)
   for child in @live().filter(node => node.parent == id) { @mark_taken(child.id, deletion) }
 }
 
 pub fn Model.held_by(self, position: Int) -> List<Node> {
   @nodes.filter(node => node.taken_by == @trash[position].0)
+}
+
+pub data Match { deletion: Text, id: Text, path: Text }
+
+pub fn Model.matches(self, text: Str) -> List<Match> {
+  @trash.flat_map(((deletion, _)) => {
+    @nodes
+      .filter(node => node.taken_by == deletion and folded(node.name).contains(folded(text)))
+      .map(node => Match { deletion, id: node.id, path: node.path_when_taken })
+  })
 }
 
 // Picks an item in the trash, and returns its deletion's position too. It's seldom a deletion's own

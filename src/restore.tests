@@ -4,6 +4,7 @@ import random
 import server/attachments { fake_file }
 import server/saved_state
 import ./model { Landing, Model, Node }
+import ./pager { Pager }
 import ./state { Content, admin_role }
 
 // A history takes all its names from one of these lists, so that they often clash.
@@ -40,6 +41,7 @@ type Offices {
   real: State = State {},
   model: Model = Model {},
   restores: List<Restored> = [],
+  pager: Pager = Pager {},
 }
 
 // Mostly picks a live item, but now and then any that there has ever been.
@@ -150,6 +152,7 @@ fn Offices.take_checked_step(edit self, step: Step) {
   before = copy @real
   @take_step(step)
   @expect_agreement()
+  @pager.turn_page(@real, @model)
 
   role = if step is :erase(_) | :empty_through(_) { admin_role } else { 0 }
   var tx = saved_state.fake_tx("ann", made.at, role)
@@ -215,6 +218,28 @@ test "long, busy histories agree with the model" {
   expect parts.count(landing => landing.placement == "replacement") > 50
   expect parts.count(landing => landing.is_renamed) > 5
   expect parts.count(landing => landing.rebuilt_folders.size > 1) > 20
+}
+
+test "searches agree with the model while a full trash is restored and erased" {
+  set_time_limit(120s)
+  list = each(0..4)
+  var pager = Pager {}, rng = random.new(u64(list))
+  for _ in 0..100 {
+    var offices = new_offices(name_lists[list], trunk: 0)
+    offices.pager = Pager { searches: pager.searches, gone_meanwhile: pager.gone_meanwhile }
+    for at in 0..100 {
+      (a, b) = (rng.below(10_000), rng.below(10_000))
+      offices.take_checked_step(match at {
+        0..=49 => :add(a, b, is_folder: at % 4 > 0)
+        50..=55 => :delete(a)
+        else => [Step.restore_part(a), :restore_part(a), :sweep(1), random_step(edit rng)][b % 4]
+      })
+    }
+
+    pager = offices.pager
+  }
+
+  expect pager.gone_meanwhile > 50
 }
 
 fn run_deep_histories(with_parts: Bool) -> List<Restored> {

@@ -1,13 +1,14 @@
 // The server stops a change that runs for about a second, and it would stop a restore again each
 // time it was tried. So nothing that members can pile up may add to the work of a restore, or of a
-// step of the sweep. These tests count the steps that each takes, which doesn't depend on the
-// machine.
+// step of the sweep, or of a page of a search. These tests count the steps that each takes, which
+// doesn't depend on the machine.
 import runtime
 import server/attachments { fake_file }
 import server/saved_state { Tx }
 import ./erase
 import ./names { Name }
 import ./restore { Outcome }
+import ./search
 import ./state { Content, Item, Stamp, State, root }
 import ./trash
 import ./tree
@@ -106,9 +107,19 @@ fn steps_so_far() -> Int {
   runtime.read(:test_steps) else panic("a test counts its steps")
 }
 
-// The work of restoring the deletion, of restoring just a part, and of the sweep's hardest step
-// once it's erased instead.
-data Work { restore: Int, restore_part: Int, sweep_step: Int }
+// The work of restoring the deletion, of restoring just a part, of a search's hardest page, and of
+// the sweep's hardest step once it's erased instead.
+data Work { restore: Int, restore_part: Int, search_page: Int, sweep_step: Int }
+
+fn steps_of_hardest_page(state: State) -> Int {
+  var from = "", most = 0
+  loop {
+    began = steps_so_far()
+    page = search.page(state, "needle", from, limit: 50, visits: 100)
+    most = max(most, steps_so_far() - began)
+    from = page.next else return most
+  }
+}
 
 fn steps_to_check(before: State, edit after: Office) -> Int {
   began = steps_so_far()
@@ -132,6 +143,7 @@ fn work_with(inside: Inside, around: Around, count: Int) -> Work {
   var work = Work {
     restore: steps_to_restore(piled, deletion, none),
     restore_part: steps_to_restore(piled, deletion, part),
+    search_page: steps_of_hardest_page(piled.state),
     sweep_step: 0,
   }
 
@@ -153,5 +165,6 @@ test "ten times as much in and around a deletion takes little more work" {
   (few, many) = (work_with(inside, around, 150), work_with(inside, around, 1_500))
   expect many.restore <= most_allowed(few.restore)
   expect many.restore_part <= most_allowed(few.restore_part)
+  expect many.search_page <= most_allowed(few.search_page)
   expect many.sweep_step <= most_allowed(few.sweep_step)
 }
