@@ -73,6 +73,19 @@ def restore(deletion):
     return call("POST", f"/trash/{deletion}/restore")
 
 
+def search(text):
+    """Follows a search to its last page, and returns all its matches."""
+    (matches, times, cursor) = ([], [], "")
+    while cursor is not None:
+        began = time.monotonic()
+        page = call("GET", f"/trash/search?name={quote(text)}&limit=200&from={cursor}")
+        times.append(time.monotonic() - began)
+        matches += page["items"]
+        cursor = page["next"]
+    print(f"search: {len(times)} pages in {sum(times):.3f} s, at most {max(times):.3f} s each")
+    return matches
+
+
 def log_in(login):
     """Returns a token for `act_as`."""
     headers.clear()
@@ -84,7 +97,7 @@ def act_as(token):
 
 
 @contextlib.contextmanager
-def running(data, **more_settings):
+def running(data, program=None, **more_settings):
     """Runs a server on that data folder, signs in as its administrator, and kills it afterward."""
     settings = {
         "DATA": data,
@@ -93,7 +106,7 @@ def running(data, **more_settings):
         "ADMIN_PASSWORD": LOGIN["password"],
     }
     server = subprocess.Popen(
-        [os.environ["PROGRAM"]],
+        [program or os.environ["PROGRAM"]],
         env={**os.environ, **settings, **more_settings},
         stdout=subprocess.PIPE,
         stderr=subprocess.DEVNULL,

@@ -6,7 +6,7 @@ PROGRAM names the server. It takes a few minutes, and about 2 GB of disk.
 import os
 import time
 
-from client import call, folder, in_parallel, new_server, timed, trash, upload
+from client import call, folder, in_parallel, new_server, search, timed, trash, upload
 
 FOLDERS = 100_000
 FILES = 250_000
@@ -39,6 +39,7 @@ def exercise(data):
     deletion = timed("trash", "DELETE", f"/items/{big}")["id"]
     contents = timed("preview", "GET", f"/trash/{deletion}/preview")["contents"]
     assert (contents["files"], contents["folders"]) == (FILES, FOLDERS - 1), contents
+    assert [match["id"] for match in search("é (restored 249999)")] == [files[-1]]
     timed("restore", "POST", f"/trash/{deletion}/restore")
 
     earlier = in_parallel(trash, files[::5] + folders[::5])

@@ -35,6 +35,15 @@ def call(method, path, body=None):
     return json.load(reply)
 
 
+def check_download(path, chunks, sha256):
+    download = send("GET", path, None, {})
+    digest = hashlib.sha256()
+    for chunk in chunks:
+        assert download.read(MIB) == chunk
+        digest.update(chunk)
+    assert download.read() == b"" and digest.hexdigest() == sha256
+
+
 if shutil.disk_usage(".").free < 2 * LARGEST:
     with open(os.environ["SKIP_FILE"], "w") as reason:
         reason.write("it needs 2 GiB of free disk")
@@ -63,13 +72,23 @@ try:
     preview = call("GET", f"/trash/{deletion}/preview")
     outcome = call("POST", f"/trash/{deletion}/restore?tag={preview['tag']}")
     assert outcome["path"] == file["path"] and len(outcome["rebuilt_folders"]) == 100
+    check_download(f"/files/{file['id']}/content", chunks, file["sha256"])
 
-    download = send("GET", f"/files/{file['id']}/content", None, {})
-    digest = hashlib.sha256()
-    for chunk in chunks:
-        assert download.read(MIB) == chunk
-        digest.update(chunk)
-    assert download.read() == b"" and digest.hexdigest() == file["sha256"]
+    # It's now 101 deep in a deletion, which makes the longest way for a search's cursor.
+    top = call("GET", "/folders/root/items")["items"][0]["id"]
+    inner = call("GET", f"/items/{file['id']}")["parent"]
+    assert send("POST", f"/folders/{inner}/files?name=f", b"", {}).status == 201
+    deletion = call("DELETE", f"/items/{top}")["id"]
+    first = call("GET", "/trash/search?name=F&limit=1")
+    second = call("GET", f"/trash/search?name=F&limit=1&from={first['next']}")
+    assert [page["items"][0]["size"] for page in (first, second)] == [LARGEST, 0]
+    assert first["items"][0]["original_path"] == file["path"] and second["next"] is None
+    assert len(call("GET", f"/trash/{deletion}/folders/{inner}/items")["items"]) == 2
+    check_download(f"/trash/{deletion}/files/{file['id']}/content", chunks, file["sha256"])
+
+    part = f"/trash/{deletion}/items/{file['id']}"
+    outcome = call("POST", f"{part}/restore?tag={call('GET', f'{part}/preview')['tag']}")
+    assert outcome["path"] == file["path"] and len(outcome["rebuilt_folders"]) == 100
 finally:
     server.kill()
     server.wait()
