@@ -114,7 +114,7 @@ pub proof fn unused_id_is_alone(state: State, id: Str, top: Str) {
 }
 
 proof fn live_climbs(state: State, id: Str, other: Str, steps: Steps) {
-  require hangs_from(state, id, root, steps), holder(state, other) is none
+  require hangs_from(state, id, root, steps), not is_live(state, other)
   claim shape.climbs(state, id, other, steps)
   decreases max(steps.count, 0)
 
@@ -123,7 +123,7 @@ proof fn live_climbs(state: State, id: Str, other: Str, steps: Steps) {
 
 // A live folder is outside everything that's trashed, erased or not yet made.
 pub proof fn live_is_outside(state: State, id: Str, other: Str) {
-  require is_live(state, id), holder(state, other) is none
+  require is_live(state, id), not is_live(state, other)
   claim shape.is_outside(state, id, other)
 
   prove every steps: Steps {
@@ -222,10 +222,10 @@ pub proof fn adding_is_live(before: State, after: State, id: Str) {
   }
 }
 
-// Attaching a deletion's item to a live folder makes just what goes with it live.
+// Attaching a trashed item to a live folder makes just what goes with it live.
 pub proof fn attaching_revives(before: State, after: State, top: Str) {
   require is_tree(before), rehangs_only(before, after, top)
-  require top != root, exists(before, top), holder(before, top) is none
+  require exists(before, top), not is_live(before, top)
   require holder(after, top) is some(parent) and is_live(before, parent)
   claim every id: Text {
     if exists(before, id) {
@@ -235,7 +235,9 @@ pub proof fn attaching_revives(before: State, after: State, top: Str) {
 
   if holder(after, top) is some(parent) {
     step(before, parent, root)
+    follows(before, parent, top, root)
     goes_alike(before, after, top, parent, root)
+    step(after, top, root)
 
     // Its new folder doesn't go with it, and so is still live.
     prove is_live(after, top)
@@ -252,15 +254,16 @@ pub proof fn attaching_revives(before: State, after: State, top: Str) {
   }
 }
 
-// What's in one deletion stays there when another is attached.
+// What's in a deletion stays there, unless it goes with the item that's attached.
 pub proof fn attaching_spares(before: State, after: State, top: Str, other: Str, id: Str) {
-  require is_tree(before), rehangs_only(before, after, top), holder(before, top) is none
-  claim if other != top and is_deletion(before, other) and goes_with(before, id, other) {
+  require is_tree(before), rehangs_only(before, after, top)
+  claim if is_deletion(before, other)
+      and goes_with(before, id, other)
+      and not goes_with(before, id, top) {
     goes_with(after, id, other) and not is_live(after, id)
   }
 
-  if other != top and is_deletion(before, other) and goes_with(before, id, other) {
-    follows(before, id, top, other)
+  if is_deletion(before, other) and goes_with(before, id, other) {
     goes_alike(before, after, top, id, other)
     detached_is_not_live(after, id, other)
   }
@@ -270,7 +273,7 @@ pub proof fn attaching_spares(before: State, after: State, top: Str, other: Str,
 pub proof fn path_stays(before: State, after: State, id: Str, path: [u8]) {
   require is_live(before, id), shape.has_path(before, id, path)
   require every other: Text {
-    if holder(before, other) is not none {
+    if other != root and is_live(before, other) {
       identical(after.items.row(other), before.items.row(other))
     }
   }
@@ -278,6 +281,7 @@ pub proof fn path_stays(before: State, after: State, id: Str, path: [u8]) {
   claim shape.has_path(after, id, path)
   decreases path.size
 
+  step(before, id, root)
   if id != root and before.items.row(id) is some(item) {
     path_stays(before, after, item.parent, path[..path.size - item.name.size - 1])
   }

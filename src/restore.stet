@@ -12,7 +12,7 @@ import ./erase
 import ./erasing { erases_nothing }
 import ./fate { goes_with, is_deletion, is_live }
 import ./names { Name }
-import ./sealing { keeps_deletions_whole }
+import ./sealing { counts_part, only_restores_parts }
 import ./shape { is_tree }
 import ./state { Deletion, Item, MissingFolder, Stamp, State, root }
 import ./trash { Contents, Part }
@@ -55,7 +55,7 @@ pub fn bring_back(
   edit tx: Tx,
 ) -> Outcome {
   claim if is_tree(old state) { is_tree(state) and erases_nothing(old state, state) }
-  claim if is_tree(old state) { keeps_deletions_whole(old state, state) }
+  claim if is_tree(old state) { only_restores_parts(old state, state) }
   claim if is_tree(old state) and (old state).has_unique_names() { state.has_unique_names() }
 
   // Whatever is in the trash can be restored, and a restore that's refused changes nothing.
@@ -67,14 +67,21 @@ pub fn bring_back(
     if tag is none or tag == shown.tag { succeeds and result == shown.outcome } else { fails }
   }
 
-  // It brings back the deletion that was asked for, all of it, and nothing else.
+  // It brings back the deletion or the part that was asked for, all of it, and nothing else.
   claim if succeeds {
-    trash.marks(old state, deletion_id, result.item) and changes_only(old state, state, result.item)
+    trash.holds(old state, deletion_id, item_id)
+      and if item_id is some(id) {
+        result.item == id
+      } else {
+        trash.marks(old state, deletion_id, result.item)
+      }
   }
+
+  claim if succeeds { changes_only(old state, state, result.item) }
 
   claim if succeeds and is_tree(old state) {
     revives_exactly(old state, state, result.item)
-      and spares_other_deletions(old state, state, result.item)
+      and spares_the_rest(old state, state, result.item)
   }
 
   // The reply is true.
@@ -94,6 +101,7 @@ pub fn bring_back(
   apply(edit state, part, planned, new_ids, created)
   prove if is_tree(old state) { shape.has_path(state, outcome.item, outcome.path) } by {
     spec start = tree.folder_path(old state, planned.folder)
+    fate.detached_is_not_live(old state, part.item_id, part.top_id)
     fate.path_stays(old state, state, planned.folder, start)
     folders_have_paths(state, planned, new_ids, start, new_ids.size)
     shape.path_grows(state, outcome.item, planned.path_at(start, new_ids.size))
@@ -301,13 +309,11 @@ fn free_long_number(state: State, folder: Str, item: Item) -> Int {
 // `new_ids` has an id for each folder that the plan rebuilds.
 fn apply(edit state: State, part: Part, plan: Plan, new_ids: [Text], created: Stamp) {
   require new_ids.size == plan.rebuilt.size
-  proved require identical(state.items.row(part.item_id), some(part.item))
-  proved require trash.marks(state, part.deletion.id, part.top_id)
-  proved require goes_with(state, part.item_id, part.top_id)
+  proved require trash.is_in_trash(state, part)
   proved require is_live(state, plan.folder)
   proved require state.is_free(plan.folder, plan.name_at(0))
   claim if is_tree(old state) { is_tree(state) and erases_nothing(old state, state) }
-  claim if is_tree(old state) { keeps_deletions_whole(old state, state) }
+  claim if is_tree(old state) { only_restores_parts(old state, state) }
   claim if is_tree(old state) and (old state).has_unique_names() { state.has_unique_names() }
 
   // The item goes where the plan says, and is otherwise as it was.
@@ -325,11 +331,19 @@ fn apply(edit state: State, part: Part, plan: Plan, new_ids: [Text], created: St
 
   claim changes_only(old state, state, part.item_id)
   claim if is_tree(old state) { revives_exactly(old state, state, part.item_id) }
-  claim if is_tree(old state) { spares_other_deletions(old state, state, part.item_id) }
+  claim if is_tree(old state) { spares_the_rest(old state, state, part.item_id) }
 
   Part { top_id, item_id, item, .. } = part
+  proof fate.step(state, item_id, top_id)
+  proof fate.detached_is_not_live(state, item_id, top_id)
   parent = rebuild(edit state, plan, new_ids, created)
   spec rebuilt = state
+  prove if is_tree(old state) {
+    is_deletion(rebuilt, top_id)
+      and goes_with(rebuilt, item_id, top_id)
+      and not is_live(rebuilt, item_id)
+  }
+
   state.items.put(item_id, Item { ..item, parent, name: plan.name, status: :attached })
   prove if is_tree(old state) { is_tree(state) } by {
     fate.live_is_outside(rebuilt, plan.folder_at(new_ids, new_ids.size), item_id)
@@ -346,23 +360,26 @@ fn apply(edit state: State, part: Part, plan: Plan, new_ids: [Text], created: St
     fate.attaching_revives(rebuilt, state, item_id)
   }
 
+  prove if is_tree(old state) { is_live(state, item_id) } by {
+    fate.step(old state, item_id, item_id)
+  }
+
   prove if is_tree(old state) { erases_nothing(old state, state) } by {
     erasing.adding_is_harmless(old state, rebuilt)
-    fate.step(old state, item_id, item_id)
     erasing.edit_is_harmless(rebuilt, state, item_id)
   }
 
-  prove if is_tree(old state) { keeps_deletions_whole(old state, state) } by {
-    sealing.adding_keeps_deletions(old state, rebuilt)
-    sealing.edit_keeps_deletions(rebuilt, state, item_id)
+  prove if is_tree(old state) { only_restores_parts(old state, state) } by {
+    sealing.reviving_restores_part(rebuilt, state, item_id, top_id)
+    sealing.adding_then_restoring(old state, rebuilt, state)
   }
 
   prove every other: Text, id: Text {
     if is_tree(old state)
-        and other != item_id
         and is_deletion(old state, other)
-        and goes_with(old state, id, other) {
-      goes_with(state, id, other) and not is_live(state, id)
+        and goes_with(old state, id, other)
+        and not goes_with(old state, id, item_id) {
+      other != item_id and goes_with(state, id, other) and not is_live(state, id)
     }
   } by {
     fate.attaching_spares(rebuilt, state, item_id, other, id)
@@ -370,6 +387,11 @@ fn apply(edit state: State, part: Part, plan: Plan, new_ids: [Text], created: St
 }
 
 fn count_restored_part(edit state: State, top_id: Str) {
+  claim counts_part(old state, state, top_id)
+  claim state.items.differs_only_at((old state).items, top_id)
+  claim state.emptied_through == (old state).emptied_through
+  claim if is_tree(old state) { is_tree(state) } by { shape.pruning_keeps_tree(old state, state) }
+
   top = state.items.get(top_id) else panic("the deletion was just found")
   :trashed(deletion) = top.status else panic("the rest is still in the trash")
   counted = Deletion { ..deletion, parts_restored: deletion.parts_restored + 1 }
@@ -450,14 +472,16 @@ spec fn only_adds_folders(before: State, after: State) -> Bool {
 
 // ## What a restore of `item_id` promises
 
-// Whatever is live, is inside the item or is in another deletion stays just as it was. All that's
-// added is folders, and an erased folder may be handed back to the sweep.
+// Whatever is live, is inside the item or is left in the trash stays just as it was, except that a
+// part's deletion counts it. All that's added is folders, and an erased folder may be handed back
+// to the sweep.
 spec fn changes_only(before: State, after: State, item_id: Str) -> Bool {
   after.emptied_through == before.emptied_through and every id: Text {
     id == item_id
       or identical(after.items.row(id), before.items.row(id))
       or (before.items.row(id) is none and after.items.row(id)?.content is some(:folder))
       or erase.is_released(before, after, id)
+      or (goes_with(before, item_id, id) and counts_part(before, after, id))
   }
 }
 
@@ -472,10 +496,13 @@ spec fn revives_exactly(before: State, after: State, item_id: Str) -> Bool {
   }
 }
 
-// Every other deletion is still in the trash with all that it held, even if it's inside the item.
-spec fn spares_other_deletions(before: State, after: State, item_id: Str) -> Bool {
+// All else in the trash is still in its own deletion: the rest of this one, and every other, even
+// if it's inside the item.
+spec fn spares_the_rest(before: State, after: State, item_id: Str) -> Bool {
   every other: Text, id: Text {
-    if other != item_id and is_deletion(before, other) and goes_with(before, id, other) {
+    if is_deletion(before, other)
+        and goes_with(before, id, other)
+        and not goes_with(before, id, item_id) {
       is_deletion(after, other) and goes_with(after, id, other) and not is_live(after, id)
     }
   }

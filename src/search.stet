@@ -19,12 +19,19 @@ pub data Page { parts: List<Part>, next: Text? }
 pub fn page(state: State, text: Str, from: Str, limit: Int, visits: Int = usual_visits) -> Page {
   require limit > 0, visits > 0  // or the next page would start where this one did
 
+  // It finds nothing that's live or erased, and nothing but matches.
+  claim result.parts.size <= limit
+  claim every part in result.parts { is_match(state, part, names.search_key(text)) }
+
   var search = Search { key: names.search_key(text), limit, visits_left: visits }
   start = read_cursor(search.key, from)
   var deletions = state.items.all_by(it => it.deletion).after(state.emptied_through)
   if start.first() is some(newest) { deletions = deletions.through(newest) }
 
   for row in deletions.reversed() {
+    invariant search.key == names.search_key(text) and search.limit == limit
+    invariant search.has_only_matches(state)
+
     whole = trash.trashed(state, row.key(), row.value()) else panic("the walk is of the trash")
     id = whole.deletion.id
     if search.visit(state, whole, whole.item_id, whole.item, below(start, id)) is some(stop) {
@@ -37,6 +44,14 @@ pub fn page(state: State, text: Str, from: Str, limit: Int, visits: Int = usual_
 
 type Search { key: Text, limit: Int, visits_left: Int, found: List<Part> = [] }
 
+spec fn is_match(state: State, part: Part, key: Str) -> Bool {
+  trash.is_in_trash(state, part) and names.key(part.item.name).contains(key)
+}
+
+spec fn Search.has_only_matches(self, state: State) -> Bool {
+  @found.size <= @limit and every part in @found { is_match(state, part, @key) }
+}
+
 // Looks at the item and all inside it, but not at what comes before `start`. If the page ends in
 // there, it returns where the next one starts. Both of those lead down from this item.
 fn Search.visit(
@@ -47,6 +62,10 @@ fn Search.visit(
   item: Item,
   start: [Text],
 ) -> List<Text>? {
+  proved require trash.marks(state, whole.deletion.id, whole.item_id)
+  proved require identical(state.items.row(id), some(item)), @has_only_matches(state)
+  claim @key == old @key and @limit == old @limit and @has_only_matches(state)
+
   // An earlier deletion has a turn of its own, but there can be any number to pass.
   is_held = id == whole.item_id or item.is_attached()
   if start.is_empty() {
@@ -62,7 +81,11 @@ fn Search.visit(
   if not (is_held and item.is_folder()) { return none }
 
   for row in state.items.all_with_key(it => it.parent, id).from(start.first() else "") {
+    invariant @key == old @key and @limit == old @limit and @has_only_matches(state)
+
     child = row.key()
+
+    // allow(deep-input): a deletion's folders were live together, so they nest at most 100 deep
     if @visit(state, whole, child, row.value(), below(start, child)) is some(stop) {
       return [child] + stop
     }

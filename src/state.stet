@@ -223,7 +223,7 @@ pub State is saved_state.Stored {
 
     tx.guard_rule("what was trashed together stays together until restored", trash_is_sealed)
     if not tx.skips_proof {
-      proved require if shape.is_tree(before) { sealing.keeps_deletions_whole(before, after) }
+      proved require if shape.is_tree(before) { sealing.only_restores_parts(before, after) }
     }
   }
 }

@@ -33,7 +33,14 @@ pub fn find(state: State, deletion_id: Str) -> Trashed {
   claim if succeeds {
     marks(state, deletion_id, result.item_id)
       and identical(state.items.row(result.item_id), some(result.item))
+      and result.item.status == :trashed(result.deletion)
       and result.deletion.id == deletion_id
+  }
+
+  claim if succeeds {
+    every item_id: Text {
+      if marks(state, deletion_id, item_id) { item_id == result.item_id }
+    }
   }
 
   if state.items.find(it => it.deletion, deletion_id) is some((item_id, item))
@@ -58,16 +65,37 @@ pub spec fn holds(state: State, deletion_id: Str, item_id: Text?) -> Bool {
   }
 }
 
+// Whether the part's deletion is in the trash, and holds just such an item.
+pub spec fn is_in_trash(state: State, part: Part) -> Bool {
+  marks(state, part.deletion.id, part.top_id)
+    and goes_with(state, part.item_id, part.top_id)
+    and identical(state.items.row(part.item_id), some(part.item))
+}
+
 // Returns none unless the deletion holds the item.
 pub fn part_of(state: State, whole: Trashed, item_id: Str) -> Part? {
+  claim (result is not none)
+    == (state.items.row(item_id) is not none and goes_with(state, item_id, whole.item_id))
+  claim if result is some(part) {
+    part.deletion == whole.deletion
+      and part.top_id == whole.item_id
+      and part.item_id == item_id
+      and identical(state.items.row(item_id), some(part.item))
+  }
+
   var at: Text = item_id, way_up = List<Text>()
   while at != whole.item_id {
-    inner = try state.items.get(at)  // The top folder has no row.
+    invariant goes_with(state, at, whole.item_id) == goes_with(state, item_id, whole.item_id)
+
+    proof fate.step(state, at, whole.item_id)
+    if at == root { return none }
+    inner = try state.items.get(at)
     if not inner.is_attached() { return none }
     way_up.push(inner.name)
     at = inner.parent
   }
 
+  proof fate.step(state, at, whole.item_id)
   way_up.push(whole.deletion.path)
   Part {
     deletion: whole.deletion,
@@ -80,6 +108,13 @@ pub fn part_of(state: State, whole: Trashed, item_id: Str) -> Part? {
 
 // With no `item_id`, the part is the whole deletion.
 pub fn find_part(state: State, deletion_id: Str, item_id: Text?) -> Part {
+  claim succeeds == holds(state, deletion_id, item_id)
+  claim if succeeds {
+    is_in_trash(state, result)
+      and result.deletion.id == deletion_id
+      and result.item_id == (item_id else result.top_id)
+  }
+
   whole = find(state, deletion_id)
   part_of(state, whole, item_id else whole.item_id)
     else fail error.not_found("There's no such item in that deletion.")
