@@ -234,10 +234,8 @@ pub proof fn attaching_revives(before: State, after: State, top: Str) {
   }
 
   if holder(after, top) is some(parent) {
-    step(before, parent, root)
     follows(before, parent, top, root)
     goes_alike(before, after, top, parent, root)
-    step(after, top, root)
 
     // Its new folder doesn't go with it, and so is still live.
     prove is_live(after, top)
@@ -250,7 +248,7 @@ pub proof fn attaching_revives(before: State, after: State, top: Str) {
   } by {
     goes_alike(before, after, top, id, top)
     goes_alike(before, after, top, id, root)
-    follows(after, id, top, root)
+    follows(after, id, top, root)  // What goes with it is live because it is.
   }
 }
 
@@ -281,7 +279,6 @@ pub proof fn path_stays(before: State, after: State, id: Str, path: [u8]) {
   claim shape.has_path(after, id, path)
   decreases path.size
 
-  step(before, id, root)
   if id != root and before.items.row(id) is some(item) {
     path_stays(before, after, item.parent, path[..path.size - item.name.size - 1])
   }

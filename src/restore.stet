@@ -334,7 +334,6 @@ fn apply(edit state: State, part: Part, plan: Plan, new_ids: [Text], created: St
   claim if is_tree(old state) { spares_the_rest(old state, state, part.item_id) }
 
   Part { top_id, item_id, item, .. } = part
-  proof fate.step(state, item_id, top_id)
   proof fate.detached_is_not_live(state, item_id, top_id)
   parent = rebuild(edit state, plan, new_ids, created)
   spec rebuilt = state
@@ -360,9 +359,7 @@ fn apply(edit state: State, part: Part, plan: Plan, new_ids: [Text], created: St
     fate.attaching_revives(rebuilt, state, item_id)
   }
 
-  prove if is_tree(old state) { is_live(state, item_id) } by {
-    fate.step(old state, item_id, item_id)
-  }
+  prove if is_tree(old state) { is_live(state, item_id) }
 
   prove if is_tree(old state) { erases_nothing(old state, state) } by {
     erasing.adding_is_harmless(old state, rebuilt)

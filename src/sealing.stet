@@ -171,7 +171,6 @@ pub proof fn reviving_restores_part(before: State, after: State, edited: Str, to
       reviving_gives_back(before, after, edited, top)
     } else {
       fate.follows(before, edited, top, other)
-      fate.step(before, top, other)
       fate.detached_is_not_live(after, edited, other)
       edit_misses(before, after, edited, other)
     }

@@ -29,9 +29,6 @@ pub fn page(state: State, text: Str, from: Str, limit: Int, visits: Int = usual_
   if start.first() is some(newest) { deletions = deletions.through(newest) }
 
   for row in deletions.reversed() {
-    invariant search.key == names.search_key(text) and search.limit == limit
-    invariant search.has_only_matches(state)
-
     whole = trash.trashed(state, row.key(), row.value()) else panic("the walk is of the trash")
     id = whole.deletion.id
     if search.visit(state, whole, whole.item_id, whole.item, below(start, id)) is some(stop) {

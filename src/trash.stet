@@ -85,6 +85,7 @@ pub fn part_of(state: State, whole: Trashed, item_id: Str) -> Part? {
 
   var at: Text = item_id, way_up = List<Text>()
   while at != whole.item_id {
+    // Everything that's been passed is attached, so the deletion holds the item if it holds `at`.
     invariant goes_with(state, at, whole.item_id) == goes_with(state, item_id, whole.item_id)
 
     proof fate.step(state, at, whole.item_id)
@@ -95,7 +96,6 @@ pub fn part_of(state: State, whole: Trashed, item_id: Str) -> Part? {
     at = inner.parent
   }
 
-  proof fate.step(state, at, whole.item_id)
   way_up.push(whole.deletion.path)
   Part {
     deletion: whole.deletion,
