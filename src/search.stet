@@ -82,7 +82,7 @@ fn Search.visit(
 
     child = row.key()
 
-    // allow(deep-input): a deletion's folders were live together, so they nest at most 100 deep
+    // allow(may-not-terminate): a deletion's folders were live together, so at most 100 deep
     if @visit(state, whole, child, row.value(), below(start, child)) is some(stop) {
       return [child] + stop
     }

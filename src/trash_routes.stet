@@ -89,6 +89,13 @@ fn restore_whole(
   previewed: Previewed,
   _: NoBody,
 ) -> Response {
+  claim bring_back.calls.size <= 1
+  claim before bring_back(_, _, deletion_id, item_id, given) {
+    deletion_id == id and item_id is none and given == previewed
+  }
+
+  claim if succeeds { last bring_back returned reply and identical(result, reply) }
+
   bring_back(caller, request, id, none, previewed)
 }
 
@@ -101,6 +108,13 @@ fn restore_part(
   previewed: Previewed,
   _: NoBody,
 ) -> Response {
+  claim bring_back.calls.size <= 1
+  claim before bring_back(_, _, deletion_id, item_id, given) {
+    deletion_id == id and item_id == item and given == previewed
+  }
+
+  claim if succeeds { last bring_back returned reply and identical(result, reply) }
+
   bring_back(caller, request, id, item, previewed)
 }
 
