@@ -26,13 +26,11 @@ None.
 ## Other rules
 - Nobody can sign up, since everyone sees every file. An administrator adds members.
 - The trash doesn't expire.
-- A part goes where it would if it had been deleted alone, just before the rest. The rest stays in
-  the trash as the same deletion, even if only an empty folder is left.
-- Restoring a part makes the earlier tags of all that deletion's folders stale, but not its files'.
 - A search compares names as clashes do, so "cafe" doesn't find "Café", and "ss" finds "Maße". Spaces
   at the ends of its text count. Text that no name could hold, such as "a/b", finds nothing.
-- A search doesn't go back for deletions made since its first page. A `from` that didn't come from a
-  search for the same text gets the first page.
+- A search doesn't go back for deletions made since its first page, even of a match that was restored
+  and then trashed again. A `from` that didn't come from a search for the same text gets the first
+  page.
 - A restored folder doesn't merge with a live one of its name, even one that an earlier restore
   rebuilt. It comes back as "Reports (restored)".
 - A deletion or a part of over 100,000 folders goes to the top folder if its place has gone deeper.
