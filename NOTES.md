@@ -1,7 +1,13 @@
 # Notes
 
 ## Open questions about the spec
-None.
+- What should a restore do if the `name` it's given is taken? It can't overwrite (rules 2 and 4), and
+  can't add to the name (rule 14). For now, it and its preview get 409 `name_taken`.
+- What if its `parent` is a folder in the trash, as all that a search gives are? The item would join
+  a deletion (rule 11), or end up inside itself (rule 3). For now, it and its preview get 404, as a
+  move there does. The same id works once that folder has been restored.
+- Should a preview refuse a stray parameter, such as `parnet`, as its restore does? For now it ignores
+  one, as all reads do, since a preview with neither `parent` nor `name` has to be as before.
 
 ## What must always hold
 1. Restoring a deletion, or a part of one, brings back exactly that item and what the deletion still
@@ -10,8 +16,8 @@ None.
 3. No folder ends up inside itself.
 4. No folder holds two live items with one name.
 5. No file is lost or changed, unless an administrator erases it from the trash.
-6. Whatever is in the trash can be restored, however much is in it or around it, so long as the
-   store has room. It goes where its preview said, if nothing has changed in between.
+6. Whatever is in the trash can be restored with neither `parent` nor `name`, however much is in it
+   or around it, so long as the store has room.
 7. Only members can see or change anything.
 8. A write to files, folders or the trash is never carried out with a parameter or a body ignored.
 9. A request that's refused erases nothing and restores nothing.
@@ -22,6 +28,10 @@ None.
 12. A search finds every match in the trash, and nothing that's live or erased. Restoring or erasing
     between its pages never makes it skip or repeat a match that's still there.
 13. Once a deletion is erased or emptied, nothing of it can be listed, found, downloaded or restored.
+14. A restore that's given a `parent` goes directly into that folder and rebuilds none. One that's
+    given a `name` comes back as exactly that. If it can't, it's refused.
+15. A restore goes where its preview, given the same `parent` and `name`, said, if nothing has changed
+    in between. If that preview is refused, so is the restore. A tag is good only for its outcome.
 
 ## Other rules
 - Nobody can sign up, since everyone sees every file. An administrator adds members.
@@ -34,6 +44,12 @@ None.
 - A restored folder doesn't merge with a live one of its name, even one that an earlier restore
   rebuilt. It comes back as "Reports (restored)".
 - A deletion or a part of over 100,000 folders goes to the top folder if its place has gone deeper.
+  If it's given a `parent` that's deeper than its place was, it gets 409 `too_deep`.
+- A restore's refusals come in this order: 400, 404 for the deletion or its item, 404 for `parent`,
+  `too_deep`, `name_taken` and `stale_preview`.
+- A part that's restored with a `parent` or a `name` is then a live item like any other. So if it has
+  taken the place and name of something that's still in the trash, later restores treat it as they
+  would one that was moved there.
 - No quota stops a restore, so the folders that restores rebuild have no limit. Members are
   colleagues, and one who fills the store can be removed.
 - Any member may change, trash or restore anything, whoever made or deleted it.
