@@ -1059,6 +1059,135 @@ test "a part that's restored as its deletion is erased is either kept or refused
   })
 }
 
+// ## Choosing where a restore goes
+
+// The ids of /Desk, which is empty, and of /Clients/Acme and its files. "old.pdf" was trashed as
+// the deletion `m`, and then Clients as `t`.
+data Closed { desk: Text, top: Text, acme: Text, one: Text, two: Text, m: Text, t: Text }
+
+fn closed_client(client: TestClient) -> Closed {
+  (desk, top) = (folder(client, "root", "Desk"), folder(client, "root", "Clients"))
+  acme = folder(client, top, "Acme")
+  one = upload(client, acme, "Invoice 1.pdf", "one")
+  two = upload(client, acme, "invoice 2.pdf", "two")
+  m = trash(client, upload(client, acme, "old.pdf", "old"))
+  Closed { desk, top, acme, one, two, m, t: trash(client, top) }
+}
+
+// In these three, `target` is a deletion's id, followed for a part by "/items/" and the item's.
+
+fn try_restore_with(client: TestClient, target: Str, query: Str) -> Reply {
+  client.post("/trash/{target}/restore?{query}", "")
+}
+
+// Returns the outcome, which has to be the one that was previewed.
+fn restore_with(client: TestClient, target: Str, query: Str) -> Reply {
+  preview = client.get("/trash/{target}/preview?{query}")
+  reply = try_restore_with(client, target, "{query}&tag={preview.text_at("tag")}")
+  expect reply.status() == 200 and reply.body == preview.json_at("outcome")
+  expect path_of(client, reply.text_at("item")) == reply.text_at("path")
+  reply
+}
+
+// Returns the restore's refusal, which has to be its preview's too, and to change nothing.
+fn refusal_of(client: TestClient, target: Str, query: Str) -> Reply {
+  (before, preview) = (stored_rows(), client.get("/trash/{target}/preview?{query}"))
+  reply = try_restore_with(client, target, query)
+  expect reply.status() == preview.status() and reply.body == preview.body
+  expect stored_rows() == before
+  reply
+}
+
+test "a part goes to a chosen folder with nothing rebuilt, and the rest goes as before"
+    with scenarios {
+  with_server(() => {
+    ann = member("ann")
+    Closed { desk, one, two, t, .. } = closed_client(ann)
+    outcome = restore_with(ann, "{t}/items/{one}", "parent={desk}")
+    expect_outcome(outcome, "/Desk/Invoice 1.pdf", "chosen_folder")
+    expect outcome.json_at("rebuilt_folders") == "[]" and outcome.json_at("is_renamed") == "false"
+    expect outcome.text_at("item") == one and ann.get("/files/{one}/content").body == "one"
+    expect names_in(ann, "root") == ["Desk"]
+    expect_outcome(restore_part(ann, t, two), "/Clients/Acme/invoice 2.pdf", "rebuilt_parent")
+  })
+}
+
+test "an item's own folder can be chosen, and it gives way there to a live name" with scenarios {
+  with_server(() => {
+    ann = member("ann")
+    parent = if each(false, true) { folder(ann, "root", "Desk") } else { "root" }
+    deletion = trash(ann, upload(ann, parent, "a.txt"))
+    _ = upload(ann, parent, "A.txt")
+    outcome = restore_with(ann, deletion, "parent={parent}")
+    expect outcome.text_at("placement") == "chosen_folder"
+      and outcome.json_at("is_renamed") == "true"
+    expect names_in(ann, parent) == ["a (restored).txt", "A.txt"]
+  })
+}
+
+test "a parent has to be a folder's id" with scenarios {
+  with_server(() => {
+    ann = member("ann")
+    Closed { desk, one, m, t, .. } = closed_client(ann)
+    for parent in [upload(ann, desk, "a.txt"), "nope", "", "ROOT", m] {
+      for target in [m, "{t}/items/{one}"] {
+        expect refusal_of(ann, target, "parent={parent}").status() == 404
+      }
+    }
+
+    expect_bad_field(try_restore_with(ann, m, "parnet=root"), "parnet")
+    expect_bad_field(refusal_of(ann, m, "parent=root&parent={desk}"), "parent")
+    expect column(ann.get("/trash"), "deletions", "id") == [t, m]
+    expect names_in(ann, "root") == ["Desk"]
+
+    // A preview is a read, so it ignores the slip, as it always has.
+    expect ann.get("/trash/{m}/preview?parnet=root").body == ann.get("/trash/{m}/preview").body
+  })
+}
+
+test "a folder that a search finds can't be chosen until it's restored" with scenarios {
+  with_server(() => {
+    ann = member("ann")
+    Closed { top, acme, one, m, t, .. } = closed_client(ann)
+    expect try_search(ann, "acme").text_at("items.0.id") == acme
+    for target in [m, t, "{t}/items/{acme}", "{t}/items/{one}"] {
+      for parent in [top, acme] {
+        expect refusal_of(ann, target, "parent={parent}").status() == 404
+      }
+    }
+
+    _ = restore(ann, t)
+    expect_outcome(restore_with(ann, m, "parent={acme}"), "/Clients/Acme/old.pdf", "chosen_folder")
+  })
+}
+
+test "an erased folder can't be chosen, and its row goes once its file is elsewhere"
+    with scenarios {
+  with_server(() => {
+    boss = log_in("boss")
+    Closed { desk, acme, m, t, .. } = closed_client(boss)
+    expect boss.delete("/trash/{t}").status() == 204
+    wait(1h)
+    expect refusal_of(boss, m, "parent={acme}").status() == 404
+    expect restore_with(boss, m, "parent={desk}").text_at("path") == "/Desk/old.pdf"
+
+    wait(1h)
+    expect stored_rows("items").size == 2  // Desk and the file
+  })
+}
+
+test "a restore that's too deep for its chosen folder doesn't go to the top one" with scenarios {
+  with_server(() => {
+    ann = member("ann")
+    Closed { acme, m, t, .. } = closed_client(ann)
+    at_98 = nest(ann, "root", 98)
+    expect_refusal(refusal_of(ann, t, "parent={nest(ann, at_98, 1)}"), 409, "too_deep")
+    expect restore_with(ann, t, "parent={at_98}").text_at("path") == "/d".repeat(98) + "/Clients"
+    outcome = restore_with(ann, m, "parent={acme}")
+    expect_outcome(outcome, "/d".repeat(98) + "/Clients/Acme/old.pdf", "chosen_folder")
+  })
+}
+
 // ## Slips in a request
 
 // Trashes a.txt, b.txt and c.txt in that order, and returns the first deletion's id.
@@ -1193,8 +1322,9 @@ fn working_write(client: TestClient, method: Str, pattern: Str) -> Write? {
     "DELETE /items/:id" | "DELETE /trash/:id" => bare
     "DELETE /trash" => Write { ..bare, query: url.parse_query("through={deletion}") }
     "POST /trash/:id/restore" | "POST /trash/:id/items/:item/restore" => {
-      tag = client.get(bare.path.replace("restore", "preview")).text_at("tag")
-      Write { ..bare, query: url.parse_query("tag={tag}") }
+      choice = "parent={place}"
+      tag = client.get("{bare.path.replace("restore", "preview")}?{choice}").text_at("tag")
+      Write { ..bare, query: url.parse_query("{choice}&tag={tag}") }
     }
     "PATCH /items/:id" | "POST /folders/:id/folders" => Write { ..bare, body: `{"name":"New"}` }
     "POST /folders/:id/files" => Write { ..bare, query: url.parse_query("name=a"), body: "text" }

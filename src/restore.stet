@@ -7,6 +7,7 @@ import codec
 import error
 import json { Json }
 import sha256
+import server/http
 import server/saved_state { Tx }
 import ./erase
 import ./erasing { erases_nothing }
@@ -23,6 +24,11 @@ pub type Placement =
   | replacement      // a live folder that has taken the missing parent's place
   | rebuilt_parent
   | top_folder  // since it might be nested too deep otherwise
+  | chosen_folder
+
+// What a member has chosen for the item. Whatever they leave out is decided for them.
+pub data Choice { parent: Text? = none }
+pub Choice is http.Query { null_is_none = false }
 
 // Where a restore puts the item. `rebuilt_folders` names the last folders of `path`, which are new.
 pub data Outcome is Json {
@@ -36,11 +42,11 @@ pub data Outcome is Json {
 pub data Preview is Json { outcome: Outcome, contents: Contents, tag: Text }
 
 // Here and in `bring_back`, an `item_id` of none stands for the deletion's own item.
-pub fn preview(state: State, deletion_id: Str, item_id: Text?) -> Preview {
-  claim succeeds == trash.holds(state, deletion_id, item_id)
+pub fn preview(state: State, deletion_id: Str, item_id: Text?, choice: Choice) -> Preview {
+  claim if choice == Choice {} { succeeds == trash.holds(state, deletion_id, item_id) }
 
   part = trash.find_part(state, deletion_id, item_id)
-  planned = plan(state, part)
+  planned = plan(state, part, choice)
   outcome = outcome_of(state, part, planned)
   Preview { outcome, contents: trash.contents(state, part), tag: tag_of(part, outcome, planned) }
 }
@@ -50,6 +56,7 @@ pub fn bring_back(
   edit state: State,
   deletion_id: Str,
   item_id: Text?,
+  choice: Choice,
   tag: Text?,
   created: Stamp,
   edit tx: Tx,
@@ -59,11 +66,14 @@ pub fn bring_back(
   claim if is_tree(old state) and (old state).has_unique_names() { state.has_unique_names() }
 
   // Whatever is in the trash can be restored, and a restore that's refused changes nothing.
-  claim if tag is none { succeeds == trash.holds(old state, deletion_id, item_id) }
+  claim if choice == Choice {} and tag is none {
+    succeeds == trash.holds(old state, deletion_id, item_id)
+  }
+
   claim if fails { identical(state, old state) }
 
   // It does what a preview would have shown, and takes that preview's tag and no other.
-  claim if preview(old state, deletion_id, item_id) returns shown {
+  claim if preview(old state, deletion_id, item_id, choice) returns shown {
     if tag is none or tag == shown.tag { succeeds and result == shown.outcome } else { fails }
   }
 
@@ -91,7 +101,7 @@ pub fn bring_back(
   }
 
   part = trash.find_part(state, deletion_id, item_id)
-  planned = plan(state, part)
+  planned = plan(state, part, choice)
   outcome = outcome_of(state, part, planned)
   if tag is some(previewed) and previewed != tag_of(part, outcome, planned) {
     fail error.conflict("The outcome has changed since that preview.", code: "stale_preview")
@@ -161,7 +171,23 @@ spec fn Plan.path_at(self, start: [u8], level: Int) -> [u8] {
   if level <= 0 { start } else { @path_at(start, level - 1) + "/" + @name_at(level - 1) }
 }
 
-fn plan(state: State, part: Part) -> Plan {
+fn plan(state: State, part: Part, choice: Choice) -> Plan {
+  if choice.parent is some(folder) {
+    plan_for_chosen(state, part, folder)
+  } else {
+    usual_plan(state, part)
+  }
+}
+
+// The folder has to be live. Otherwise the item would join a deletion, and might be inside itself.
+fn plan_for_chosen(state: State, part: Part, folder: Str) -> Plan {
+  tree.check_folder(state, folder)
+  if not fits_at(state, part, tree.depth(state, folder)) { fail tree.too_deep() }
+
+  Plan { placement: :chosen_folder, folder, name: free_name(state, folder, part.item) }
+}
+
+fn usual_plan(state: State, part: Part) -> Plan {
   claim is_live(state, result.folder)
 
   // A restore follows a parent that's still live, unless it would be nested too deep there.
@@ -169,6 +195,7 @@ fn plan(state: State, part: Part) -> Plan {
     :original_parent => result.folder == part.item.parent
     :replacement | :rebuilt_parent => not is_live(state, part.item.parent)
     :top_folder => result.folder == root
+    :chosen_folder => false
   }
 
   claim (result.placement is :rebuilt_parent) == (result.rebuilt.size > 0)
@@ -525,5 +552,6 @@ spec fn tells_of_folder(before: State, after: State, outcome: Outcome) -> Bool {
       :replacement => not is_live(before, was.parent) and is_live(before, now.parent)
       :rebuilt_parent => not is_live(before, was.parent) and not fate.exists(before, now.parent)
       :top_folder => now.parent == root
+      :chosen_folder => is_live(before, now.parent)
     }
 }

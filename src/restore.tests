@@ -125,10 +125,10 @@ fn Offices.restore(edit self, position: Int, part: Text?) {
   is_part = part is some(id) and id != @model.trash[position].1
   if part is some(id) { @model.split_off(position, id) }
 
-  previewed = preview(@real, deletion, part)
+  previewed = preview(@real, deletion, part, Choice {})
   expect json.encode(previewed.contents) == json.encode(@model.counts(position))
 
-  outcome = bring_back(edit @real, deletion, part, previewed.tag, made, edit @ids)
+  outcome = bring_back(edit @real, deletion, part, Choice {}, previewed.tag, made, edit @ids)
   added = @real.items.all().to_list().filter(((id, _)) => not before.items.has(id))
   landing = @model.restore(position, path => {
     added.first_where(((_, item)) => tree.path(@real, item.parent, item.name) == path)?.0 else path
@@ -286,7 +286,7 @@ fn trash_item(edit state: State, id: Str) { _ = trash.delete(edit state, id, id,
 fn restored_path(before: State, deletion: Str) -> Text {
   // At a later time, it makes other ids than a test's own Tx does.
   var state = copy before, tx = saved_state.fake_tx("ann", made.at + 1h)
-  bring_back(edit state, deletion, none, none, made, edit tx).path
+  bring_back(edit state, deletion, none, Choice {}, none, made, edit tx).path
 }
 
 // "a" is in the trash, and its name is taken, as are its alternatives up to the number `last`.
@@ -332,13 +332,13 @@ test "a restore follows any of the last 10 folders that were rebuilt for its own
 
   trash_item(edit state, "reports")
   for number in 0..rebuilds {
-    _ = bring_back(edit state, "{number}", none, none, made, edit tx)
+    _ = bring_back(edit state, "{number}", none, Choice {}, none, made, edit tx)
     rebuilt.push(tree.live_item(state, "{number}").parent)
     trash_item(edit state, "{number}")
     trash_item(edit state, rebuilt[number])
   }
 
-  _ = bring_back(edit state, rebuilt[0], none, none, made, edit tx)
+  _ = bring_back(edit state, rebuilt[0], none, Choice {}, none, made, edit tx)
   tree.move(edit state, rebuilt[0], root, "Rescued")
   expect restored_path(state, "wanted") == path
 }

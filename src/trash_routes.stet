@@ -1,11 +1,12 @@
 // The routes for the trash, which the whole office shares.
+import format
 import json { Json }
 import server/http { Request, Response, SignedIn, Staff }
 import server/saved_state { Tx }
 import server/verbs { Verbs }
 import ./erase
 import ./replies { Kind, PageWanted, kind_of }
-import ./restore { Outcome, Preview }
+import ./restore { Choice, Outcome, Preview }
 import ./state { database, stamp }
 import ./strict { NoBody, NoParams, NoParamsBut }
 import ./trash { Trashed }
@@ -70,33 +71,40 @@ fn list(_: SignedIn<Text>, request: Request, wanted: PageWanted) -> Listing {
   })
 }
 
-fn preview_whole(_: SignedIn<Text>, request: Request, id: Str) -> Preview {
-  database.read(request, state => restore.preview(state, id, none))
+fn preview_whole(_: SignedIn<Text>, request: Request, id: Str, choice: Choice) -> Preview {
+  database.read(request, state => restore.preview(state, id, none, choice))
 }
 
-fn preview_part(_: SignedIn<Text>, request: Request, id: Str, item: Str) -> Preview {
-  database.read(request, state => restore.preview(state, id, item))
+fn preview_part(
+  _: SignedIn<Text>,
+  request: Request,
+  id: Str,
+  item: Str,
+  choice: Choice,
+) -> Preview {
+  database.read(request, state => restore.preview(state, id, item, choice))
 }
 
-data Previewed { tag: Text? }
-Previewed is http.Query { null_is_none = false }
+// A restore takes what its preview does, and that preview's tag.
+data Restoring { choice: format.Flat<Choice>, tag: Text? }
+Restoring is http.Query { null_is_none = false }
 
 fn restore_whole(
   caller: SignedIn<Text>,
   request: Request,
   id: Str,
-  _: NoParamsBut<Previewed>,
-  previewed: Previewed,
+  _: NoParamsBut<Restoring>,
+  restoring: Restoring,
   _: NoBody,
 ) -> Response {
   claim bring_back.calls.size <= 1
   claim before bring_back(_, _, deletion_id, item_id, given) {
-    deletion_id == id and item_id is none and given == previewed
+    deletion_id == id and item_id is none and given == restoring
   }
 
   claim if succeeds { last bring_back returned reply and identical(result, reply) }
 
-  bring_back(caller, request, id, none, previewed)
+  bring_back(caller, request, id, none, restoring)
 }
 
 fn restore_part(
@@ -104,18 +112,18 @@ fn restore_part(
   request: Request,
   id: Str,
   item: Str,
-  _: NoParamsBut<Previewed>,
-  previewed: Previewed,
+  _: NoParamsBut<Restoring>,
+  restoring: Restoring,
   _: NoBody,
 ) -> Response {
   claim bring_back.calls.size <= 1
   claim before bring_back(_, _, deletion_id, item_id, given) {
-    deletion_id == id and item_id == item and given == previewed
+    deletion_id == id and item_id == item and given == restoring
   }
 
   claim if succeeds { last bring_back returned reply and identical(result, reply) }
 
-  bring_back(caller, request, id, item, previewed)
+  bring_back(caller, request, id, item, restoring)
 }
 
 fn bring_back(
@@ -123,13 +131,16 @@ fn bring_back(
   request: Request,
   id: Str,
   item: Text?,
-  previewed: Previewed,
+  restoring: Restoring,
 ) -> Response {
   database.write(request, caller, (state, tx) => {
     // The reply is the outcome of one restore, of what was asked for.
     claim restore.bring_back.calls.size <= 1
-    claim before restore.bring_back(_, deletion_id, item_id, tag, _, _) {
-      deletion_id == id and item_id == item and tag == previewed.tag
+    claim before restore.bring_back(_, deletion_id, item_id, choice, tag, _, _) {
+      deletion_id == id
+        and item_id == item
+        and choice == restoring.choice.value
+        and tag == restoring.tag
     }
 
     claim before http.json_of<Outcome>(_, reply) {
@@ -140,7 +151,11 @@ fn bring_back(
       last http.json_of<Outcome> returned reply and identical(result, reply)
     }
 
-    http.json_of(200, restore.bring_back(edit state, id, item, previewed.tag, stamp(tx), edit tx))
+    Restoring { choice, tag } = restoring
+    http.json_of(
+      200,
+      restore.bring_back(edit state, id, item, choice.value, tag, stamp(tx), edit tx),
+    )
   })
 }
 

@@ -140,7 +140,7 @@ fn name_taken() -> error.Error {
   error.conflict("The folder already has an item with that name.", code: "name_taken")
 }
 
-fn too_deep() -> error.Error {
+pub fn too_deep() -> error.Error {
   error.conflict("Folders can be nested at most {max_depth} deep.", code: "too_deep")
 }
 

@@ -7,7 +7,7 @@ import server/attachments { fake_file }
 import server/saved_state { Tx }
 import ./erase
 import ./names { Name }
-import ./restore { Outcome }
+import ./restore { Choice, Outcome }
 import ./search
 import ./state { Content, Item, Stamp, State, root }
 import ./trash
@@ -34,7 +34,7 @@ fn Office.trash(edit self, id: Str) -> Text {
 }
 
 fn Office.restore(edit self, deletion: Str, part: Text? = none) -> Outcome {
-  restore.bring_back(edit @state, deletion, part, none, made, edit @tx)
+  restore.bring_back(edit @state, deletion, part, Choice {}, none, made, edit @tx)
 }
 
 fn Office.fill(edit self, folder: Str, inside: Inside, count: Int) {
@@ -57,7 +57,7 @@ fn Office.surround(edit self, parent: Str, deletion: Str, around: Around, count:
 
       // Wherever the numbers go on from there, a preview gives it away.
       for _ in 0..count by 50 {
-        path = restore.preview(@state, deletion, none).outcome.path
+        path = restore.preview(@state, deletion, none, Choice {}).outcome.path
         next = path.trim_prefix("/parent/wanted (restored ").trim_suffix(")").to_int()
           else panic("the name has a number")
         for more in 0..50 {
