@@ -1188,6 +1188,101 @@ test "a restore that's too deep for its chosen folder doesn't go to the top one"
   })
 }
 
+// ## Choosing what a restored item is called
+
+test "with just a name, a restore's folder is chosen as usual" with scenarios {
+  with_server(() => {
+    ann = member("ann")
+    Closed { top, acme, m, t, .. } = closed_client(ann)
+    file = restore_with(ann, m, "name=Acme%202025.pdf")
+    expect_outcome(file, "/Clients/Acme/Acme 2025.pdf", "rebuilt_parent")
+    expect file.json_at("rebuilt_folders") == `["Clients","Acme"]`
+
+    rest = restore_with(ann, t, "name=Old%20clients")
+    expect_outcome(rest, "/Old clients", "original_parent")
+    expect [file, rest].all(outcome => outcome.json_at("is_renamed") == "true")
+    expect names_in(ann, top) == ["Acme"]
+    expect names_in(ann, acme) == ["Invoice 1.pdf", "invoice 2.pdf"]
+  })
+}
+
+test "earlier deletions follow a part that's sent elsewhere, and the rest doesn't" with scenarios {
+  with_server(() => {
+    ann = member("ann")
+    Closed { desk, top, acme, m, t, .. } = closed_client(ann)
+    outcome = restore_with(ann, "{t}/items/{acme}", "parent={desk}&name=Acme%202026")
+    expect_outcome(outcome, "/Desk/Acme 2026", "chosen_folder")
+    expect names_in(ann, acme) == ["Invoice 1.pdf", "invoice 2.pdf"]
+    expect column(ann.get("/trash"), "deletions", "id") == [t, m]
+
+    kill()
+    start([])
+    expect_outcome(try_restore(ann, m), "/Desk/Acme 2026/old.pdf", "original_parent")
+    expect restore(ann, t) == "/Clients" and names_in(ann, top) == []
+  })
+}
+
+test "a tag is good for the outcome that was previewed, however that's asked for" with scenarios {
+  with_server(() => {
+    ann = member("ann")
+    Closed { desk, m, .. } = closed_client(ann)
+    tag = ann.get("/trash/{m}/preview?parent={desk}").text_at("tag")
+    for choice in [
+      "",
+      "&parent=root",
+      "&parent={desk}&name=new.pdf",
+      "&parent={desk}&name=OLD.pdf",
+    ] {
+      expect_refusal(try_restore_with(ann, m, "tag={tag}{choice}"), 409, "stale_preview")
+    }
+
+    outcome = try_restore_with(ann, m, "tag={tag}&parent={desk}&name=old.pdf")
+    expect outcome.text_at("path") == "/Desk/old.pdf" and outcome.json_at("is_renamed") == "false"
+  })
+}
+
+test "a name is kept exactly as it was typed" with scenarios {
+  with_server(() => {
+    ann = member("ann")
+    Closed { desk, m, .. } = closed_client(ann)
+    name = each("OLD.pdf", "no extension", "e\u{301}", "1+1 & 100%41?", "x".repeat(255))
+    outcome = restore_with(ann, m, "parent={desk}&name={name.percent_encode()}")
+    expect names_in(ann, desk) == [name] and outcome.json_at("is_renamed") == "true"
+  })
+}
+
+test "a name has to be a valid one" with scenarios {
+  with_server(() => {
+    ann = member("ann")
+    Closed { one, m, t, .. } = closed_client(ann)
+    for name in ["a/b", "", "..", "%20a", "a+", "a%0Ab", "a%FF", "x".repeat(256), "a&name=b"] {
+      for target in [m, "{t}/items/{one}"] {
+        expect_bad_field(refusal_of(ann, target, "name={name}"), "name")
+      }
+    }
+  })
+}
+
+test "a chosen name that's taken is refused, wherever the item is going" with scenarios {
+  with_server(() => {
+    ann = member("ann")
+    Closed { desk, one, m, t, .. } = closed_client(ann)
+    _ = upload(ann, desk, "old.pdf")
+    _ = folder(ann, folder(ann, folder(ann, "root", "Clients"), "Acme"), "Café")
+    for (target, query) in [
+      (m, "parent={desk}&name=old.pdf"),
+      ("{t}/items/{one}", "parent={desk}&name=OLD.PDF"),
+      (m, "name=cafe%CC%81"),
+      (t, "name=desk"),
+      (t, "name=Clients"),
+    ] {
+      expect_refusal(refusal_of(ann, target, query), 409, "name_taken")
+    }
+
+    expect restore(ann, t) == "/Clients (restored)"
+  })
+}
+
 // ## Slips in a request
 
 // Trashes a.txt, b.txt and c.txt in that order, and returns the first deletion's id.
@@ -1322,7 +1417,7 @@ fn working_write(client: TestClient, method: Str, pattern: Str) -> Write? {
     "DELETE /items/:id" | "DELETE /trash/:id" => bare
     "DELETE /trash" => Write { ..bare, query: url.parse_query("through={deletion}") }
     "POST /trash/:id/restore" | "POST /trash/:id/items/:item/restore" => {
-      choice = "parent={place}"
+      choice = "parent={place}&name=New"
       tag = client.get("{bare.path.replace("restore", "preview")}?{choice}").text_at("tag")
       Write { ..bare, query: url.parse_query("{choice}&tag={tag}") }
     }

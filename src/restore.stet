@@ -27,7 +27,7 @@ pub type Placement =
   | chosen_folder
 
 // What a member has chosen for the item. Whatever they leave out is decided for them.
-pub data Choice { parent: Text? = none }
+pub data Choice { parent: Text? = none, name: Name? = none }
 pub Choice is http.Query { null_is_none = false }
 
 // Where a restore puts the item. `rebuilt_folders` names the last folders of `path`, which are new.
@@ -95,7 +95,7 @@ pub fn bring_back(
   }
 
   // The reply is true.
-  claim if succeeds { tells_of_item(old state, state, result) }
+  claim if succeeds { tells_of_item(old state, state, choice, result) }
   claim if succeeds and is_tree(old state) {
     shape.has_path(state, result.item, result.path) and tells_of_folder(old state, state, result)
   }
@@ -172,11 +172,17 @@ spec fn Plan.path_at(self, start: [u8], level: Int) -> [u8] {
 }
 
 fn plan(state: State, part: Part, choice: Choice) -> Plan {
-  if choice.parent is some(folder) {
+  placed = if choice.parent is some(folder) {
     plan_for_chosen(state, part, folder)
   } else {
     usual_plan(state, part)
   }
+
+  // Nothing is added to a chosen name, so a clash can't be settled. A rebuilt folder has none.
+  name = choice.name else return placed
+  if placed.rebuilt.is_empty() { tree.check_vacant(state, placed.folder, name) }
+
+  Plan { ..placed, name }
 }
 
 // The folder has to be live. Otherwise the item would join a deletion, and might be inside itself.
@@ -532,14 +538,18 @@ spec fn spares_the_rest(before: State, after: State, item_id: Str) -> Bool {
   }
 }
 
-// The item is as it was, but for its place. It's only renamed if its name was taken, and then the
-// outcome says so.
-spec fn tells_of_item(before: State, after: State, outcome: Outcome) -> Bool {
+// The item is as it was, but for its place. It has the name that was chosen, if one was, and is
+// otherwise only renamed if its own was taken. The outcome says whether its name has changed.
+spec fn tells_of_item(before: State, after: State, choice: Choice, outcome: Outcome) -> Bool {
   before.items.row(outcome.item) is some(was)
     and after.items.row(outcome.item) is some(now)
     and identical(now, Item { ..was, parent: now.parent, name: now.name, status: :attached })
     and outcome.is_renamed == (now.name != was.name)
-    and not (outcome.is_renamed and before.is_free(now.parent, was.name))
+    and if choice.name is some(name) {
+      now.name == name
+    } else {
+      not (outcome.is_renamed and before.is_free(now.parent, was.name))
+    }
 }
 
 // The item is in the kind of folder that the outcome's `placement` says.
