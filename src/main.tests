@@ -1517,22 +1517,44 @@ fn listed_ids(client: TestClient, parent: Str) -> Map<Text, Text> {
   ids
 }
 
-// Returns the restore's placement.
-fn restore_in_both(client: TestClient, edit office: Model, position: Int, part: Text?) -> Text {
-  var target = "/trash/{office.trash[position].0}"
-  if part is some(item) {
-    target.add("/items/{item}")
-    office.split_off(position, item)
+// Returns the restore's placement, or else its refusal's code.
+fn restore_in_both(
+  client: TestClient,
+  edit office: Model,
+  position: Int,
+  part: Text?,
+  parent: Text? = none,
+  name: Text? = none,
+) -> Text {
+  var target = copy office.trash[position].0, query = ""
+  if part is some(item) { target.add("/items/{item}") }
+  if parent is some(id) { query.add("&parent={id}") }
+  if name is some(typed) { query.add("&name={typed.percent_encode()}") }
+
+  if office.refusal(position, part, parent, name) is some(refusal) {
+    expect_refusal(refusal_of(client, target, query), refusal.status, refusal.name)
+    return refusal.name
   }
 
-  preview = client.get("{target}/preview")
+  if part is some(item) { office.split_off(position, item) }
+
+  preview = client.get("/trash/{target}/preview?{query}")
   expect preview.json_at("contents") == json.encode(office.counts(position))
 
-  reply = client.post("{target}/restore{with_tag(preview)}", "")
+  reply = try_restore_with(client, target, "tag={preview.text_at("tag")}{query}")
   ids = listed_ids(client, "root")
-  landing = office.restore(position, path => ids.get(path) else path)
+  landing = office.restore(position, parent, name, path => ids.get(path) else path)
   expect reply.body == json.encode(landing) and reply.body == preview.json_at("outcome")
   landing.placement
+}
+
+// The parent may be any item that there has ever been.
+fn choose_in_both(client: TestClient, edit office: Model, edit rng: random.Rng) -> Text {
+  (position, item) = office.pick_part(rng.below(10_000))
+  part: Text? = if rng.below(2) == 0 { item } else { none }
+  parents: List<Text?> = [none, "root", rng.choice(office.nodes)?.id]
+  names: List<Text?> = [none, "É.TXT", "b", "new"]
+  restore_in_both(client, edit office, position, part, parents[rng.below(3)], names[rng.below(4)])
 }
 
 // Makes one request that adds, moves or trashes an item.
@@ -1571,7 +1593,7 @@ test "the routes agree with the model, through sweeps and crashes" with scenario
   with_server(() => {
     (boss, ann) = (log_in("boss"), member("ann"))
     var office = Model {}, placements = Set<Text>(), rng = random.new(each(1, 2, 3))
-    choices = each(100, 106)  // without parts, and with them
+    choices = each(100, 106, 120)  // without parts, with them, and with chosen folders and names
     for _ in 0..150 {
       position = rng.below(max(office.trash.size, 1))
       match rng.below(if office.trash.is_empty() { 80 } else { choices }) {
@@ -1587,10 +1609,11 @@ test "the routes agree with the model, through sweeps and crashes" with scenario
           expect boss.delete("/trash?through={office.trash[position].0}").status() == 204
           office.trash.remove_range(0, position + 1)
         }
-        else => {
+        100..=105 => {
           (holder, item) = office.pick_part(rng.below(10_000))
           placements.add(restore_in_both(ann, edit office, holder, item))
         }
+        else => placements.add(choose_in_both(ann, edit office, edit rng))
       }
 
       expect listed_ids(ann, "root")
@@ -1600,6 +1623,7 @@ test "the routes agree with the model, through sweeps and crashes" with scenario
     }
 
     expect placements.has("original_parent") and placements.has("rebuilt_parent")
+    expect placements.has("chosen_folder") == (choices == 120)
   })
 }
 

@@ -169,20 +169,44 @@ pub fn Model.counts(self, position: Int) -> Counts {
   }
 }
 
-// Rebuilt folders get their ids from `new_id`, which is given the path that each will have.
-pub fn Model.restore(edit self, position: Int, new_id: fn(Str) -> Text) -> Landing {
+// The cases are named for the replies' codes. A 404 has no `own_code`, and gets the server's.
+pub table Refusal | status: u16 | own_code: Str {
+  not_found       | 404         | ""
+  too_deep        | 409         | "too_deep"
+  name_taken      | 409         | "name_taken"
+}
+
+// Rebuilt folders get their ids from `new_id`, which is given the path that each will have. A
+// refusal leaves the model half changed, so ask `refusal` first.
+pub fn Model.restore(
+  edit self,
+  position: Int,
+  chosen_parent: Text?,
+  chosen_name: Text?,
+  new_id: fn(Str) -> Text,
+) -> Landing {
   (deletion, id) = @trash.remove(position)
   (node, untouched) = (@nodes[@at(id)], copy self)
-  parent = @home_for(node.parent, new_id)
+  parent = chosen_parent else @home_for(node.parent, new_id)
+  if not @is_live_folder(parent) { fail Refusal.not_found }
+
   var name = @bring_back(deletion, node, parent)
   is_too_deep = @depth(parent) > 100 or @is_too_deep(id)
   if is_too_deep {
+    if chosen_parent is not none { fail Refusal.too_deep }
     self = copy untouched
     name = @bring_back(deletion, node, "root")
   }
 
+  if chosen_name is some(typed) {
+    if not @move(id, @nodes[@at(id)].parent, typed) { fail Refusal.name_taken }
+    name = typed
+  }
+
   rebuilt_folders = @nodes[untouched.nodes.size..].map(rebuilt => rebuilt.name)
-  placement = if is_too_deep {
+  placement = if chosen_parent is not none {
+    "chosen_folder"
+  } else if is_too_deep {
     "top_folder"
   } else if parent == node.parent {
     "original_parent"
@@ -193,6 +217,15 @@ pub fn Model.restore(edit self, position: Int, new_id: fn(Str) -> Text) -> Landi
   }
 
   Landing { item: id, path: @path(id), placement, rebuilt_folders, is_renamed: name != node.name }
+}
+
+// Why that restore would be refused, if it would. A `part` of none is the whole deletion.
+pub fn Model.refusal(self, position: Int, part: Text?, parent: Text?, name: Text?) -> Refusal? {
+  var trial = copy self
+  if part is some(id) { trial.split_off(position, id) }
+
+  _ = trial.restore(position, parent, name, path => path) catch refusal { return refusal }
+  none
 }
 
 // Returns the name that `node` comes back under.

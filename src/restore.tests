@@ -3,7 +3,7 @@ import error
 import random
 import server/attachments { fake_file }
 import server/saved_state
-import ./model { Landing, Model, Node }
+import ./model { Landing, Model, Node, Refusal }
 import ./pager { Pager }
 import ./state { Content, admin_role }
 
@@ -23,6 +23,7 @@ type Step =
   | delete(item: Size)
   | restore(deletion: Size)
   | restore_part(item: Size)
+  | restore_chosen(item: Size, is_whole: Bool, parent: Size?, name: Size?)
   | erase(deletion: Size)
   | empty_through(deletion: Size)
   | sweep(steps: u8)
@@ -41,6 +42,7 @@ type Offices {
   real: State = State {},
   model: Model = Model {},
   restores: List<Restored> = [],
+  refusals: List<Refusal> = [],
   pager: Pager = Pager {},
 }
 
@@ -103,6 +105,13 @@ fn Offices.take_step(edit self, step: Step) {
       (position, item) = @model.pick_part(choice)
       @restore(position, item)
     }
+    :restore_chosen(item_choice, is_whole, parent_choice, name_choice) => if in_trash > 0 {
+      (position, item) = @model.pick_part(item_choice)
+      @restore(position, if is_whole { none } else { item }, Choice {
+        parent: parent_choice.map(number => @pick(number, true)),
+        name: name_choice.map(number => @names[number % 4]),
+      })
+    }
     :erase(choice) => if in_trash > 0 {
       erase.erase(edit @real, @model.trash.remove(choice % in_trash).0, made.at)
     }
@@ -120,17 +129,28 @@ fn Offices.move(edit self, item: Text, parent: Text, name_choice: Int) {
     == @model.move(item, parent, name)
 }
 
-fn Offices.restore(edit self, position: Int, part: Text?) {
+fn Offices.restore(edit self, position: Int, part: Text?, choice: Choice = Choice {}) {
   (before, deletion) = (copy @real, @model.trash[position].0)
+  if @model.refusal(position, part, choice.parent, choice.name) is some(refusal) {
+    expect preview(@real, deletion, part, choice) fails e
+      and e.status == refusal.status
+      and e.code == refusal.own_code
+    expect bring_back(edit @real, deletion, part, choice, none, made, edit @ids) fails e
+      and e.status == refusal.status
+      and e.code == refusal.own_code
+
+    return @refusals.push(refusal)
+  }
+
   is_part = part is some(id) and id != @model.trash[position].1
   if part is some(id) { @model.split_off(position, id) }
 
-  previewed = preview(@real, deletion, part, Choice {})
+  previewed = preview(@real, deletion, part, choice)
   expect json.encode(previewed.contents) == json.encode(@model.counts(position))
 
-  outcome = bring_back(edit @real, deletion, part, Choice {}, previewed.tag, made, edit @ids)
+  outcome = bring_back(edit @real, deletion, part, choice, previewed.tag, made, edit @ids)
   added = @real.items.all().to_list().filter(((id, _)) => not before.items.has(id))
-  landing = @model.restore(position, path => {
+  landing = @model.restore(position, choice.parent, choice.name, path => {
     added.first_where(((_, item)) => tree.path(@real, item.parent, item.name) == path)?.0 else path
   })
 
@@ -160,8 +180,8 @@ fn Offices.take_checked_step(edit self, step: Step) {
   expect tx.broken_rule is none
 }
 
-// Returns where each restore went.
-fn run_history(names: [Name], steps: [Step], trunk: Int = 0) -> List<Restored> {
+// Returns the offices, which say where each restore went.
+fn run_history(names: [Name], steps: [Step], trunk: Int = 0) -> Offices {
   var offices = new_offices(names, trunk)
   for step in steps { offices.take_checked_step(step) }
 
@@ -174,7 +194,7 @@ fn run_history(names: [Name], steps: [Step], trunk: Int = 0) -> List<Restored> {
   // If it isn't emptied, all of it can be restored, in any order.
   while not offices.model.trash.is_empty() { offices.take_checked_step(:restore(7919)) }
 
-  offices.restores
+  offices
 }
 
 test "any steps agree with the model" (steps: List<Step>, list: u8) {
@@ -204,7 +224,8 @@ test "long, busy histories agree with the model" {
   list = each(0..4)
   var restores = List<Restored>(), rng = random.new(u64(list))
   for _ in 0..150 {
-    restores.append(run_history(name_lists[list], List.filled_by(150, _ => random_step(edit rng))))
+    steps = List.filled_by(150, _ => random_step(edit rng))
+    restores.append(run_history(name_lists[list], steps).restores)
   }
 
   // The histories are only worth running if they often reach the hard cases.
@@ -249,7 +270,7 @@ fn run_deep_histories(with_parts: Bool) -> List<Restored> {
       if at % 4 == 3 { Step.sink(rng.below(10_000)) } else { random_step(edit rng, with_parts) }
     })
 
-    restores.append(run_history(name_lists[number % 4], steps, trunk: 97 + number % 3))
+    restores.append(run_history(name_lists[number % 4], steps, trunk: 97 + number % 3).restores)
   }
 
   restores
@@ -271,6 +292,41 @@ test "parts that are restored at the limit on depth agree with the model" {
   landings = landings_of(run_deep_histories(with_parts: true), is_part: true)
   expect landings.any(landing => landing.placement == "top_folder")
   expect landings.any(landing => landing.path.count("/") >= 100)
+}
+
+// It's a restore with a parent, a name or both.
+fn random_chosen_restore(edit rng: random.Rng) -> Step {
+  (item, parent, name) = (rng.below(10_000), rng.below(10_000), rng.below(10_000))
+  is_whole = rng.below(2) == 0
+  match rng.below(3) {
+    0 => :restore_chosen(item, is_whole, parent, none)
+    1 => :restore_chosen(item, is_whole, none, name)
+    else => :restore_chosen(item, is_whole, parent, name)
+  }
+}
+
+test "restores with a chosen folder or name agree with the model" {
+  set_time_limit(120s)
+  (trunk, histories) = each((0, 150), (98, 30), (99, 30))
+  var restores = List<Restored>(), refusals = List<Refusal>(), rng = random.new(u64(trunk))
+  for number in 0..histories {
+    steps = List.filled_by(150, at => match at % 10 {
+      3 | 6 if trunk > 0 => Step.sink(rng.below(10_000))
+      9 => random_chosen_restore(edit rng)
+      else => random_step(edit rng)
+    })
+
+    offices = run_history(name_lists[number % 4], steps, trunk)
+    restores.extend(offices.restores)
+    refusals.extend(offices.refusals)
+  }
+
+  for is_part in [false, true] {
+    expect landings_of(restores, is_part).any(landing => landing.placement == "chosen_folder")
+  }
+
+  expect refusals.has(:not_found) and refusals.has(:name_taken)
+  expect refusals.has(:too_deep) == (trunk > 0)
 }
 
 // ## The limits on a restore's work
