@@ -1283,6 +1283,59 @@ test "a chosen name that's taken is refused, wherever the item is going" with sc
   })
 }
 
+test "with just a name, what's too deep still goes to the top, if the name is free there"
+    with scenarios {
+  with_server(() => {
+    ann = member("ann")
+    Closed { top, acme, t, .. } = closed_client(ann)
+    _ = restore(ann, t)
+    deletion = trash(ann, acme)
+    expect move(ann, top, nest(ann, "root", 99)).status() == 200
+    expect_refusal(refusal_of(ann, deletion, "name=Desk"), 409, "name_taken")
+    expect_outcome(restore_with(ann, deletion, "name=Shelf"), "/Shelf", "top_folder")
+  })
+}
+
+test "a part that takes the place and name of the rest isn't disturbed by it" with scenarios {
+  with_server(() => {
+    ann = member("ann")
+    Closed { acme, t, .. } = closed_client(ann)
+    _ = restore_with(ann, "{t}/items/{acme}", "parent=root&name=Clients")
+    expect restore(ann, t) == "/Clients (restored)" and path_of(ann, acme) == "/Clients"
+  })
+}
+
+test "when two restores and an upload want one name, only one gets it" with scenarios {
+  with_server(() => {
+    people = [member("ann"), member("bo"), member("cy")]
+    Closed { desk, one, m, t, .. } = closed_client(people[0])
+    targets = [m, "{t}/items/{one}"]
+    replies = simulate(only: [], () => tasks.map_index(3, i => {
+      if i == 2 { return try_upload(people[i], desk, "a.pdf", "new") }
+      try_restore_with(people[i], targets[i], "parent={desk}&name=a.pdf")
+    }))
+
+    winner = replies.find_where(reply => reply.status() is 200 | 201) else panic("one gets it")
+    expect replies.count(reply => reply.status() == 409 and reply.contains("name_taken")) == 2
+    [id] = column(people[0].get("/folders/{desk}/items"), "items", "id") else panic("only one")
+    expect people[0].get("/files/{id}/content").body == ["old", "one", "new"][winner]
+  })
+}
+
+test "a restore to a folder that's being trashed goes in first, or is refused" with scenarios {
+  with_server(() => {
+    (ann, bo) = (member("ann"), member("bo"))
+    Closed { desk, m, .. } = closed_client(ann)
+    replies = simulate(only: [], () => tasks.map_index(2, i => {
+      if i == 0 { try_restore_with(ann, m, "parent={desk}") } else { bo.delete("/items/{desk}") }
+    }))
+
+    expect replies[0].status() is 200 | 404 and replies[1].status() == 200
+    expect found(ann, "old.pdf")
+      == if replies[0].status() == 200 { ["/Desk/old.pdf"] } else { ["/Clients/Acme/old.pdf"] }
+  })
+}
+
 // ## Slips in a request
 
 // Trashes a.txt, b.txt and c.txt in that order, and returns the first deletion's id.
@@ -1676,6 +1729,23 @@ test "whatever fails, a part is restored whole, and once" with scenarios {
   })
 }
 
+test "whatever fails, a restore gets its chosen folder and name, once" with scenarios {
+  with_server(() => {
+    ann = member("ann")
+    Closed { desk, acme, t, .. } = closed_client(ann)
+    part = "{t}/items/{acme}"
+    _ = send_through_faults(
+      ann,
+      200,
+      client => try_restore_with(client, part, "parent={desk}&name=A"),
+    )
+    expect path_of(ann, acme) == "/Desk/A" and names_in(ann, "root") == ["Desk"]
+
+    keyed = ann.with_header("idempotency-key", "key")
+    expect_refusal(try_restore_with(keyed, part, "parent={desk}&name=B"), 409, "key_reused")
+  })
+}
+
 test "whatever fails, the sweep ends, and spares other deletions" with scenarios {
   with_server(() => {
     boss = log_in("boss")
@@ -1714,6 +1784,7 @@ fn set_up_customer(name: Str) -> Customer {
   deletion = trash(person, binned)
   _ = (list_in(person, deletion, binned), download_from(person, deletion, packed))
   _ = (try_search(person, "wanted"), restore_part(person, deletion, wanted))
+  _ = restore_with(person, trash(person, wanted), "parent={inner}&name={name}-chosen.txt")
 
   leaver_id = try_add_member(boss, "ex-{name}").text_at("id")
   leaver = log_in("ex-{name}")

@@ -339,10 +339,10 @@ fn add_folder(edit state: State, id: Str, parent: Str, name: Name) {
 // The deletion has the item's id.
 fn trash_item(edit state: State, id: Str) { _ = trash.delete(edit state, id, id, made) }
 
-fn restored_path(before: State, deletion: Str) -> Text {
+fn restored_path(before: State, deletion: Str, choice: Choice = Choice {}) -> Text {
   // At a later time, it makes other ids than a test's own Tx does.
   var state = copy before, tx = saved_state.fake_tx("ann", made.at + 1h)
-  bring_back(edit state, deletion, none, Choice {}, none, made, edit tx).path
+  bring_back(edit state, deletion, none, choice, none, made, edit tx).path
 }
 
 // "a" is in the trash, and its name is taken, as are its alternatives up to the number `last`.
@@ -415,4 +415,14 @@ test "a deletion of over 100,000 folders follows its parent, unless that has gon
   expect restored_path(state, "big") == "/Reports/big"
   tree.move(edit state, "reports", "archive", "Reports")
   expect restored_path(state, "big") == path
+
+  // A chosen folder is judged the same way, but there's no falling back from it.
+  expect restored_path(state, "big", Choice { parent: "archive" }) == "/Archive/big"
+  deeper = Choice { parent: "reports" }
+  if count == 100_000 {
+    expect restored_path(state, "big", deeper) == path
+  } else {
+    expect preview(state, "big", none, deeper) fails e and e.code == "too_deep"
+    expect restored_path(state, "big", deeper) fails e and e.code == "too_deep"
+  }
 }

@@ -33,8 +33,13 @@ fn Office.trash(edit self, id: Str) -> Text {
   trash.delete(edit @state, id, @tx.new_id(), made).deletion.id
 }
 
-fn Office.restore(edit self, deletion: Str, part: Text? = none) -> Outcome {
-  restore.bring_back(edit @state, deletion, part, Choice {}, none, made, edit @tx)
+fn Office.restore(
+  edit self,
+  deletion: Str,
+  part: Text? = none,
+  choice: Choice = Choice {},
+) -> Outcome {
+  restore.bring_back(edit @state, deletion, part, choice, none, made, edit @tx)
 }
 
 fn Office.fill(edit self, folder: Str, inside: Inside, count: Int) {
@@ -107,9 +112,15 @@ fn steps_so_far() -> Int {
   runtime.read(:test_steps) else panic("a test counts its steps")
 }
 
-// The work of restoring the deletion, of restoring just a part, of a search's hardest page, and of
-// the sweep's hardest step once it's erased instead.
-data Work { restore: Int, restore_part: Int, search_page: Int, sweep_step: Int }
+// The work of restoring the deletion, just a part, or that part to a chosen folder and name, of a
+// search's hardest page, and of the sweep's hardest step once the deletion is erased instead.
+data Work {
+  restore: Int,
+  restore_part: Int,
+  restore_chosen: Int,
+  search_page: Int,
+  sweep_step: Int,
+}
 
 fn steps_of_hardest_page(state: State) -> Int {
   var from = "", most = 0
@@ -129,11 +140,11 @@ fn steps_to_check(before: State, edit after: Office) -> Int {
 
 // That includes checking the rules, which is part of the same change. The server gives them a list
 // of its edits, but a test finds those by comparing every row, so that much is taken off.
-fn steps_to_restore(before: Office, deletion: Str, part: Text?) -> Int {
+fn steps_to_restore(before: Office, deletion: Str, part: Text?, choice: Choice = Choice {}) -> Int {
   var office = copy before
   comparing = steps_to_check(before.state, edit office)
   began = steps_so_far()
-  _ = office.restore(deletion, part)
+  _ = office.restore(deletion, part, choice)
   restoring = steps_so_far() - began
   restoring + steps_to_check(before.state, edit office) - comparing
 }
@@ -143,6 +154,7 @@ fn work_with(inside: Inside, around: Around, count: Int) -> Work {
   var work = Work {
     restore: steps_to_restore(piled, deletion, none),
     restore_part: steps_to_restore(piled, deletion, part),
+    restore_chosen: steps_to_restore(piled, deletion, part, Choice { parent: root, name: "new" }),
     search_page: steps_of_hardest_page(piled.state),
     sweep_step: 0,
   }
@@ -165,6 +177,7 @@ test "ten times as much in and around a deletion takes little more work" {
   (few, many) = (work_with(inside, around, 150), work_with(inside, around, 1_500))
   expect many.restore <= most_allowed(few.restore)
   expect many.restore_part <= most_allowed(few.restore_part)
+  expect many.restore_chosen <= most_allowed(few.restore_chosen)
   expect many.search_page <= most_allowed(few.search_page)
   expect many.sweep_step <= most_allowed(few.sweep_step)
 }
