@@ -44,6 +44,10 @@ pub data Preview is Json { outcome: Outcome, contents: Contents, tag: Text }
 // Here and in `bring_back`, an `item_id` of none stands for the deletion's own item.
 pub fn preview(state: State, deletion_id: Str, item_id: Text?, choice: Choice) -> Preview {
   claim if choice == Choice {} { succeeds == trash.holds(state, deletion_id, item_id) }
+  claim if not trash.holds(state, deletion_id, item_id) { fails }
+  claim if trash.find_part(state, deletion_id, item_id) returns found {
+    succeeds == can_follow(state, found, choice)
+  }
 
   part = trash.find_part(state, deletion_id, item_id)
   planned = plan(state, part, choice)
@@ -77,6 +81,11 @@ pub fn bring_back(
     if tag is none or tag == shown.tag { succeeds and result == shown.outcome } else { fails }
   }
 
+  // If that preview is refused, so is the restore, and for the same reason.
+  claim if preview(old state, deletion_id, item_id, choice) fails refusal {
+    fails e and identical(e, refusal)
+  }
+
   // It brings back the deletion or the part that was asked for, all of it, and nothing else.
   claim if succeeds {
     trash.holds(old state, deletion_id, item_id)
@@ -93,6 +102,19 @@ pub fn bring_back(
     revives_exactly(old state, state, result.item)
       and spares_the_rest(old state, state, result.item)
   }
+
+  // It goes directly into a chosen folder, and then nothing is made for it.
+  claim if succeeds {
+    (result.placement is :chosen_folder) == (choice.parent is not none)
+  }
+
+  claim if succeeds and choice.parent is some(folder) {
+    state.items.row(result.item)?.parent == folder and adds_nothing(old state, state)
+  }
+
+  // Whatever was chosen, the item isn't put in a file, or lost inside something in the trash.
+  claim if succeeds and choice.parent is some(folder) { (old state).has_folder(folder) }
+  claim if succeeds and is_tree(old state) { is_live(state, result.item) }
 
   // The reply is true.
   claim if succeeds { tells_of_item(old state, state, choice, result) }
@@ -172,6 +194,16 @@ spec fn Plan.path_at(self, start: [u8], level: Int) -> [u8] {
 }
 
 fn plan(state: State, part: Part, choice: Choice) -> Plan {
+  claim succeeds == can_follow(state, part, choice)
+  claim if succeeds {
+    is_live(state, result.folder) and state.is_free(result.folder, result.name_at(0))
+  }
+
+  // With no `parent`, the plan is the usual one, but for a chosen name.
+  claim if succeeds and choice.parent is none and usual_plan(state, part) returns usual {
+    identical(result, Plan { ..usual, name: choice.name else usual.name })
+  }
+
   placed = if choice.parent is some(folder) {
     plan_for_chosen(state, part, folder)
   } else {
@@ -180,9 +212,26 @@ fn plan(state: State, part: Part, choice: Choice) -> Plan {
 
   // Nothing is added to a chosen name, so a clash can't be settled. A rebuilt folder has none.
   name = choice.name else return placed
-  if placed.rebuilt.is_empty() { tree.check_vacant(state, placed.folder, name) }
+  if placed.rebuilt.is_empty() and tree.child_named(state, placed.folder, name) is not none {
+    fail tree.name_taken()
+  }
 
   Plan { ..placed, name }
+}
+
+// A choice is only refused for a folder that isn't live, one that's too deep, or a name that's
+// taken.
+spec fn can_follow(state: State, part: Part, choice: Choice) -> Bool {
+  if choice.parent is some(folder) {
+    return state.has_folder(folder)
+      and is_live(state, folder)
+      and fits_at(state, part, tree.depth(state, folder))
+      and (if choice.name is some(name) { state.is_free(folder, name) } else { true })
+  }
+
+  name = choice.name else return true
+  usual = usual_plan(state, part)
+  not usual.rebuilt.is_empty() or state.is_free(usual.folder, name)
 }
 
 // The folder has to be live. Otherwise the item would join a deletion, and might be inside itself.
@@ -352,6 +401,7 @@ fn apply(edit state: State, part: Part, plan: Plan, new_ids: [Text], created: St
   // The item goes where the plan says, and is otherwise as it was.
   claim has_folders(state, plan, new_ids, new_ids.size)
   claim every id in new_ids { not fate.exists(old state, id) }
+  claim if new_ids.is_empty() { adds_nothing(old state, state) }
   claim identical(
     state.items.row(part.item_id),
     some(Item {
@@ -436,6 +486,7 @@ fn rebuild(edit state: State, plan: Plan, new_ids: [Text], created: Stamp) -> Te
   claim only_adds_folders(old state, state)
   claim has_folders(state, plan, new_ids, new_ids.size)
   claim every id in new_ids { (old state).items.row(id) is none }
+  claim if new_ids.is_empty() { identical(state, old state) }
   claim result == plan.folder_at(new_ids, new_ids.size)
   claim if is_tree(old state) {
     is_tree(state)
@@ -512,6 +563,12 @@ spec fn changes_only(before: State, after: State, item_id: Str) -> Bool {
       or (before.items.row(id) is none and after.items.row(id)?.content is some(:folder))
       or erase.is_released(before, after, id)
       or (goes_with(before, item_id, id) and counts_part(before, after, id))
+  }
+}
+
+spec fn adds_nothing(before: State, after: State) -> Bool {
+  every id: Text {
+    if fate.exists(after, id) { fate.exists(before, id) }
   }
 }
 

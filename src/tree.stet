@@ -136,7 +136,7 @@ pub fn check_folder(state: State, id: Str) {
 
 // ## Arranging
 
-fn name_taken() -> error.Error {
+pub fn name_taken() -> error.Error {
   error.conflict("The folder already has an item with that name.", code: "name_taken")
 }
 
