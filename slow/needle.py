@@ -7,7 +7,7 @@ takes a few minutes, and about 1 GB of disk.
 import os
 import tempfile
 
-from client import call, folder, in_parallel, running, search, timed, trash, upload
+from client import call, folder, in_parallel, nest, running, search, timed, trash, upload
 
 FILES = 200_000
 FOLDERS = 90_000
@@ -42,4 +42,12 @@ with tempfile.TemporaryDirectory() as scratch:
 
         # All the others came back, so trashing it again takes just as many.
         assert call("GET", f"/trash/{deletion}/folders/{big}/items")["items"] == []
-        assert call("GET", f"/trash/{trash(inner)}/preview")["contents"] == contents
+        deletion = trash(inner)
+        assert call("GET", f"/trash/{deletion}/preview")["contents"] == contents
+
+        # A deeper folder can be chosen, though that means measuring all 90,000.
+        choice = f"parent={nest('root', 98, 'd')[-1]}&name=Moved"
+        part = f"/trash/{deletion}/items/{inner}"
+        tag = timed("preview it deeper", "GET", f"{part}/preview?{choice}")["tag"]
+        outcome = timed("restore it deeper", "POST", f"{part}/restore?{choice}&tag={tag}")
+        assert outcome["path"] == "/d" * 98 + "/Moved", outcome

@@ -44,7 +44,7 @@ def buried_in_erased_folders():
 
 def holds_two_million_folders():
     """It takes 20 members' quotas, or one member whose restores rebuild folders."""
-    shared = folder("root", "Shared")
+    (shared, archive) = (folder("root", "Shared"), folder("root", "Archive"))
 
     def add_folders(worker):
         bench = folder(shared, f"{worker}")
@@ -59,7 +59,10 @@ def holds_two_million_folders():
             call("PATCH", f"/items/{old_top}", {"name": f"old {number}"})
 
     in_parallel(add_folders, range(16))
-    return trash(shared), "/Shared"
+    deletion = trash(shared)
+    deeper = f"/trash/{deletion}/restore?parent={archive}"
+    assert timed("too large to measure", "POST", deeper, status=409)["error"] == "too_deep"
+    return deletion, "/Shared"
 
 
 def names_taken_in_advance():

@@ -7,6 +7,7 @@ import os
 import shutil
 import subprocess
 import sys
+from urllib.parse import quote
 
 MIB = 1 << 20
 LARGEST = 1 << 30
@@ -89,6 +90,15 @@ try:
     part = f"/trash/{deletion}/items/{file['id']}"
     outcome = call("POST", f"{part}/restore?tag={call('GET', f'{part}/preview')['tag']}")
     assert outcome["path"] == file["path"] and len(outcome["rebuilt_folders"]) == 100
+
+    # The deepest folder can be chosen, with the longest name, all of it escaped.
+    inner = call("GET", f"/items/{file['id']}")["parent"]
+    deletion = call("DELETE", f"/items/{file['id']}")["id"]
+    name = "€" * 85
+    choice = f"parent={inner}&name={quote(name)}"
+    tag = call("GET", f"/trash/{deletion}/preview?{choice}")["tag"]
+    outcome = call("POST", f"/trash/{deletion}/restore?{choice}&tag={tag}")
+    assert outcome["path"] == file["path"][:-255] + name and outcome["placement"] == "chosen_folder"
 finally:
     server.kill()
     server.wait()
