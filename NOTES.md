@@ -1,13 +1,7 @@
 # Notes
 
 ## Open questions about the spec
-- What should a restore do if the `name` it's given is taken? It can't overwrite (rules 2 and 4), and
-  can't add to the name (rule 14). For now, it and its preview get 409 `name_taken`.
-- What if its `parent` is a folder in the trash, as all that a search gives are? The item would join
-  a deletion (rule 11), or end up inside itself (rule 3). For now, it and its preview get 404, as a
-  move there does. The same id works once that folder has been restored.
-- Should a preview refuse a stray parameter, such as `parnet`, as its restore does? For now it ignores
-  one, as all reads do, since a preview with neither `parent` nor `name` has to be as before.
+None.
 
 ## What must always hold
 1. Restoring a deletion, or a part of one, brings back exactly that item and what the deletion still
@@ -45,6 +39,7 @@
   rebuilt. It comes back as "Reports (restored)".
 - A deletion or a part of over 100,000 folders goes to the top folder if its place has gone deeper.
   If it's given a `parent` that's deeper than its place was, it gets 409 `too_deep`.
+- A download that has begun runs to its end, even if its member is removed or its file is erased.
 - A restore's refusals come in this order: 400, 404 for the deletion or its item, 404 for `parent`,
   `too_deep`, `name_taken` and `stale_preview`.
 - A part that's restored with a `parent` or a `name` is then a live item like any other. So if it has
