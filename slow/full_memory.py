@@ -4,38 +4,9 @@
 PROGRAM names the server. It takes about a minute.
 """
 import tempfile
-import time
 
-from client import (
-    LOGIN, MemoryFull, act_as, call, folder, log_in, nest, restore, running, trash, upload,
-)
-
-
-def has_room(action):
-    try:
-        action()
-        return True
-    except MemoryFull:
-        return False
-
-
-def can_upload(who, name):
-    act_as(who)
-    return has_room(lambda: upload("root", name, "figures"))
-
-
-def upload_after_sweep(who, name):
-    deadline = time.monotonic() + 60
-    while not can_upload(who, name):
-        assert time.monotonic() < deadline, "the sweep didn't make room"
-        time.sleep(0.2)
-
-
-def member(name):
-    login = {"name": name, "password": f"{name} password"}
-    act_as(log_in(LOGIN))
-    call("POST", "/members", login, 201)
-    return log_in(login)
+from client import LOGIN, act_as, call, folder, log_in, nest, restore, running, trash, upload
+from filling import can_upload, has_room, member, upload_after_sweep
 
 
 def deletions_by(name):
