@@ -1,6 +1,7 @@
 // These tests run the real server on a simulated network, disk and clock.
 import json
 import random
+import runtime
 import tasks
 import url
 import server/access_test { Customer }
@@ -1550,6 +1551,37 @@ test "each write that takes no body lets an empty one by, or an empty object" wi
     }
 
     expect reply.status() is 200 | 204
+  })
+}
+
+// ## When memory is short
+// That's further than any write can fill it. The scripts in slow/ fill the built server's.
+
+fn short_of_memory(scene: fn()) {
+  runtime.simulate_memory_shortage(true)
+  scene()
+  runtime.simulate_memory_shortage(false)
+}
+
+test "while memory is short, each write is refused unless it erases" with scenarios {
+  for_each_write((boss, write) => {
+    is_erasing = write.method == "DELETE" and write.path.starts_with("/trash")
+    client = if is_erasing { boss } else { member("m{stored_rows("items").size}") }
+    (method, target, body) = (write.method, write.target(), write.body else "")
+    short_of_memory(() => {
+      before = stored_rows()
+      reply = client.call(method, target, body)
+      if is_erasing {
+        expect reply.status() == 204
+      } else {
+        expect reply.status() == 507 and reply.text_at("error") == "memory"
+        expect stored_rows() == before
+      }
+    })
+
+    if not is_erasing {
+      expect client.call(method, target, body).status() is 200 | 201
+    }
   })
 }
 
