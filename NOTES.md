@@ -15,8 +15,9 @@ None.
 7. Only members can see or change anything.
 8. A write to files, folders or the trash is never carried out with a parameter or a body ignored.
 9. A request that's refused erases nothing and restores nothing.
-10. When memory is full, an administrator can still sign in and make room by erasing chosen
-    deletions, without losing anyone else's.
+10. Filling the store never stops anyone signing in, listing, searching or previewing. An
+    administrator can still make room by erasing chosen deletions, with no restart, and without
+    losing anyone else's.
 11. Nothing joins a deletion. An item leaves one only by being restored, or erased by an
     administrator. Once restored, it's untouched by restoring or erasing the rest.
 12. A search finds every match in the trash, and nothing that's live or erased. Restoring or erasing
@@ -45,6 +46,8 @@ None.
 - A part that's restored with a `parent` or a `name` is then a live item like any other. So if it has
   taken the place and name of something that's still in the trash, later restores treat it as they
   would one that was moved there.
+- A write's 507 for memory comes after its other refusals, and a repeat under an `idempotency-key`
+  still gets its first reply.
 - No quota stops a restore, so the folders that restores rebuild have no limit. Members are
   colleagues, and one who fills the store can be removed.
 - Any member may change, trash or restore anything, whoever made or deleted it.

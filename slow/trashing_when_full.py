@@ -3,7 +3,7 @@
 
 PROGRAM names the server. It takes about 4 minutes.
 """
-from client import MemoryFull, act_as, call, trash
+from client import MemoryFull, act_as, call, restore, trash
 from filling import office_with
 
 for memory in ["128M", "200M"]:
@@ -19,6 +19,7 @@ for memory in ["128M", "200M"]:
         print(f"{memory}: {len(folders)} folders, and {len(deletions)} trashed", flush=True)
         assert deletions
         office.check_open()
+        restore(deletions.pop())  # A slip can still be undone.
         act_as(office.boss)
         for deletion in deletions:
             call("DELETE", f"/trash/{deletion}", status=204)

@@ -6,6 +6,7 @@ import server/rules
 import server/verbs { Verbs }
 import ./names { Name }
 import ./replies { ItemReply, PageWanted, item_reply }
+import ./room
 import ./state { Item, database, stamp }
 import ./strict { NoParams, NoParamsBut }
 import ./tree
@@ -37,9 +38,11 @@ fn move(
   _: NoParams,
   place: NewPlace,
 ) -> Response {
+  room_left = room.measure()
   database.write(request, caller, (state, _) => {
     item = tree.live_item(state, id)
     tree.move(edit state, id, place.parent else item.parent, place.name else item.name)
+    room_left.check(:placing)
     http.json_of(200, item_reply(state, id, tree.live_item(state, id)))
   })
 }
@@ -65,10 +68,12 @@ fn create_folder(
   _: NoParams,
   new: NewFolder,
 ) -> Response {
+  room_left = room.measure()
   database.write(request, caller, (state, tx) => {
     folder_id = tx.new_id()
     folder = Item { parent: id, name: new.name, content: :folder, created: stamp(tx) }
     tree.add(edit state, folder_id, folder)
+    room_left.check(:adding)
     Created(item_reply(state, folder_id, folder)).respond()
   })
 }
@@ -83,6 +88,7 @@ fn upload(
   _: NoParamsBut<NewFile>,
   new: NewFile,
 ) {
+  room_left = room.measure()
   attachments.receive(
     request,
     rules.caller(caller),
@@ -93,6 +99,7 @@ fn upload(
     // This runs before the body is read, so a doomed upload is refused at once.
     (state, tx) => {
       tree.check_vacant(state, id, new.name)
+      room_left.check(:adding)
       tx.user_id
     },
     (state, tx, bytes) => {

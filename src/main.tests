@@ -1585,6 +1585,17 @@ test "while memory is short, each write is refused unless it erases" with scenar
   })
 }
 
+test "while memory is short, a repeated write still gets its first reply" with scenarios {
+  for_each_write((boss, write) => {
+    keyed = boss.with_header("idempotency-key", "{write.method}{write.path}")
+    first = keyed.call(write.method, write.target(), write.body else "")
+    short_of_memory(() => {
+      second = keyed.call(write.method, write.target(), write.body else "")
+      expect second.status() == first.status() and second.body == first.body
+    })
+  })
+}
+
 // ## The routes against the model
 // restore.tests runs far more histories, but without the routes or the store.
 

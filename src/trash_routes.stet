@@ -7,6 +7,7 @@ import server/verbs { Verbs }
 import ./erase
 import ./replies { Kind, PageWanted, kind_of }
 import ./restore { Choice, Outcome, Preview }
+import ./room
 import ./state { database, stamp }
 import ./strict { NoBody, NoParams, NoParamsBut }
 import ./trash { Trashed }
@@ -48,12 +49,15 @@ fn deletion_reply(trashed: Trashed) -> DeletionReply {
 }
 
 fn delete(caller: SignedIn<Text>, request: Request, id: Str, _: NoParams, _: NoBody) -> Response {
+  room_left = room.measure()
   database.write(request, caller, (state, tx) => {
     claim if succeeds { Tx.allow_when_full called }
 
     tx.allow_when_full()  // since making room starts here
     deletion_id = tx.new_id()
-    http.json_of(200, deletion_reply(trash.delete(edit state, id, deletion_id, stamp(tx))))
+    trashed = trash.delete(edit state, id, deletion_id, stamp(tx))
+    room_left.check(:trashing)
+    http.json_of(200, deletion_reply(trashed))
   })
 }
 
@@ -133,6 +137,7 @@ fn bring_back(
   item: Text?,
   restoring: Restoring,
 ) -> Response {
+  room_left = room.measure()
   database.write(request, caller, (state, tx) => {
     // The reply is the outcome of one restore, of what was asked for.
     claim restore.bring_back.calls.size <= 1
@@ -152,10 +157,9 @@ fn bring_back(
     }
 
     Restoring { choice, tag } = restoring
-    http.json_of(
-      200,
-      restore.bring_back(edit state, id, item, choice.value, tag, stamp(tx), edit tx),
-    )
+    restored = restore.bring_back(edit state, id, item, choice.value, tag, stamp(tx), edit tx)
+    room_left.check(if restored.rebuilt_folders.is_empty() { :placing } else { :adding })
+    http.json_of(200, restored)
   })
 }
 
