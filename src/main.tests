@@ -1596,6 +1596,30 @@ test "while memory is short, a repeated write still gets its first reply" with s
   })
 }
 
+test "while memory is short, administrators can trash ten things, and more as those leave the trash"
+    with scenarios {
+  with_server(() => {
+    expect try_add_member(log_in("boss"), "deputy", is_admin: true).status() == 201
+    admins = [log_in("boss"), log_in("deputy")]
+    older = trash(admins[0], folder(admins[0], "root", "older"))
+    ids = List.filled_by(12, number => folder(admins[0], "root", "{number}"))
+    short_of_memory(() => {
+      replies = tasks.map_index(12, i => admins[i % 2].delete("/items/{ids[i]}"))
+      deletions = replies.filter(reply => reply.status() == 200).map(reply => reply.text_at("id"))
+      expect deletions.size == 10 and replies.count(reply => reply.status() == 507) == 2
+
+      live = column(admins[0].get("/folders/root/items"), "items", "id")
+      expect admins[0].delete("/trash/{older}").status() == 204
+      expect_refusal(admins[0].delete("/items/{live[0]}"), 507, "memory")
+
+      oldest = deletions.sorted()[0]
+      expect admins[0].delete(each("/trash/{oldest}", "/trash?through={oldest}")).status() == 204
+      _ = trash(admins[0], live[0])
+      expect_refusal(admins[0].delete("/items/{live[1]}"), 507, "memory")
+    })
+  })
+}
+
 // ## The routes against the model
 // restore.tests runs far more histories, but without the routes or the store.
 

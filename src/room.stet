@@ -6,6 +6,8 @@
 // unless it erases. The memory in use swings by about 1%, so the last line is well short of 77%.
 import error
 import serving
+import ./state { State, admin_role }
+import ./trash
 
 // So things can be trashed once the store is full, and restored once trashing has stopped.
 pub table Write | stops_at_percent: Int {
@@ -30,4 +32,18 @@ pub fn Room.check(self, write: Write) {
 // The client gets what the library's own refusal gives.
 fn memory_full() -> error.Error {
   error.new_with_cause(507, "memory is full, so nothing was saved", :no_memory, code: "memory")
+}
+
+// How many deletions administrators may have in the trash that there wasn't room for.
+const most_past_reserve = 10
+
+// Checks that there's room for a new deletion. Making room starts with trashing, and erasing small
+// deletions may free none. So an administrator can always make a few more, by erasing the last few.
+pub fn Room.admit_deletion(self, edit state: State, deletion_id: Str, role: Int) {
+  if @allowed.has(:trashing) { return }
+
+  unerased = state.trashed_past_reserve.filter(id => trash.has(state, id))
+  if role < admin_role or unerased.size >= most_past_reserve { fail memory_full() }
+
+  state.trashed_past_reserve = unerased + [deletion_id]
 }

@@ -103,6 +103,8 @@ pub type State {
   // Emptying the trash only moves this. Deletions with ids up to it are gone, though their items
   // are marked as trashed until the sweep gets to them.
   pub emptied_through: Text = "",
+  // The ids of the last few deletions that were made when there was no room (see room.stet).
+  pub trashed_past_reserve: List<Text> = [],
 }
 
 pub State is store.Tables
@@ -165,7 +167,7 @@ pub State is saved_state.Stored {
 
   fn rules(before: State, after: State, edit tx: Tx) {
     // A new field won't compile until it's listed here.
-    State { items, timers: _, emptied_through } = after
+    State { items, timers: _, emptied_through, trashed_past_reserve: _ } = after
 
     has_folder = items.all_new_values(before.items, item => item.parent, id => after.has_folder(id))
       and items.all_changes(

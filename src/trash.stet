@@ -28,6 +28,10 @@ pub spec fn marks(state: State, deletion_id: Str, item_id: Str) -> Bool {
     and deletion.id > state.emptied_through
 }
 
+pub fn has(state: State, deletion_id: Str) -> Bool {
+  deletion_id > state.emptied_through and state.items.count_by(it => it.deletion, deletion_id) > 0
+}
+
 pub fn find(state: State, deletion_id: Str) -> Trashed {
   claim succeeds == any item_id: Text { marks(state, deletion_id, item_id) }
   claim if succeeds {
