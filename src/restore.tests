@@ -180,15 +180,19 @@ fn Offices.take_checked_step(edit self, step: Step) {
   expect tx.broken_rule is none
 }
 
+fn marked_for_sweep(state: State) -> Int { state.items.all_by(it => it.erasing).count() }
+
 // Returns the offices, which say where each restore went.
 fn run_history(names: [Name], steps: [Step], trunk: Int = 0) -> Offices {
   var offices = new_offices(names, trunk)
   for step in steps { offices.take_checked_step(step) }
 
-  // Once the trash is emptied and swept, only what's live has a row.
+  // Once the trash is emptied and swept, only what's live has a row. Marks take memory, which may
+  // be full, so the sweep never piles them up.
   var emptied = copy offices.real
   erase.empty(edit emptied, made.at)
-  while erase.sweep_step(edit emptied) {}
+  most_marked = max(marked_for_sweep(emptied), 1)
+  while erase.sweep_step(edit emptied) { expect marked_for_sweep(emptied) <= most_marked }
   expect emptied.items.all().keys() == offices.model.live().map(node => node.id)
 
   // If it isn't emptied, all of it can be restored, in any order.
