@@ -16,25 +16,30 @@ def any_name(_=None):
     return uuid.uuid4().hex
 
 
-def shuffled(ids):
-    return random.sample(ids, len(ids))
+def use_up(office, kind, write, inputs):
+    (results, inputs) = ([], iter(inputs))
+    for who in [office.ann, office.boss]:
+        act_as(who)
+        results += until_full(write, itertools.islice(inputs, 50_000))
+        office.check_open()
+    print(f"{kind}: {len(results)} times", flush=True)
+    return results
+
+
+def rename(item):
+    return call("PATCH", f"/items/{item}", {"name": any_name()})
 
 
 with office_with("128M") as office:
-    (folders, deletions) = (iter(shuffled(office.fill(any_name))), [])
-    writes = {
-        "adding": lambda _: folder(office.docs, any_name()),
-        "trashing": lambda each: deletions.append(trash(each)),
-        "renaming": lambda each: call("PATCH", f"/items/{each}", {"name": any_name()}),
-        "restoring": lambda _: deletions and restore(deletions.pop()),
-    }
-    for (kind, write), who in itertools.product(writes.items(), [office.ann, office.boss]):
-        act_as(who)
-        print(f"{kind}: {len(until_full(write, itertools.islice(folders, 50_000)))}", flush=True)
-        office.check_open()
+    folders = office.fill(any_name)
+    random.shuffle(folders)
+    use_up(office, "adding", lambda _: folder(office.docs, any_name()), itertools.count())
+    deletions = use_up(office, "trashing", trash, folders[::2])
+    use_up(office, "renaming", rename, folders[1::2])
+    use_up(office, "restoring", restore, deletions[::2])
 
     act_as(office.boss)
-    for deletion in shuffled(deletions):
+    for deletion in deletions[1::2]:
         call("DELETE", f"/trash/{deletion}", status=204)
 
     office.check_open()

@@ -132,7 +132,7 @@ pub fn sweep_step(edit state: State) -> Bool {
 
   if state.items.all_by(it => it.erasing).limit(1).to_list() is [(id, item)] {
     :erasing(deletion_id) = item.status else panic("only items that are being erased are indexed")
-    erase_part(edit state, id, item.parent, deletion_id)
+    erase_part(edit state, id, deletion_id)
     return true
   }
 
@@ -144,29 +144,29 @@ pub fn sweep_step(edit state: State) -> Bool {
   true
 }
 
-// Erases one thing that's attached to the item, or the item itself if there's none.
-fn erase_part(edit state: State, id: Str, parent: Str, deletion_id: Str) {
+// Erases one thing from the bottom of what's attached to the item, or else the item itself. The
+// folders on the way aren't marked, since marks take memory, and this is what has to free it.
+fn erase_part(edit state: State, id: Str, deletion_id: Str) {
   proved require state.items.row(id)?.status is some(:erasing(_))
   claim if is_tree(old state) { is_tree(state) and touches_only_gone(old state, state) }
 
   proof erasing.detached_fate(state, id)
-  [(child_id, child)] = state.items.all_by(it => it.place).under(id).limit(1).to_list() else {
-    if state.has_children(id) { return set_status(edit state, id, :erased(deletion_id)) }
+  var at: Text = id
+  while state.items.all_by(it => it.place).under(at).limit(1).to_list() is [(child_id, child)] {
+    invariant if is_tree(state) { not is_kept(state, at) }
 
-    remove(edit state, id)  // allow(slow-guard): it's one lookup in an index
-    _ = reopen_if_unneeded(edit state, parent)
-    return
+    prove child.parent == at
+    proof fate.step(state, at, at)
+    proof fate.step(state, child_id, at)
+    proof erasing.shares_fate(state, child_id, at)
+    at = child_id
   }
 
-  prove child.parent == id
-  proof fate.step(state, id, id)
-  proof fate.step(state, child_id, id)
-  proof erasing.shares_fate(state, child_id, id)
-  if child.is_folder() {
-    set_status(edit state, child_id, :erasing(deletion_id))
-  } else {
-    remove(edit state, child_id)  // allow(slow-guard): it's one lookup in an index
-  }
+  if state.has_children(at) { return set_status(edit state, at, :erased(deletion_id)) }
+
+  parent = state.items.get(at)?.parent else panic("the item was just found")
+  remove(edit state, at)  // allow(slow-guard): it's one lookup in an index
+  _ = reopen_if_unneeded(edit state, parent)
 }
 
 // Call this when something has left `folder`. If that's erased, the sweep may now remove its row.
