@@ -1,0 +1,24 @@
+#!/usr/bin/env python3
+"""Checks that everyone can sign in to a full store, at each memory limit that the server accepts."""
+import itertools
+import os
+import pathlib
+import subprocess
+import sys
+
+sys.path.append(str(pathlib.Path(__file__).resolve().parent.parent / "slow"))
+from client import act_as, folder, nest, trash
+from filling import office_with, until_full
+
+for memory in ["16M", "100M", str((128 << 20) - (1 << 12))]:
+    settings = {**os.environ, "STET_MEMORY": memory, "DATA": "untouched"}
+    ended = subprocess.run([os.environ["PROGRAM"]], env=settings, capture_output=True, timeout=30)
+    assert ended.returncode == 2 and b"the least limit is 128M" in ended.stderr, ended
+    assert not os.path.exists("untouched")
+
+with office_with("128M") as office:
+    # A deletion keeps its path, so long ones fill the store quickly.
+    act_as(office.ann)
+    deepest = nest(office.docs, 98, "d" * 255)[-1]
+    until_full(lambda number: trash(folder(deepest, f"{number}")), itertools.count())
+    office.check_open()
