@@ -12,6 +12,7 @@ import ./accounts
 import ./browse_routes
 import ./erase
 import ./item_routes
+import ./room
 import ./state { admin_role, database, first_admin_role, store_options }
 import ./trash_routes
 
@@ -43,6 +44,7 @@ fn main() {
 
   // Check the settings first, since opening the data may upgrade it, and that can't be undone.
   http_config.validate(host)
+  room.check_memory_limit()
   with saved_state.Store = database.open(store_options) {
     members.add_admin_from_env("ADMIN_NAME", "ADMIN_PASSWORD", database, role: first_admin_role)
     cores.each(config.core_count(port), _ => {

@@ -5,9 +5,24 @@
 // always be used again. So every write to files, folders or the trash has a line of its own here,
 // unless it erases. The memory in use swings by about 1%, so the last line is well short of 77%.
 import error
+import runtime
 import serving
+import server/config
 import ./state { State, admin_role }
 import ./trash
+
+// Under 112 MiB, the library sets no memory aside for checking passwords. The rest is for the
+// largest page of a list, since a request in a full store may only use about 1% of the limit.
+const least_limit_mib = 128
+
+pub fn check_memory_limit() {
+  if runtime.read(:memory_limit) is some(limit) and limit < (least_limit_mib << 20) {
+    fail config.invalid(
+      "STET_MEMORY",
+      "the least limit is {least_limit_mib}M, so that everyone can sign in when the store is full",
+    )
+  }
+}
 
 // So things can be trashed once the store is full, and restored once trashing has stopped.
 pub table Write | stops_at_percent: Int {

@@ -7,8 +7,8 @@ import subprocess
 import sys
 
 sys.path.append(str(pathlib.Path(__file__).resolve().parent.parent / "slow"))
-from client import act_as, folder, nest, trash
-from filling import office_with, until_full
+from client import LOGIN, act_as, folder, log_in, nest, trash
+from filling import login_of, office_with, until_full
 
 for memory in ["16M", "100M", str((128 << 20) - (1 << 12))]:
     settings = {**os.environ, "STET_MEMORY": memory, "DATA": "untouched"}
@@ -21,4 +21,5 @@ with office_with("128M") as office:
     act_as(office.ann)
     deepest = nest(office.docs, 98, "d" * 255)[-1]
     until_full(lambda number: trash(folder(deepest, f"{number}")), itertools.count())
-    office.check_open()
+    for login in [LOGIN, login_of("bob")]:
+        log_in(login)
