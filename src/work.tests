@@ -3,6 +3,7 @@
 // step of the sweep, or of a page of a search. These tests count the steps that each takes, which
 // doesn't depend on the machine.
 import runtime
+import tasks
 import server/attachments { fake_file }
 import server/saved_state { Tx }
 import ./erase
@@ -180,4 +181,42 @@ test "ten times as much in and around a deletion takes little more work" {
   expect many.restore_chosen <= most_allowed(few.restore_chosen)
   expect many.search_page <= most_allowed(few.search_page)
   expect many.sweep_step <= most_allowed(few.sweep_step)
+}
+
+// ## Memory
+// In a full store, the server stops a request that holds more than about a megabyte. So nothing
+// that members can pile up may add to what a preview holds either.
+
+// Previews with an eighth of that. Choosing a deeper folder has the deletion measured too.
+fn preview_in_little_memory(edit office: Office, deletion: Str, part: Text? = none) {
+  deeper = office.add(office.add(office.add(root, office.tx.new_id()), "two"), "three")
+  for choice in [Choice {}, Choice { parent: deeper }] {
+    _ = tasks.isolated(
+      limits: tasks.Limits { memory: 128 << 10 },
+      () => restore.preview(office.state, deletion, part, choice),
+    )
+  }
+}
+
+test "a preview needs little memory, whatever is in and around the deletion" {
+  set_time_limit(120s)
+  (inside, around, count) = if each(false, true) {
+    (each(Inside.all), Around.neighbors, 10_000)
+  } else {
+    (Inside.files, each(Around.all), 1_500)
+  }
+
+  var (office, deletion, part) = piled_up(inside, around, count)
+  for item in [none, some(part)] { preview_in_little_memory(edit office, deletion, item) }
+}
+
+test "a preview needs little memory, however long the paths of the folders that it rebuilds" {
+  var office = Office { tx: saved_state.fake_tx("ann", made.at) }
+  var folders: List<Text> = [office.add(root, "top")]
+  for at in 0..99 { folders.push(office.add(folders[at], "d".repeat(100))) }
+
+  deletion = office.trash(office.add(folders[99], "wanted", :file(fake_file())))
+  for folder in folders.reversed() { _ = office.trash(folder) }
+
+  preview_in_little_memory(edit office, deletion)
 }
