@@ -275,8 +275,9 @@ fn usual_plan(state: State, part: Part) -> Plan {
   }
 
   // Only the outermost can clash, since the others go in new folders.
-  var rebuilt = missing.map(gap => Rebuilt { name: gap.item.name, stands_in_for: gap.key })
-  rebuilt[0].name = free_name(state, folder, missing[0].item)
+  var rebuilt = missing.map(gap => Rebuilt { name: gap.name, stands_in_for: gap.key })
+  outermost = state.items.get(missing[0].key.id) else panic("the folder was just found")
+  rebuilt[0].name = free_name(state, folder, outermost)
   Plan { placement: :rebuilt_parent, folder, rebuilt, name: item.name }
 }
 
@@ -294,7 +295,7 @@ fn plan_for_top(state: State, item: Item) -> Plan {
 
 // The way down to an item's parent: a live folder, and then those that aren't, outermost first.
 data Route { folder: Text, missing: List<Gap> }
-data Gap { key: MissingFolder, item: Item }
+data Gap { key: MissingFolder, name: Name }  // not the whole item, which may have a long path
 
 // Goes up from `parent` to the first folder that's live, or that an earlier restore has rebuilt,
 // wherever that is now. So things that were in one folder come back to one folder. It gives up once
@@ -312,7 +313,7 @@ fn route_to(state: State, parent: Str) -> Route? {
     if missing.size == tree.max_depth { return none }
 
     item = state.items.get(folder) else panic("every item is in a folder")
-    missing.insert(0, Gap { key, item })
+    missing.insert(0, Gap { key, name: item.name })
     folder = item.parent
   }
 
@@ -337,7 +338,7 @@ fn follow_replacements(state: State, route: Route) -> Route {
 
   var folder = route.folder
   for at, gap in route.missing {
-    if tree.child_named(state, folder, gap.item.name) is some((id, item)) and item.is_folder() {
+    if tree.child_named(state, folder, gap.name) is some((id, item)) and item.is_folder() {
       proof fate.step(state, id, root)
       folder = id
     } else {

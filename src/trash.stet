@@ -170,21 +170,24 @@ pub data Contents is Json {
 pub fn contents(state: State, part: Part) -> Contents {
   if part.item.file() is some(file) { return Contents { files: 1, bytes: file.blob.size } }
 
-  var total = Contents {}, unvisited: List<Text> = [part.item_id]
-  while unvisited.pop() is some(folder) {
-    total.folders += 1
-    for row in state.items.all_with_key(it => it.parent, folder) {
-      (id, child) = (row.key(), row.value())
-      if not child.is_attached() {
-        if trashed(state, id, child) is not none { total.earlier_deletions += 1 }
-      } else if child.file() is some(file) {
-        total.files += 1
-        total.bytes += file.blob.size
-      } else {
-        unvisited.push(id)
-      }
+  var total = Contents {}
+  total.add_folder(state, part.item_id)
+  total
+}
+
+// It goes down into each folder as it comes to it, since a list of them might not fit in memory.
+fn Contents.add_folder(edit self, state: State, folder: Str) {
+  @folders += 1
+  for row in state.items.all_with_key(it => it.parent, folder) {
+    (id, child) = (row.key(), row.value())
+    if not child.is_attached() {
+      if trashed(state, id, child) is not none { @earlier_deletions += 1 }
+    } else if child.file() is some(file) {
+      @files += 1
+      @bytes += file.blob.size
+    } else {
+      // allow(may-not-terminate): a deletion's folders were live together, so at most 100 deep
+      @add_folder(state, id)
     }
   }
-
-  total
 }

@@ -45,22 +45,26 @@ pub fn depth(state: State, folder: Str) -> Int { ancestry(state, folder).size }
 // Whether the item can go in a folder that's `depth` deep, with no folder nested too deep. It's
 // also false if the item holds more than `most_folders`, since no more than that are looked at.
 pub fn fits_at(state: State, id: Str, depth: Int, most_folders: Int = system.no_limit) -> Bool {
-  var deepest = depth, seen = 0, level: List<Text> = if state.has_folder(id) { [id] } else { [] }
-  while not level.is_empty() {
-    var below = List<Text>()
-    for folder in level {
-      for row in state.items.all_with_key(it => it.subfolder_of, folder) {
-        if seen == most_folders { return false }
-        seen += 1
-        below.push(row.key())
-      }
-    }
+  if not state.has_folder(id) { return depth <= max_depth }
 
-    deepest += 1
-    level = below
+  var folders_left = most_folders
+  folder_fits(state, id, max_depth - depth, edit folders_left)
+}
+
+// Whether the folder and those inside it take no more than that many levels. It goes down into each
+// as it comes to it, since a list of them might not fit in memory.
+fn folder_fits(state: State, folder: Str, levels: Int, edit folders_left: Int) -> Bool {
+  decreases levels
+
+  if levels <= 0 { return false }
+
+  for row in state.items.all_with_key(it => it.subfolder_of, folder) {
+    if folders_left == 0 { return false }
+    folders_left -= 1
+    if not folder_fits(state, row.key(), levels - 1, edit folders_left) { return false }
   }
 
-  deepest <= max_depth
+  true
 }
 
 // The path of an item called `name` in `folder`, such as "/Reports/Q1.pdf".

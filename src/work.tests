@@ -187,14 +187,14 @@ test "ten times as much in and around a deletion takes little more work" {
 // In a full store, the server stops a request that holds more than about a megabyte. So nothing
 // that members can pile up may add to what a preview holds either.
 
-// Previews with an eighth of that. Choosing a deeper folder has the deletion measured too.
-fn preview_in_little_memory(edit office: Office, deletion: Str, part: Text? = none) {
+// Choosing a deeper folder has the deletion measured too.
+fn preview_within(memory: Int, edit office: Office, deletion: Str, part: Text? = none) {
   deeper = office.add(office.add(office.add(root, office.tx.new_id()), "two"), "three")
   for choice in [Choice {}, Choice { parent: deeper }] {
-    _ = tasks.isolated(
-      limits: tasks.Limits { memory: 128 << 10 },
+    expect tasks.isolated(
+      limits: tasks.Limits { memory },
       () => restore.preview(office.state, deletion, part, choice),
-    )
+    ) succeeds
   }
 }
 
@@ -207,16 +207,16 @@ test "a preview needs little memory, whatever is in and around the deletion" {
   }
 
   var (office, deletion, part) = piled_up(inside, around, count)
-  for item in [none, some(part)] { preview_in_little_memory(edit office, deletion, item) }
+  for item in [none, some(part)] { preview_within(128 << 10, edit office, deletion, item) }
 }
 
 test "a preview needs little memory, however long the paths of the folders that it rebuilds" {
   var office = Office { tx: saved_state.fake_tx("ann", made.at) }
   var folders: List<Text> = [office.add(root, "top")]
-  for at in 0..99 { folders.push(office.add(folders[at], "d".repeat(100))) }
+  for at in 0..99 { folders.push(office.add(folders[at], "d".repeat(255))) }
 
   deletion = office.trash(office.add(folders[99], "wanted", :file(fake_file())))
   for folder in folders.reversed() { _ = office.trash(folder) }
 
-  preview_in_little_memory(edit office, deletion)
+  preview_within(512 << 10, edit office, deletion)  // It needs a few copies of its own path.
 }
