@@ -27,6 +27,7 @@ None.
     given a `name` comes back as exactly that. If it can't, it's refused.
 15. A restore goes where its preview, given the same `parent` and `name`, said, if nothing has changed
     in between. If that preview is refused, so is the restore. A tag is good only for its outcome.
+16. Paging never skips or repeats an entry that stays as it is, even where a page is cut short.
 
 ## Other rules
 - Nobody can sign up, since everyone sees every file. An administrator adds members.

@@ -57,7 +57,8 @@ fn find_by_name(
 ) -> Listing {
   database.read(request, state => {
     page = search.page(state, sought.name, wanted.from, wanted.limit)
-    Listing { items: page.parts.map(part_reply), next: page.next }
+    items = page.hits.map(hit => part_reply(trash.find_part(state, hit.deletion_id, hit.item_id)))
+    Listing { items, next: page.next }
   })
 }
 
@@ -68,9 +69,14 @@ fn list(_: SignedIn<Text>, request: Request, id: Str, item: Str, wanted: PageWan
 
     // Earlier deletions aren't attached, so this index leaves them out.
     children = state.items.all_by(it => it.place).under(item)
-    page = children.page(wanted.from, wanted.limit, (item_id, child) => {
-      part_reply(Part { ..folder, item_id, item: child, path: "{folder.path}/{child.name}" })
-    })
+    page = replies.page(
+      children,
+      wanted,
+      path_size: child => folder.path.size + 1 + child.name.size,
+      to_entry: (item_id, child) => {
+        part_reply(Part { ..folder, item_id, item: child, path: "{folder.path}/{child.name}" })
+      },
+    )
 
     Listing { items: page.items, next: page.next }
   })

@@ -54,7 +54,14 @@ fn list(_: SignedIn<Text>, request: Request, id: Str, wanted: PageWanted) -> Lis
   database.read(request, state => {
     tree.check_folder(state, id)
     children = state.items.all_by(it => it.place).under(id)
-    page = children.page(wanted.from, wanted.limit, (child, item) => item_reply(state, child, item))
+    above = tree.folder_path(state, id)
+    page = replies.page(
+      children,
+      wanted,
+      path_size: item => above.size + 1 + item.name.size,
+      to_entry: (child, item) => item_reply(state, child, item),
+    )
+
     Listing { items: page.items, next: page.next }
   })
 }

@@ -2,6 +2,7 @@
 import ./model { Match, Model }
 import ./search
 import ./state { State }
+import ./trash
 
 // `due` has the matches that there were at this search's first page. `gone_meanwhile` counts the
 // matches, of all searches, that left the trash before their page came.
@@ -22,8 +23,9 @@ pub fn Pager.turn_page(edit self, real: State, office: Model) {
   if @from == "" { (@due, @given) = (copy matches, []) }
 
   page = search.page(real, text, @from, limit, visits)
-  expect page.parts.size <= limit and page.next != @from
-  for part in page.parts {
+  expect page.hits.size <= limit and page.next != @from
+  for hit in page.hits {
+    part = trash.find_part(real, hit.deletion_id, hit.item_id)
     found = Match { deletion: part.deletion.id, id: part.item_id, path: part.path }
     expect matches.has(found) and not @given.has(found)
     expect @given.all(earlier => earlier.deletion >= found.deletion)

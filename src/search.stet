@@ -7,21 +7,25 @@
 import codec
 import sha256
 import ./names
+import ./replies { max_path_bytes }
 import ./state { Item, State }
-import ./trash { Part, Trashed }
+import ./trash { Trashed }
 
 // A page ends once it has looked at this many items, so that no size of trash makes it too slow.
 const usual_visits = 20_000
 
-pub data Page { parts: List<Part>, next: Text? }
+// It isn't a whole Part, since a page of those wouldn't fit in memory when the store is full.
+pub data Hit { deletion_id: Text, item_id: Text }
+
+pub data Page { hits: List<Hit>, next: Text? }
 
 // `from` is "", or the `next` of the page before.
 pub fn page(state: State, text: Str, from: Str, limit: Int, visits: Int = usual_visits) -> Page {
   require limit > 0, visits > 0  // or the next page would start where this one did
 
   // It finds nothing that's live or erased, and nothing but matches.
-  claim result.parts.size <= limit
-  claim every part in result.parts { is_match(state, part, names.search_key(text)) }
+  claim result.hits.size <= limit
+  claim every hit in result.hits { is_match(state, hit, names.search_key(text)) }
 
   var search = Search { key: names.search_key(text), limit, visits_left: visits }
   start = read_cursor(search.key, from)
@@ -32,21 +36,23 @@ pub fn page(state: State, text: Str, from: Str, limit: Int, visits: Int = usual_
     whole = trash.trashed(state, row.key(), row.value()) else panic("the walk is of the trash")
     id = whole.deletion.id
     if search.visit(state, whole, whole.item_id, whole.item, below(start, id)) is some(stop) {
-      return Page { parts: search.found, next: cursor(search.key, [id] + stop) }
+      return Page { hits: search.found, next: cursor(search.key, [id] + stop) }
     }
   }
 
-  Page { parts: search.found, next: none }
+  Page { hits: search.found, next: none }
 }
 
-type Search { key: Text, limit: Int, visits_left: Int, found: List<Part> = [] }
+type Search { key: Text, limit: Int, visits_left: Int, found: List<Hit> = [], path_bytes: Int = 0 }
 
-spec fn is_match(state: State, part: Part, key: Str) -> Bool {
-  trash.is_in_trash(state, part) and names.key(part.item.name).contains(key)
+spec fn is_match(state: State, hit: Hit, key: Str) -> Bool {
+  trash.holds(state, hit.deletion_id, hit.item_id)
+    and state.items.row(hit.item_id) is some(item)
+    and names.key(item.name).contains(key)
 }
 
 spec fn Search.has_only_matches(self, state: State) -> Bool {
-  @found.size <= @limit and every part in @found { is_match(state, part, @key) }
+  @found.size <= @limit and every hit in @found { is_match(state, hit, @key) }
 }
 
 // Looks at the item and all inside it, but not at what comes before `start`. If the page ends in
@@ -70,8 +76,10 @@ fn Search.visit(
     @visits_left -= 1
 
     if is_held and names.key(item.name).contains(@key) {
-      if @found.size == @limit { return [] }
-      @found.push(trash.part_of(state, whole, id) else panic("the walk stays in the deletion"))
+      part = trash.part_of(state, whole, id) else panic("the walk stays in the deletion")
+      @path_bytes += part.path.size
+      if @found.size == @limit or @path_bytes > max_path_bytes { return [] }
+      @found.push(Hit { deletion_id: whole.deletion.id, item_id: id })
     }
   }
 

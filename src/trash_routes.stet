@@ -67,9 +67,17 @@ Listing is Json { writes_null = true }
 fn list(_: SignedIn<Text>, request: Request, wanted: PageWanted) -> Listing {
   database.read(request, state => {
     newest_first = state.items.all_by(it => it.deletion).after(state.emptied_through).reversed()
-    page = newest_first.page(wanted.from, wanted.limit, (item_id, item) => {
-      deletion_reply(trash.trashed(state, item_id, item) else panic("the walk is of the trash"))
-    })
+    page = replies.page(
+      newest_first,
+      wanted,
+      path_size: item => {
+        :trashed(deletion) = item.status else panic("only trashed items are indexed")
+        deletion.path.size
+      },
+      to_entry: (item_id, item) => {
+        deletion_reply(trash.trashed(state, item_id, item) else panic("the walk is of the trash"))
+      },
+    )
 
     Listing { deletions: page.items, next: page.next }
   })
