@@ -1,4 +1,4 @@
-"""Fills the built server's memory, for the scripts that check what still works then."""
+"""Has members fill the built server, for the scripts that check what still works then."""
 import contextlib
 import itertools
 import tempfile
@@ -49,6 +49,17 @@ def member(name):
     act_as(log_in(LOGIN))
     call("POST", "/members", login_of(name), 201)
     return log_in(login_of(name))
+
+
+def remove(name):
+    act_as(log_in(LOGIN))
+    [found] = [each for each in call("GET", "/members")["members"] if each["name"] == name]
+    call("DELETE", f"/members/{found['id']}", status=204)
+
+
+def is_over_quota(who):
+    act_as(who)
+    return call("POST", "/folders/root/folders", {"name": "more"}, 403)["error"] == "over_quota"
 
 
 def report_name(number):
