@@ -28,6 +28,7 @@ None.
 15. A restore goes where its preview, given the same `parent` and `name`, said, if nothing has changed
     in between. If that preview is refused, so is the restore. A tag is good only for its outcome.
 16. Paging never skips or repeats an entry that stays as it is, even where a page is cut short.
+17. No folder that a removed member made counts against anyone else.
 
 ## Other rules
 - Nobody can sign up, since everyone sees every file. An administrator adds members.
@@ -75,6 +76,8 @@ None.
 - While a member's erased files are leaving the disk, their uploads wait, and get 503 after 20 s.
 - A file may have 1 GiB. Folders nest 100 deep. Each member may have 100 GiB, 250,000 files and
   100,000 folders, counting what's in the trash.
-- A removed member's files and deletions stay, under their name.
+- A removed member's files, folders and deletions stay, under their name. A member who's added under
+  that name starts with the whole allowance. Only if the removal was before removals were recorded,
+  in January 2027, do the old folders still count, until the new member is removed and added again.
 - Only the first administrator can remove another administrator, and can't be removed.
 - A forgotten password can't be reset. An administrator removes the member, and adds them again.

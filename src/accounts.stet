@@ -55,9 +55,11 @@ fn add(admin: Staff<Text>, request: Request, new: NewMember) -> Response {
   })
 }
 
-// What they uploaded stays, since it's the office's.
+// What they made stays, since it's the office's, but doesn't count against the next of their name.
 fn remove(admin: Staff<Text>, request: Request, id: Str) -> Response {
-  database.write(request, admin, (_, tx) => {
+  database.write(request, admin, (state, tx) => {
+    if tx.members.get(id) is some(leaver) { state.removals.put(leaver.name, tx.new_id()) }
+
     members.remove_account(edit tx, id, members.as_staff(admin), database)
     http.empty(204)
   })

@@ -125,6 +125,17 @@ test "only an administrator adds, lists and removes members" with scenarios {
   })
 }
 
+// slow/folder_quota.py checks the allowance that this gives a new "ann".
+test "a removal is recorded only if it happens, and leaves what the member made" with scenarios {
+  with_server(() => {
+    (boss, reports) = (log_in("boss"), folder(member("ann"), "root", "Reports"))
+    ids = column(boss.get("/members"), "members", "id")
+    expect boss.delete("/members/{ids[0]}").status() == 403 and stored_rows("removals").size == 0
+    expect boss.delete("/members/{ids[1]}").status() == 204 and stored_rows("removals").size == 1
+    expect member("ann").get("/items/{reports}").text_at("created_by") == "ann"
+  })
+}
+
 test "the first administrator can remove another, but can't be removed" with scenarios {
   with_server(() => {
     boss = log_in("boss")
@@ -1678,6 +1689,17 @@ test "while memory is short, administrators can trash ten things, and more as th
       expect admins[0].delete(each("/trash/{oldest}", "/trash?through={oldest}")).status() == 204
       _ = trash(admins[0], live[0])
       expect_refusal(admins[0].delete("/items/{live[1]}"), 507, "memory")
+    })
+  })
+}
+
+test "while memory is short, an administrator can sign in and remove a member" with scenarios {
+  with_server(() => {
+    ann = member("ann")
+    short_of_memory(() => {
+      boss = log_in("boss")
+      expect boss.delete("/members/{boss.get("/members").text_at("members.1.id")}").status() == 204
+      expect ann.get("/trash").status() == 401
     })
   })
 }

@@ -100,6 +100,8 @@ pub TimerIndexes is store.Indexes<Text, Moment> {
 pub type State {
   pub items: store.Table<Text, Item, store.InMemory, ItemIndexes> = store.Table(),
   pub timers: store.Table<Text, Moment, store.InMemory, TimerIndexes> = store.Table(),
+  // For each name, an id that was made when a member of that name was last removed.
+  pub removals: store.Table<Text, Text> = store.Table(),
   // Emptying the trash only moves this. Deletions with ids up to it are gone, though their items
   // are marked as trashed until the sweep gets to them.
   pub emptied_through: Text = "",
@@ -111,6 +113,15 @@ pub State is store.Tables
 
 pub fn State.has_folder(self, id: Str) -> Bool {
   id == root or (@items.get(id) is some(item) and item.is_folder())
+}
+
+// How many folders the current member of that name has made. Later ids are greater, so those of any
+// earlier member come before their removal's.
+pub fn State.folders_made_by(self, member_name: Str) -> Int {
+  @items
+    .all_with_key(it => it.folder_made_by, member_name)
+    .after(@removals.get(member_name))
+    .count()
 }
 
 pub fn State.has_children(self, id: Str) -> Bool { @items.count_by(it => it.parent, id) > 0 }
@@ -167,7 +178,7 @@ pub State is saved_state.Stored {
 
   fn rules(before: State, after: State, edit tx: Tx) {
     // A new field won't compile until it's listed here.
-    State { items, timers: _, emptied_through, trashed_past_reserve: _ } = after
+    State { items, timers: _, removals: _, emptied_through, trashed_past_reserve: _ } = after
 
     has_folder = items.all_new_values(before.items, item => item.parent, id => after.has_folder(id))
       and items.all_changes(

@@ -163,7 +163,7 @@ pub fn add(edit state: State, id: Str, item: Item) {
   check_vacant(state, item.parent, item.name)
   if item.is_folder() {
     if depth(state, item.parent) >= max_depth { fail too_deep() }
-    if state.items.count_by(it => it.folder_made_by, item.created.by) >= max_folders_per_member {
+    if state.folders_made_by(item.created.by) >= max_folders_per_member {
       fail error.forbidden("You've made too many folders.", code: "over_quota")
     }
   }

@@ -15,3 +15,21 @@ test "each member may make 100,000 folders" {
   add_as(edit state, "ann", "file", :file(fake_file()))
   add_as(edit state, "bo", "more", :folder)
 }
+
+test "a member's folders are those that were made under their name since its last removal" (
+  steps: List<(Bool, Bool)>,
+) {
+  var state = State {}, counts = Map<Text, Int>()
+  for at, (is_ann, is_removal) in steps {
+    (member, id) = (if is_ann { "ann" } else { "bo" }, at.zero_pad(9))
+    if is_removal {
+      state.removals.put(member, id)
+      counts[member] = 0
+    } else {
+      add_as(edit state, member, Name.of(id) else panic("digits are a name"), :folder)
+      counts.increment(member)
+    }
+
+    for name, count in counts { expect state.folders_made_by(name) == count }
+  }
+}
