@@ -222,6 +222,8 @@ fn plan(state: State, part: Part, choice: Choice) -> Plan {
 // A choice is only refused for a folder that isn't live, one that's too deep, or a name that's
 // taken.
 spec fn can_follow(state: State, part: Part, choice: Choice) -> Bool {
+  opaque
+
   if choice.parent is some(folder) {
     return state.has_folder(folder)
       and is_live(state, folder)

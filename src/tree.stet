@@ -47,24 +47,27 @@ pub fn depth(state: State, folder: Str) -> Int { ancestry(state, folder).size }
 pub fn fits_at(state: State, id: Str, depth: Int, most_folders: Int = system.no_limit) -> Bool {
   if not state.has_folder(id) { return depth <= max_depth }
 
-  var folders_left = most_folders
-  folder_fits(state, id, max_depth - depth, edit folders_left)
+  count_within(state, id, max_depth - depth, most_folders) is not none
 }
 
-// Whether the folder and those inside it take no more than that many levels. It goes down into each
-// as it comes to it, since a list of them might not fit in memory.
-fn folder_fits(state: State, folder: Str, levels: Int, edit folders_left: Int) -> Bool {
+// How many folders are inside this one. It's none if that's over `most`, or if they and it take
+// more than that many levels. It goes down into each as it comes to it, since a list of them might
+// not fit in memory.
+fn count_within(state: State, folder: Str, levels: Int, most: Int) -> Int? {
   decreases levels
 
-  if levels <= 0 { return false }
+  if levels <= 0 { return none }
 
+  var count = 0
   for row in state.items.all_with_key(it => it.subfolder_of, folder) {
-    if folders_left == 0 { return false }
-    folders_left -= 1
-    if not folder_fits(state, row.key(), levels - 1, edit folders_left) { return false }
+    if count == most { return none }
+
+    // allow(deep-input): `levels` starts at no more than `max_depth`
+    inside = try count_within(state, row.key(), levels - 1, most - count - 1)
+    count += 1 + inside
   }
 
-  true
+  count
 }
 
 // The path of an item called `name` in `folder`, such as "/Reports/Q1.pdf".
