@@ -1,0 +1,30 @@
+#!/usr/bin/env python3
+"""Has the built server open a full store that an earlier version saved.
+
+PROGRAM names the server, and OLD_PROGRAM the earlier version. It takes about 2 minutes.
+"""
+import os
+import tempfile
+
+from client import act_as, call, running
+from filling import Office
+
+
+def listings(office):
+    act_as(office.bob)
+    paths = ["/trash", "/trash/search?name=keep", "/folders/root/items", f"/folders/{office.docs}/items"]
+    return [call("GET", path) for path in paths]
+
+
+with tempfile.TemporaryDirectory() as scratch:
+    with running(f"{scratch}/data", program=os.environ.get("OLD_PROGRAM"), STET_MEMORY="128M"):
+        office = Office()
+        print(f"{len(office.fill())} folders", flush=True)
+        before = listings(office)
+        tag = call("GET", f"/trash/{office.kept}/preview")["tag"]
+
+    with running(f"{scratch}/data", STET_MEMORY="128M"):
+        office.check_open()
+        assert listings(office) == before
+        assert call("POST", f"/trash/{office.kept}/restore?tag={tag}")["path"] == "/keep.txt"
+        assert call("GET", f"/files/{office.keep}/content") == "kept"
