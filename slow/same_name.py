@@ -1,7 +1,7 @@
 #!/usr/bin/env python3
 """Has a member make all their folders, and then another who's added under the same name.
 
-PROGRAM names the server. It takes about a minute.
+PROGRAM names the server. It takes about 2 minutes.
 """
 import tempfile
 

@@ -1628,7 +1628,7 @@ test "each write that takes no body lets an empty one by, or an empty object" wi
 }
 
 // ## When memory is short
-// That's further than any write can fill it. The scripts in slow/ fill the built server's.
+// A simulated shortage is at 79% of the limit, which is past every line in room.stet.
 
 fn short_of_memory(scene: fn()) {
   runtime.simulate_memory_shortage(true)
