@@ -71,7 +71,7 @@ class Office:
 
     def __init__(self):
         (self.boss, self.ann, self.bob) = (log_in(LOGIN), member("ann"), member("bob"))
-        self.fillers = [member(f"filler {number}") for number in range(8)]
+        self.fillers = [member(f"m{number}") for number in range(8)]
         act_as(self.bob)
         self.keep = upload("root", "keep.txt", "kept")
         self.kept = trash(self.keep)
