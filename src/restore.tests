@@ -119,7 +119,7 @@ fn Offices.take_step(edit self, step: Step) {
       erase.empty_through(edit @real, @model.trash[choice % in_trash].0, made.at)
       @model.trash.remove_range(0, choice % in_trash + 1)
     }
-    :sweep(steps) => for _ in 0..steps { _ = erase.sweep_step(edit @real) }
+    :sweep(steps) => for _ in 0..steps { _ = checked_sweep_step(edit @real) }
   }
 }
 
@@ -180,19 +180,28 @@ fn Offices.take_checked_step(edit self, step: Step) {
   expect tx.broken_rule is none
 }
 
+// Memory may be full when the sweep runs. So it never piles up marks, or makes a row longer.
+fn checked_sweep_step(edit state: State) -> Bool {
+  before = copy state
+  has_more = erase.sweep_step(edit state)
+  expect marked_for_sweep(state) <= max(marked_for_sweep(before), 1)
+  expect state.items.all_changes(before.items, (_, was, now) => mark_size(now) <= mark_size(was))
+  has_more
+}
+
 fn marked_for_sweep(state: State) -> Int { state.items.all_by(it => it.erasing).count() }
+
+fn mark_size(item: Item?) -> Int { item?.deletion_id()?.size else 0 }
 
 // Returns the offices, which say where each restore went.
 fn run_history(names: [Name], steps: [Step], trunk: Int = 0) -> Offices {
   var offices = new_offices(names, trunk)
   for step in steps { offices.take_checked_step(step) }
 
-  // Once the trash is emptied and swept, only what's live has a row. Marks take memory, which may
-  // be full, so the sweep never piles them up.
+  // Once the trash is emptied and swept, only what's live has a row.
   var emptied = copy offices.real
   erase.empty(edit emptied, made.at)
-  most_marked = max(marked_for_sweep(emptied), 1)
-  while erase.sweep_step(edit emptied) { expect marked_for_sweep(emptied) <= most_marked }
+  while checked_sweep_step(edit emptied) {}
   expect emptied.items.all().keys() == offices.model.live().map(node => node.id)
 
   // If it isn't emptied, all of it can be restored, in any order.
