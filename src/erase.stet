@@ -7,7 +7,7 @@ import ./erasing { erases_only_trash, is_kept, touches_only_gone }
 import ./fate { goes_with }
 import ./sealing { keeps_deletions_whole }
 import ./shape { is_tree }
-import ./state { Item, State, Status, database, root }
+import ./state { Item, State, Status, as_above, database, root }
 import ./trash
 
 pub fn erase(edit state: State, deletion_id: Str, now: Moment) {
@@ -162,7 +162,9 @@ fn erase_part(edit state: State, id: Str, deletion_id: Str) {
     at = child_id
   }
 
-  if state.has_children(at) { return set_status(edit state, at, :erased(deletion_id)) }
+  if state.has_children(at) {
+    return set_status(edit state, at, :erased(if at == id { deletion_id } else { as_above }))
+  }
 
   parent = state.items.get(at)?.parent else panic("the item was just found")
   remove(edit state, at)  // allow(slow-guard): it's one lookup in an index

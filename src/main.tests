@@ -615,6 +615,19 @@ test "Monday's file outlasts the erasing of Tuesday's folder" with scenarios {
   })
 }
 
+test "restores still follow a rebuilt folder once its original has been erased" with scenarios {
+  with_server(() => {
+    boss = log_in("boss")
+    office = office_with_two_deletions(boss)
+    tuesday = trash(boss, office.work)
+    rebuilt = parent_of(boss, try_restore(boss, office.a))
+    _ = rename(boss, rebuilt, "Rescued")
+    expect boss.delete("/trash/{tuesday}").status() == 204
+    wait(each(0s, 1h))
+    expect restore(boss, office.b) == "/Work/Rescued/b.txt"
+  })
+}
+
 test "an erased folder's row goes once no deletion needs it" with scenarios {
   with_server(() => {
     boss = log_in("boss")

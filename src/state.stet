@@ -33,6 +33,10 @@ pub type Status =
   // An erased folder keeps its name and place while another deletion may need it rebuilt.
   | erased(Text)
 
+// An erased folder that was inside its deletion has this in place of the id, which is in a row
+// above it. There can be any number of them, and memory may be too full to make each row longer.
+pub const as_above = ""
+
 // A folder, and the deletion that took it. If it's restored and trashed again, that's another one.
 pub data MissingFolder { id: Text, deletion: Text }
 pub MissingFolder is Ordered
