@@ -11,102 +11,19 @@ import server/scenarios {
   stored_rows, wait, move_clock,
 }
 import ./model { Model, Node }
+import ./scenes/calls {
+  column, download_from, expect_bad_field, expect_outcome, expect_refusal, folder, found, list_in,
+  listed_ids, log_in, member, move, names_in, nest, parent_of, path_of, paths_in_trash,
+  preview_part, refusal_of, rename, restore, restore_part, restore_with, trash, try_add_member,
+  try_folder, try_log_in, try_restore, try_restore_part, try_restore_with, try_search, try_upload,
+  upload, with_tag,
+}
+import ./scenes/fixtures {
+  Clients, Closed, Office, closed_client, office_with_two_deletions, trashed_clients,
+}
 
 fn with_server(scene: fn()) {
   scenarios.run(main, settings: ["ADMIN_NAME=boss", "ADMIN_PASSWORD=boss password"], scene)
-}
-
-fn try_log_in(name: Str, password: Str) -> Reply {
-  anonymous().post("/login", json.object().put("name", name).put("password", password).finish())
-}
-
-fn log_in(name: Str) -> TestClient {
-  as_user(name).with_login(try_log_in(name, "{name} password"))
-}
-
-fn try_add_member(client: TestClient, name: Str, is_admin: Bool = false) -> Reply {
-  body = json.object().put("name", name).put("password", "{name} password")
-  client.post("/members", body.put("is_admin", is_admin).finish())
-}
-
-fn member(name: Str) -> TestClient {
-  expect try_add_member(log_in("boss"), name).status() == 201
-  log_in(name)
-}
-
-fn try_folder(client: TestClient, parent: Str, name: Str) -> Reply {
-  client.post("/folders/{parent}/folders", json.object().put("name", name).finish())
-}
-
-fn folder(client: TestClient, parent: Str, name: Str) -> Text {
-  reply = try_folder(client, parent, name)
-  expect reply.status() == 201
-  reply.text_at("id")
-}
-
-fn try_upload(client: TestClient, parent: Str, name: Str, contents: Str) -> Reply {
-  client.call_with_bytes("POST", "/folders/{parent}/files?name={name.percent_encode()}", contents)
-}
-
-fn upload(client: TestClient, parent: Str, name: Str, contents: Str = "text") -> Text {
-  reply = try_upload(client, parent, name, contents)
-  expect reply.status() == 201
-  reply.text_at("id")
-}
-
-fn move(client: TestClient, id: Str, parent: Str) -> Reply {
-  client.patch("/items/{id}", json.object().put("parent", parent).finish())
-}
-
-fn rename(client: TestClient, id: Str, name: Str) -> Reply {
-  client.patch("/items/{id}", json.object().put("name", name).finish())
-}
-
-// Returns the deletion's id.
-fn trash(client: TestClient, id: Str) -> Text {
-  reply = client.delete("/items/{id}")
-  expect reply.status() == 200
-  reply.text_at("id")
-}
-
-fn try_restore(client: TestClient, deletion: Str) -> Reply {
-  client.post("/trash/{deletion}/restore", "")
-}
-
-// Returns the path that the item came back to, which has to be the one that was previewed.
-fn restore(client: TestClient, deletion: Str) -> Text {
-  preview = client.get("/trash/{deletion}/preview")
-  reply = try_restore(client, deletion)
-  expect reply.status() == 200 and reply.body == preview.json_at("outcome")
-  expect path_of(client, reply.text_at("item")) == reply.text_at("path")
-  reply.text_at("path")
-}
-
-fn paths_in_trash(client: TestClient) -> List<Text> {
-  column(client.get("/trash"), "deletions", "original_path")
-}
-
-// Makes `count` folders called "d", each inside the last, and returns the deepest.
-fn nest(client: TestClient, parent: Str, count: Int) -> Text {
-  var deepest: Text = parent
-  for _ in 0..count { deepest = folder(client, deepest, "d") }
-
-  deepest
-}
-
-// One field of each entry in a reply's list.
-fn column(reply: Reply, list: Str, field: Str) -> List<Text> {
-  List.filled_by(reply.int_at("{list}.size"), i => reply.text_at("{list}.{i}.{field}"))
-}
-
-fn names_in(client: TestClient, parent: Str) -> List<Text> {
-  column(client.get("/folders/{parent}/items"), "items", "name")
-}
-
-fn path_of(client: TestClient, id: Str) -> Text { client.get("/items/{id}").text_at("path") }
-
-fn expect_refusal(reply: Reply, status: Int, code: Str) {
-  expect reply.status() == status and reply.contains(code)
 }
 
 // ## Members
@@ -446,22 +363,6 @@ test "when a deletion is restored twice while its name is taken, nothing clashes
 
 // ## Restoring when folders are missing
 
-// The ids of /Work/Reports, and of the deletions of a.txt and b.txt from it.
-data Office { work: Text, reports: Text, a: Text, b: Text }
-
-fn office_with_two_deletions(client: TestClient) -> Office {
-  work = folder(client, "root", "Work")
-  reports = folder(client, work, "Reports")
-  a = trash(client, upload(client, reports, "a.txt"))
-  b = trash(client, upload(client, reports, "b.txt"))
-  _ = upload(client, reports, "kept.txt")
-  Office { work, reports, a, b }
-}
-
-fn parent_of(client: TestClient, outcome: Reply) -> Text {
-  client.get("/items/{outcome.text_at("item")}").text_at("parent")
-}
-
 test "Monday's file comes back without Tuesday's folder, which can still follow" with scenarios {
   with_server(() => {
     ann = member("ann")
@@ -709,59 +610,6 @@ test "a deletion outlasts an earlier emptying, even if the clock was set back" w
 
 // ## Looking inside a deletion
 
-// The ids of /Clients and all that was in it. "old invoice.pdf" was trashed as the deletion `m`,
-// and then Clients as `t`.
-data Clients {
-  top: Text,
-  acme: Text,
-  bolt: Text,
-  notes: Text,
-  one: Text,
-  two: Text,
-  older: Text,
-  m: Text,
-  t: Text,
-}
-
-fn trashed_clients(client: TestClient) -> Clients {
-  top = folder(client, "root", "Clients")
-  notes = upload(client, top, "notes.txt", "notes")
-  (acme, bolt) = (folder(client, top, "Acme"), folder(client, top, "Bolt"))
-  one = upload(client, acme, "Invoice 1.pdf", "one")
-  two = upload(client, acme, "invoice 2.pdf", "two")
-  older = upload(client, acme, "old invoice.pdf", "old")
-  _ = upload(client, bolt, "Café.txt", "menu")
-  m = trash(client, older)
-  Clients { top, acme, bolt, notes, one, two, older, m, t: trash(client, top) }
-}
-
-fn list_in(client: TestClient, deletion: Str, item: Str) -> Reply {
-  client.get("/trash/{deletion}/folders/{item}/items")
-}
-
-fn download_from(client: TestClient, deletion: Str, item: Str) -> Reply {
-  client.get("/trash/{deletion}/files/{item}/content")
-}
-
-fn preview_part(client: TestClient, deletion: Str, item: Str) -> Reply {
-  client.get("/trash/{deletion}/items/{item}/preview")
-}
-
-fn try_restore_part(client: TestClient, deletion: Str, item: Str, query: Str = "") -> Reply {
-  client.post("/trash/{deletion}/items/{item}/restore{query}", "")
-}
-
-fn try_search(client: TestClient, text: Str, query: Str = "") -> Reply {
-  client.get("/trash/search?name={text.percent_encode()}{query}")
-}
-
-// The original paths of the matches, which have to fit on one page.
-fn found(client: TestClient, text: Str) -> List<Text> {
-  reply = try_search(client, text)
-  expect reply.json_at("next") == "null"
-  column(reply, "items", "original_path")
-}
-
 test "a trashed folder lists what was trashed with it, by name, a page at a time" with scenarios {
   with_server(() => {
     (clients, bo) = (trashed_clients(member("ann")), member("bo"))
@@ -982,21 +830,6 @@ test "each list gives every entry once, and only long paths make its pages short
 
 // ## Restoring a part
 
-fn with_tag(preview: Reply) -> Text { "?tag={preview.text_at("tag")}" }
-
-// Returns the outcome, which has to be the one that was previewed.
-fn restore_part(client: TestClient, deletion: Str, item: Str) -> Reply {
-  preview = preview_part(client, deletion, item)
-  reply = try_restore_part(client, deletion, item, with_tag(preview))
-  expect reply.status() == 200 and reply.body == preview.json_at("outcome")
-  expect path_of(client, item) == reply.text_at("path")
-  reply
-}
-
-fn expect_outcome(outcome: Reply, path: Str, placement: Str) {
-  expect outcome.text_at("path") == path and outcome.text_at("placement") == placement
-}
-
 test "parts and earlier deletions come back to one folder, and the rest follows" with scenarios {
   with_server(() => {
     ann = member("ann")
@@ -1147,43 +980,6 @@ test "a part that's restored as its deletion is erased is either kept or refused
 }
 
 // ## Choosing where a restore goes
-
-// The ids of /Desk, which is empty, and of /Clients/Acme and its files. "old.pdf" was trashed as
-// the deletion `m`, and then Clients as `t`.
-data Closed { desk: Text, top: Text, acme: Text, one: Text, two: Text, m: Text, t: Text }
-
-fn closed_client(client: TestClient) -> Closed {
-  (desk, top) = (folder(client, "root", "Desk"), folder(client, "root", "Clients"))
-  acme = folder(client, top, "Acme")
-  one = upload(client, acme, "Invoice 1.pdf", "one")
-  two = upload(client, acme, "invoice 2.pdf", "two")
-  m = trash(client, upload(client, acme, "old.pdf", "old"))
-  Closed { desk, top, acme, one, two, m, t: trash(client, top) }
-}
-
-// In these three, `target` is a deletion's id, followed for a part by "/items/" and the item's.
-
-fn try_restore_with(client: TestClient, target: Str, query: Str) -> Reply {
-  client.post("/trash/{target}/restore?{query}", "")
-}
-
-// Returns the outcome, which has to be the one that was previewed.
-fn restore_with(client: TestClient, target: Str, query: Str) -> Reply {
-  preview = client.get("/trash/{target}/preview?{query}")
-  reply = try_restore_with(client, target, "{query}&tag={preview.text_at("tag")}")
-  expect reply.status() == 200 and reply.body == preview.json_at("outcome")
-  expect path_of(client, reply.text_at("item")) == reply.text_at("path")
-  reply
-}
-
-// Returns the restore's refusal, which has to be its preview's too, and to change nothing.
-fn refusal_of(client: TestClient, target: Str, query: Str) -> Reply {
-  (before, preview) = (stored_rows(), client.get("/trash/{target}/preview?{query}"))
-  reply = try_restore_with(client, target, query)
-  expect reply.status() == preview.status() and reply.body == preview.body
-  expect stored_rows() == before
-  reply
-}
 
 test "a part goes to a chosen folder with nothing rebuilt, and the rest goes as before"
     with scenarios {
@@ -1432,10 +1228,6 @@ fn trash_three(client: TestClient) -> Text {
 
 fn has_all_three(client: TestClient) -> Bool {
   paths_in_trash(client) == ["/c.txt", "/b.txt", "/a.txt"]
-}
-
-fn expect_bad_field(reply: Reply, field: Str) {
-  expect reply.status() == 400 and reply.text_at("field") == field
 }
 
 // Sends the body a byte at a time, with no content-length.
@@ -1719,20 +1511,6 @@ test "while memory is short, an administrator can sign in and remove a member" w
 
 // ## The routes against the model
 // restore.tests runs far more histories, but without the routes or the store.
-
-// The ids of all that can be reached by listing `parent`, by path.
-fn listed_ids(client: TestClient, parent: Str) -> Map<Text, Text> {
-  listing = client.get("/folders/{parent}/items?limit=200")
-  var ids = Map<Text, Text>()
-  for at, id in column(listing, "items", "id") {
-    ids[listing.text_at("items.{at}.path")] = id
-    if listing.text_at("items.{at}.kind") == "folder" {
-      for path, inner in listed_ids(client, id) { ids[path] = inner }
-    }
-  }
-
-  ids
-}
 
 // Returns the restore's placement, or else its refusal's code.
 fn restore_in_both(

@@ -1,0 +1,195 @@
+// The requests that the scenes make. One whose name begins with `try_` returns any reply, and its
+// namesake expects that to be a success.
+import json
+import server/scenarios { Reply, TestClient, anonymous, as_user, stored_rows }
+
+// ## Replies
+
+// One field of each entry in a reply's list.
+pub fn column(reply: Reply, list: Str, field: Str) -> List<Text> {
+  List.filled_by(reply.int_at("{list}.size"), i => reply.text_at("{list}.{i}.{field}"))
+}
+
+pub fn expect_refusal(reply: Reply, status: Int, code: Str) {
+  expect reply.status() == status and reply.contains(code)
+}
+
+pub fn expect_bad_field(reply: Reply, field: Str) {
+  expect reply.status() == 400 and reply.text_at("field") == field
+}
+
+pub fn expect_outcome(outcome: Reply, path: Str, placement: Str) {
+  expect outcome.text_at("path") == path and outcome.text_at("placement") == placement
+}
+
+// ## Members
+
+pub fn try_log_in(name: Str, password: Str) -> Reply {
+  anonymous().post("/login", json.object().put("name", name).put("password", password).finish())
+}
+
+pub fn log_in(name: Str) -> TestClient {
+  as_user(name).with_login(try_log_in(name, "{name} password"))
+}
+
+pub fn try_add_member(client: TestClient, name: Str, is_admin: Bool = false) -> Reply {
+  body = json.object().put("name", name).put("password", "{name} password")
+  client.post("/members", body.put("is_admin", is_admin).finish())
+}
+
+pub fn member(name: Str) -> TestClient {
+  expect try_add_member(log_in("boss"), name).status() == 201
+  log_in(name)
+}
+
+// ## Files and folders
+
+pub fn try_folder(client: TestClient, parent: Str, name: Str) -> Reply {
+  client.post("/folders/{parent}/folders", json.object().put("name", name).finish())
+}
+
+pub fn folder(client: TestClient, parent: Str, name: Str) -> Text {
+  reply = try_folder(client, parent, name)
+  expect reply.status() == 201
+  reply.text_at("id")
+}
+
+// Makes `count` folders called "d", each inside the last, and returns the deepest.
+pub fn nest(client: TestClient, parent: Str, count: Int) -> Text {
+  var deepest: Text = parent
+  for _ in 0..count { deepest = folder(client, deepest, "d") }
+
+  deepest
+}
+
+pub fn try_upload(client: TestClient, parent: Str, name: Str, contents: Str) -> Reply {
+  client.call_with_bytes("POST", "/folders/{parent}/files?name={name.percent_encode()}", contents)
+}
+
+pub fn upload(client: TestClient, parent: Str, name: Str, contents: Str = "text") -> Text {
+  reply = try_upload(client, parent, name, contents)
+  expect reply.status() == 201
+  reply.text_at("id")
+}
+
+pub fn move(client: TestClient, id: Str, parent: Str) -> Reply {
+  client.patch("/items/{id}", json.object().put("parent", parent).finish())
+}
+
+pub fn rename(client: TestClient, id: Str, name: Str) -> Reply {
+  client.patch("/items/{id}", json.object().put("name", name).finish())
+}
+
+pub fn names_in(client: TestClient, parent: Str) -> List<Text> {
+  column(client.get("/folders/{parent}/items"), "items", "name")
+}
+
+// The ids of all that can be reached by listing `parent`, by path.
+pub fn listed_ids(client: TestClient, parent: Str) -> Map<Text, Text> {
+  listing = client.get("/folders/{parent}/items?limit=200")
+  var ids = Map<Text, Text>()
+  for at, id in column(listing, "items", "id") {
+    ids[listing.text_at("items.{at}.path")] = id
+    if listing.text_at("items.{at}.kind") == "folder" {
+      for path, inner in listed_ids(client, id) { ids[path] = inner }
+    }
+  }
+
+  ids
+}
+
+pub fn path_of(client: TestClient, id: Str) -> Text { client.get("/items/{id}").text_at("path") }
+
+pub fn parent_of(client: TestClient, outcome: Reply) -> Text {
+  client.get("/items/{outcome.text_at("item")}").text_at("parent")
+}
+
+// ## The trash
+
+// Returns the deletion's id.
+pub fn trash(client: TestClient, id: Str) -> Text {
+  reply = client.delete("/items/{id}")
+  expect reply.status() == 200
+  reply.text_at("id")
+}
+
+pub fn paths_in_trash(client: TestClient) -> List<Text> {
+  column(client.get("/trash"), "deletions", "original_path")
+}
+
+pub fn list_in(client: TestClient, deletion: Str, item: Str) -> Reply {
+  client.get("/trash/{deletion}/folders/{item}/items")
+}
+
+pub fn download_from(client: TestClient, deletion: Str, item: Str) -> Reply {
+  client.get("/trash/{deletion}/files/{item}/content")
+}
+
+pub fn try_search(client: TestClient, text: Str, query: Str = "") -> Reply {
+  client.get("/trash/search?name={text.percent_encode()}{query}")
+}
+
+// The original paths of the matches, which have to fit on one page.
+pub fn found(client: TestClient, text: Str) -> List<Text> {
+  reply = try_search(client, text)
+  expect reply.json_at("next") == "null"
+  column(reply, "items", "original_path")
+}
+
+// ## Restoring
+
+pub fn try_restore(client: TestClient, deletion: Str) -> Reply {
+  client.post("/trash/{deletion}/restore", "")
+}
+
+// Returns the path that the item came back to, which has to be the one that was previewed.
+pub fn restore(client: TestClient, deletion: Str) -> Text {
+  preview = client.get("/trash/{deletion}/preview")
+  reply = try_restore(client, deletion)
+  expect reply.status() == 200 and reply.body == preview.json_at("outcome")
+  expect path_of(client, reply.text_at("item")) == reply.text_at("path")
+  reply.text_at("path")
+}
+
+pub fn preview_part(client: TestClient, deletion: Str, item: Str) -> Reply {
+  client.get("/trash/{deletion}/items/{item}/preview")
+}
+
+pub fn try_restore_part(client: TestClient, deletion: Str, item: Str, query: Str = "") -> Reply {
+  client.post("/trash/{deletion}/items/{item}/restore{query}", "")
+}
+
+pub fn with_tag(preview: Reply) -> Text { "?tag={preview.text_at("tag")}" }
+
+// Returns the outcome, which has to be the one that was previewed.
+pub fn restore_part(client: TestClient, deletion: Str, item: Str) -> Reply {
+  preview = preview_part(client, deletion, item)
+  reply = try_restore_part(client, deletion, item, with_tag(preview))
+  expect reply.status() == 200 and reply.body == preview.json_at("outcome")
+  expect path_of(client, item) == reply.text_at("path")
+  reply
+}
+
+// In these three, `target` is a deletion's id, followed for a part by "/items/" and the item's.
+
+pub fn try_restore_with(client: TestClient, target: Str, query: Str) -> Reply {
+  client.post("/trash/{target}/restore?{query}", "")
+}
+
+// Returns the outcome, which has to be the one that was previewed.
+pub fn restore_with(client: TestClient, target: Str, query: Str) -> Reply {
+  preview = client.get("/trash/{target}/preview?{query}")
+  reply = try_restore_with(client, target, "{query}&tag={preview.text_at("tag")}")
+  expect reply.status() == 200 and reply.body == preview.json_at("outcome")
+  expect path_of(client, reply.text_at("item")) == reply.text_at("path")
+  reply
+}
+
+// Returns the restore's refusal, which has to be its preview's too, and to change nothing.
+pub fn refusal_of(client: TestClient, target: Str, query: Str) -> Reply {
+  (before, preview) = (stored_rows(), client.get("/trash/{target}/preview?{query}"))
+  reply = try_restore_with(client, target, query)
+  expect reply.status() == preview.status() and reply.body == preview.body
+  expect stored_rows() == before
+  reply
+}
