@@ -13,10 +13,9 @@ import server/scenarios {
 import ./model { Model, Node }
 import ./scenes/calls {
   column, download_from, expect_bad_field, expect_outcome, expect_refusal, folder, found, list_in,
-  listed_ids, log_in, member, move, names_in, nest, parent_of, path_of, paths_in_trash,
-  preview_part, refusal_of, rename, restore, restore_part, restore_with, trash, try_add_member,
-  try_folder, try_log_in, try_restore, try_restore_part, try_restore_with, try_search, try_upload,
-  upload, with_tag,
+  listed_ids, log_in, member, move, names_in, nest, parent_of, path_of, paths_in_trash, preview,
+  refusal_of, rename, restore, restored_path, tag_query, trash, try_add_member, try_folder,
+  try_log_in, try_restore, try_search, try_upload, upload, whole,
 }
 import ./scenes/fixtures {
   Clients, Closed, Office, closed_client, office_with_two_deletions, trashed_clients,
@@ -297,12 +296,12 @@ test "Tuesday's folder comes back without Monday's file" with scenarios {
     tuesday = trash(ann, reports)
     wait(day * 3)
 
-    expect restore(ann, tuesday) == "/Reports"
+    expect restored_path(ann, tuesday) == "/Reports"
     expect names_in(ann, reports) == ["Drafts"]
     expect ann.get("/files/{kept}/content").body == "kept text"
     expect paths_in_trash(ann) == ["/Reports/monday.txt"]
     expect try_restore(ann, tuesday).status() == 404
-    expect restore(ann, monday) == "/Reports/monday.txt"
+    expect restored_path(ann, monday) == "/Reports/monday.txt"
   })
 }
 
@@ -314,7 +313,7 @@ test "a restore follows its folder, and not a new one at the old path" with scen
     _ = move(ann, reports, folder(ann, "root", "Archive"))
     _ = rename(ann, reports, "2026")
     _ = folder(ann, "root", "Reports")
-    expect restore(ann, deletion) == "/Archive/2026/a.txt"
+    expect restored_path(ann, deletion) == "/Archive/2026/a.txt"
   })
 }
 
@@ -326,9 +325,9 @@ test "a restored item gives way to a live one of its name" with scenarios {
     live = upload(ann, "root", "A.txt", "live")
     _ = folder(ann, "root", "v1.2")
 
-    expect restore(ann, versions[0]) == "/a (restored).txt"
-    expect restore(ann, versions[1]) == "/a (restored 2).txt"
-    expect restore(ann, old_folder) == "/v1.2 (restored)"
+    expect restored_path(ann, versions[0]) == "/a (restored).txt"
+    expect restored_path(ann, versions[1]) == "/a (restored 2).txt"
+    expect restored_path(ann, old_folder) == "/v1.2 (restored)"
     expect path_of(ann, live) == "/A.txt" and ann.get("/files/{live}/content").body == "live"
   })
 }
@@ -342,8 +341,8 @@ test "a folder that no longer fits under its parent comes back at the top" with 
     too_tall = trash(ann, tall)
     expect move(ann, parent, nest(ann, "root", 98)).status() == 200
 
-    expect restore(ann, fits) == "/d".repeat(98) + "/Parent/Fits"
-    expect restore(ann, too_tall) == "/Tall"
+    expect restored_path(ann, fits) == "/d".repeat(98) + "/Parent/Fits"
+    expect restored_path(ann, too_tall) == "/Tall"
   })
 }
 
@@ -375,9 +374,9 @@ test "Monday's file comes back without Tuesday's folder, which can still follow"
     expect outcome.json_at("rebuilt_folders") == `["Work","Reports"]`
     expect names_in(ann, parent_of(ann, outcome)) == ["a.txt"]
 
-    expect restore(ann, tuesday) == "/Work (restored)"
+    expect restored_path(ann, tuesday) == "/Work (restored)"
     expect names_in(ann, office.reports) == ["kept.txt"]
-    expect restore(ann, office.b) == "/Work (restored)/Reports/b.txt"
+    expect restored_path(ann, office.b) == "/Work (restored)/Reports/b.txt"
   })
 }
 
@@ -388,7 +387,7 @@ test "a missing folder is rebuilt where it last was, under its last name" with s
     archive = folder(ann, "root", "Archive")
     _ = (move(ann, office.reports, archive), rename(ann, office.reports, "2026"))
     _ = (trash(ann, office.reports), rename(ann, archive, "Attic"))
-    expect restore(ann, office.a) == "/Attic/2026/a.txt"
+    expect restored_path(ann, office.a) == "/Attic/2026/a.txt"
   })
 }
 
@@ -403,7 +402,7 @@ test "a folder that has replaced a missing one is used, but a file isn't disturb
     expect outcome.text_at("placement") == "replacement" and parent_of(ann, outcome) == new_reports
 
     _ = (trash(ann, new_reports), upload(ann, new_work, "Reports"))
-    expect restore(ann, office.b) == "/WORK/Reports (restored)/b.txt"
+    expect restored_path(ann, office.b) == "/WORK/Reports (restored)/b.txt"
   })
 }
 
@@ -415,11 +414,11 @@ test "later restores follow a rebuilt folder, until its original has been back" 
     tuesday = trash(ann, office.reports)
     rebuilt = parent_of(ann, try_restore(ann, office.a))
     _ = (move(ann, rebuilt, "root"), rename(ann, rebuilt, "Rescued"))
-    expect restore(ann, office.b) == "/Rescued/b.txt"
+    expect restored_path(ann, office.b) == "/Rescued/b.txt"
 
-    expect restore(ann, tuesday) == "/Work/Reports"
+    expect restored_path(ann, tuesday) == "/Work/Reports"
     _ = trash(ann, office.reports)
-    expect restore(ann, c) == "/Work/Reports/c.txt"
+    expect restored_path(ann, c) == "/Work/Reports/c.txt"
   })
 }
 
@@ -447,11 +446,12 @@ test "a preview counts what would come back, and changes nothing" with scenarios
     tuesday = trash(ann, office.work)
     _ = upload(ann, "root", "work")
 
-    preview = ann.get("/trash/{tuesday}/preview")
-    expect preview.json_at("contents") == `{"files":2,"folders":2,"bytes":7,"earlier_deletions":2}`
-    expect preview.text_at("outcome.path") == "/Work (restored)"
-    expect preview.json_at("outcome.is_renamed") == "true"
-    expect ann.get("/trash/{office.a}/preview").int_at("contents.bytes") == 4
+    previewed = preview(ann, tuesday)
+    expect previewed.json_at("contents")
+      == `{"files":2,"folders":2,"bytes":7,"earlier_deletions":2}`
+    expect previewed.text_at("outcome.path") == "/Work (restored)"
+    expect previewed.json_at("outcome.is_renamed") == "true"
+    expect preview(ann, office.a).int_at("contents.bytes") == 4
     expect names_in(ann, "root") == ["work"] and paths_in_trash(ann).size == 3
   })
 }
@@ -460,14 +460,13 @@ test "a restore with a preview's tag is refused once the outcome has changed" wi
   with_server(() => {
     ann = member("ann")
     office = office_with_two_deletions(ann)
-    tag = ann.get("/trash/{office.a}/preview").text_at("tag")
-    path = "/trash/{office.a}/restore?tag={tag}"
+    tag = tag_query(preview(ann, office.a))
     clash = upload(ann, office.reports, "a.txt")
-    expect_refusal(ann.post(path, ""), 409, "stale_preview")
+    expect_refusal(try_restore(ann, office.a, query: tag), 409, "stale_preview")
 
     _ = rename(ann, clash, "z.txt")
-    expect_refusal(ann.post("/trash/{office.a}/restore?tag=", ""), 409, "stale_preview")
-    expect ann.post(path, "").text_at("path") == "/Work/Reports/a.txt"
+    expect_refusal(try_restore(ann, office.a, query: "tag="), 409, "stale_preview")
+    expect try_restore(ann, office.a, query: tag).text_at("path") == "/Work/Reports/a.txt"
   })
 }
 
@@ -477,11 +476,11 @@ test "a preview's tag is stale if another folder has taken the previewed path" w
     office = office_with_two_deletions(ann)
     _ = trash(ann, office.reports)
     first = folder(ann, office.work, "Reports")
-    preview = ann.get("/trash/{office.a}/preview")
+    previewed = preview(ann, office.a)
     _ = (rename(ann, first, "Other"), folder(ann, office.work, "Reports"))
 
-    expect ann.get("/trash/{office.a}/preview").json_at("outcome") == preview.json_at("outcome")
-    stale = ann.post("/trash/{office.a}/restore?tag={preview.text_at("tag")}", "")
+    expect preview(ann, office.a).json_at("outcome") == previewed.json_at("outcome")
+    stale = try_restore(ann, office.a, query: tag_query(previewed))
     expect_refusal(stale, 409, "stale_preview")
   })
 }
@@ -511,7 +510,7 @@ test "Monday's file outlasts the erasing of Tuesday's folder" with scenarios {
     outcome = try_restore(ann, office.a)
     expect outcome.text_at("path") == "/Work/2026/a.txt"
     expect ann.get("/files/{outcome.text_at("item")}/content").body == "text"
-    expect restore(ann, office.b) == "/Work/2026/b.txt"
+    expect restored_path(ann, office.b) == "/Work/2026/b.txt"
     expect names_in(ann, parent_of(ann, outcome)) == ["a.txt", "b.txt"]
   })
 }
@@ -525,7 +524,7 @@ test "restores still follow a rebuilt folder once its original has been erased" 
     _ = rename(boss, rebuilt, "Rescued")
     expect boss.delete("/trash/{tuesday}").status() == 204
     wait(each(0s, 1h))
-    expect restore(boss, office.b) == "/Work/Rescued/b.txt"
+    expect restored_path(boss, office.b) == "/Work/Rescued/b.txt"
   })
 }
 
@@ -535,7 +534,7 @@ test "an erased folder's row goes once no deletion needs it" with scenarios {
     office = office_with_two_deletions(boss)
     expect boss.delete("/trash/{trash(boss, office.work)}").status() == 204
     wait(1h)
-    for deletion in [office.a, office.b] { _ = restore(boss, deletion) }
+    for deletion in [office.a, office.b] { _ = restored_path(boss, deletion) }
 
     wait(1h)
     expect stored_rows("items").size == 4  // the two files, and their two rebuilt folders
@@ -572,7 +571,7 @@ test "only an administrator empties the trash, which removes its rows and files"
     wait(1h)
     expect stored_rows("items").size == 1 and count_files_containing("the secret figures") == 0
     expect ann.get("/files/{live}/content").body == "still wanted"
-    expect restore(ann, trash(ann, live)) == "/live.txt"
+    expect restored_path(ann, trash(ann, live)) == "/live.txt"
   })
 }
 
@@ -585,9 +584,10 @@ test "the trash can be emptied up to a deletion, sparing later ones" with scenar
 
     expect boss.delete("/trash?through={office.b}").status() == 204
     expect paths_in_trash(boss) == ["/Work"]
-    expect boss.get("/trash/{tuesday}/preview").int_at("contents.earlier_deletions") == 0
+    expect preview(boss, tuesday).int_at("contents.earlier_deletions") == 0
     wait(1h)
-    expect restore(boss, tuesday) == "/Work" and names_in(boss, office.reports) == ["kept.txt"]
+    expect restored_path(boss, tuesday) == "/Work"
+      and names_in(boss, office.reports) == ["kept.txt"]
   })
 }
 
@@ -604,7 +604,7 @@ test "a deletion outlasts an earlier emptying, even if the clock was set back" w
     start([])
     deletion = trash(boss, file)
     wait(3h)
-    expect restore(boss, deletion) == "/kept.txt"
+    expect restored_path(boss, deletion) == "/kept.txt"
   })
 }
 
@@ -646,9 +646,9 @@ test "an item is only reached through the deletion that holds it, and as what it
 
     replies = [
       download_from(ann, t, older),
-      preview_part(ann, t, older),
-      try_restore_part(ann, t, older),
-      try_restore_part(ann, m, acme),
+      preview(ann, t, older),
+      try_restore(ann, t, older),
+      try_restore(ann, m, acme),
       download_from(ann, t, acme),
       download_from(ann, t, upload(ann, "root", "live.txt")),
       download_from(ann, t, "nothing"),
@@ -664,8 +664,8 @@ test "an item is only reached through the deletion that holds it, and as what it
       try_search(stranger, "invoice"),
       list_in(stranger, t, acme),
       download_from(stranger, t, one),
-      preview_part(stranger, t, one),
-      try_restore_part(stranger, t, one),
+      preview(stranger, t, one),
+      try_restore(stranger, t, one),
     ]
     expect refusals.all(reply => reply.status() == 401)
   })
@@ -693,8 +693,8 @@ test "nothing of a deletion is shown once it's erased or emptied" with scenarios
       list_in(boss, t, top),
       list_in(boss, t, acme),
       download_from(boss, t, one),
-      preview_part(boss, t, one),
-      try_restore_part(boss, t, one),
+      preview(boss, t, one),
+      try_restore(boss, t, one),
     ]
     expect replies.all(reply => reply.status() == 404)
     expect found(boss, "clients") == [] and found(boss, "invoice 1") == []
@@ -741,7 +741,7 @@ test "a search gives each match once, though each is restored before the next pa
       page = try_search(ann, "invoice", "&limit=1&from={from}")
       expect column(page, "items", "id") == [id]
       expect (page.json_at("next") == "null") == (id == older)
-      _ = restore_part(ann, page.text_at("items.0.deletion"), id)
+      _ = restore(ann, page.text_at("items.0.deletion"), id)
       if id != older { from = page.text_at("next") }
     }
   })
@@ -814,12 +814,12 @@ test "each list gives every entry once, and only long paths make its pages short
     paths = ids.map(id => path_of(ann, id))
     expect_pages(paged_paths(ann, "/folders/{parent}/items?", "items", "path"), paths)
 
-    whole = trash(ann, parent)
-    for route in ["/trash/{whole}/folders/{parent}/items?", "/trash/search?name=f&"] {
+    deletion = trash(ann, parent)
+    for route in ["/trash/{deletion}/folders/{parent}/items?", "/trash/search?name=f&"] {
       expect_pages(paged_paths(ann, route, "items", "original_path"), paths)
     }
 
-    _ = restore(ann, whole)
+    _ = restored_path(ann, deletion)
     for id in ids { _ = trash(ann, id) }
 
     for (route, list) in [("/trash?", "deletions"), ("/trash/search?name=f&", "items")] {
@@ -835,21 +835,21 @@ test "parts and earlier deletions come back to one folder, and the rest follows"
     ann = member("ann")
     Clients { top, acme, bolt, one, two, m, t, .. } = trashed_clients(ann)
     listed = ann.get("/trash").json_at("deletions.0")
-    expect preview_part(ann, t, one).json_at("contents")
+    expect preview(ann, t, one).json_at("contents")
       == `{"files":1,"folders":0,"bytes":3,"earlier_deletions":0}`
-    outcome = restore_part(ann, t, one)
+    outcome = restore(ann, t, one)
     expect_outcome(outcome, "/Clients/Acme/Invoice 1.pdf", "rebuilt_parent")
     expect outcome.json_at("rebuilt_folders") == `["Clients","Acme"]`
 
     _ = rename(ann, parent_of(ann, outcome), "Acme Ltd")
-    expect_outcome(restore_part(ann, t, two), "/Clients/Acme Ltd/invoice 2.pdf", "replacement")
+    expect_outcome(restore(ann, t, two), "/Clients/Acme Ltd/invoice 2.pdf", "replacement")
     expect_outcome(try_restore(ann, m), "/Clients/Acme Ltd/old invoice.pdf", "replacement")
     expect ann.get("/trash").json_at("deletions") == "[{listed}]"
 
-    rest = ann.get("/trash/{t}/preview")
+    rest = preview(ann, t)
     expect rest.json_at("contents") == `{"files":2,"folders":3,"bytes":9,"earlier_deletions":0}`
-    expect preview_part(ann, t, top).body == rest.body
-    restored = if each(false, true) { try_restore(ann, t) } else { restore_part(ann, t, top) }
+    expect preview(ann, t, top).body == rest.body
+    restored = if each(false, true) { try_restore(ann, t) } else { restore(ann, t, top) }
     expect restored.text_at("path") == "/Clients (restored)" and paths_in_trash(ann) == []
     expect names_in(ann, top) == ["Acme", "Bolt", "notes.txt"]
     expect names_in(ann, acme) == [] and names_in(ann, bolt) == ["Café.txt"]
@@ -861,11 +861,11 @@ test "each part that's restored makes the tags of folders stale, but not of file
     ann = member("ann")
     Clients { bolt, notes, one, t, .. } = trashed_clients(ann)
     hers = upload(ann, folder(ann, folder(ann, "root", "clients"), "Acme"), "INVOICE 1.PDF", "hers")
-    whole_tag = with_tag(ann.get("/trash/{t}/preview"))
-    bolt_tag = with_tag(preview_part(ann, t, bolt))
-    notes_tag = with_tag(preview_part(ann, t, notes))
+    whole_tag = tag_query(preview(ann, t))
+    bolt_tag = tag_query(preview(ann, t, bolt))
+    notes_tag = tag_query(preview(ann, t, notes))
 
-    outcome = restore_part(ann, t, one)
+    outcome = restore(ann, t, one)
     expect_outcome(outcome, "/clients/Acme/Invoice 1 (restored).pdf", "replacement")
     expect outcome.json_at("is_renamed") == "true"
     expect path_of(ann, hers) == "/clients/Acme/INVOICE 1.PDF"
@@ -873,11 +873,11 @@ test "each part that's restored makes the tags of folders stale, but not of file
 
     kill()
     start([])
-    expect_refusal(ann.post("/trash/{t}/restore{whole_tag}", ""), 409, "stale_preview")
-    expect_refusal(try_restore_part(ann, t, bolt, bolt_tag), 409, "stale_preview")
-    second_tag = with_tag(preview_part(ann, t, bolt))
-    expect try_restore_part(ann, t, notes, notes_tag).text_at("path") == "/clients/notes.txt"
-    expect_refusal(try_restore_part(ann, t, bolt, second_tag), 409, "stale_preview")
+    expect_refusal(try_restore(ann, t, query: whole_tag), 409, "stale_preview")
+    expect_refusal(try_restore(ann, t, bolt, bolt_tag), 409, "stale_preview")
+    second_tag = tag_query(preview(ann, t, bolt))
+    expect try_restore(ann, t, notes, notes_tag).text_at("path") == "/clients/notes.txt"
+    expect_refusal(try_restore(ann, t, bolt, second_tag), 409, "stale_preview")
   })
 }
 
@@ -885,9 +885,9 @@ test "a restored part outlasts the erasing of the rest" with scenarios {
   with_server(() => {
     (boss, ann) = (log_in("boss"), member("ann"))
     Clients { acme, notes, one, two, m, t, .. } = trashed_clients(ann)
-    expect preview_part(ann, t, acme).json_at("contents")
+    expect preview(ann, t, acme).json_at("contents")
       == `{"files":2,"folders":1,"bytes":6,"earlier_deletions":1}`
-    outcome = restore_part(ann, t, acme)
+    outcome = restore(ann, t, acme)
     expect_outcome(outcome, "/Clients/Acme", "rebuilt_parent")
     expect outcome.json_at("rebuilt_folders") == `["Clients"]`
     expect names_in(ann, acme) == ["Invoice 1.pdf", "invoice 2.pdf"]
@@ -895,7 +895,7 @@ test "a restored part outlasts the erasing of the rest" with scenarios {
 
     expect boss.delete("/trash/{t}").status() == 204
     expect found(ann, "notes") == [] and download_from(ann, t, notes).status() == 404
-    expect try_restore_part(ann, t, notes).status() == 404
+    expect try_restore(ann, t, notes).status() == 404
 
     wait(1h)
     expect stored_rows("items").size == 5  // the new Clients, Acme and the three invoices
@@ -911,17 +911,17 @@ test "a part is restored once, and doesn't rejoin its deletion if trashed again"
     ann = member("ann")
     Clients { acme, one, m, t, .. } = trashed_clients(ann)
     before = stored_rows()
-    expect_bad_field(try_restore_part(ann, t, one, "?tga=x"), "tga")
+    expect_bad_field(try_restore(ann, t, one, "tga=x"), "tga")
     expect stored_rows() == before
 
     keyed = ann.with_header("idempotency-key", "key")
-    (first, second) = (try_restore_part(keyed, t, one), try_restore_part(keyed, t, one))
+    (first, second) = (try_restore(keyed, t, one), try_restore(keyed, t, one))
     expect first.status() == 200 and second.status() == 200 and first.body == second.body
-    expect try_restore_part(ann, t, one).status() == 404
+    expect try_restore(ann, t, one).status() == 404
 
     w = trash(ann, one)
     expect column(try_search(ann, "invoice 1"), "items", "deletion") == [w]
-    _ = restore(ann, t)
+    _ = restored_path(ann, t)
     expect names_in(ann, acme) == ["invoice 2.pdf"]
     expect column(ann.get("/trash"), "deletions", "id") == [w, m]
   })
@@ -937,9 +937,9 @@ test "a part that's too deep goes to the top, and the rest then fits" with scena
     d = trash(ann, b)
     expect move(ann, a, folder(ann, "root", "X")).status() == 200
 
-    expect ann.get("/trash/{d}/preview").text_at("outcome.placement") == "top_folder"
+    expect preview(ann, d).text_at("outcome.placement") == "top_folder"
     expect column(list_in(ann, d, b), "items", "original_path") == ["/A/B/C"]
-    expect_outcome(restore_part(ann, d, c), "/C", "top_folder")
+    expect_outcome(restore(ann, d, c), "/C", "top_folder")
     expect_outcome(try_restore(ann, d), "/X/A/B", "original_parent")
     expect names_in(ann, b) == []
   })
@@ -950,8 +950,7 @@ test "when parts and the rest are restored at once, each item comes back once" w
     people = [member("ann"), member("bo"), member("cy")]
     Clients { top, acme, one, t, .. } = trashed_clients(people[0])
     items = [one, acme, top]
-    replies =
-      simulate(only: [], () => tasks.map_index(3, i => try_restore_part(people[i], t, items[i])))
+    replies = simulate(only: [], () => tasks.map_index(3, i => try_restore(people[i], t, items[i])))
 
     // A part is too late if something that holds it has already come back.
     expect replies[2].status() == 200
@@ -970,7 +969,7 @@ test "a part that's restored as its deletion is erased is either kept or refused
     (boss, ann) = (log_in("boss"), member("ann"))
     Clients { acme, one, t, .. } = trashed_clients(ann)
     statuses = simulate(only: [], () => tasks.map_index(2, i => {
-      if i == 0 { try_restore_part(ann, t, acme) } else { boss.delete("/trash/{t}") }
+      if i == 0 { try_restore(ann, t, acme) } else { boss.delete("/trash/{t}") }
     })).map(reply => reply.status())
 
     wait(1h)
@@ -986,12 +985,12 @@ test "a part goes to a chosen folder with nothing rebuilt, and the rest goes as 
   with_server(() => {
     ann = member("ann")
     Closed { desk, one, two, t, .. } = closed_client(ann)
-    outcome = restore_with(ann, "{t}/items/{one}", "parent={desk}")
+    outcome = restore(ann, t, one, "parent={desk}")
     expect_outcome(outcome, "/Desk/Invoice 1.pdf", "chosen_folder")
     expect outcome.json_at("rebuilt_folders") == "[]" and outcome.json_at("is_renamed") == "false"
     expect outcome.text_at("item") == one and ann.get("/files/{one}/content").body == "one"
     expect names_in(ann, "root") == ["Desk"]
-    expect_outcome(restore_part(ann, t, two), "/Clients/Acme/invoice 2.pdf", "rebuilt_parent")
+    expect_outcome(restore(ann, t, two), "/Clients/Acme/invoice 2.pdf", "rebuilt_parent")
   })
 }
 
@@ -1001,7 +1000,7 @@ test "an item's own folder can be chosen, and it gives way there to a live name"
     parent = if each(false, true) { folder(ann, "root", "Desk") } else { "root" }
     deletion = trash(ann, upload(ann, parent, "a.txt"))
     _ = upload(ann, parent, "A.txt")
-    outcome = restore_with(ann, deletion, "parent={parent}")
+    outcome = restore(ann, deletion, query: "parent={parent}")
     expect outcome.text_at("placement") == "chosen_folder"
       and outcome.json_at("is_renamed") == "true"
     expect names_in(ann, parent) == ["a (restored).txt", "A.txt"]
@@ -1013,18 +1012,18 @@ test "a parent has to be a folder's id" with scenarios {
     ann = member("ann")
     Closed { desk, one, m, t, .. } = closed_client(ann)
     for parent in [upload(ann, desk, "a.txt"), "nope", "", "ROOT", m] {
-      for target in [m, "{t}/items/{one}"] {
-        expect refusal_of(ann, target, "parent={parent}").status() == 404
+      for (deletion, part) in [(m, whole), (t, some(one))] {
+        expect refusal_of(ann, deletion, part, "parent={parent}").status() == 404
       }
     }
 
-    expect_bad_field(try_restore_with(ann, m, "parnet=root"), "parnet")
-    expect_bad_field(refusal_of(ann, m, "parent=root&parent={desk}"), "parent")
+    expect_bad_field(try_restore(ann, m, query: "parnet=root"), "parnet")
+    expect_bad_field(refusal_of(ann, m, query: "parent=root&parent={desk}"), "parent")
     expect column(ann.get("/trash"), "deletions", "id") == [t, m]
     expect names_in(ann, "root") == ["Desk"]
 
     // A preview is a read, so it ignores the slip, as it always has.
-    expect ann.get("/trash/{m}/preview?parnet=root").body == ann.get("/trash/{m}/preview").body
+    expect preview(ann, m, query: "parnet=root").body == preview(ann, m).body
   })
 }
 
@@ -1033,14 +1032,18 @@ test "a folder that a search finds can't be chosen until it's restored" with sce
     ann = member("ann")
     Closed { top, acme, one, m, t, .. } = closed_client(ann)
     expect try_search(ann, "acme").text_at("items.0.id") == acme
-    for target in [m, t, "{t}/items/{acme}", "{t}/items/{one}"] {
+    for (deletion, part) in [(m, whole), (t, whole), (t, some(acme)), (t, some(one))] {
       for parent in [top, acme] {
-        expect refusal_of(ann, target, "parent={parent}").status() == 404
+        expect refusal_of(ann, deletion, part, "parent={parent}").status() == 404
       }
     }
 
-    _ = restore(ann, t)
-    expect_outcome(restore_with(ann, m, "parent={acme}"), "/Clients/Acme/old.pdf", "chosen_folder")
+    _ = restored_path(ann, t)
+    expect_outcome(
+      restore(ann, m, query: "parent={acme}"),
+      "/Clients/Acme/old.pdf",
+      "chosen_folder",
+    )
   })
 }
 
@@ -1051,8 +1054,8 @@ test "an erased folder can't be chosen, and its row goes once its file is elsewh
     Closed { desk, acme, m, t, .. } = closed_client(boss)
     expect boss.delete("/trash/{t}").status() == 204
     wait(1h)
-    expect refusal_of(boss, m, "parent={acme}").status() == 404
-    expect restore_with(boss, m, "parent={desk}").text_at("path") == "/Desk/old.pdf"
+    expect refusal_of(boss, m, query: "parent={acme}").status() == 404
+    expect restore(boss, m, query: "parent={desk}").text_at("path") == "/Desk/old.pdf"
 
     wait(1h)
     expect stored_rows("items").size == 2  // Desk and the file
@@ -1064,9 +1067,9 @@ test "a restore that's too deep for its chosen folder doesn't go to the top one"
     ann = member("ann")
     Closed { acme, m, t, .. } = closed_client(ann)
     at_98 = nest(ann, "root", 98)
-    expect_refusal(refusal_of(ann, t, "parent={nest(ann, at_98, 1)}"), 409, "too_deep")
-    expect restore_with(ann, t, "parent={at_98}").text_at("path") == "/d".repeat(98) + "/Clients"
-    outcome = restore_with(ann, m, "parent={acme}")
+    expect_refusal(refusal_of(ann, t, query: "parent={nest(ann, at_98, 1)}"), 409, "too_deep")
+    expect restore(ann, t, query: "parent={at_98}").text_at("path") == "/d".repeat(98) + "/Clients"
+    outcome = restore(ann, m, query: "parent={acme}")
     expect_outcome(outcome, "/d".repeat(98) + "/Clients/Acme/old.pdf", "chosen_folder")
   })
 }
@@ -1077,11 +1080,11 @@ test "with just a name, a restore's folder is chosen as usual" with scenarios {
   with_server(() => {
     ann = member("ann")
     Closed { top, acme, m, t, .. } = closed_client(ann)
-    file = restore_with(ann, m, "name=Acme%202025.pdf")
+    file = restore(ann, m, query: "name=Acme%202025.pdf")
     expect_outcome(file, "/Clients/Acme/Acme 2025.pdf", "rebuilt_parent")
     expect file.json_at("rebuilt_folders") == `["Clients","Acme"]`
 
-    rest = restore_with(ann, t, "name=Old%20clients")
+    rest = restore(ann, t, query: "name=Old%20clients")
     expect_outcome(rest, "/Old clients", "original_parent")
     expect [file, rest].all(outcome => outcome.json_at("is_renamed") == "true")
     expect names_in(ann, top) == ["Acme"]
@@ -1093,7 +1096,7 @@ test "earlier deletions follow a part that's sent elsewhere, and the rest doesn'
   with_server(() => {
     ann = member("ann")
     Closed { desk, top, acme, m, t, .. } = closed_client(ann)
-    outcome = restore_with(ann, "{t}/items/{acme}", "parent={desk}&name=Acme%202026")
+    outcome = restore(ann, t, acme, "parent={desk}&name=Acme%202026")
     expect_outcome(outcome, "/Desk/Acme 2026", "chosen_folder")
     expect names_in(ann, acme) == ["Invoice 1.pdf", "invoice 2.pdf"]
     expect column(ann.get("/trash"), "deletions", "id") == [t, m]
@@ -1101,7 +1104,7 @@ test "earlier deletions follow a part that's sent elsewhere, and the rest doesn'
     kill()
     start([])
     expect_outcome(try_restore(ann, m), "/Desk/Acme 2026/old.pdf", "original_parent")
-    expect restore(ann, t) == "/Clients" and names_in(ann, top) == []
+    expect restored_path(ann, t) == "/Clients" and names_in(ann, top) == []
   })
 }
 
@@ -1109,17 +1112,17 @@ test "a tag is good for the outcome that was previewed, however that's asked for
   with_server(() => {
     ann = member("ann")
     Closed { desk, m, .. } = closed_client(ann)
-    tag = ann.get("/trash/{m}/preview?parent={desk}").text_at("tag")
+    tag = preview(ann, m, query: "parent={desk}").text_at("tag")
     for choice in [
       "",
       "&parent=root",
       "&parent={desk}&name=new.pdf",
       "&parent={desk}&name=OLD.pdf",
     ] {
-      expect_refusal(try_restore_with(ann, m, "tag={tag}{choice}"), 409, "stale_preview")
+      expect_refusal(try_restore(ann, m, query: "tag={tag}{choice}"), 409, "stale_preview")
     }
 
-    outcome = try_restore_with(ann, m, "tag={tag}&parent={desk}&name=old.pdf")
+    outcome = try_restore(ann, m, query: "tag={tag}&parent={desk}&name=old.pdf")
     expect outcome.text_at("path") == "/Desk/old.pdf" and outcome.json_at("is_renamed") == "false"
   })
 }
@@ -1129,7 +1132,7 @@ test "a name is kept exactly as it was typed" with scenarios {
     ann = member("ann")
     Closed { desk, m, .. } = closed_client(ann)
     name = each("OLD.pdf", "no extension", "e\u{301}", "1+1 & 100%41?", "x".repeat(255))
-    outcome = restore_with(ann, m, "parent={desk}&name={name.percent_encode()}")
+    outcome = restore(ann, m, query: "parent={desk}&name={name.percent_encode()}")
     expect names_in(ann, desk) == [name] and outcome.json_at("is_renamed") == "true"
   })
 }
@@ -1139,8 +1142,8 @@ test "a name has to be a valid one" with scenarios {
     ann = member("ann")
     Closed { one, m, t, .. } = closed_client(ann)
     for name in ["a/b", "", "..", "%20a", "a+", "a%0Ab", "a%FF", "x".repeat(256), "a&name=b"] {
-      for target in [m, "{t}/items/{one}"] {
-        expect_bad_field(refusal_of(ann, target, "name={name}"), "name")
+      for (deletion, part) in [(m, whole), (t, some(one))] {
+        expect_bad_field(refusal_of(ann, deletion, part, "name={name}"), "name")
       }
     }
   })
@@ -1152,17 +1155,17 @@ test "a chosen name that's taken is refused, wherever the item is going" with sc
     Closed { desk, one, m, t, .. } = closed_client(ann)
     _ = upload(ann, desk, "old.pdf")
     _ = folder(ann, folder(ann, folder(ann, "root", "Clients"), "Acme"), "Café")
-    for (target, query) in [
-      (m, "parent={desk}&name=old.pdf"),
-      ("{t}/items/{one}", "parent={desk}&name=OLD.PDF"),
-      (m, "name=cafe%CC%81"),
-      (t, "name=desk"),
-      (t, "name=Clients"),
+    for (deletion, part, query) in [
+      (m, whole, "parent={desk}&name=old.pdf"),
+      (t, some(one), "parent={desk}&name=OLD.PDF"),
+      (m, whole, "name=cafe%CC%81"),
+      (t, whole, "name=desk"),
+      (t, whole, "name=Clients"),
     ] {
-      expect_refusal(refusal_of(ann, target, query), 409, "name_taken")
+      expect_refusal(refusal_of(ann, deletion, part, query), 409, "name_taken")
     }
 
-    expect restore(ann, t) == "/Clients (restored)"
+    expect restored_path(ann, t) == "/Clients (restored)"
   })
 }
 
@@ -1171,11 +1174,11 @@ test "with just a name, what's too deep still goes to the top, if the name is fr
   with_server(() => {
     ann = member("ann")
     Closed { top, acme, t, .. } = closed_client(ann)
-    _ = restore(ann, t)
+    _ = restored_path(ann, t)
     deletion = trash(ann, acme)
     expect move(ann, top, nest(ann, "root", 99)).status() == 200
-    expect_refusal(refusal_of(ann, deletion, "name=Desk"), 409, "name_taken")
-    expect_outcome(restore_with(ann, deletion, "name=Shelf"), "/Shelf", "top_folder")
+    expect_refusal(refusal_of(ann, deletion, query: "name=Desk"), 409, "name_taken")
+    expect_outcome(restore(ann, deletion, query: "name=Shelf"), "/Shelf", "top_folder")
   })
 }
 
@@ -1183,8 +1186,8 @@ test "a part that takes the place and name of the rest isn't disturbed by it" wi
   with_server(() => {
     ann = member("ann")
     Closed { acme, t, .. } = closed_client(ann)
-    _ = restore_with(ann, "{t}/items/{acme}", "parent=root&name=Clients")
-    expect restore(ann, t) == "/Clients (restored)" and path_of(ann, acme) == "/Clients"
+    _ = restore(ann, t, acme, "parent=root&name=Clients")
+    expect restored_path(ann, t) == "/Clients (restored)" and path_of(ann, acme) == "/Clients"
   })
 }
 
@@ -1192,10 +1195,10 @@ test "when two restores and an upload want one name, only one gets it" with scen
   with_server(() => {
     people = [member("ann"), member("bo"), member("cy")]
     Closed { desk, one, m, t, .. } = closed_client(people[0])
-    targets = [m, "{t}/items/{one}"]
+    (deletions, parts) = ([m, t], [whole, some(one)])
     replies = simulate(only: [], () => tasks.map_index(3, i => {
       if i == 2 { return try_upload(people[i], desk, "a.pdf", "new") }
-      try_restore_with(people[i], targets[i], "parent={desk}&name=a.pdf")
+      try_restore(people[i], deletions[i], parts[i], "parent={desk}&name=a.pdf")
     }))
 
     winner = replies.find_where(reply => reply.status() is 200 | 201) else panic("one gets it")
@@ -1210,7 +1213,7 @@ test "a restore to a folder that's being trashed goes in first, or is refused" w
     (ann, bo) = (member("ann"), member("bo"))
     Closed { desk, m, .. } = closed_client(ann)
     replies = simulate(only: [], () => tasks.map_index(2, i => {
-      if i == 0 { try_restore_with(ann, m, "parent={desk}") } else { bo.delete("/items/{desk}") }
+      if i == 0 { try_restore(ann, m, query: "parent={desk}") } else { bo.delete("/items/{desk}") }
     }))
 
     expect replies[0].status() is 200 | 404 and replies[1].status() == 200
@@ -1292,7 +1295,7 @@ test "a restore is refused if its tag is misspelled, or is in the body" with sce
   with_server(() => {
     ann = member("ann")
     a = trash_three(ann)
-    (path, tag) = ("/trash/{a}/restore", ann.get("/trash/{a}/preview").text_at("tag"))
+    (path, tag) = ("/trash/{a}/restore", preview(ann, a).text_at("tag"))
     _ = upload(ann, "root", "a.txt")
     expect_bad_field(ann.post("{path}?tga={tag}", ""), "tga")
     expect ann.post(path, json.object().put("tag", tag).finish()).status() == 400
@@ -1521,25 +1524,25 @@ fn restore_in_both(
   parent: Text? = none,
   name: Text? = none,
 ) -> Text {
-  var target = copy office.trash[position].0, query = ""
-  if part is some(item) { target.add("/items/{item}") }
+  deletion = office.trash[position].0
+  var query = ""
   if parent is some(id) { query.add("&parent={id}") }
   if name is some(typed) { query.add("&name={typed.percent_encode()}") }
 
   if office.refusal(position, part, parent, name) is some(refusal) {
-    expect_refusal(refusal_of(client, target, query), refusal.status, refusal.name)
+    expect_refusal(refusal_of(client, deletion, part, query), refusal.status, refusal.name)
     return refusal.name
   }
 
   if part is some(item) { office.split_off(position, item) }
 
-  preview = client.get("/trash/{target}/preview?{query}")
-  expect preview.json_at("contents") == json.encode(office.counts(position))
+  previewed = preview(client, deletion, part, query)
+  expect previewed.json_at("contents") == json.encode(office.counts(position))
 
-  reply = try_restore_with(client, target, "tag={preview.text_at("tag")}{query}")
+  reply = try_restore(client, deletion, part, "{tag_query(previewed)}{query}")
   ids = listed_ids(client, "root")
   landing = office.restore(position, parent, name, path => ids.get(path) else path)
-  expect reply.body == json.encode(landing) and reply.body == preview.json_at("outcome")
+  expect reply.body == json.encode(landing) and reply.body == previewed.json_at("outcome")
   landing.placement
 }
 
@@ -1664,7 +1667,7 @@ test "whatever fails, a part is restored whole, and once" with scenarios {
   with_server(() => {
     ann = member("ann")
     Clients { top, acme, t, .. } = trashed_clients(ann)
-    _ = send_through_faults(ann, 200, client => try_restore_part(client, t, acme))
+    _ = send_through_faults(ann, 200, client => try_restore(client, t, acme))
     expect path_of(ann, acme) == "/Clients/Acme" and names_in(ann, "root") == ["Clients"]
     expect names_in(ann, acme) == ["Invoice 1.pdf", "invoice 2.pdf"]
     expect column(list_in(ann, t, top), "items", "name") == ["Bolt", "notes.txt"]
@@ -1675,16 +1678,15 @@ test "whatever fails, a restore gets its chosen folder and name, once" with scen
   with_server(() => {
     ann = member("ann")
     Closed { desk, acme, t, .. } = closed_client(ann)
-    part = "{t}/items/{acme}"
     _ = send_through_faults(
       ann,
       200,
-      client => try_restore_with(client, part, "parent={desk}&name=A"),
+      client => try_restore(client, t, acme, "parent={desk}&name=A"),
     )
     expect path_of(ann, acme) == "/Desk/A" and names_in(ann, "root") == ["Desk"]
 
     keyed = ann.with_header("idempotency-key", "key")
-    expect_refusal(try_restore_with(keyed, part, "parent={desk}&name=B"), 409, "key_reused")
+    expect_refusal(try_restore(keyed, t, acme, "parent={desk}&name=B"), 409, "key_reused")
   })
 }
 
@@ -1703,7 +1705,7 @@ test "whatever fails, the sweep ends, and spares other deletions" with scenarios
     wait(1h)
     expect stored_rows("items").size == 4  // the two deletions, and their two erased folders
     expect count_files_containing("the secret figures") == 0
-    expect restore(boss, office.a) == "/Work/Reports/a.txt"
+    expect restored_path(boss, office.a) == "/Work/Reports/a.txt"
   })
 }
 
@@ -1717,7 +1719,7 @@ fn set_up_customer(name: Str) -> Customer {
   inner = folder(person, top, "{name} inner")
   file = upload(person, inner, "{name}.txt", "{name} wrote this")
   _ = (rename(person, file, "{name} notes.txt"), person.get("/files/{file}/content"))
-  _ = restore(person, trash(person, file))
+  _ = restored_path(person, trash(person, file))
   _ = boss.delete("/trash?through={trash(person, folder(person, top, "{name} scrap"))}")
   _ = trash(person, upload(person, inner, "{name} old.txt"))
   binned = folder(person, top, "{name} old")
@@ -1725,8 +1727,8 @@ fn set_up_customer(name: Str) -> Customer {
   wanted = upload(person, binned, "{name} wanted.txt")
   deletion = trash(person, binned)
   _ = (list_in(person, deletion, binned), download_from(person, deletion, packed))
-  _ = (try_search(person, "wanted"), restore_part(person, deletion, wanted))
-  _ = restore_with(person, trash(person, wanted), "parent={inner}&name={name}-chosen.txt")
+  _ = (try_search(person, "wanted"), restore(person, deletion, wanted))
+  _ = restore(person, trash(person, wanted), query: "parent={inner}&name={name}-chosen.txt")
 
   leaver_id = try_add_member(boss, "ex-{name}").text_at("id")
   leaver = log_in("ex-{name}")

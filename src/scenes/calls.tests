@@ -137,59 +137,62 @@ pub fn found(client: TestClient, text: Str) -> List<Text> {
 }
 
 // ## Restoring
+// In each of these, `part` is an item that the deletion holds, or else `whole`.
 
-pub fn try_restore(client: TestClient, deletion: Str) -> Reply {
-  client.post("/trash/{deletion}/restore", "")
+pub const whole: Text? = none
+
+fn restoring_url(action: Str, deletion: Str, part: Text?, query: Str) -> Text {
+  target = if part is some(item) { "{deletion}/items/{item}" } else { "{deletion}" }
+  if query.is_empty() { "/trash/{target}/{action}" } else { "/trash/{target}/{action}?{query}" }
 }
 
-// Returns the path that the item came back to, which has to be the one that was previewed.
-pub fn restore(client: TestClient, deletion: Str) -> Text {
-  preview = client.get("/trash/{deletion}/preview")
-  reply = try_restore(client, deletion)
-  expect reply.status() == 200 and reply.body == preview.json_at("outcome")
-  expect path_of(client, reply.text_at("item")) == reply.text_at("path")
-  reply.text_at("path")
+pub fn preview(client: TestClient, deletion: Str, part: Text? = whole, query: Str = "") -> Reply {
+  client.get(restoring_url("preview", deletion, part, query))
 }
 
-pub fn preview_part(client: TestClient, deletion: Str, item: Str) -> Reply {
-  client.get("/trash/{deletion}/items/{item}/preview")
+// The query that holds a restore to that preview.
+pub fn tag_query(previewed: Reply) -> Text { "tag={previewed.text_at("tag")}" }
+
+pub fn try_restore(
+  client: TestClient,
+  deletion: Str,
+  part: Text? = whole,
+  query: Str = "",
+) -> Reply {
+  client.post(restoring_url("restore", deletion, part, query), "")
 }
 
-pub fn try_restore_part(client: TestClient, deletion: Str, item: Str, query: Str = "") -> Reply {
-  client.post("/trash/{deletion}/items/{item}/restore{query}", "")
-}
-
-pub fn with_tag(preview: Reply) -> Text { "?tag={preview.text_at("tag")}" }
-
-// Returns the outcome, which has to be the one that was previewed.
-pub fn restore_part(client: TestClient, deletion: Str, item: Str) -> Reply {
-  preview = preview_part(client, deletion, item)
-  reply = try_restore_part(client, deletion, item, with_tag(preview))
-  expect reply.status() == 200 and reply.body == preview.json_at("outcome")
-  expect path_of(client, item) == reply.text_at("path")
+// Returns the outcome, which has to be the one that was previewed, whether or not its tag is sent.
+pub fn restore(
+  client: TestClient,
+  deletion: Str,
+  part: Text? = whole,
+  query: Str = "",
+  sends_tag: Bool = true,
+) -> Reply {
+  previewed = preview(client, deletion, part, query)
+  tagged = "{query}&{tag_query(previewed)}".trim_prefix("&")
+  reply = try_restore(client, deletion, part, if sends_tag { tagged } else { query })
+  expect reply.status() == 200 and reply.body == previewed.json_at("outcome")
+  expect path_of(client, part else reply.text_at("item")) == reply.text_at("path")
   reply
 }
 
-// In these three, `target` is a deletion's id, followed for a part by "/items/" and the item's.
-
-pub fn try_restore_with(client: TestClient, target: Str, query: Str) -> Reply {
-  client.post("/trash/{target}/restore?{query}", "")
-}
-
-// Returns the outcome, which has to be the one that was previewed.
-pub fn restore_with(client: TestClient, target: Str, query: Str) -> Reply {
-  preview = client.get("/trash/{target}/preview?{query}")
-  reply = try_restore_with(client, target, "{query}&tag={preview.text_at("tag")}")
-  expect reply.status() == 200 and reply.body == preview.json_at("outcome")
-  expect path_of(client, reply.text_at("item")) == reply.text_at("path")
-  reply
+// Where the plainest restore, with no parameter at all, puts the deletion.
+pub fn restored_path(client: TestClient, deletion: Str) -> Text {
+  restore(client, deletion, sends_tag: false).text_at("path")
 }
 
 // Returns the restore's refusal, which has to be its preview's too, and to change nothing.
-pub fn refusal_of(client: TestClient, target: Str, query: Str) -> Reply {
-  (before, preview) = (stored_rows(), client.get("/trash/{target}/preview?{query}"))
-  reply = try_restore_with(client, target, query)
-  expect reply.status() == preview.status() and reply.body == preview.body
+pub fn refusal_of(
+  client: TestClient,
+  deletion: Str,
+  part: Text? = whole,
+  query: Str = "",
+) -> Reply {
+  (before, previewed) = (stored_rows(), preview(client, deletion, part, query))
+  reply = try_restore(client, deletion, part, query)
+  expect reply.status() == previewed.status() and reply.body == previewed.body
   expect stored_rows() == before
   reply
 }
