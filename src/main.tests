@@ -17,9 +17,7 @@ import ./scenes/calls {
   refusal_of, rename, restore, restored_path, tag_query, trash, try_add_member, try_folder,
   try_log_in, try_restore, try_search, try_upload, upload, whole,
 }
-import ./scenes/fixtures {
-  Clients, Closed, Office, closed_client, office_with_two_deletions, trashed_clients,
-}
+import ./scenes/fixtures { Clients, trashed_clients, work_with_two_deletions }
 
 fn with_server(scene: fn()) {
   scenarios.run(main, settings: ["ADMIN_NAME=boss", "ADMIN_PASSWORD=boss password"], scene)
@@ -365,59 +363,59 @@ test "when a deletion is restored twice while its name is taken, nothing clashes
 test "Monday's file comes back without Tuesday's folder, which can still follow" with scenarios {
   with_server(() => {
     ann = member("ann")
-    office = office_with_two_deletions(ann)
-    tuesday = trash(ann, office.work)
+    work = work_with_two_deletions(ann)
+    tuesday = trash(ann, work.top)
 
-    outcome = try_restore(ann, office.a)
+    outcome = try_restore(ann, work.a_deletion)
     expect outcome.text_at("path") == "/Work/Reports/a.txt"
     expect outcome.text_at("placement") == "rebuilt_parent"
     expect outcome.json_at("rebuilt_folders") == `["Work","Reports"]`
     expect names_in(ann, parent_of(ann, outcome)) == ["a.txt"]
 
     expect restored_path(ann, tuesday) == "/Work (restored)"
-    expect names_in(ann, office.reports) == ["kept.txt"]
-    expect restored_path(ann, office.b) == "/Work (restored)/Reports/b.txt"
+    expect names_in(ann, work.reports) == ["kept.txt"]
+    expect restored_path(ann, work.b_deletion) == "/Work (restored)/Reports/b.txt"
   })
 }
 
 test "a missing folder is rebuilt where it last was, under its last name" with scenarios {
   with_server(() => {
     ann = member("ann")
-    office = office_with_two_deletions(ann)
+    work = work_with_two_deletions(ann)
     archive = folder(ann, "root", "Archive")
-    _ = (move(ann, office.reports, archive), rename(ann, office.reports, "2026"))
-    _ = (trash(ann, office.reports), rename(ann, archive, "Attic"))
-    expect restored_path(ann, office.a) == "/Attic/2026/a.txt"
+    _ = (move(ann, work.reports, archive), rename(ann, work.reports, "2026"))
+    _ = (trash(ann, work.reports), rename(ann, archive, "Attic"))
+    expect restored_path(ann, work.a_deletion) == "/Attic/2026/a.txt"
   })
 }
 
 test "a folder that has replaced a missing one is used, but a file isn't disturbed" with scenarios {
   with_server(() => {
     ann = member("ann")
-    office = office_with_two_deletions(ann)
-    _ = trash(ann, office.work)
+    work = work_with_two_deletions(ann)
+    _ = trash(ann, work.top)
     new_work = folder(ann, "root", "WORK")
     new_reports = folder(ann, new_work, "Reports")
-    outcome = try_restore(ann, office.a)
+    outcome = try_restore(ann, work.a_deletion)
     expect outcome.text_at("placement") == "replacement" and parent_of(ann, outcome) == new_reports
 
     _ = (trash(ann, new_reports), upload(ann, new_work, "Reports"))
-    expect restored_path(ann, office.b) == "/WORK/Reports (restored)/b.txt"
+    expect restored_path(ann, work.b_deletion) == "/WORK/Reports (restored)/b.txt"
   })
 }
 
 test "later restores follow a rebuilt folder, until its original has been back" with scenarios {
   with_server(() => {
     ann = member("ann")
-    office = office_with_two_deletions(ann)
-    c = trash(ann, upload(ann, office.reports, "c.txt"))
-    tuesday = trash(ann, office.reports)
-    rebuilt = parent_of(ann, try_restore(ann, office.a))
+    work = work_with_two_deletions(ann)
+    c = trash(ann, upload(ann, work.reports, "c.txt"))
+    tuesday = trash(ann, work.reports)
+    rebuilt = parent_of(ann, try_restore(ann, work.a_deletion))
     _ = (move(ann, rebuilt, "root"), rename(ann, rebuilt, "Rescued"))
-    expect restored_path(ann, office.b) == "/Rescued/b.txt"
+    expect restored_path(ann, work.b_deletion) == "/Rescued/b.txt"
 
     expect restored_path(ann, tuesday) == "/Work/Reports"
-    _ = trash(ann, office.reports)
+    _ = trash(ann, work.reports)
     expect restored_path(ann, c) == "/Work/Reports/c.txt"
   })
 }
@@ -425,9 +423,9 @@ test "later restores follow a rebuilt folder, until its original has been back" 
 test "two restores at once rebuild their folder once" with scenarios {
   with_server(() => {
     people = [member("ann"), member("bo")]
-    office = office_with_two_deletions(people[0])
-    _ = (trash(people[0], office.work), upload(people[0], "root", "Work"))
-    deletions = [office.a, office.b]
+    work = work_with_two_deletions(people[0])
+    _ = (trash(people[0], work.top), upload(people[0], "root", "Work"))
+    deletions = [work.a_deletion, work.b_deletion]
     outcomes =
       simulate(only: [], () => tasks.map_index(2, i => try_restore(people[i], deletions[i])))
     expect outcomes.map(outcome => outcome.text_at("path"))
@@ -441,9 +439,9 @@ test "two restores at once rebuild their folder once" with scenarios {
 test "a preview counts what would come back, and changes nothing" with scenarios {
   with_server(() => {
     ann = member("ann")
-    office = office_with_two_deletions(ann)
-    _ = upload(ann, office.work, "plan.txt", "123")
-    tuesday = trash(ann, office.work)
+    work = work_with_two_deletions(ann)
+    _ = upload(ann, work.top, "plan.txt", "123")
+    tuesday = trash(ann, work.top)
     _ = upload(ann, "root", "work")
 
     previewed = preview(ann, tuesday)
@@ -451,7 +449,7 @@ test "a preview counts what would come back, and changes nothing" with scenarios
       == `{"files":2,"folders":2,"bytes":7,"earlier_deletions":2}`
     expect previewed.text_at("outcome.path") == "/Work (restored)"
     expect previewed.json_at("outcome.is_renamed") == "true"
-    expect preview(ann, office.a).int_at("contents.bytes") == 4
+    expect preview(ann, work.a_deletion).int_at("contents.bytes") == 4
     expect names_in(ann, "root") == ["work"] and paths_in_trash(ann).size == 3
   })
 }
@@ -459,28 +457,28 @@ test "a preview counts what would come back, and changes nothing" with scenarios
 test "a restore with a preview's tag is refused once the outcome has changed" with scenarios {
   with_server(() => {
     ann = member("ann")
-    office = office_with_two_deletions(ann)
-    tag = tag_query(preview(ann, office.a))
-    clash = upload(ann, office.reports, "a.txt")
-    expect_refusal(try_restore(ann, office.a, query: tag), 409, "stale_preview")
+    work = work_with_two_deletions(ann)
+    tag = tag_query(preview(ann, work.a_deletion))
+    clash = upload(ann, work.reports, "a.txt")
+    expect_refusal(try_restore(ann, work.a_deletion, query: tag), 409, "stale_preview")
 
     _ = rename(ann, clash, "z.txt")
-    expect_refusal(try_restore(ann, office.a, query: "tag="), 409, "stale_preview")
-    expect try_restore(ann, office.a, query: tag).text_at("path") == "/Work/Reports/a.txt"
+    expect_refusal(try_restore(ann, work.a_deletion, query: "tag="), 409, "stale_preview")
+    expect try_restore(ann, work.a_deletion, query: tag).text_at("path") == "/Work/Reports/a.txt"
   })
 }
 
 test "a preview's tag is stale if another folder has taken the previewed path" with scenarios {
   with_server(() => {
     ann = member("ann")
-    office = office_with_two_deletions(ann)
-    _ = trash(ann, office.reports)
-    first = folder(ann, office.work, "Reports")
-    previewed = preview(ann, office.a)
-    _ = (rename(ann, first, "Other"), folder(ann, office.work, "Reports"))
+    work = work_with_two_deletions(ann)
+    _ = trash(ann, work.reports)
+    first = folder(ann, work.top, "Reports")
+    previewed = preview(ann, work.a_deletion)
+    _ = (rename(ann, first, "Other"), folder(ann, work.top, "Reports"))
 
-    expect preview(ann, office.a).json_at("outcome") == previewed.json_at("outcome")
-    stale = try_restore(ann, office.a, query: tag_query(previewed))
+    expect preview(ann, work.a_deletion).json_at("outcome") == previewed.json_at("outcome")
+    stale = try_restore(ann, work.a_deletion, query: tag_query(previewed))
     expect_refusal(stale, 409, "stale_preview")
   })
 }
@@ -490,11 +488,11 @@ test "a preview's tag is stale if another folder has taken the previewed path" w
 test "only an administrator erases a deletion, and it can't be restored afterward" with scenarios {
   with_server(() => {
     (boss, ann) = (log_in("boss"), member("ann"))
-    office = office_with_two_deletions(ann)
-    expect ann.delete("/trash/{office.a}").status() == 403
-    expect boss.delete("/trash/{office.a}").status() == 204
-    expect boss.delete("/trash/{office.a}").status() == 404
-    expect try_restore(ann, office.a).status() == 404
+    work = work_with_two_deletions(ann)
+    expect ann.delete("/trash/{work.a_deletion}").status() == 403
+    expect boss.delete("/trash/{work.a_deletion}").status() == 204
+    expect boss.delete("/trash/{work.a_deletion}").status() == 404
+    expect try_restore(ann, work.a_deletion).status() == 404
     expect paths_in_trash(ann) == ["/Work/Reports/b.txt"]
   })
 }
@@ -502,15 +500,15 @@ test "only an administrator erases a deletion, and it can't be restored afterwar
 test "Monday's file outlasts the erasing of Tuesday's folder" with scenarios {
   with_server(() => {
     (boss, ann) = (log_in("boss"), member("ann"))
-    office = office_with_two_deletions(ann)
-    _ = rename(ann, office.reports, "2026")
-    expect boss.delete("/trash/{trash(ann, office.work)}").status() == 204
+    work = work_with_two_deletions(ann)
+    _ = rename(ann, work.reports, "2026")
+    expect boss.delete("/trash/{trash(ann, work.top)}").status() == 204
     wait(each(0s, 1h))
 
-    outcome = try_restore(ann, office.a)
+    outcome = try_restore(ann, work.a_deletion)
     expect outcome.text_at("path") == "/Work/2026/a.txt"
     expect ann.get("/files/{outcome.text_at("item")}/content").body == "text"
-    expect restored_path(ann, office.b) == "/Work/2026/b.txt"
+    expect restored_path(ann, work.b_deletion) == "/Work/2026/b.txt"
     expect names_in(ann, parent_of(ann, outcome)) == ["a.txt", "b.txt"]
   })
 }
@@ -518,23 +516,23 @@ test "Monday's file outlasts the erasing of Tuesday's folder" with scenarios {
 test "restores still follow a rebuilt folder once its original has been erased" with scenarios {
   with_server(() => {
     boss = log_in("boss")
-    office = office_with_two_deletions(boss)
-    tuesday = trash(boss, office.work)
-    rebuilt = parent_of(boss, try_restore(boss, office.a))
+    work = work_with_two_deletions(boss)
+    tuesday = trash(boss, work.top)
+    rebuilt = parent_of(boss, try_restore(boss, work.a_deletion))
     _ = rename(boss, rebuilt, "Rescued")
     expect boss.delete("/trash/{tuesday}").status() == 204
     wait(each(0s, 1h))
-    expect restored_path(boss, office.b) == "/Work/Rescued/b.txt"
+    expect restored_path(boss, work.b_deletion) == "/Work/Rescued/b.txt"
   })
 }
 
 test "an erased folder's row goes once no deletion needs it" with scenarios {
   with_server(() => {
     boss = log_in("boss")
-    office = office_with_two_deletions(boss)
-    expect boss.delete("/trash/{trash(boss, office.work)}").status() == 204
+    work = work_with_two_deletions(boss)
+    expect boss.delete("/trash/{trash(boss, work.top)}").status() == 204
     wait(1h)
-    for deletion in [office.a, office.b] { _ = restored_path(boss, deletion) }
+    for deletion in [work.a_deletion, work.b_deletion] { _ = restored_path(boss, deletion) }
 
     wait(1h)
     expect stored_rows("items").size == 4  // the two files, and their two rebuilt folders
@@ -559,10 +557,10 @@ test "when a deletion is restored and erased at once, just one of those happens"
 test "only an administrator empties the trash, which removes its rows and files" with scenarios {
   with_server(() => {
     (boss, ann) = (log_in("boss"), member("ann"))
-    office = office_with_two_deletions(ann)
-    _ = upload(ann, office.reports, "secret.txt", "the secret figures")
+    work = work_with_two_deletions(ann)
+    _ = upload(ann, work.reports, "secret.txt", "the secret figures")
     live = upload(ann, "root", "live.txt", "still wanted")
-    tuesday = trash(ann, office.work)
+    tuesday = trash(ann, work.top)
     expect ann.delete("/trash").status() == 403
     expect count_files_containing("the secret figures") == 1
 
@@ -578,16 +576,15 @@ test "only an administrator empties the trash, which removes its rows and files"
 test "the trash can be emptied up to a deletion, sparing later ones" with scenarios {
   with_server(() => {
     boss = log_in("boss")
-    office = office_with_two_deletions(boss)
-    tuesday = trash(boss, office.work)
+    work = work_with_two_deletions(boss)
+    tuesday = trash(boss, work.top)
     for bad in ["", "zzz"] { expect boss.delete("/trash?through={bad}").status() == 404 }
 
-    expect boss.delete("/trash?through={office.b}").status() == 204
+    expect boss.delete("/trash?through={work.b_deletion}").status() == 204
     expect paths_in_trash(boss) == ["/Work"]
     expect preview(boss, tuesday).int_at("contents.earlier_deletions") == 0
     wait(1h)
-    expect restored_path(boss, tuesday) == "/Work"
-      and names_in(boss, office.reports) == ["kept.txt"]
+    expect restored_path(boss, tuesday) == "/Work" and names_in(boss, work.reports) == ["kept.txt"]
   })
 }
 
@@ -613,14 +610,14 @@ test "a deletion outlasts an earlier emptying, even if the clock was set back" w
 test "a trashed folder lists what was trashed with it, by name, a page at a time" with scenarios {
   with_server(() => {
     (clients, bo) = (trashed_clients(member("ann")), member("bo"))
-    path = "/trash/{clients.t}/folders/{clients.top}/items?limit=2"
+    path = "/trash/{clients.folder_deletion}/folders/{clients.top}/items?limit=2"
     first = bo.get(path)
     expect column(first, "items", "name") == ["Acme", "Bolt"]
     expect column(first, "items", "kind") == ["folder", "folder"]
     second = bo.get("{path}&from={first.text_at("next")}")
     expect column(second, "items", "name") == ["notes.txt"] and second.json_at("next") == "null"
 
-    acme = list_in(bo, clients.t, clients.acme)
+    acme = list_in(bo, clients.folder_deletion, clients.acme)
     expect column(acme, "items", "name") == ["Invoice 1.pdf", "invoice 2.pdf"]
     expect acme.json_at("items.0")
       == json.object()
@@ -629,7 +626,7 @@ test "a trashed folder lists what was trashed with it, by name, a page at a time
         .put("name", "Invoice 1.pdf")
         .put("size", 3)
         .put("sha256", "7692c3ad3540bb803c020b3aee66cd8887123234ea0c6e7143c0add73ff431ed")
-        .put("deletion", clients.t)
+        .put("deletion", clients.folder_deletion)
         .put("deleted_by", "ann")
         .put("deleted_at", bo.get("/trash").text_at("deletions.0.deleted_at"))
         .put("original_path", "/Clients/Acme/Invoice 1.pdf")
@@ -641,20 +638,21 @@ test "an item is only reached through the deletion that holds it, and as what it
     with scenarios {
   with_server(() => {
     ann = member("ann")
-    Clients { acme, notes, one, older, m, t, .. } = trashed_clients(ann)
-    expect download_from(ann, t, one).body == "one" and download_from(ann, m, older).body == "old"
+    Clients { acme, notes, one, older, file_deletion, folder_deletion, .. } = trashed_clients(ann)
+    expect download_from(ann, folder_deletion, one).body == "one"
+      and download_from(ann, file_deletion, older).body == "old"
 
     replies = [
-      download_from(ann, t, older),
-      preview(ann, t, older),
-      try_restore(ann, t, older),
-      try_restore(ann, m, acme),
-      download_from(ann, t, acme),
-      download_from(ann, t, upload(ann, "root", "live.txt")),
-      download_from(ann, t, "nothing"),
-      list_in(ann, m, acme),
-      list_in(ann, t, notes),
-      list_in(ann, t, "root"),
+      download_from(ann, folder_deletion, older),
+      preview(ann, folder_deletion, older),
+      try_restore(ann, folder_deletion, older),
+      try_restore(ann, file_deletion, acme),
+      download_from(ann, folder_deletion, acme),
+      download_from(ann, folder_deletion, upload(ann, "root", "live.txt")),
+      download_from(ann, folder_deletion, "nothing"),
+      list_in(ann, file_deletion, acme),
+      list_in(ann, folder_deletion, notes),
+      list_in(ann, folder_deletion, "root"),
       ann.get("/files/{one}/content"),
     ]
     expect replies.all(reply => reply.status() == 404)
@@ -662,10 +660,10 @@ test "an item is only reached through the deletion that holds it, and as what it
     stranger = anonymous()
     refusals = [
       try_search(stranger, "invoice"),
-      list_in(stranger, t, acme),
-      download_from(stranger, t, one),
-      preview(stranger, t, one),
-      try_restore(stranger, t, one),
+      list_in(stranger, folder_deletion, acme),
+      download_from(stranger, folder_deletion, one),
+      preview(stranger, folder_deletion, one),
+      try_restore(stranger, folder_deletion, one),
     ]
     expect refusals.all(reply => reply.status() == 401)
   })
@@ -674,10 +672,10 @@ test "an item is only reached through the deletion that holds it, and as what it
 test "an item's original path is where it was when its deletion was made" with scenarios {
   with_server(() => {
     ann = member("ann")
-    office = office_with_two_deletions(ann)
-    deletion = trash(ann, office.reports)
-    _ = rename(ann, office.work, "Play")
-    expect column(list_in(ann, deletion, office.reports), "items", "original_path")
+    work = work_with_two_deletions(ann)
+    deletion = trash(ann, work.reports)
+    _ = rename(ann, work.top, "Play")
+    expect column(list_in(ann, deletion, work.reports), "items", "original_path")
       == ["/Work/Reports/kept.txt"]
   })
 }
@@ -685,16 +683,18 @@ test "an item's original path is where it was when its deletion was made" with s
 test "nothing of a deletion is shown once it's erased or emptied" with scenarios {
   with_server(() => {
     boss = log_in("boss")
-    Clients { top, acme, one, t, .. } = trashed_clients(boss)
-    expect boss.delete(each("/trash/{t}", "/trash?through={t}")).status() == 204
+    Clients { top, acme, one, folder_deletion, .. } = trashed_clients(boss)
+    expect boss.delete(each("/trash/{folder_deletion}", "/trash?through={folder_deletion}"))
+        .status()
+      == 204
     wait(each(0s, 1h))
 
     replies = [
-      list_in(boss, t, top),
-      list_in(boss, t, acme),
-      download_from(boss, t, one),
-      preview(boss, t, one),
-      try_restore(boss, t, one),
+      list_in(boss, folder_deletion, top),
+      list_in(boss, folder_deletion, acme),
+      download_from(boss, folder_deletion, one),
+      preview(boss, folder_deletion, one),
+      try_restore(boss, folder_deletion, one),
     ]
     expect replies.all(reply => reply.status() == 404)
     expect found(boss, "clients") == [] and found(boss, "invoice 1") == []
@@ -706,13 +706,14 @@ test "nothing of a deletion is shown once it's erased or emptied" with scenarios
 test "a search finds trashed items at any depth, the newest deletion's first" with scenarios {
   with_server(() => {
     ann = member("ann")
-    Clients { acme, m, t, .. } = trashed_clients(ann)
+    Clients { acme, file_deletion, folder_deletion, .. } = trashed_clients(ann)
     _ = upload(ann, "root", "invoice 3.pdf")
     invoices = try_search(ann, "INVOICE")
     expect column(invoices, "items", "name")
       == ["Invoice 1.pdf", "invoice 2.pdf", "old invoice.pdf"]
-    expect column(invoices, "items", "deletion") == [t, t, m]
-    expect invoices.json_at("items.0") == list_in(ann, t, acme).json_at("items.0")
+    expect column(invoices, "items", "deletion")
+      == [folder_deletion, folder_deletion, file_deletion]
+    expect invoices.json_at("items.0") == list_in(ann, folder_deletion, acme).json_at("items.0")
 
     expect found(ann, "CAFE\u{301}") == ["/Clients/Bolt/Café.txt"]
     expect found(ann, "clients") == ["/Clients"]
@@ -833,23 +834,36 @@ test "each list gives every entry once, and only long paths make its pages short
 test "parts and earlier deletions come back to one folder, and the rest follows" with scenarios {
   with_server(() => {
     ann = member("ann")
-    Clients { top, acme, bolt, one, two, m, t, .. } = trashed_clients(ann)
+    Clients { top, acme, bolt, one, two, file_deletion, folder_deletion, .. } = trashed_clients(ann)
     listed = ann.get("/trash").json_at("deletions.0")
-    expect preview(ann, t, one).json_at("contents")
+    expect preview(ann, folder_deletion, one).json_at("contents")
       == `{"files":1,"folders":0,"bytes":3,"earlier_deletions":0}`
-    outcome = restore(ann, t, one)
+    outcome = restore(ann, folder_deletion, one)
     expect_outcome(outcome, "/Clients/Acme/Invoice 1.pdf", "rebuilt_parent")
     expect outcome.json_at("rebuilt_folders") == `["Clients","Acme"]`
 
     _ = rename(ann, parent_of(ann, outcome), "Acme Ltd")
-    expect_outcome(restore(ann, t, two), "/Clients/Acme Ltd/invoice 2.pdf", "replacement")
-    expect_outcome(try_restore(ann, m), "/Clients/Acme Ltd/old invoice.pdf", "replacement")
+    expect_outcome(
+      restore(ann, folder_deletion, two),
+      "/Clients/Acme Ltd/invoice 2.pdf",
+      "replacement",
+    )
+    expect_outcome(
+      try_restore(ann, file_deletion),
+      "/Clients/Acme Ltd/old invoice.pdf",
+      "replacement",
+    )
     expect ann.get("/trash").json_at("deletions") == "[{listed}]"
 
-    rest = preview(ann, t)
+    rest = preview(ann, folder_deletion)
     expect rest.json_at("contents") == `{"files":2,"folders":3,"bytes":9,"earlier_deletions":0}`
-    expect preview(ann, t, top).body == rest.body
-    restored = if each(false, true) { try_restore(ann, t) } else { restore(ann, t, top) }
+    expect preview(ann, folder_deletion, top).body == rest.body
+    restored = if each(false, true) {
+      try_restore(ann, folder_deletion)
+    } else {
+      restore(ann, folder_deletion, top)
+    }
+
     expect restored.text_at("path") == "/Clients (restored)" and paths_in_trash(ann) == []
     expect names_in(ann, top) == ["Acme", "Bolt", "notes.txt"]
     expect names_in(ann, acme) == [] and names_in(ann, bolt) == ["Café.txt"]
@@ -859,13 +873,13 @@ test "parts and earlier deletions come back to one folder, and the rest follows"
 test "each part that's restored makes the tags of folders stale, but not of files" with scenarios {
   with_server(() => {
     ann = member("ann")
-    Clients { bolt, notes, one, t, .. } = trashed_clients(ann)
+    Clients { bolt, notes, one, folder_deletion, .. } = trashed_clients(ann)
     hers = upload(ann, folder(ann, folder(ann, "root", "clients"), "Acme"), "INVOICE 1.PDF", "hers")
-    whole_tag = tag_query(preview(ann, t))
-    bolt_tag = tag_query(preview(ann, t, bolt))
-    notes_tag = tag_query(preview(ann, t, notes))
+    whole_tag = tag_query(preview(ann, folder_deletion))
+    bolt_tag = tag_query(preview(ann, folder_deletion, bolt))
+    notes_tag = tag_query(preview(ann, folder_deletion, notes))
 
-    outcome = restore(ann, t, one)
+    outcome = restore(ann, folder_deletion, one)
     expect_outcome(outcome, "/clients/Acme/Invoice 1 (restored).pdf", "replacement")
     expect outcome.json_at("is_renamed") == "true"
     expect path_of(ann, hers) == "/clients/Acme/INVOICE 1.PDF"
@@ -873,57 +887,63 @@ test "each part that's restored makes the tags of folders stale, but not of file
 
     kill()
     start([])
-    expect_refusal(try_restore(ann, t, query: whole_tag), 409, "stale_preview")
-    expect_refusal(try_restore(ann, t, bolt, bolt_tag), 409, "stale_preview")
-    second_tag = tag_query(preview(ann, t, bolt))
-    expect try_restore(ann, t, notes, notes_tag).text_at("path") == "/clients/notes.txt"
-    expect_refusal(try_restore(ann, t, bolt, second_tag), 409, "stale_preview")
+    expect_refusal(try_restore(ann, folder_deletion, query: whole_tag), 409, "stale_preview")
+    expect_refusal(try_restore(ann, folder_deletion, bolt, bolt_tag), 409, "stale_preview")
+    second_tag = tag_query(preview(ann, folder_deletion, bolt))
+    expect try_restore(ann, folder_deletion, notes, notes_tag).text_at("path")
+      == "/clients/notes.txt"
+    expect_refusal(try_restore(ann, folder_deletion, bolt, second_tag), 409, "stale_preview")
   })
 }
 
 test "a restored part outlasts the erasing of the rest" with scenarios {
   with_server(() => {
     (boss, ann) = (log_in("boss"), member("ann"))
-    Clients { acme, notes, one, two, m, t, .. } = trashed_clients(ann)
-    expect preview(ann, t, acme).json_at("contents")
+    Clients { acme, notes, one, two, file_deletion, folder_deletion, .. } = trashed_clients(ann)
+    expect preview(ann, folder_deletion, acme).json_at("contents")
       == `{"files":2,"folders":1,"bytes":6,"earlier_deletions":1}`
-    outcome = restore(ann, t, acme)
+    outcome = restore(ann, folder_deletion, acme)
     expect_outcome(outcome, "/Clients/Acme", "rebuilt_parent")
     expect outcome.json_at("rebuilt_folders") == `["Clients"]`
     expect names_in(ann, acme) == ["Invoice 1.pdf", "invoice 2.pdf"]
-    expect column(ann.get("/trash"), "deletions", "id") == [t, m]
+    expect column(ann.get("/trash"), "deletions", "id") == [folder_deletion, file_deletion]
 
-    expect boss.delete("/trash/{t}").status() == 204
-    expect found(ann, "notes") == [] and download_from(ann, t, notes).status() == 404
-    expect try_restore(ann, t, notes).status() == 404
+    expect boss.delete("/trash/{folder_deletion}").status() == 204
+    expect found(ann, "notes") == [] and download_from(ann, folder_deletion, notes).status() == 404
+    expect try_restore(ann, folder_deletion, notes).status() == 404
 
     wait(1h)
     expect stored_rows("items").size == 5  // the new Clients, Acme and the three invoices
     kill()
     start([])
     expect [one, two].map(id => ann.get("/files/{id}/content").body) == ["one", "two"]
-    expect_outcome(try_restore(ann, m), "/Clients/Acme/old invoice.pdf", "original_parent")
+    expect_outcome(
+      try_restore(ann, file_deletion),
+      "/Clients/Acme/old invoice.pdf",
+      "original_parent",
+    )
   })
 }
 
 test "a part is restored once, and doesn't rejoin its deletion if trashed again" with scenarios {
   with_server(() => {
     ann = member("ann")
-    Clients { acme, one, m, t, .. } = trashed_clients(ann)
+    Clients { acme, one, file_deletion, folder_deletion, .. } = trashed_clients(ann)
     before = stored_rows()
-    expect_bad_field(try_restore(ann, t, one, "tga=x"), "tga")
+    expect_bad_field(try_restore(ann, folder_deletion, one, "tga=x"), "tga")
     expect stored_rows() == before
 
     keyed = ann.with_header("idempotency-key", "key")
-    (first, second) = (try_restore(keyed, t, one), try_restore(keyed, t, one))
+    (first, second) =
+      (try_restore(keyed, folder_deletion, one), try_restore(keyed, folder_deletion, one))
     expect first.status() == 200 and second.status() == 200 and first.body == second.body
-    expect try_restore(ann, t, one).status() == 404
+    expect try_restore(ann, folder_deletion, one).status() == 404
 
-    w = trash(ann, one)
-    expect column(try_search(ann, "invoice 1"), "items", "deletion") == [w]
-    _ = restored_path(ann, t)
+    again = trash(ann, one)
+    expect column(try_search(ann, "invoice 1"), "items", "deletion") == [again]
+    _ = restored_path(ann, folder_deletion)
     expect names_in(ann, acme) == ["invoice 2.pdf"]
-    expect column(ann.get("/trash"), "deletions", "id") == [w, m]
+    expect column(ann.get("/trash"), "deletions", "id") == [again, file_deletion]
   })
 }
 
@@ -948,9 +968,12 @@ test "a part that's too deep goes to the top, and the rest then fits" with scena
 test "when parts and the rest are restored at once, each item comes back once" with scenarios {
   with_server(() => {
     people = [member("ann"), member("bo"), member("cy")]
-    Clients { top, acme, one, t, .. } = trashed_clients(people[0])
+    Clients { top, acme, one, folder_deletion, .. } = trashed_clients(people[0])
     items = [one, acme, top]
-    replies = simulate(only: [], () => tasks.map_index(3, i => try_restore(people[i], t, items[i])))
+    replies = simulate(
+      only: [],
+      () => tasks.map_index(3, i => try_restore(people[i], folder_deletion, items[i])),
+    )
 
     // A part is too late if something that holds it has already come back.
     expect replies[2].status() == 200
@@ -967,9 +990,13 @@ test "when parts and the rest are restored at once, each item comes back once" w
 test "a part that's restored as its deletion is erased is either kept or refused" with scenarios {
   with_server(() => {
     (boss, ann) = (log_in("boss"), member("ann"))
-    Clients { acme, one, t, .. } = trashed_clients(ann)
+    Clients { acme, one, folder_deletion, .. } = trashed_clients(ann)
     statuses = simulate(only: [], () => tasks.map_index(2, i => {
-      if i == 0 { try_restore(ann, t, acme) } else { boss.delete("/trash/{t}") }
+      if i == 0 {
+        try_restore(ann, folder_deletion, acme)
+      } else {
+        boss.delete("/trash/{folder_deletion}")
+      }
     })).map(reply => reply.status())
 
     wait(1h)
@@ -984,13 +1011,18 @@ test "a part goes to a chosen folder with nothing rebuilt, and the rest goes as 
     with scenarios {
   with_server(() => {
     ann = member("ann")
-    Closed { desk, one, two, t, .. } = closed_client(ann)
-    outcome = restore(ann, t, one, "parent={desk}")
+    Clients { one, two, folder_deletion, .. } = trashed_clients(ann)
+    desk = folder(ann, "root", "Desk")
+    outcome = restore(ann, folder_deletion, one, "parent={desk}")
     expect_outcome(outcome, "/Desk/Invoice 1.pdf", "chosen_folder")
     expect outcome.json_at("rebuilt_folders") == "[]" and outcome.json_at("is_renamed") == "false"
     expect outcome.text_at("item") == one and ann.get("/files/{one}/content").body == "one"
     expect names_in(ann, "root") == ["Desk"]
-    expect_outcome(restore(ann, t, two), "/Clients/Acme/invoice 2.pdf", "rebuilt_parent")
+    expect_outcome(
+      restore(ann, folder_deletion, two),
+      "/Clients/Acme/invoice 2.pdf",
+      "rebuilt_parent",
+    )
   })
 }
 
@@ -1010,38 +1042,45 @@ test "an item's own folder can be chosen, and it gives way there to a live name"
 test "a parent has to be a folder's id" with scenarios {
   with_server(() => {
     ann = member("ann")
-    Closed { desk, one, m, t, .. } = closed_client(ann)
-    for parent in [upload(ann, desk, "a.txt"), "nope", "", "ROOT", m] {
-      for (deletion, part) in [(m, whole), (t, some(one))] {
+    Clients { one, file_deletion, folder_deletion, .. } = trashed_clients(ann)
+    desk = folder(ann, "root", "Desk")
+    for parent in [upload(ann, desk, "a.txt"), "nope", "", "ROOT", file_deletion] {
+      for (deletion, part) in [(file_deletion, whole), (folder_deletion, some(one))] {
         expect refusal_of(ann, deletion, part, "parent={parent}").status() == 404
       }
     }
 
-    expect_bad_field(try_restore(ann, m, query: "parnet=root"), "parnet")
-    expect_bad_field(refusal_of(ann, m, query: "parent=root&parent={desk}"), "parent")
-    expect column(ann.get("/trash"), "deletions", "id") == [t, m]
+    expect_bad_field(try_restore(ann, file_deletion, query: "parnet=root"), "parnet")
+    expect_bad_field(refusal_of(ann, file_deletion, query: "parent=root&parent={desk}"), "parent")
+    expect column(ann.get("/trash"), "deletions", "id") == [folder_deletion, file_deletion]
     expect names_in(ann, "root") == ["Desk"]
 
     // A preview is a read, so it ignores the slip, as it always has.
-    expect preview(ann, m, query: "parnet=root").body == preview(ann, m).body
+    expect preview(ann, file_deletion, query: "parnet=root").body
+      == preview(ann, file_deletion).body
   })
 }
 
 test "a folder that a search finds can't be chosen until it's restored" with scenarios {
   with_server(() => {
     ann = member("ann")
-    Closed { top, acme, one, m, t, .. } = closed_client(ann)
+    Clients { top, acme, one, file_deletion, folder_deletion, .. } = trashed_clients(ann)
     expect try_search(ann, "acme").text_at("items.0.id") == acme
-    for (deletion, part) in [(m, whole), (t, whole), (t, some(acme)), (t, some(one))] {
+    for (deletion, part) in [
+      (file_deletion, whole),
+      (folder_deletion, whole),
+      (folder_deletion, some(acme)),
+      (folder_deletion, some(one)),
+    ] {
       for parent in [top, acme] {
         expect refusal_of(ann, deletion, part, "parent={parent}").status() == 404
       }
     }
 
-    _ = restored_path(ann, t)
+    _ = restored_path(ann, folder_deletion)
     expect_outcome(
-      restore(ann, m, query: "parent={acme}"),
-      "/Clients/Acme/old.pdf",
+      restore(ann, file_deletion, query: "parent={acme}"),
+      "/Clients/Acme/old invoice.pdf",
       "chosen_folder",
     )
   })
@@ -1051,11 +1090,13 @@ test "an erased folder can't be chosen, and its row goes once its file is elsewh
     with scenarios {
   with_server(() => {
     boss = log_in("boss")
-    Closed { desk, acme, m, t, .. } = closed_client(boss)
-    expect boss.delete("/trash/{t}").status() == 204
+    Clients { acme, file_deletion, folder_deletion, .. } = trashed_clients(boss)
+    desk = folder(boss, "root", "Desk")
+    expect boss.delete("/trash/{folder_deletion}").status() == 204
     wait(1h)
-    expect refusal_of(boss, m, query: "parent={acme}").status() == 404
-    expect restore(boss, m, query: "parent={desk}").text_at("path") == "/Desk/old.pdf"
+    expect refusal_of(boss, file_deletion, query: "parent={acme}").status() == 404
+    expect restore(boss, file_deletion, query: "parent={desk}").text_at("path")
+      == "/Desk/old invoice.pdf"
 
     wait(1h)
     expect stored_rows("items").size == 2  // Desk and the file
@@ -1065,12 +1106,17 @@ test "an erased folder can't be chosen, and its row goes once its file is elsewh
 test "a restore that's too deep for its chosen folder doesn't go to the top one" with scenarios {
   with_server(() => {
     ann = member("ann")
-    Closed { acme, m, t, .. } = closed_client(ann)
+    Clients { acme, file_deletion, folder_deletion, .. } = trashed_clients(ann)
     at_98 = nest(ann, "root", 98)
-    expect_refusal(refusal_of(ann, t, query: "parent={nest(ann, at_98, 1)}"), 409, "too_deep")
-    expect restore(ann, t, query: "parent={at_98}").text_at("path") == "/d".repeat(98) + "/Clients"
-    outcome = restore(ann, m, query: "parent={acme}")
-    expect_outcome(outcome, "/d".repeat(98) + "/Clients/Acme/old.pdf", "chosen_folder")
+    expect_refusal(
+      refusal_of(ann, folder_deletion, query: "parent={nest(ann, at_98, 1)}"),
+      409,
+      "too_deep",
+    )
+    expect restore(ann, folder_deletion, query: "parent={at_98}").text_at("path")
+      == "/d".repeat(98) + "/Clients"
+    outcome = restore(ann, file_deletion, query: "parent={acme}")
+    expect_outcome(outcome, "/d".repeat(98) + "/Clients/Acme/old invoice.pdf", "chosen_folder")
   })
 }
 
@@ -1079,15 +1125,15 @@ test "a restore that's too deep for its chosen folder doesn't go to the top one"
 test "with just a name, a restore's folder is chosen as usual" with scenarios {
   with_server(() => {
     ann = member("ann")
-    Closed { top, acme, m, t, .. } = closed_client(ann)
-    file = restore(ann, m, query: "name=Acme%202025.pdf")
+    Clients { top, acme, file_deletion, folder_deletion, .. } = trashed_clients(ann)
+    file = restore(ann, file_deletion, query: "name=Acme%202025.pdf")
     expect_outcome(file, "/Clients/Acme/Acme 2025.pdf", "rebuilt_parent")
     expect file.json_at("rebuilt_folders") == `["Clients","Acme"]`
 
-    rest = restore(ann, t, query: "name=Old%20clients")
+    rest = restore(ann, folder_deletion, query: "name=Old%20clients")
     expect_outcome(rest, "/Old clients", "original_parent")
     expect [file, rest].all(outcome => outcome.json_at("is_renamed") == "true")
-    expect names_in(ann, top) == ["Acme"]
+    expect names_in(ann, top) == ["Acme", "Bolt", "notes.txt"]
     expect names_in(ann, acme) == ["Invoice 1.pdf", "invoice 2.pdf"]
   })
 }
@@ -1095,44 +1141,58 @@ test "with just a name, a restore's folder is chosen as usual" with scenarios {
 test "earlier deletions follow a part that's sent elsewhere, and the rest doesn't" with scenarios {
   with_server(() => {
     ann = member("ann")
-    Closed { desk, top, acme, m, t, .. } = closed_client(ann)
-    outcome = restore(ann, t, acme, "parent={desk}&name=Acme%202026")
+    Clients { top, acme, file_deletion, folder_deletion, .. } = trashed_clients(ann)
+    desk = folder(ann, "root", "Desk")
+    outcome = restore(ann, folder_deletion, acme, "parent={desk}&name=Acme%202026")
     expect_outcome(outcome, "/Desk/Acme 2026", "chosen_folder")
     expect names_in(ann, acme) == ["Invoice 1.pdf", "invoice 2.pdf"]
-    expect column(ann.get("/trash"), "deletions", "id") == [t, m]
+    expect column(ann.get("/trash"), "deletions", "id") == [folder_deletion, file_deletion]
 
     kill()
     start([])
-    expect_outcome(try_restore(ann, m), "/Desk/Acme 2026/old.pdf", "original_parent")
-    expect restored_path(ann, t) == "/Clients" and names_in(ann, top) == []
+    expect_outcome(
+      try_restore(ann, file_deletion),
+      "/Desk/Acme 2026/old invoice.pdf",
+      "original_parent",
+    )
+    expect restored_path(ann, folder_deletion) == "/Clients"
+      and names_in(ann, top) == ["Bolt", "notes.txt"]
   })
 }
 
 test "a tag is good for the outcome that was previewed, however that's asked for" with scenarios {
   with_server(() => {
     ann = member("ann")
-    Closed { desk, m, .. } = closed_client(ann)
-    tag = preview(ann, m, query: "parent={desk}").text_at("tag")
+    Clients { file_deletion, .. } = trashed_clients(ann)
+    desk = folder(ann, "root", "Desk")
+    tag = preview(ann, file_deletion, query: "parent={desk}").text_at("tag")
     for choice in [
       "",
       "&parent=root",
       "&parent={desk}&name=new.pdf",
-      "&parent={desk}&name=OLD.pdf",
+      "&parent={desk}&name=OLD%20invoice.pdf",
     ] {
-      expect_refusal(try_restore(ann, m, query: "tag={tag}{choice}"), 409, "stale_preview")
+      expect_refusal(
+        try_restore(ann, file_deletion, query: "tag={tag}{choice}"),
+        409,
+        "stale_preview",
+      )
     }
 
-    outcome = try_restore(ann, m, query: "tag={tag}&parent={desk}&name=old.pdf")
-    expect outcome.text_at("path") == "/Desk/old.pdf" and outcome.json_at("is_renamed") == "false"
+    outcome =
+      try_restore(ann, file_deletion, query: "tag={tag}&parent={desk}&name=old%20invoice.pdf")
+    expect outcome.text_at("path") == "/Desk/old invoice.pdf"
+      and outcome.json_at("is_renamed") == "false"
   })
 }
 
 test "a name is kept exactly as it was typed" with scenarios {
   with_server(() => {
     ann = member("ann")
-    Closed { desk, m, .. } = closed_client(ann)
-    name = each("OLD.pdf", "no extension", "e\u{301}", "1+1 & 100%41?", "x".repeat(255))
-    outcome = restore(ann, m, query: "parent={desk}&name={name.percent_encode()}")
+    Clients { file_deletion, .. } = trashed_clients(ann)
+    desk = folder(ann, "root", "Desk")
+    name = each("OLD invoice.pdf", "no extension", "e\u{301}", "1+1 & 100%41?", "x".repeat(255))
+    outcome = restore(ann, file_deletion, query: "parent={desk}&name={name.percent_encode()}")
     expect names_in(ann, desk) == [name] and outcome.json_at("is_renamed") == "true"
   })
 }
@@ -1140,9 +1200,9 @@ test "a name is kept exactly as it was typed" with scenarios {
 test "a name has to be a valid one" with scenarios {
   with_server(() => {
     ann = member("ann")
-    Closed { one, m, t, .. } = closed_client(ann)
+    Clients { one, file_deletion, folder_deletion, .. } = trashed_clients(ann)
     for name in ["a/b", "", "..", "%20a", "a+", "a%0Ab", "a%FF", "x".repeat(256), "a&name=b"] {
-      for (deletion, part) in [(m, whole), (t, some(one))] {
+      for (deletion, part) in [(file_deletion, whole), (folder_deletion, some(one))] {
         expect_bad_field(refusal_of(ann, deletion, part, "name={name}"), "name")
       }
     }
@@ -1152,20 +1212,21 @@ test "a name has to be a valid one" with scenarios {
 test "a chosen name that's taken is refused, wherever the item is going" with scenarios {
   with_server(() => {
     ann = member("ann")
-    Closed { desk, one, m, t, .. } = closed_client(ann)
-    _ = upload(ann, desk, "old.pdf")
+    Clients { one, file_deletion, folder_deletion, .. } = trashed_clients(ann)
+    desk = folder(ann, "root", "Desk")
+    _ = upload(ann, desk, "old invoice.pdf")
     _ = folder(ann, folder(ann, folder(ann, "root", "Clients"), "Acme"), "Café")
     for (deletion, part, query) in [
-      (m, whole, "parent={desk}&name=old.pdf"),
-      (t, some(one), "parent={desk}&name=OLD.PDF"),
-      (m, whole, "name=cafe%CC%81"),
-      (t, whole, "name=desk"),
-      (t, whole, "name=Clients"),
+      (file_deletion, whole, "parent={desk}&name=old%20invoice.pdf"),
+      (folder_deletion, some(one), "parent={desk}&name=OLD%20INVOICE.PDF"),
+      (file_deletion, whole, "name=cafe%CC%81"),
+      (folder_deletion, whole, "name=desk"),
+      (folder_deletion, whole, "name=Clients"),
     ] {
       expect_refusal(refusal_of(ann, deletion, part, query), 409, "name_taken")
     }
 
-    expect restored_path(ann, t) == "/Clients (restored)"
+    expect restored_path(ann, folder_deletion) == "/Clients (restored)"
   })
 }
 
@@ -1173,8 +1234,9 @@ test "with just a name, what's too deep still goes to the top, if the name is fr
     with scenarios {
   with_server(() => {
     ann = member("ann")
-    Closed { top, acme, t, .. } = closed_client(ann)
-    _ = restored_path(ann, t)
+    Clients { top, acme, bolt, folder_deletion, .. } = trashed_clients(ann)
+    _ = restored_path(ann, folder_deletion)
+    _ = (folder(ann, "root", "Desk"), trash(ann, bolt))  // Clients has to be empty to go so deep.
     deletion = trash(ann, acme)
     expect move(ann, top, nest(ann, "root", 99)).status() == 200
     expect_refusal(refusal_of(ann, deletion, query: "name=Desk"), 409, "name_taken")
@@ -1185,17 +1247,19 @@ test "with just a name, what's too deep still goes to the top, if the name is fr
 test "a part that takes the place and name of the rest isn't disturbed by it" with scenarios {
   with_server(() => {
     ann = member("ann")
-    Closed { acme, t, .. } = closed_client(ann)
-    _ = restore(ann, t, acme, "parent=root&name=Clients")
-    expect restored_path(ann, t) == "/Clients (restored)" and path_of(ann, acme) == "/Clients"
+    Clients { acme, folder_deletion, .. } = trashed_clients(ann)
+    _ = restore(ann, folder_deletion, acme, "parent=root&name=Clients")
+    expect restored_path(ann, folder_deletion) == "/Clients (restored)"
+      and path_of(ann, acme) == "/Clients"
   })
 }
 
 test "when two restores and an upload want one name, only one gets it" with scenarios {
   with_server(() => {
     people = [member("ann"), member("bo"), member("cy")]
-    Closed { desk, one, m, t, .. } = closed_client(people[0])
-    (deletions, parts) = ([m, t], [whole, some(one)])
+    Clients { one, file_deletion, folder_deletion, .. } = trashed_clients(people[0])
+    desk = folder(people[0], "root", "Desk")
+    (deletions, parts) = ([file_deletion, folder_deletion], [whole, some(one)])
     replies = simulate(only: [], () => tasks.map_index(3, i => {
       if i == 2 { return try_upload(people[i], desk, "a.pdf", "new") }
       try_restore(people[i], deletions[i], parts[i], "parent={desk}&name=a.pdf")
@@ -1211,14 +1275,23 @@ test "when two restores and an upload want one name, only one gets it" with scen
 test "a restore to a folder that's being trashed goes in first, or is refused" with scenarios {
   with_server(() => {
     (ann, bo) = (member("ann"), member("bo"))
-    Closed { desk, m, .. } = closed_client(ann)
+    Clients { file_deletion, .. } = trashed_clients(ann)
+    desk = folder(ann, "root", "Desk")
     replies = simulate(only: [], () => tasks.map_index(2, i => {
-      if i == 0 { try_restore(ann, m, query: "parent={desk}") } else { bo.delete("/items/{desk}") }
+      if i == 0 {
+        try_restore(ann, file_deletion, query: "parent={desk}")
+      } else {
+        bo.delete("/items/{desk}")
+      }
     }))
 
     expect replies[0].status() is 200 | 404 and replies[1].status() == 200
-    expect found(ann, "old.pdf")
-      == if replies[0].status() == 200 { ["/Desk/old.pdf"] } else { ["/Clients/Acme/old.pdf"] }
+    expect found(ann, "old invoice.pdf")
+      == if replies[0].status() == 200 {
+        ["/Desk/old invoice.pdf"]
+      } else {
+        ["/Clients/Acme/old invoice.pdf"]
+      }
   })
 }
 
@@ -1518,46 +1591,46 @@ test "while memory is short, an administrator can sign in and remove a member" w
 // Returns the restore's placement, or else its refusal's code.
 fn restore_in_both(
   client: TestClient,
-  edit office: Model,
+  edit model: Model,
   position: Int,
   part: Text?,
   parent: Text? = none,
   name: Text? = none,
 ) -> Text {
-  deletion = office.trash[position].0
+  deletion = model.trash[position].0
   var query = ""
   if parent is some(id) { query.add("&parent={id}") }
   if name is some(typed) { query.add("&name={typed.percent_encode()}") }
 
-  if office.refusal(position, part, parent, name) is some(refusal) {
+  if model.refusal(position, part, parent, name) is some(refusal) {
     expect_refusal(refusal_of(client, deletion, part, query), refusal.status, refusal.name)
     return refusal.name
   }
 
-  if part is some(item) { office.split_off(position, item) }
+  if part is some(item) { model.split_off(position, item) }
 
   previewed = preview(client, deletion, part, query)
-  expect previewed.json_at("contents") == json.encode(office.counts(position))
+  expect previewed.json_at("contents") == json.encode(model.counts(position))
 
   reply = try_restore(client, deletion, part, "{tag_query(previewed)}{query}")
   ids = listed_ids(client, "root")
-  landing = office.restore(position, parent, name, path => ids.get(path) else path)
+  landing = model.restore(position, parent, name, path => ids.get(path) else path)
   expect reply.body == json.encode(landing) and reply.body == previewed.json_at("outcome")
   landing.placement
 }
 
 // The parent may be any item that there has ever been.
-fn choose_in_both(client: TestClient, edit office: Model, edit rng: random.Rng) -> Text {
-  (position, item) = office.pick_part(rng.below(10_000))
+fn choose_in_both(client: TestClient, edit model: Model, edit rng: random.Rng) -> Text {
+  (position, item) = model.pick_part(rng.below(10_000))
   part: Text? = if rng.below(2) == 0 { item } else { none }
-  parents: List<Text?> = [none, "root", rng.choice(office.nodes)?.id]
+  parents: List<Text?> = [none, "root", rng.choice(model.nodes)?.id]
   names: List<Text?> = [none, "É.TXT", "b", "new"]
-  restore_in_both(client, edit office, position, part, parents[rng.below(3)], names[rng.below(4)])
+  restore_in_both(client, edit model, position, part, parents[rng.below(3)], names[rng.below(4)])
 }
 
 // Makes one request that adds, moves or trashes an item.
-fn edit_in_both(client: TestClient, edit office: Model, edit rng: random.Rng) {
-  live = office.live()
+fn edit_in_both(client: TestClient, edit model: Model, edit rng: random.Rng) {
+  live = model.live()
   folders: List<Text> = live.filter(node => node.is_folder).map(node => node.id) + ["root"]
   parent = folders[rng.below(folders.size)]
   name = ["é.txt", "E\u{301}.txt", "b"][rng.below(3)]
@@ -1572,7 +1645,7 @@ fn edit_in_both(client: TestClient, edit office: Model, edit rng: random.Rng) {
 
     id = if reply.status() == 201 { reply.text_at("id") } else { "" }
     expect reply.status()
-      == if office.add(Node { id, parent, name, is_folder, size }) { 201 } else { 409 }
+      == if model.add(Node { id, parent, name, is_folder, size }) { 201 } else { 409 }
     return
   }
 
@@ -1580,9 +1653,9 @@ fn edit_in_both(client: TestClient, edit office: Model, edit rng: random.Rng) {
   if kind == 6 {
     place = json.object().put("parent", parent).put("name", name).finish()
     expect client.patch("/items/{item}", place).status()
-      == if office.move(item, parent, name) { 200 } else { 409 }
+      == if model.move(item, parent, name) { 200 } else { 409 }
   } else {
-    expect office.delete(item, trash(client, item))
+    expect model.delete(item, trash(client, item))
   }
 }
 
@@ -1590,34 +1663,33 @@ test "the routes agree with the model, through sweeps and crashes" with scenario
   set_time_limit(120s)
   with_server(() => {
     (boss, ann) = (log_in("boss"), member("ann"))
-    var office = Model {}, placements = Set<Text>(), rng = random.new(each(1, 2, 3))
+    var model = Model {}, placements = Set<Text>(), rng = random.new(each(1, 2, 3))
     choices = each(100, 106, 120)  // without parts, with them, and with chosen folders and names
     for _ in 0..150 {
-      position = rng.below(max(office.trash.size, 1))
-      match rng.below(if office.trash.is_empty() { 80 } else { choices }) {
-        0..=76 => edit_in_both(ann, edit office, edit rng)
+      position = rng.below(max(model.trash.size, 1))
+      match rng.below(if model.trash.is_empty() { 80 } else { choices }) {
+        0..=76 => edit_in_both(ann, edit model, edit rng)
         77 | 78 => wait(1m)
         79 => {
           kill()
           start([])
         }
-        80..=96 => placements.add(restore_in_both(ann, edit office, position, none))
-        97 | 98 => expect boss.delete("/trash/{office.trash.remove(position).0}").status() == 204
+        80..=96 => placements.add(restore_in_both(ann, edit model, position, none))
+        97 | 98 => expect boss.delete("/trash/{model.trash.remove(position).0}").status() == 204
         99 => {
-          expect boss.delete("/trash?through={office.trash[position].0}").status() == 204
-          office.trash.remove_range(0, position + 1)
+          expect boss.delete("/trash?through={model.trash[position].0}").status() == 204
+          model.trash.remove_range(0, position + 1)
         }
         100..=105 => {
-          (holder, item) = office.pick_part(rng.below(10_000))
-          placements.add(restore_in_both(ann, edit office, holder, item))
+          (holder, item) = model.pick_part(rng.below(10_000))
+          placements.add(restore_in_both(ann, edit model, holder, item))
         }
-        else => placements.add(choose_in_both(ann, edit office, edit rng))
+        else => placements.add(choose_in_both(ann, edit model, edit rng))
       }
 
-      expect listed_ids(ann, "root")
-        == Map.of(office.live(), node => (office.path(node.id), node.id))
+      expect listed_ids(ann, "root") == Map.of(model.live(), node => (model.path(node.id), node.id))
       expect column(ann.get("/trash?limit=200"), "deletions", "id")
-        == office.trash.map(((id, _)) => id).reversed()
+        == model.trash.map(((id, _)) => id).reversed()
     }
 
     expect placements.has("original_parent") and placements.has("rebuilt_parent")
@@ -1654,9 +1726,9 @@ test "whatever fails, an upload is kept whole, and once" with scenarios {
 test "whatever fails, a restore happens whole, and once" with scenarios {
   with_server(() => {
     ann = member("ann")
-    office = office_with_two_deletions(ann)
-    _ = (trash(ann, office.work), upload(ann, "root", "Work"))
-    outcome = send_through_faults(ann, 200, client => try_restore(client, office.a))
+    work = work_with_two_deletions(ann)
+    _ = (trash(ann, work.top), upload(ann, "root", "Work"))
+    outcome = send_through_faults(ann, 200, client => try_restore(client, work.a_deletion))
     expect path_of(ann, outcome.text_at("item")) == "/Work (restored)/Reports/a.txt"
     expect names_in(ann, "root") == ["Work", "Work (restored)"]
     expect paths_in_trash(ann) == ["/Work", "/Work/Reports/b.txt"]
@@ -1666,36 +1738,41 @@ test "whatever fails, a restore happens whole, and once" with scenarios {
 test "whatever fails, a part is restored whole, and once" with scenarios {
   with_server(() => {
     ann = member("ann")
-    Clients { top, acme, t, .. } = trashed_clients(ann)
-    _ = send_through_faults(ann, 200, client => try_restore(client, t, acme))
+    Clients { top, acme, folder_deletion, .. } = trashed_clients(ann)
+    _ = send_through_faults(ann, 200, client => try_restore(client, folder_deletion, acme))
     expect path_of(ann, acme) == "/Clients/Acme" and names_in(ann, "root") == ["Clients"]
     expect names_in(ann, acme) == ["Invoice 1.pdf", "invoice 2.pdf"]
-    expect column(list_in(ann, t, top), "items", "name") == ["Bolt", "notes.txt"]
+    expect column(list_in(ann, folder_deletion, top), "items", "name") == ["Bolt", "notes.txt"]
   })
 }
 
 test "whatever fails, a restore gets its chosen folder and name, once" with scenarios {
   with_server(() => {
     ann = member("ann")
-    Closed { desk, acme, t, .. } = closed_client(ann)
+    Clients { acme, folder_deletion, .. } = trashed_clients(ann)
+    desk = folder(ann, "root", "Desk")
     _ = send_through_faults(
       ann,
       200,
-      client => try_restore(client, t, acme, "parent={desk}&name=A"),
+      client => try_restore(client, folder_deletion, acme, "parent={desk}&name=A"),
     )
     expect path_of(ann, acme) == "/Desk/A" and names_in(ann, "root") == ["Desk"]
 
     keyed = ann.with_header("idempotency-key", "key")
-    expect_refusal(try_restore(keyed, t, acme, "parent={desk}&name=B"), 409, "key_reused")
+    expect_refusal(
+      try_restore(keyed, folder_deletion, acme, "parent={desk}&name=B"),
+      409,
+      "key_reused",
+    )
   })
 }
 
 test "whatever fails, the sweep ends, and spares other deletions" with scenarios {
   with_server(() => {
     boss = log_in("boss")
-    office = office_with_two_deletions(boss)
-    _ = upload(boss, office.work, "secret.txt", "the secret figures")
-    tuesday = trash(boss, office.work)
+    work = work_with_two_deletions(boss)
+    _ = upload(boss, work.top, "secret.txt", "the secret figures")
+    tuesday = trash(boss, work.top)
     _ = send_through_faults(boss, 204, client => {
       reply = client.delete("/trash/{tuesday}")
       wait(5s)
@@ -1705,7 +1782,7 @@ test "whatever fails, the sweep ends, and spares other deletions" with scenarios
     wait(1h)
     expect stored_rows("items").size == 4  // the two deletions, and their two erased folders
     expect count_files_containing("the secret figures") == 0
-    expect restored_path(boss, office.a) == "/Work/Reports/a.txt"
+    expect restored_path(boss, work.a_deletion) == "/Work/Reports/a.txt"
   })
 }
 

@@ -1,5 +1,5 @@
-// A slow, plain office to compare the real one with. It calls none of the real code. A deletion is
-// written on every item that it takes, and nothing is ever forgotten.
+// A slow, plain file store to compare the real one with. It calls none of the real code. A deletion
+// is written on every item that it takes, and nothing is ever forgotten.
 import json { Json }
 
 pub data Node {

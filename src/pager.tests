@@ -17,9 +17,9 @@ pub data Pager {
 const texts: List<Text> = ["a", "B", " (", "E\u{301}", "e", ".", "A.txt"]
 
 // Gets the next page, or the first of a new search. Pages are tiny, so that they end everywhere.
-pub fn Pager.turn_page(edit self, real: State, office: Model) {
+pub fn Pager.turn_page(edit self, real: State, model: Model) {
   (text, limit, visits) = (texts[@searches % 7], 1 + @searches % 2, [1, 2, 3, 5, 99][@searches % 5])
-  matches = office.matches(text)
+  matches = model.matches(text)
   if @from == "" { (@due, @given) = (copy matches, []) }
 
   page = search.page(real, text, @from, limit, visits)

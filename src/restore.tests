@@ -33,9 +33,11 @@ const made = Stamp { by: "ann", at: Moment.epoch() }
 // `is_part` says whether a restore left the rest of its deletion in the trash.
 data Restored { is_part: Bool, landing: Landing }
 
+// The real State and the model, which take the same steps, and what has come of those so far.
+//
 // `ids` only makes ids, each greater than the last. The first `trunk` items are folders, each
 // inside the last. A history leaves them as they are, but puts things in the deepest.
-type Offices {
+type History {
   ids: Tx,
   names: List<Name>,
   trunk: Int,
@@ -47,7 +49,7 @@ type Offices {
 }
 
 // Mostly picks a live item, but now and then any that there has ever been.
-fn Offices.pick(self, choice: Int, wants_folder: Bool) -> Text {
+fn History.pick(self, choice: Int, wants_folder: Bool) -> Text {
   nodes = @model.nodes[@trunk..]
   likely = nodes.filter(node => node.taken_by is none and (node.is_folder or not wants_folder))
   var ids: List<Text> = (if choice % 7 == 6 { nodes } else { likely }).map(node => node.id) + [root]
@@ -56,17 +58,17 @@ fn Offices.pick(self, choice: Int, wants_folder: Bool) -> Text {
   ids[choice / 7 % ids.size]
 }
 
-fn new_offices(names: [Name], trunk: Int) -> Offices {
-  var offices = Offices { ids: saved_state.fake_tx("ann", made.at), names, trunk }
+fn new_history(names: [Name], trunk: Int) -> History {
+  var history = History { ids: saved_state.fake_tx("ann", made.at), names, trunk }
   var parent: Text = root
   for _ in 0..trunk {
-    id = offices.ids.new_id()
-    tree.add(edit offices.real, id, Item { parent, name: "d", content: :folder, created: made })
-    expect offices.model.add(Node { id, parent, name: "d", is_folder: true })
+    id = history.ids.new_id()
+    tree.add(edit history.real, id, Item { parent, name: "d", content: :folder, created: made })
+    expect history.model.add(Node { id, parent, name: "d", is_folder: true })
     parent = id
   }
 
-  offices
+  history
 }
 
 fn succeeds_at(action: fn() fails error.Error) -> Bool {
@@ -74,7 +76,7 @@ fn succeeds_at(action: fn() fails error.Error) -> Bool {
   true
 }
 
-fn Offices.take_step(edit self, step: Step) {
+fn History.take_step(edit self, step: Step) {
   (id, in_trash) = (@ids.new_id(), @model.trash.size)
   match step {
     :add(parent_choice, name_choice, is_folder) => {
@@ -123,13 +125,13 @@ fn Offices.take_step(edit self, step: Step) {
   }
 }
 
-fn Offices.move(edit self, item: Text, parent: Text, name_choice: Int) {
+fn History.move(edit self, item: Text, parent: Text, name_choice: Int) {
   name = @names[name_choice % 4]
   expect succeeds_at(() => tree.move(edit @real, item, parent, name))
     == @model.move(item, parent, name)
 }
 
-fn Offices.restore(edit self, position: Int, part: Text?, choice: Choice = Choice {}) {
+fn History.restore(edit self, position: Int, part: Text?, choice: Choice = Choice {}) {
   (before, deletion) = (copy @real, @model.trash[position].0)
   if @model.refusal(position, part, choice.parent, choice.name) is some(refusal) {
     expect preview(@real, deletion, part, choice) fails e
@@ -158,7 +160,7 @@ fn Offices.restore(edit self, position: Int, part: Text?, choice: Choice = Choic
   @restores.push(Restored { is_part, landing })
 }
 
-fn Offices.expect_agreement(self) {
+fn History.expect_agreement(self) {
   rows = @real.items.all().to_list()[@trunk..]
   live = rows.filter(((id, _)) => tree.is_live(@real, id))
   expect live.map(((id, item)) => "{id} {item.parent} {item.name} {item.is_folder()}")
@@ -168,7 +170,7 @@ fn Offices.expect_agreement(self) {
   expect in_trash.map(trashed => (trashed.deletion.id, trashed.item_id)).sorted() == @model.trash
 }
 
-fn Offices.take_checked_step(edit self, step: Step) {
+fn History.take_checked_step(edit self, step: Step) {
   before = copy @real
   @take_step(step)
   @expect_agreement()
@@ -193,21 +195,21 @@ fn marked_for_sweep(state: State) -> Int { state.items.all_by(it => it.erasing).
 
 fn mark_size(item: Item?) -> Int { item?.deletion_id()?.size else 0 }
 
-// Returns the offices, which say where each restore went.
-fn run_history(names: [Name], steps: [Step], trunk: Int = 0) -> Offices {
-  var offices = new_offices(names, trunk)
-  for step in steps { offices.take_checked_step(step) }
+// Returns the finished history, which says where each restore went.
+fn run_history(names: [Name], steps: [Step], trunk: Int = 0) -> History {
+  var history = new_history(names, trunk)
+  for step in steps { history.take_checked_step(step) }
 
   // Once the trash is emptied and swept, only what's live has a row.
-  var emptied = copy offices.real
+  var emptied = copy history.real
   erase.empty(edit emptied, made.at)
   while checked_sweep_step(edit emptied) {}
-  expect emptied.items.all().keys() == offices.model.live().map(node => node.id)
+  expect emptied.items.all().keys() == history.model.live().map(node => node.id)
 
   // If it isn't emptied, all of it can be restored, in any order.
-  while not offices.model.trash.is_empty() { offices.take_checked_step(:restore(7919)) }
+  while not history.model.trash.is_empty() { history.take_checked_step(:restore(7919)) }
 
-  offices
+  history
 }
 
 test "any steps agree with the model" (steps: List<Step>, list: u8) {
@@ -259,18 +261,18 @@ test "searches agree with the model while a full trash is restored and erased" {
   list = each(0..4)
   var pager = Pager {}, rng = random.new(u64(list))
   for _ in 0..100 {
-    var offices = new_offices(name_lists[list], trunk: 0)
-    offices.pager = Pager { searches: pager.searches, gone_meanwhile: pager.gone_meanwhile }
+    var history = new_history(name_lists[list], trunk: 0)
+    history.pager = Pager { searches: pager.searches, gone_meanwhile: pager.gone_meanwhile }
     for at in 0..100 {
       (a, b) = (rng.below(10_000), rng.below(10_000))
-      offices.take_checked_step(match at {
+      history.take_checked_step(match at {
         0..=49 => :add(a, b, is_folder: at % 4 > 0)
         50..=55 => :delete(a)
         else => [Step.restore_part(a), :restore_part(a), :sweep(1), random_step(edit rng)][b % 4]
       })
     }
 
-    pager = offices.pager
+    pager = history.pager
   }
 
   expect pager.gone_meanwhile > 50
@@ -329,9 +331,9 @@ test "restores with a chosen folder or name agree with the model" {
       else => random_step(edit rng)
     })
 
-    offices = run_history(name_lists[number % 4], steps, trunk)
-    restores.extend(offices.restores)
-    refusals.extend(offices.refusals)
+    history = run_history(name_lists[number % 4], steps, trunk)
+    restores.extend(history.restores)
+    refusals.extend(history.refusals)
   }
 
   for is_part in [false, true] {

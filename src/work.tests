@@ -22,19 +22,20 @@ type Inside = folders | files | earlier_deletions
 // What there are then many of around it.
 type Around = neighbors | taken_names | rebuilt_parents | trashed_ancestors | erased_ancestors
 
-type Office { state: State = State {}, tx: Tx }
+// A State that's edited directly, with no server.
+type Workbench { state: State = State {}, tx: Tx }
 
-fn Office.add(edit self, parent: Str, name: Str, content: Content = :folder) -> Text {
+fn Workbench.add(edit self, parent: Str, name: Str, content: Content = :folder) -> Text {
   (id, valid) = (@tx.new_id(), Name.of(name) else panic("the tests' names are valid"))
   tree.add(edit @state, id, Item { parent, name: valid, content, created: made })
   id
 }
 
-fn Office.trash(edit self, id: Str) -> Text {
+fn Workbench.trash(edit self, id: Str) -> Text {
   trash.delete(edit @state, id, @tx.new_id(), made).deletion.id
 }
 
-fn Office.restore(
+fn Workbench.restore(
   edit self,
   deletion: Str,
   part: Text? = none,
@@ -43,7 +44,7 @@ fn Office.restore(
   restore.bring_back(edit @state, deletion, part, choice, none, made, edit @tx)
 }
 
-fn Office.fill(edit self, folder: Str, inside: Inside, count: Int) {
+fn Workbench.fill(edit self, folder: Str, inside: Inside, count: Int) {
   for number in 0..count {
     id = @add(folder, "{number}", if inside is :files { :file(fake_file()) } else { :folder })
     if inside is :earlier_deletions { _ = @trash(id) }
@@ -51,7 +52,7 @@ fn Office.fill(edit self, folder: Str, inside: Inside, count: Int) {
 }
 
 // `deletion` is of "wanted", from `parent`, which is in the top folder.
-fn Office.surround(edit self, parent: Str, deletion: Str, around: Around, count: Int) {
+fn Workbench.surround(edit self, parent: Str, deletion: Str, around: Around, count: Int) {
   match around {
     :neighbors => {
       @fill(parent, :earlier_deletions, count)
@@ -96,17 +97,17 @@ fn Office.surround(edit self, parent: Str, deletion: Str, around: Around, count:
   }
 }
 
-// Returns the office, the deletion that the piles are in and around, and a part with its own pile.
-fn piled_up(inside: Inside, around: Around, count: Int) -> (Office, Text, Text) {
-  var office = Office { tx: saved_state.fake_tx("ann", made.at) }
-  parent = office.add(root, "parent")
-  wanted = office.add(parent, "wanted")
-  part = office.add(wanted, "part")
-  for folder in [wanted, part] { office.fill(folder, inside, count) }
+// Returns the bench, the deletion that the piles are in and around, and a part with its own pile.
+fn piled_up(inside: Inside, around: Around, count: Int) -> (Workbench, Text, Text) {
+  var bench = Workbench { tx: saved_state.fake_tx("ann", made.at) }
+  parent = bench.add(root, "parent")
+  wanted = bench.add(parent, "wanted")
+  part = bench.add(wanted, "part")
+  for folder in [wanted, part] { bench.fill(folder, inside, count) }
 
-  deletion = office.trash(wanted)
-  office.surround(parent, deletion, around, count)
-  (office, deletion, part)
+  deletion = bench.trash(wanted)
+  bench.surround(parent, deletion, around, count)
+  (bench, deletion, part)
 }
 
 fn steps_so_far() -> Int {
@@ -133,7 +134,7 @@ fn steps_of_hardest_page(state: State) -> Int {
   }
 }
 
-fn steps_to_check(before: State, edit after: Office) -> Int {
+fn steps_to_check(before: State, edit after: Workbench) -> Int {
   began = steps_so_far()
   saved_state.run_rules(before, after.state, edit after.tx)
   steps_so_far() - began
@@ -141,13 +142,18 @@ fn steps_to_check(before: State, edit after: Office) -> Int {
 
 // That includes checking the rules, which is part of the same change. The server gives them a list
 // of its edits, but a test finds those by comparing every row, so that much is taken off.
-fn steps_to_restore(before: Office, deletion: Str, part: Text?, choice: Choice = Choice {}) -> Int {
-  var office = copy before
-  comparing = steps_to_check(before.state, edit office)
+fn steps_to_restore(
+  before: Workbench,
+  deletion: Str,
+  part: Text?,
+  choice: Choice = Choice {},
+) -> Int {
+  var bench = copy before
+  comparing = steps_to_check(before.state, edit bench)
   began = steps_so_far()
-  _ = office.restore(deletion, part, choice)
+  _ = bench.restore(deletion, part, choice)
   restoring = steps_so_far() - began
-  restoring + steps_to_check(before.state, edit office) - comparing
+  restoring + steps_to_check(before.state, edit bench) - comparing
 }
 
 fn work_with(inside: Inside, around: Around, count: Int) -> Work {
@@ -188,12 +194,12 @@ test "ten times as much in and around a deletion takes little more work" {
 // that members can pile up may add to what a preview holds either.
 
 // Choosing a deeper folder has the deletion measured too.
-fn preview_within(memory: Int, edit office: Office, deletion: Str, part: Text? = none) {
-  deeper = office.add(office.add(office.add(root, office.tx.new_id()), "two"), "three")
+fn preview_within(memory: Int, edit bench: Workbench, deletion: Str, part: Text? = none) {
+  deeper = bench.add(bench.add(bench.add(root, bench.tx.new_id()), "two"), "three")
   for choice in [Choice {}, Choice { parent: deeper }] {
     expect tasks.isolated(
       limits: tasks.Limits { memory },
-      () => restore.preview(office.state, deletion, part, choice),
+      () => restore.preview(bench.state, deletion, part, choice),
     ) succeeds
   }
 }
@@ -206,17 +212,17 @@ test "a preview needs little memory, whatever is in and around the deletion" {
     (Inside.files, each(Around.all), 1_500)
   }
 
-  var (office, deletion, part) = piled_up(inside, around, count)
-  for item in [none, some(part)] { preview_within(128 << 10, edit office, deletion, item) }
+  var (bench, deletion, part) = piled_up(inside, around, count)
+  for item in [none, some(part)] { preview_within(128 << 10, edit bench, deletion, item) }
 }
 
 test "a preview needs little memory, however long the paths of the folders that it rebuilds" {
-  var office = Office { tx: saved_state.fake_tx("ann", made.at) }
-  var folders: List<Text> = [office.add(root, "top")]
-  for at in 0..99 { folders.push(office.add(folders[at], "d".repeat(255))) }
+  var bench = Workbench { tx: saved_state.fake_tx("ann", made.at) }
+  var folders: List<Text> = [bench.add(root, "top")]
+  for at in 0..99 { folders.push(bench.add(folders[at], "d".repeat(255))) }
 
-  deletion = office.trash(office.add(folders[99], "wanted", :file(fake_file())))
-  for folder in folders.reversed() { _ = office.trash(folder) }
+  deletion = bench.trash(bench.add(folders[99], "wanted", :file(fake_file())))
+  for folder in folders.reversed() { _ = bench.trash(folder) }
 
-  preview_within(512 << 10, edit office, deletion)  // It needs a few copies of its own path.
+  preview_within(512 << 10, edit bench, deletion)  // It needs a few copies of its own path.
 }

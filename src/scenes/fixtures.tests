@@ -1,31 +1,30 @@
-// What several scenes start from.
+// What several scenes start from. Each field is an id.
 import server/scenarios { TestClient }
 import ./calls { folder, trash, upload }
 
-// The ids of /Work/Reports, and of the deletions of a.txt and b.txt from it.
-pub data Office { work: Text, reports: Text, a: Text, b: Text }
+// /Work/Reports, which is live and holds kept.txt. a.txt and then b.txt were trashed from it.
+pub data Work { top: Text, reports: Text, a_deletion: Text, b_deletion: Text }
 
-pub fn office_with_two_deletions(client: TestClient) -> Office {
-  work = folder(client, "root", "Work")
-  reports = folder(client, work, "Reports")
-  a = trash(client, upload(client, reports, "a.txt"))
-  b = trash(client, upload(client, reports, "b.txt"))
+pub fn work_with_two_deletions(client: TestClient) -> Work {
+  top = folder(client, "root", "Work")
+  reports = folder(client, top, "Reports")
+  a_deletion = trash(client, upload(client, reports, "a.txt"))
+  b_deletion = trash(client, upload(client, reports, "b.txt"))
   _ = upload(client, reports, "kept.txt")
-  Office { work, reports, a, b }
+  Work { top, reports, a_deletion, b_deletion }
 }
 
-// The ids of /Clients and all that was in it. "old invoice.pdf" was trashed as the deletion `m`,
-// and then Clients as `t`.
+// /Clients and what was in it, all of which is in the trash.
 pub data Clients {
   top: Text,
-  acme: Text,
-  bolt: Text,
-  notes: Text,
-  one: Text,
-  two: Text,
-  older: Text,
-  m: Text,
-  t: Text,
+  notes: Text,            // notes.txt
+  acme: Text,             // Acme
+  one: Text,              // Acme/Invoice 1.pdf
+  two: Text,              // Acme/invoice 2.pdf
+  older: Text,            // Acme/old invoice.pdf
+  bolt: Text,             // Bolt, which holds Café.txt
+  file_deletion: Text,    // of `older`, which was trashed first
+  folder_deletion: Text,  // of `top`
 }
 
 pub fn trashed_clients(client: TestClient) -> Clients {
@@ -36,19 +35,7 @@ pub fn trashed_clients(client: TestClient) -> Clients {
   two = upload(client, acme, "invoice 2.pdf", "two")
   older = upload(client, acme, "old invoice.pdf", "old")
   _ = upload(client, bolt, "Café.txt", "menu")
-  m = trash(client, older)
-  Clients { top, acme, bolt, notes, one, two, older, m, t: trash(client, top) }
-}
-
-// The ids of /Desk, which is empty, and of /Clients/Acme and its files. "old.pdf" was trashed as
-// the deletion `m`, and then Clients as `t`.
-pub data Closed { desk: Text, top: Text, acme: Text, one: Text, two: Text, m: Text, t: Text }
-
-pub fn closed_client(client: TestClient) -> Closed {
-  (desk, top) = (folder(client, "root", "Desk"), folder(client, "root", "Clients"))
-  acme = folder(client, top, "Acme")
-  one = upload(client, acme, "Invoice 1.pdf", "one")
-  two = upload(client, acme, "invoice 2.pdf", "two")
-  m = trash(client, upload(client, acme, "old.pdf", "old"))
-  Closed { desk, top, acme, one, two, m, t: trash(client, top) }
+  file_deletion = trash(client, older)
+  folder_deletion = trash(client, top)
+  Clients { top, notes, acme, one, two, older, bolt, file_deletion, folder_deletion }
 }
