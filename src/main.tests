@@ -7,217 +7,20 @@ import url
 import server/access_test { Customer }
 import server/request_search
 import server/scenarios {
-  BodyType, Reply, TestClient, anonymous, as_user, count_files_containing, day, kill, start,
-  stored_rows, wait, move_clock,
+  BodyType, Reply, TestClient, anonymous, count_files_containing, day, kill, move_clock, start,
+  stored_rows, wait,
 }
 import ./model { Model, Node }
 import ./scenes/calls {
   column, download_from, expect_bad_field, expect_outcome, expect_refusal, folder, found, list_in,
   listed_ids, log_in, member, move, names_in, nest, parent_of, path_of, paths_in_trash, preview,
   refusal_of, rename, restore, restored_path, tag_query, trash, try_add_member, try_folder,
-  try_log_in, try_restore, try_search, try_upload, upload, whole,
+  try_restore, try_search, try_upload, upload, whole,
 }
 import ./scenes/fixtures { Clients, trashed_clients, work_with_two_deletions }
 
-fn with_server(scene: fn()) {
+pub fn with_server(scene: fn()) {
   scenarios.run(main, settings: ["ADMIN_NAME=boss", "ADMIN_PASSWORD=boss password"], scene)
-}
-
-// ## Members
-
-test "only an administrator adds, lists and removes members" with scenarios {
-  with_server(() => {
-    (boss, ann) = (log_in("boss"), member("ann"))
-    ann_id = boss.get("/members").text_at("members.1.id")
-    expect try_add_member(anonymous(), "eve").status() == 401
-    expect try_add_member(ann, "eve").status() == 403
-    expect ann.get("/members").status() == 403
-    expect ann.delete("/members/{ann_id}").status() == 403
-
-    expect boss.delete("/members/{ann_id}").status() == 204
-    expect try_folder(ann, "root", "A").status() == 401
-  })
-}
-
-// slow/folder_quota.py checks the allowance that this gives a new "ann".
-test "a removal is recorded only if it happens, and leaves what the member made" with scenarios {
-  with_server(() => {
-    (boss, reports) = (log_in("boss"), folder(member("ann"), "root", "Reports"))
-    ids = column(boss.get("/members"), "members", "id")
-    expect boss.delete("/members/{ids[0]}").status() == 403 and stored_rows("removals").size == 0
-    expect boss.delete("/members/{ids[1]}").status() == 204 and stored_rows("removals").size == 1
-    expect member("ann").get("/items/{reports}").text_at("created_by") == "ann"
-  })
-}
-
-test "the first administrator can remove another, but can't be removed" with scenarios {
-  with_server(() => {
-    boss = log_in("boss")
-    boss_id = boss.get("/members").text_at("members.0.id")
-    deputy_id = try_add_member(boss, "deputy", is_admin: true).text_at("id")
-    deputy = log_in("deputy")
-    expect try_add_member(deputy, "ann").status() == 201
-    expect deputy.delete("/members/{boss_id}").status() == 403
-    expect boss.delete("/members/{boss_id}").status() == 403
-    expect boss.delete("/members/{deputy_id}").status() == 204
-  })
-}
-
-test "a member replaces the password that they were given" with scenarios {
-  with_server(() => {
-    change = `{"old_password":"ann password","new_password":"only ann knows"}`
-    expect member("ann").put("/me/password", change).status() == 200
-    expect try_log_in("ann", "ann password").status() == 401
-    expect try_log_in("ann", "only ann knows").status() == 200
-  })
-}
-
-test "an upload is refused if its member is removed while it arrives" with scenarios {
-  with_server(() => {
-    (boss, ann) = (log_in("boss"), member("ann"))
-    ann_id = boss.get("/members").text_at("members.1.id")
-    statuses = tasks.map_index(2, i => {
-      if i == 0 {
-        return try_upload(ann.with_slow_body(10s), "root", "a", "slow text").status()
-      }
-
-      wait(5s)
-      boss.delete("/members/{ann_id}").status()
-    })
-
-    expect statuses == [401, 204] and names_in(boss, "root") == []
-  })
-}
-
-// ## Folders
-
-test "folders nest, and each has its own names" with scenarios {
-  with_server(() => {
-    ann = member("ann")
-    reports = folder(ann, "root", "Reports")
-    expect try_folder(ann, reports, "Reports").text_at("created_by") == "ann"
-    expect try_folder(ann, "nowhere", "Reports").status() == 404
-    expect try_folder(ann, "root", "a/b").status() == 400
-
-    kill()
-    start([])
-    expect try_folder(ann, "root", "REPORTS").status() == 409
-  })
-}
-
-test "when two members want one name, only one gets it" with scenarios {
-  with_server(() => {
-    people = [member("ann"), member("bo")]
-    statuses =
-      simulate(only: [], () => tasks.map_index(2, i => try_folder(people[i], "root", "A").status()))
-    expect statuses.sorted() == [201, 409]
-  })
-}
-
-test "folders nest 100 deep, and the deepest can still hold a file" with scenarios {
-  with_server(() => {
-    ann = member("ann")
-    deepest = nest(ann, "root", 100)
-    expect_refusal(try_folder(ann, deepest, "d"), 409, "too_deep")
-    expect path_of(ann, upload(ann, deepest, "f")) == "/d".repeat(100) + "/f"
-  })
-}
-
-test "a folder is listed by name, a page at a time" with scenarios {
-  with_server(() => {
-    ann = member("ann")
-    _ = upload(ann, folder(ann, "root", "c"), "nested")
-    for name in ["B", "a"] { _ = upload(ann, "root", name) }
-
-    first = ann.get("/folders/root/items?limit=2")
-    expect column(first, "items", "name") == ["a", "B"]
-    second = ann.get("/folders/root/items?limit=2&from={first.text_at("next")}")
-    expect column(second, "items", "kind") == ["folder"] and second.json_at("next") == "null"
-  })
-}
-
-// ## Files
-
-test "a colleague downloads what was uploaded, even after a crash" with scenarios {
-  with_server(() => {
-    (ann, bo) = (member("ann"), member("bo"))
-    contents = each("", "figures")
-    id = upload(ann, folder(ann, "root", "Reports"), "Q1 été.txt", contents)
-
-    kill()
-    start([])
-    expect path_of(bo, id) == "/Reports/Q1 été.txt"
-    expect bo.get("/items/{id}").int_at("size") == contents.size
-    expect bo.get("/files/{id}/content").body == contents
-    expect anonymous().get("/files/{id}/content").status() == 401
-  })
-}
-
-test "an upload never replaces an item, and files and folders aren't mixed up" with scenarios {
-  with_server(() => {
-    ann = member("ann")
-    (file, reports) = (upload(ann, "root", "a.txt", "first"), folder(ann, "root", "Reports"))
-    expect_refusal(try_upload(ann, "root", "A.TXT", "second"), 409, "name_taken")
-    expect_refusal(try_upload(ann, "root", "reports", "second"), 409, "name_taken")
-    expect try_upload(ann, "root", "..", "second").status() == 400
-    expect try_upload(ann, file, "b.txt", "second").status() == 404
-    expect ann.get("/folders/{file}/items").status() == 404
-    expect ann.get("/files/{reports}/content").status() == 404
-
-    expect ann.get("/files/{file}/content").body == "first"
-    expect names_in(ann, "root") == ["a.txt", "Reports"]
-  })
-}
-
-// ## Moving and renaming
-
-test "a folder's contents go along when it's moved or renamed" with scenarios {
-  with_server(() => {
-    ann = member("ann")
-    (reports, archive) = (folder(ann, "root", "Reports"), folder(ann, "root", "Archive"))
-    file = upload(ann, reports, "a.txt")
-    expect rename(ann, reports, "REPORTS").text_at("path") == "/REPORTS"
-    expect move(ann, reports, archive).text_at("path") == "/Archive/REPORTS"
-    expect path_of(ann, file) == "/Archive/REPORTS/a.txt"
-    expect ann.patch("/items/{file}", `{"parent":"root","name":"b"}`).text_at("path") == "/b"
-  })
-}
-
-test "a move can't make a loop or a clash" with scenarios {
-  with_server(() => {
-    ann = member("ann")
-    outer = folder(ann, "root", "d")
-    (inner, file) = (nest(ann, outer, 2), upload(ann, "root", "f"))
-    expect_refusal(move(ann, outer, outer), 409, "inside_itself")
-    expect_refusal(move(ann, outer, inner), 409, "inside_itself")
-    expect_refusal(move(ann, inner, "root"), 409, "name_taken")
-    expect_refusal(rename(ann, file, "D"), 409, "name_taken")
-    expect move(ann, outer, file).status() == 404
-    expect move(ann, "root", outer).status() == 404
-    expect path_of(ann, inner) == "/d/d/d"
-  })
-}
-
-test "a move can't nest folders too deep" with scenarios {
-  with_server(() => {
-    ann = member("ann")
-    (at_98, top) = (nest(ann, "root", 98), folder(ann, "root", "top"))
-    _ = upload(ann, folder(ann, top, "sub"), "f")
-    expect_refusal(move(ann, top, nest(ann, at_98, 1)), 409, "too_deep")
-    expect move(ann, top, at_98).status() == 200
-  })
-}
-
-test "when two folders are moved into each other at once, only one goes" with scenarios {
-  with_server(() => {
-    people = [member("ann"), member("bo")]
-    ids = [folder(people[0], "root", "A"), folder(people[1], "root", "B")]
-    statuses = simulate(
-      only: [],
-      () => tasks.map_index(2, i => move(people[i], ids[i], ids[1 - i]).status()),
-    )
-    expect statuses.sorted() == [200, 409]
-  })
 }
 
 // ## The trash
