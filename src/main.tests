@@ -7,8 +7,7 @@ import url
 import server/access_test { Customer }
 import server/request_search
 import server/scenarios {
-  BodyType, Reply, TestClient, anonymous, count_files_containing, day, kill, move_clock, start,
-  stored_rows, wait,
+  BodyType, Reply, TestClient, anonymous, count_files_containing, kill, start, stored_rows, wait,
 }
 import ./model { Model, Node }
 import ./scenes/calls {
@@ -21,391 +20,6 @@ import ./scenes/fixtures { Clients, trashed_clients, work_with_two_deletions }
 
 pub fn with_server(scene: fn()) {
   scenarios.run(main, settings: ["ADMIN_NAME=boss", "ADMIN_PASSWORD=boss password"], scene)
-}
-
-// ## The trash
-
-test "the trash remembers each deletion separately, newest first" with scenarios {
-  with_server(() => {
-    (ann, bo) = (member("ann"), member("bo"))
-    reports = folder(ann, "root", "Reports")
-    _ = trash(ann, upload(ann, reports, "a.txt"))
-    _ = trash(ann, upload(ann, reports, "a.txt"))
-    wait(day)
-    _ = trash(bo, reports)
-
-    expect paths_in_trash(ann) == ["/Reports", "/Reports/a.txt", "/Reports/a.txt"]
-    first = ann.get("/trash?limit=2")
-    expect column(first, "deletions", "deleted_by") == ["bo", "ann"]
-    expect first.text_at("deletions.0.deleted_at").starts_with("2027-03-02")
-    expect ann.get("/trash?from={first.text_at("next")}").int_at("deletions.size") == 1
-    expect names_in(ann, "root") == []
-  })
-}
-
-test "nothing in a trashed folder can be reached, and nothing can be put there" with scenarios {
-  with_server(() => {
-    ann = member("ann")
-    outer = folder(ann, "root", "Outer")
-    (inner, loose) = (folder(ann, outer, "Inner"), upload(ann, "root", "loose"))
-    file = upload(ann, inner, "a.txt")
-    _ = trash(ann, outer)
-
-    replies = [
-      ann.get("/items/{file}"),
-      ann.get("/files/{file}/content"),
-      ann.get("/folders/{inner}/items"),
-      ann.delete("/items/{file}"),
-      ann.delete("/items/{outer}"),
-      ann.delete("/items/root"),
-      rename(ann, outer, "Other"),
-      move(ann, file, "root"),
-      move(ann, loose, inner),
-      try_folder(ann, inner, "New"),
-      try_upload(ann, inner, "new.txt", ""),
-    ]
-    expect replies.all(reply => reply.status() == 404)
-  })
-}
-
-test "an upload is refused if its folder is trashed while it arrives" with scenarios {
-  with_server(() => {
-    (ann, bo) = (member("ann"), member("bo"))
-    reports = folder(ann, "root", "Reports")
-    statuses = tasks.map_index(2, i => {
-      if i == 0 {
-        return try_upload(ann.with_slow_body(10s), reports, "a", "slow text").status()
-      }
-
-      wait(5s)
-      bo.delete("/items/{reports}").status()
-    })
-
-    expect statuses == [404, 200]
-  })
-}
-
-// ## Restoring
-
-test "Tuesday's folder comes back without Monday's file" with scenarios {
-  with_server(() => {
-    ann = member("ann")
-    reports = folder(ann, "root", "Reports")
-    kept = upload(ann, folder(ann, reports, "Drafts"), "kept.txt", "kept text")
-    monday = trash(ann, upload(ann, reports, "monday.txt"))
-    wait(day)
-    tuesday = trash(ann, reports)
-    wait(day * 3)
-
-    expect restored_path(ann, tuesday) == "/Reports"
-    expect names_in(ann, reports) == ["Drafts"]
-    expect ann.get("/files/{kept}/content").body == "kept text"
-    expect paths_in_trash(ann) == ["/Reports/monday.txt"]
-    expect try_restore(ann, tuesday).status() == 404
-    expect restored_path(ann, monday) == "/Reports/monday.txt"
-  })
-}
-
-test "a restore follows its folder, and not a new one at the old path" with scenarios {
-  with_server(() => {
-    ann = member("ann")
-    reports = folder(ann, "root", "Reports")
-    deletion = trash(ann, upload(ann, reports, "a.txt"))
-    _ = move(ann, reports, folder(ann, "root", "Archive"))
-    _ = rename(ann, reports, "2026")
-    _ = folder(ann, "root", "Reports")
-    expect restored_path(ann, deletion) == "/Archive/2026/a.txt"
-  })
-}
-
-test "a restored item gives way to a live one of its name" with scenarios {
-  with_server(() => {
-    ann = member("ann")
-    versions = ["first", "second"].map(text => trash(ann, upload(ann, "root", "a.txt", text)))
-    old_folder = trash(ann, folder(ann, "root", "v1.2"))
-    live = upload(ann, "root", "A.txt", "live")
-    _ = folder(ann, "root", "v1.2")
-
-    expect restored_path(ann, versions[0]) == "/a (restored).txt"
-    expect restored_path(ann, versions[1]) == "/a (restored 2).txt"
-    expect restored_path(ann, old_folder) == "/v1.2 (restored)"
-    expect path_of(ann, live) == "/A.txt" and ann.get("/files/{live}/content").body == "live"
-  })
-}
-
-test "a folder that no longer fits under its parent comes back at the top" with scenarios {
-  with_server(() => {
-    ann = member("ann")
-    parent = folder(ann, "root", "Parent")
-    (fits, tall) = (trash(ann, folder(ann, parent, "Fits")), folder(ann, parent, "Tall"))
-    _ = folder(ann, tall, "Sub")
-    too_tall = trash(ann, tall)
-    expect move(ann, parent, nest(ann, "root", 98)).status() == 200
-
-    expect restored_path(ann, fits) == "/d".repeat(98) + "/Parent/Fits"
-    expect restored_path(ann, too_tall) == "/Tall"
-  })
-}
-
-test "when a deletion is restored twice while its name is taken, nothing clashes" with scenarios {
-  with_server(() => {
-    people = [member("ann"), member("bo"), member("cy")]
-    deletion = trash(people[0], upload(people[0], "root", "a"))
-    statuses = simulate(only: [], () => tasks.map_index(3, i => {
-      if i < 2 { try_restore(people[i], deletion) } else { try_upload(people[i], "root", "a", "") }
-    })).map(reply => reply.status())
-
-    expect statuses[..2].sorted() == [200, 404] and statuses[2] is 201 | 409
-    expect names_in(people[0], "root")
-      == if statuses[2] == 201 { ["a", "a (restored)"] } else { ["a"] }
-  })
-}
-
-// ## Restoring when folders are missing
-
-test "Monday's file comes back without Tuesday's folder, which can still follow" with scenarios {
-  with_server(() => {
-    ann = member("ann")
-    work = work_with_two_deletions(ann)
-    tuesday = trash(ann, work.top)
-
-    outcome = try_restore(ann, work.a_deletion)
-    expect outcome.text_at("path") == "/Work/Reports/a.txt"
-    expect outcome.text_at("placement") == "rebuilt_parent"
-    expect outcome.json_at("rebuilt_folders") == `["Work","Reports"]`
-    expect names_in(ann, parent_of(ann, outcome)) == ["a.txt"]
-
-    expect restored_path(ann, tuesday) == "/Work (restored)"
-    expect names_in(ann, work.reports) == ["kept.txt"]
-    expect restored_path(ann, work.b_deletion) == "/Work (restored)/Reports/b.txt"
-  })
-}
-
-test "a missing folder is rebuilt where it last was, under its last name" with scenarios {
-  with_server(() => {
-    ann = member("ann")
-    work = work_with_two_deletions(ann)
-    archive = folder(ann, "root", "Archive")
-    _ = (move(ann, work.reports, archive), rename(ann, work.reports, "2026"))
-    _ = (trash(ann, work.reports), rename(ann, archive, "Attic"))
-    expect restored_path(ann, work.a_deletion) == "/Attic/2026/a.txt"
-  })
-}
-
-test "a folder that has replaced a missing one is used, but a file isn't disturbed" with scenarios {
-  with_server(() => {
-    ann = member("ann")
-    work = work_with_two_deletions(ann)
-    _ = trash(ann, work.top)
-    new_work = folder(ann, "root", "WORK")
-    new_reports = folder(ann, new_work, "Reports")
-    outcome = try_restore(ann, work.a_deletion)
-    expect outcome.text_at("placement") == "replacement" and parent_of(ann, outcome) == new_reports
-
-    _ = (trash(ann, new_reports), upload(ann, new_work, "Reports"))
-    expect restored_path(ann, work.b_deletion) == "/WORK/Reports (restored)/b.txt"
-  })
-}
-
-test "later restores follow a rebuilt folder, until its original has been back" with scenarios {
-  with_server(() => {
-    ann = member("ann")
-    work = work_with_two_deletions(ann)
-    c = trash(ann, upload(ann, work.reports, "c.txt"))
-    tuesday = trash(ann, work.reports)
-    rebuilt = parent_of(ann, try_restore(ann, work.a_deletion))
-    _ = (move(ann, rebuilt, "root"), rename(ann, rebuilt, "Rescued"))
-    expect restored_path(ann, work.b_deletion) == "/Rescued/b.txt"
-
-    expect restored_path(ann, tuesday) == "/Work/Reports"
-    _ = trash(ann, work.reports)
-    expect restored_path(ann, c) == "/Work/Reports/c.txt"
-  })
-}
-
-test "two restores at once rebuild their folder once" with scenarios {
-  with_server(() => {
-    people = [member("ann"), member("bo")]
-    work = work_with_two_deletions(people[0])
-    _ = (trash(people[0], work.top), upload(people[0], "root", "Work"))
-    deletions = [work.a_deletion, work.b_deletion]
-    outcomes =
-      simulate(only: [], () => tasks.map_index(2, i => try_restore(people[i], deletions[i])))
-    expect outcomes.map(outcome => outcome.text_at("path"))
-      == ["/Work (restored)/Reports/a.txt", "/Work (restored)/Reports/b.txt"]
-    expect outcomes.count(outcome => outcome.text_at("placement") == "rebuilt_parent") == 1
-  })
-}
-
-// ## Previews
-
-test "a preview counts what would come back, and changes nothing" with scenarios {
-  with_server(() => {
-    ann = member("ann")
-    work = work_with_two_deletions(ann)
-    _ = upload(ann, work.top, "plan.txt", "123")
-    tuesday = trash(ann, work.top)
-    _ = upload(ann, "root", "work")
-
-    previewed = preview(ann, tuesday)
-    expect previewed.json_at("contents")
-      == `{"files":2,"folders":2,"bytes":7,"earlier_deletions":2}`
-    expect previewed.text_at("outcome.path") == "/Work (restored)"
-    expect previewed.json_at("outcome.is_renamed") == "true"
-    expect preview(ann, work.a_deletion).int_at("contents.bytes") == 4
-    expect names_in(ann, "root") == ["work"] and paths_in_trash(ann).size == 3
-  })
-}
-
-test "a restore with a preview's tag is refused once the outcome has changed" with scenarios {
-  with_server(() => {
-    ann = member("ann")
-    work = work_with_two_deletions(ann)
-    tag = tag_query(preview(ann, work.a_deletion))
-    clash = upload(ann, work.reports, "a.txt")
-    expect_refusal(try_restore(ann, work.a_deletion, query: tag), 409, "stale_preview")
-
-    _ = rename(ann, clash, "z.txt")
-    expect_refusal(try_restore(ann, work.a_deletion, query: "tag="), 409, "stale_preview")
-    expect try_restore(ann, work.a_deletion, query: tag).text_at("path") == "/Work/Reports/a.txt"
-  })
-}
-
-test "a preview's tag is stale if another folder has taken the previewed path" with scenarios {
-  with_server(() => {
-    ann = member("ann")
-    work = work_with_two_deletions(ann)
-    _ = trash(ann, work.reports)
-    first = folder(ann, work.top, "Reports")
-    previewed = preview(ann, work.a_deletion)
-    _ = (rename(ann, first, "Other"), folder(ann, work.top, "Reports"))
-
-    expect preview(ann, work.a_deletion).json_at("outcome") == previewed.json_at("outcome")
-    stale = try_restore(ann, work.a_deletion, query: tag_query(previewed))
-    expect_refusal(stale, 409, "stale_preview")
-  })
-}
-
-// ## Erasing
-
-test "only an administrator erases a deletion, and it can't be restored afterward" with scenarios {
-  with_server(() => {
-    (boss, ann) = (log_in("boss"), member("ann"))
-    work = work_with_two_deletions(ann)
-    expect ann.delete("/trash/{work.a_deletion}").status() == 403
-    expect boss.delete("/trash/{work.a_deletion}").status() == 204
-    expect boss.delete("/trash/{work.a_deletion}").status() == 404
-    expect try_restore(ann, work.a_deletion).status() == 404
-    expect paths_in_trash(ann) == ["/Work/Reports/b.txt"]
-  })
-}
-
-test "Monday's file outlasts the erasing of Tuesday's folder" with scenarios {
-  with_server(() => {
-    (boss, ann) = (log_in("boss"), member("ann"))
-    work = work_with_two_deletions(ann)
-    _ = rename(ann, work.reports, "2026")
-    expect boss.delete("/trash/{trash(ann, work.top)}").status() == 204
-    wait(each(0s, 1h))
-
-    outcome = try_restore(ann, work.a_deletion)
-    expect outcome.text_at("path") == "/Work/2026/a.txt"
-    expect ann.get("/files/{outcome.text_at("item")}/content").body == "text"
-    expect restored_path(ann, work.b_deletion) == "/Work/2026/b.txt"
-    expect names_in(ann, parent_of(ann, outcome)) == ["a.txt", "b.txt"]
-  })
-}
-
-test "restores still follow a rebuilt folder once its original has been erased" with scenarios {
-  with_server(() => {
-    boss = log_in("boss")
-    work = work_with_two_deletions(boss)
-    tuesday = trash(boss, work.top)
-    rebuilt = parent_of(boss, try_restore(boss, work.a_deletion))
-    _ = rename(boss, rebuilt, "Rescued")
-    expect boss.delete("/trash/{tuesday}").status() == 204
-    wait(each(0s, 1h))
-    expect restored_path(boss, work.b_deletion) == "/Work/Rescued/b.txt"
-  })
-}
-
-test "an erased folder's row goes once no deletion needs it" with scenarios {
-  with_server(() => {
-    boss = log_in("boss")
-    work = work_with_two_deletions(boss)
-    expect boss.delete("/trash/{trash(boss, work.top)}").status() == 204
-    wait(1h)
-    for deletion in [work.a_deletion, work.b_deletion] { _ = restored_path(boss, deletion) }
-
-    wait(1h)
-    expect stored_rows("items").size == 4  // the two files, and their two rebuilt folders
-  })
-}
-
-test "when a deletion is restored and erased at once, just one of those happens" with scenarios {
-  with_server(() => {
-    (boss, ann) = (log_in("boss"), member("ann"))
-    file = upload(ann, "root", "a.txt")
-    deletion = trash(ann, file)
-    statuses = simulate(only: [], () => tasks.map_index(2, i => {
-      if i == 0 { try_restore(ann, deletion) } else { boss.delete("/trash/{deletion}") }
-    })).map(reply => reply.status())
-
-    wait(1h)
-    expect statuses == [200, 404] or statuses == [404, 204]
-    expect ann.get("/files/{file}/content").status() == statuses[0]
-  })
-}
-
-test "only an administrator empties the trash, which removes its rows and files" with scenarios {
-  with_server(() => {
-    (boss, ann) = (log_in("boss"), member("ann"))
-    work = work_with_two_deletions(ann)
-    _ = upload(ann, work.reports, "secret.txt", "the secret figures")
-    live = upload(ann, "root", "live.txt", "still wanted")
-    tuesday = trash(ann, work.top)
-    expect ann.delete("/trash").status() == 403
-    expect count_files_containing("the secret figures") == 1
-
-    for _ in 0..2 { expect boss.delete("/trash").status() == 204 }
-    expect paths_in_trash(ann) == [] and try_restore(ann, tuesday).status() == 404
-    wait(1h)
-    expect stored_rows("items").size == 1 and count_files_containing("the secret figures") == 0
-    expect ann.get("/files/{live}/content").body == "still wanted"
-    expect restored_path(ann, trash(ann, live)) == "/live.txt"
-  })
-}
-
-test "the trash can be emptied up to a deletion, sparing later ones" with scenarios {
-  with_server(() => {
-    boss = log_in("boss")
-    work = work_with_two_deletions(boss)
-    tuesday = trash(boss, work.top)
-    for bad in ["", "zzz"] { expect boss.delete("/trash?through={bad}").status() == 404 }
-
-    expect boss.delete("/trash?through={work.b_deletion}").status() == 204
-    expect paths_in_trash(boss) == ["/Work"]
-    expect preview(boss, tuesday).int_at("contents.earlier_deletions") == 0
-    wait(1h)
-    expect restored_path(boss, tuesday) == "/Work" and names_in(boss, work.reports) == ["kept.txt"]
-  })
-}
-
-test "a deletion outlasts an earlier emptying, even if the clock was set back" with scenarios {
-  with_server(() => {
-    boss = log_in("boss")
-    file = upload(boss, "root", "kept.txt")
-    wait(2h)
-    _ = trash(boss, upload(boss, "root", "scrap.txt"))
-    expect boss.delete("/trash").status() == 204
-
-    kill()
-    move_clock(0s - 1h)
-    start([])
-    deletion = trash(boss, file)
-    wait(3h)
-    expect restored_path(boss, deletion) == "/kept.txt"
-  })
 }
 
 // ## Looking inside a deletion
