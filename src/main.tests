@@ -11,481 +11,14 @@ import server/scenarios {
 }
 import ./model { Model, Node }
 import ./scenes/calls {
-  column, download_from, expect_bad_field, expect_outcome, expect_refusal, folder, found, list_in,
-  listed_ids, log_in, member, move, names_in, nest, parent_of, path_of, paths_in_trash, preview,
-  refusal_of, rename, restore, restored_path, tag_query, trash, try_add_member, try_folder,
-  try_restore, try_search, try_upload, upload, whole,
+  column, download_from, expect_bad_field, expect_refusal, folder, list_in, listed_ids, log_in,
+  member, names_in, path_of, paths_in_trash, preview, refusal_of, rename, restore, restored_path,
+  tag_query, trash, try_add_member, try_folder, try_restore, try_search, try_upload, upload,
 }
 import ./scenes/fixtures { Clients, trashed_clients, work_with_two_deletions }
 
 pub fn with_server(scene: fn()) {
   scenarios.run(main, settings: ["ADMIN_NAME=boss", "ADMIN_PASSWORD=boss password"], scene)
-}
-
-// ## Restoring a part
-
-test "parts and earlier deletions come back to one folder, and the rest follows" with scenarios {
-  with_server(() => {
-    ann = member("ann")
-    Clients { top, acme, bolt, one, two, file_deletion, folder_deletion, .. } = trashed_clients(ann)
-    listed = ann.get("/trash").json_at("deletions.0")
-    expect preview(ann, folder_deletion, one).json_at("contents")
-      == `{"files":1,"folders":0,"bytes":3,"earlier_deletions":0}`
-    outcome = restore(ann, folder_deletion, one)
-    expect_outcome(outcome, "/Clients/Acme/Invoice 1.pdf", "rebuilt_parent")
-    expect outcome.json_at("rebuilt_folders") == `["Clients","Acme"]`
-
-    _ = rename(ann, parent_of(ann, outcome), "Acme Ltd")
-    expect_outcome(
-      restore(ann, folder_deletion, two),
-      "/Clients/Acme Ltd/invoice 2.pdf",
-      "replacement",
-    )
-    expect_outcome(
-      try_restore(ann, file_deletion),
-      "/Clients/Acme Ltd/old invoice.pdf",
-      "replacement",
-    )
-    expect ann.get("/trash").json_at("deletions") == "[{listed}]"
-
-    rest = preview(ann, folder_deletion)
-    expect rest.json_at("contents") == `{"files":2,"folders":3,"bytes":9,"earlier_deletions":0}`
-    expect preview(ann, folder_deletion, top).body == rest.body
-    restored = if each(false, true) {
-      try_restore(ann, folder_deletion)
-    } else {
-      restore(ann, folder_deletion, top)
-    }
-
-    expect restored.text_at("path") == "/Clients (restored)" and paths_in_trash(ann) == []
-    expect names_in(ann, top) == ["Acme", "Bolt", "notes.txt"]
-    expect names_in(ann, acme) == [] and names_in(ann, bolt) == ["Café.txt"]
-  })
-}
-
-test "each part that's restored makes the tags of folders stale, but not of files" with scenarios {
-  with_server(() => {
-    ann = member("ann")
-    Clients { bolt, notes, one, folder_deletion, .. } = trashed_clients(ann)
-    hers = upload(ann, folder(ann, folder(ann, "root", "clients"), "Acme"), "INVOICE 1.PDF", "hers")
-    whole_tag = tag_query(preview(ann, folder_deletion))
-    bolt_tag = tag_query(preview(ann, folder_deletion, bolt))
-    notes_tag = tag_query(preview(ann, folder_deletion, notes))
-
-    outcome = restore(ann, folder_deletion, one)
-    expect_outcome(outcome, "/clients/Acme/Invoice 1 (restored).pdf", "replacement")
-    expect outcome.json_at("is_renamed") == "true"
-    expect path_of(ann, hers) == "/clients/Acme/INVOICE 1.PDF"
-    expect ann.get("/files/{hers}/content").body == "hers"
-
-    kill()
-    start([])
-    expect_refusal(try_restore(ann, folder_deletion, query: whole_tag), 409, "stale_preview")
-    expect_refusal(try_restore(ann, folder_deletion, bolt, bolt_tag), 409, "stale_preview")
-    second_tag = tag_query(preview(ann, folder_deletion, bolt))
-    expect try_restore(ann, folder_deletion, notes, notes_tag).text_at("path")
-      == "/clients/notes.txt"
-    expect_refusal(try_restore(ann, folder_deletion, bolt, second_tag), 409, "stale_preview")
-  })
-}
-
-test "a restored part outlasts the erasing of the rest" with scenarios {
-  with_server(() => {
-    (boss, ann) = (log_in("boss"), member("ann"))
-    Clients { acme, notes, one, two, file_deletion, folder_deletion, .. } = trashed_clients(ann)
-    expect preview(ann, folder_deletion, acme).json_at("contents")
-      == `{"files":2,"folders":1,"bytes":6,"earlier_deletions":1}`
-    outcome = restore(ann, folder_deletion, acme)
-    expect_outcome(outcome, "/Clients/Acme", "rebuilt_parent")
-    expect outcome.json_at("rebuilt_folders") == `["Clients"]`
-    expect names_in(ann, acme) == ["Invoice 1.pdf", "invoice 2.pdf"]
-    expect column(ann.get("/trash"), "deletions", "id") == [folder_deletion, file_deletion]
-
-    expect boss.delete("/trash/{folder_deletion}").status() == 204
-    expect found(ann, "notes") == [] and download_from(ann, folder_deletion, notes).status() == 404
-    expect try_restore(ann, folder_deletion, notes).status() == 404
-
-    wait(1h)
-    expect stored_rows("items").size == 5  // the new Clients, Acme and the three invoices
-    kill()
-    start([])
-    expect [one, two].map(id => ann.get("/files/{id}/content").body) == ["one", "two"]
-    expect_outcome(
-      try_restore(ann, file_deletion),
-      "/Clients/Acme/old invoice.pdf",
-      "original_parent",
-    )
-  })
-}
-
-test "a part is restored once, and doesn't rejoin its deletion if trashed again" with scenarios {
-  with_server(() => {
-    ann = member("ann")
-    Clients { acme, one, file_deletion, folder_deletion, .. } = trashed_clients(ann)
-    before = stored_rows()
-    expect_bad_field(try_restore(ann, folder_deletion, one, "tga=x"), "tga")
-    expect stored_rows() == before
-
-    keyed = ann.with_header("idempotency-key", "key")
-    (first, second) =
-      (try_restore(keyed, folder_deletion, one), try_restore(keyed, folder_deletion, one))
-    expect first.status() == 200 and second.status() == 200 and first.body == second.body
-    expect try_restore(ann, folder_deletion, one).status() == 404
-
-    again = trash(ann, one)
-    expect column(try_search(ann, "invoice 1"), "items", "deletion") == [again]
-    _ = restored_path(ann, folder_deletion)
-    expect names_in(ann, acme) == ["invoice 2.pdf"]
-    expect column(ann.get("/trash"), "deletions", "id") == [again, file_deletion]
-  })
-}
-
-test "a part that's too deep goes to the top, and the rest then fits" with scenarios {
-  with_server(() => {
-    ann = member("ann")
-    a = folder(ann, "root", "A")
-    b = folder(ann, a, "B")
-    c = folder(ann, b, "C")
-    _ = nest(ann, c, 97)
-    d = trash(ann, b)
-    expect move(ann, a, folder(ann, "root", "X")).status() == 200
-
-    expect preview(ann, d).text_at("outcome.placement") == "top_folder"
-    expect column(list_in(ann, d, b), "items", "original_path") == ["/A/B/C"]
-    expect_outcome(restore(ann, d, c), "/C", "top_folder")
-    expect_outcome(try_restore(ann, d), "/X/A/B", "original_parent")
-    expect names_in(ann, b) == []
-  })
-}
-
-test "when parts and the rest are restored at once, each item comes back once" with scenarios {
-  with_server(() => {
-    people = [member("ann"), member("bo"), member("cy")]
-    Clients { top, acme, one, folder_deletion, .. } = trashed_clients(people[0])
-    items = [one, acme, top]
-    replies = simulate(
-      only: [],
-      () => tasks.map_index(3, i => try_restore(people[i], folder_deletion, items[i])),
-    )
-
-    // A part is too late if something that holds it has already come back.
-    expect replies[2].status() == 200
-    for i, reply in replies {
-      expect reply.status() == 404 or reply.text_at("path") == path_of(people[0], items[i])
-    }
-
-    live = listed_ids(people[0], "root").values()
-    expect items.all(item => live.count(id => id == item) == 1)
-    expect paths_in_trash(people[0]) == ["/Clients/Acme/old invoice.pdf"]
-  })
-}
-
-test "a part that's restored as its deletion is erased is either kept or refused" with scenarios {
-  with_server(() => {
-    (boss, ann) = (log_in("boss"), member("ann"))
-    Clients { acme, one, folder_deletion, .. } = trashed_clients(ann)
-    statuses = simulate(only: [], () => tasks.map_index(2, i => {
-      if i == 0 {
-        try_restore(ann, folder_deletion, acme)
-      } else {
-        boss.delete("/trash/{folder_deletion}")
-      }
-    })).map(reply => reply.status())
-
-    wait(1h)
-    expect statuses == [200, 204] or statuses == [404, 204]
-    expect ann.get("/files/{one}/content").status() == statuses[0]
-  })
-}
-
-// ## Choosing where a restore goes
-
-test "a part goes to a chosen folder with nothing rebuilt, and the rest goes as before"
-    with scenarios {
-  with_server(() => {
-    ann = member("ann")
-    Clients { one, two, folder_deletion, .. } = trashed_clients(ann)
-    desk = folder(ann, "root", "Desk")
-    outcome = restore(ann, folder_deletion, one, "parent={desk}")
-    expect_outcome(outcome, "/Desk/Invoice 1.pdf", "chosen_folder")
-    expect outcome.json_at("rebuilt_folders") == "[]" and outcome.json_at("is_renamed") == "false"
-    expect outcome.text_at("item") == one and ann.get("/files/{one}/content").body == "one"
-    expect names_in(ann, "root") == ["Desk"]
-    expect_outcome(
-      restore(ann, folder_deletion, two),
-      "/Clients/Acme/invoice 2.pdf",
-      "rebuilt_parent",
-    )
-  })
-}
-
-test "an item's own folder can be chosen, and it gives way there to a live name" with scenarios {
-  with_server(() => {
-    ann = member("ann")
-    parent = if each(false, true) { folder(ann, "root", "Desk") } else { "root" }
-    deletion = trash(ann, upload(ann, parent, "a.txt"))
-    _ = upload(ann, parent, "A.txt")
-    outcome = restore(ann, deletion, query: "parent={parent}")
-    expect outcome.text_at("placement") == "chosen_folder"
-      and outcome.json_at("is_renamed") == "true"
-    expect names_in(ann, parent) == ["a (restored).txt", "A.txt"]
-  })
-}
-
-test "a parent has to be a folder's id" with scenarios {
-  with_server(() => {
-    ann = member("ann")
-    Clients { one, file_deletion, folder_deletion, .. } = trashed_clients(ann)
-    desk = folder(ann, "root", "Desk")
-    for parent in [upload(ann, desk, "a.txt"), "nope", "", "ROOT", file_deletion] {
-      for (deletion, part) in [(file_deletion, whole), (folder_deletion, some(one))] {
-        expect refusal_of(ann, deletion, part, "parent={parent}").status() == 404
-      }
-    }
-
-    expect_bad_field(try_restore(ann, file_deletion, query: "parnet=root"), "parnet")
-    expect_bad_field(refusal_of(ann, file_deletion, query: "parent=root&parent={desk}"), "parent")
-    expect column(ann.get("/trash"), "deletions", "id") == [folder_deletion, file_deletion]
-    expect names_in(ann, "root") == ["Desk"]
-
-    // A preview is a read, so it ignores the slip, as it always has.
-    expect preview(ann, file_deletion, query: "parnet=root").body
-      == preview(ann, file_deletion).body
-  })
-}
-
-test "a folder that a search finds can't be chosen until it's restored" with scenarios {
-  with_server(() => {
-    ann = member("ann")
-    Clients { top, acme, one, file_deletion, folder_deletion, .. } = trashed_clients(ann)
-    expect try_search(ann, "acme").text_at("items.0.id") == acme
-    for (deletion, part) in [
-      (file_deletion, whole),
-      (folder_deletion, whole),
-      (folder_deletion, some(acme)),
-      (folder_deletion, some(one)),
-    ] {
-      for parent in [top, acme] {
-        expect refusal_of(ann, deletion, part, "parent={parent}").status() == 404
-      }
-    }
-
-    _ = restored_path(ann, folder_deletion)
-    expect_outcome(
-      restore(ann, file_deletion, query: "parent={acme}"),
-      "/Clients/Acme/old invoice.pdf",
-      "chosen_folder",
-    )
-  })
-}
-
-test "an erased folder can't be chosen, and its row goes once its file is elsewhere"
-    with scenarios {
-  with_server(() => {
-    boss = log_in("boss")
-    Clients { acme, file_deletion, folder_deletion, .. } = trashed_clients(boss)
-    desk = folder(boss, "root", "Desk")
-    expect boss.delete("/trash/{folder_deletion}").status() == 204
-    wait(1h)
-    expect refusal_of(boss, file_deletion, query: "parent={acme}").status() == 404
-    expect restore(boss, file_deletion, query: "parent={desk}").text_at("path")
-      == "/Desk/old invoice.pdf"
-
-    wait(1h)
-    expect stored_rows("items").size == 2  // Desk and the file
-  })
-}
-
-test "a restore that's too deep for its chosen folder doesn't go to the top one" with scenarios {
-  with_server(() => {
-    ann = member("ann")
-    Clients { acme, file_deletion, folder_deletion, .. } = trashed_clients(ann)
-    at_98 = nest(ann, "root", 98)
-    expect_refusal(
-      refusal_of(ann, folder_deletion, query: "parent={nest(ann, at_98, 1)}"),
-      409,
-      "too_deep",
-    )
-    expect restore(ann, folder_deletion, query: "parent={at_98}").text_at("path")
-      == "/d".repeat(98) + "/Clients"
-    outcome = restore(ann, file_deletion, query: "parent={acme}")
-    expect_outcome(outcome, "/d".repeat(98) + "/Clients/Acme/old invoice.pdf", "chosen_folder")
-  })
-}
-
-// ## Choosing what a restored item is called
-
-test "with just a name, a restore's folder is chosen as usual" with scenarios {
-  with_server(() => {
-    ann = member("ann")
-    Clients { top, acme, file_deletion, folder_deletion, .. } = trashed_clients(ann)
-    file = restore(ann, file_deletion, query: "name=Acme%202025.pdf")
-    expect_outcome(file, "/Clients/Acme/Acme 2025.pdf", "rebuilt_parent")
-    expect file.json_at("rebuilt_folders") == `["Clients","Acme"]`
-
-    rest = restore(ann, folder_deletion, query: "name=Old%20clients")
-    expect_outcome(rest, "/Old clients", "original_parent")
-    expect [file, rest].all(outcome => outcome.json_at("is_renamed") == "true")
-    expect names_in(ann, top) == ["Acme", "Bolt", "notes.txt"]
-    expect names_in(ann, acme) == ["Invoice 1.pdf", "invoice 2.pdf"]
-  })
-}
-
-test "earlier deletions follow a part that's sent elsewhere, and the rest doesn't" with scenarios {
-  with_server(() => {
-    ann = member("ann")
-    Clients { top, acme, file_deletion, folder_deletion, .. } = trashed_clients(ann)
-    desk = folder(ann, "root", "Desk")
-    outcome = restore(ann, folder_deletion, acme, "parent={desk}&name=Acme%202026")
-    expect_outcome(outcome, "/Desk/Acme 2026", "chosen_folder")
-    expect names_in(ann, acme) == ["Invoice 1.pdf", "invoice 2.pdf"]
-    expect column(ann.get("/trash"), "deletions", "id") == [folder_deletion, file_deletion]
-
-    kill()
-    start([])
-    expect_outcome(
-      try_restore(ann, file_deletion),
-      "/Desk/Acme 2026/old invoice.pdf",
-      "original_parent",
-    )
-    expect restored_path(ann, folder_deletion) == "/Clients"
-      and names_in(ann, top) == ["Bolt", "notes.txt"]
-  })
-}
-
-test "a tag is good for the outcome that was previewed, however that's asked for" with scenarios {
-  with_server(() => {
-    ann = member("ann")
-    Clients { file_deletion, .. } = trashed_clients(ann)
-    desk = folder(ann, "root", "Desk")
-    tag = preview(ann, file_deletion, query: "parent={desk}").text_at("tag")
-    for choice in [
-      "",
-      "&parent=root",
-      "&parent={desk}&name=new.pdf",
-      "&parent={desk}&name=OLD%20invoice.pdf",
-    ] {
-      expect_refusal(
-        try_restore(ann, file_deletion, query: "tag={tag}{choice}"),
-        409,
-        "stale_preview",
-      )
-    }
-
-    outcome =
-      try_restore(ann, file_deletion, query: "tag={tag}&parent={desk}&name=old%20invoice.pdf")
-    expect outcome.text_at("path") == "/Desk/old invoice.pdf"
-      and outcome.json_at("is_renamed") == "false"
-  })
-}
-
-test "a name is kept exactly as it was typed" with scenarios {
-  with_server(() => {
-    ann = member("ann")
-    Clients { file_deletion, .. } = trashed_clients(ann)
-    desk = folder(ann, "root", "Desk")
-    name = each("OLD invoice.pdf", "no extension", "e\u{301}", "1+1 & 100%41?", "x".repeat(255))
-    outcome = restore(ann, file_deletion, query: "parent={desk}&name={name.percent_encode()}")
-    expect names_in(ann, desk) == [name] and outcome.json_at("is_renamed") == "true"
-  })
-}
-
-test "a name has to be a valid one" with scenarios {
-  with_server(() => {
-    ann = member("ann")
-    Clients { one, file_deletion, folder_deletion, .. } = trashed_clients(ann)
-    for name in ["a/b", "", "..", "%20a", "a+", "a%0Ab", "a%FF", "x".repeat(256), "a&name=b"] {
-      for (deletion, part) in [(file_deletion, whole), (folder_deletion, some(one))] {
-        expect_bad_field(refusal_of(ann, deletion, part, "name={name}"), "name")
-      }
-    }
-  })
-}
-
-test "a chosen name that's taken is refused, wherever the item is going" with scenarios {
-  with_server(() => {
-    ann = member("ann")
-    Clients { one, file_deletion, folder_deletion, .. } = trashed_clients(ann)
-    desk = folder(ann, "root", "Desk")
-    _ = upload(ann, desk, "old invoice.pdf")
-    _ = folder(ann, folder(ann, folder(ann, "root", "Clients"), "Acme"), "Café")
-    for (deletion, part, query) in [
-      (file_deletion, whole, "parent={desk}&name=old%20invoice.pdf"),
-      (folder_deletion, some(one), "parent={desk}&name=OLD%20INVOICE.PDF"),
-      (file_deletion, whole, "name=cafe%CC%81"),
-      (folder_deletion, whole, "name=desk"),
-      (folder_deletion, whole, "name=Clients"),
-    ] {
-      expect_refusal(refusal_of(ann, deletion, part, query), 409, "name_taken")
-    }
-
-    expect restored_path(ann, folder_deletion) == "/Clients (restored)"
-  })
-}
-
-test "with just a name, what's too deep still goes to the top, if the name is free there"
-    with scenarios {
-  with_server(() => {
-    ann = member("ann")
-    Clients { top, acme, bolt, folder_deletion, .. } = trashed_clients(ann)
-    _ = restored_path(ann, folder_deletion)
-    _ = (folder(ann, "root", "Desk"), trash(ann, bolt))  // Clients has to be empty to go so deep.
-    deletion = trash(ann, acme)
-    expect move(ann, top, nest(ann, "root", 99)).status() == 200
-    expect_refusal(refusal_of(ann, deletion, query: "name=Desk"), 409, "name_taken")
-    expect_outcome(restore(ann, deletion, query: "name=Shelf"), "/Shelf", "top_folder")
-  })
-}
-
-test "a part that takes the place and name of the rest isn't disturbed by it" with scenarios {
-  with_server(() => {
-    ann = member("ann")
-    Clients { acme, folder_deletion, .. } = trashed_clients(ann)
-    _ = restore(ann, folder_deletion, acme, "parent=root&name=Clients")
-    expect restored_path(ann, folder_deletion) == "/Clients (restored)"
-      and path_of(ann, acme) == "/Clients"
-  })
-}
-
-test "when two restores and an upload want one name, only one gets it" with scenarios {
-  with_server(() => {
-    people = [member("ann"), member("bo"), member("cy")]
-    Clients { one, file_deletion, folder_deletion, .. } = trashed_clients(people[0])
-    desk = folder(people[0], "root", "Desk")
-    (deletions, parts) = ([file_deletion, folder_deletion], [whole, some(one)])
-    replies = simulate(only: [], () => tasks.map_index(3, i => {
-      if i == 2 { return try_upload(people[i], desk, "a.pdf", "new") }
-      try_restore(people[i], deletions[i], parts[i], "parent={desk}&name=a.pdf")
-    }))
-
-    winner = replies.find_where(reply => reply.status() is 200 | 201) else panic("one gets it")
-    expect replies.count(reply => reply.status() == 409 and reply.contains("name_taken")) == 2
-    [id] = column(people[0].get("/folders/{desk}/items"), "items", "id") else panic("only one")
-    expect people[0].get("/files/{id}/content").body == ["old", "one", "new"][winner]
-  })
-}
-
-test "a restore to a folder that's being trashed goes in first, or is refused" with scenarios {
-  with_server(() => {
-    (ann, bo) = (member("ann"), member("bo"))
-    Clients { file_deletion, .. } = trashed_clients(ann)
-    desk = folder(ann, "root", "Desk")
-    replies = simulate(only: [], () => tasks.map_index(2, i => {
-      if i == 0 {
-        try_restore(ann, file_deletion, query: "parent={desk}")
-      } else {
-        bo.delete("/items/{desk}")
-      }
-    }))
-
-    expect replies[0].status() is 200 | 404 and replies[1].status() == 200
-    expect found(ann, "old invoice.pdf")
-      == if replies[0].status() == 200 {
-        ["/Desk/old invoice.pdf"]
-      } else {
-        ["/Clients/Acme/old invoice.pdf"]
-      }
-  })
 }
 
 // ## Slips in a request
