@@ -50,15 +50,33 @@ fn choose_in_both(client: TestClient, edit model: Model, edit rng: random.Rng) -
   restore_in_both(client, edit model, position, part, parents[rng.below(3)], names[rng.below(4)])
 }
 
+// Picks one of the kinds, each as often as its share of their weights.
+fn draw<Kind: Copy>(kinds: [Kind], edit rng: random.Rng, weight: fn(Kind) -> Int) -> Kind {
+  var left = rng.below(kinds.sum(kind => weight(kind)))
+  for kind in kinds {
+    if left < weight(kind) { return kind }
+    left -= weight(kind)
+  }
+
+  panic("the number is less than the sum")
+}
+
+table Edit   | weight: Int {
+  new_folder | 4
+  new_file   | 2
+  move       | 1
+  trash      | 3
+}
+
 // Makes one request that adds, moves or trashes an item.
 fn edit_in_both(client: TestClient, edit model: Model, edit rng: random.Rng) {
   live = model.live()
   folders: List<Text> = live.filter(node => node.is_folder).map(node => node.id) + ["root"]
   parent = folders[rng.below(folders.size)]
   name = ["é.txt", "E\u{301}.txt", "b"][rng.below(3)]
-  kind = rng.below(10)
-  if kind < 6 or live.is_empty() {
-    (is_folder, size) = if kind < 4 { (true, 0) } else { (false, rng.below(9)) }
+  kind = draw(Edit.all, edit rng, it => it.weight)
+  if kind is :new_folder | :new_file or live.is_empty() {
+    (is_folder, size) = if kind is :new_folder { (true, 0) } else { (false, rng.below(9)) }
     reply = if is_folder {
       try_folder(client, parent, name)
     } else {
@@ -72,7 +90,7 @@ fn edit_in_both(client: TestClient, edit model: Model, edit rng: random.Rng) {
   }
 
   item = live[rng.below(live.size)].id
-  if kind == 6 {
+  if kind is :move {
     place = json.object().put("parent", parent).put("name", name).finish()
     expect client.patch("/items/{item}", place).status()
       == if model.move(item, parent, name) { 200 } else { 409 }
@@ -81,32 +99,45 @@ fn edit_in_both(client: TestClient, edit model: Model, edit rng: random.Rng) {
   }
 }
 
+table Action     | weight: Int | needs_deletion: Bool {
+  edit_item      | 77          | false
+  wait           | 2           | false
+  crash          | 1           | false
+  restore        | 17          | true
+  erase          | 2           | true
+  empty_through  | 1           | true
+  restore_part   | 6           | true
+  restore_chosen | 14          | true
+}
+
 test "the routes agree with the model, through sweeps and crashes" with scenarios {
   set_time_limit(120s)
   with_server(() => {
     (boss, ann) = (log_in("boss"), member("ann"))
     var model = Model {}, placements = Set<Text>(), rng = random.new(each(1, 2, 3))
-    choices = each(100, 106, 120)  // without parts, with them, and with chosen folders and names
+    left_out = each<List<Action>>([:restore_part, :restore_chosen], [:restore_chosen], [])
+    actions = Action.all.filter(action => not left_out.has(action))
     for _ in 0..150 {
       position = rng.below(max(model.trash.size, 1))
-      match rng.below(if model.trash.is_empty() { 80 } else { choices }) {
-        0..=76 => edit_in_both(ann, edit model, edit rng)
-        77 | 78 => wait(1m)
-        79 => {
+      possible = actions.filter(action => not (action.needs_deletion and model.trash.is_empty()))
+      match draw(possible, edit rng, it => it.weight) {
+        :edit_item => edit_in_both(ann, edit model, edit rng)
+        :wait => wait(1m)
+        :crash => {
           kill()
           start([])
         }
-        80..=96 => placements.add(restore_in_both(ann, edit model, position, none))
-        97 | 98 => expect boss.delete("/trash/{model.trash.remove(position).0}").status() == 204
-        99 => {
+        :restore => placements.add(restore_in_both(ann, edit model, position, none))
+        :erase => expect boss.delete("/trash/{model.trash.remove(position).0}").status() == 204
+        :empty_through => {
           expect boss.delete("/trash?through={model.trash[position].0}").status() == 204
           model.trash.remove_range(0, position + 1)
         }
-        100..=105 => {
+        :restore_part => {
           (holder, item) = model.pick_part(rng.below(10_000))
           placements.add(restore_in_both(ann, edit model, holder, item))
         }
-        else => placements.add(choose_in_both(ann, edit model, edit rng))
+        :restore_chosen => placements.add(choose_in_both(ann, edit model, edit rng))
       }
 
       expect listed_ids(ann, "root") == Map.of(model.live(), node => (model.path(node.id), node.id))
@@ -115,6 +146,6 @@ test "the routes agree with the model, through sweeps and crashes" with scenario
     }
 
     expect placements.has("original_parent") and placements.has("rebuilt_parent")
-    expect placements.has("chosen_folder") == (choices == 120)
+    expect placements.has("chosen_folder") == actions.has(:restore_chosen)
   })
 }
