@@ -1,10 +1,10 @@
 // Finding what's in the trash.
 import json
-import server/scenarios { anonymous, wait }
+import server/scenarios { Reply, anonymous, wait }
 import ../main { with_server }
 import ./calls {
-  column, download_from, expect_bad_field, found, list_in, log_in, member, preview, rename, restore,
-  trash, try_restore, try_search, upload,
+  column, download_from, expect_bad_field, expect_refusal, found, list_in, log_in, member, preview,
+  rename, restore, restored_path, trash, try_restore, try_search, try_upload, upload,
 }
 import ./fixtures { Clients, trashed_clients, work_with_two_deletions }
 
@@ -72,6 +72,25 @@ test "an item is only reached through the deletion that holds it, and as what it
   })
 }
 
+fn expect_attachment(download: Reply, name: Str, contents: Str) {
+  expect download.body == contents and download.header("content-type") == "application/octet-stream"
+  expect download.header("content-disposition").starts_with("attachment; filename=\"{name}\"")
+}
+
+test "a download is an attachment with the file's current name, even from the trash"
+    with scenarios {
+  with_server(() => {
+    (ann, markup) = (member("ann"), "<b>hi</b>")
+    file = upload(ann, "root", "a.html", markup)
+    expect_attachment(ann.get("/files/{file}/content"), "a.html", markup)
+
+    deletion = trash(ann, file)
+    expect_attachment(download_from(ann, deletion, file), "a.html", markup)
+    _ = restore(ann, deletion, query: "name=b.html")
+    expect_attachment(ann.get("/files/{file}/content"), "b.html", markup)
+  })
+}
+
 test "an item's original path is where it was when its deletion was made" with scenarios {
   with_server(() => {
     ann = member("ann")
@@ -124,6 +143,19 @@ test "a search finds trashed items at any depth, the newest deletion's first" wi
     for text in ["*", "cafe", "Clients/Acme", "\n", "a".repeat(255)] {
       expect found(ann, text) == []
     }
+  })
+}
+
+test "a sharp s counts as ss, both in a clash and in a search" with scenarios {
+  with_server(() => {
+    ann = member("ann")
+    file = upload(ann, "root", "Maße.txt")
+    expect_refusal(try_upload(ann, "root", "MASSE.TXT", "text"), 409, "name_taken")
+
+    deletion = trash(ann, file)
+    expect found(ann, "ss") == ["/Maße.txt"]
+    _ = upload(ann, "root", "MASSE.TXT")
+    expect restored_path(ann, deletion) == "/Maße (restored).txt"
   })
 }
 

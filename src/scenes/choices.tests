@@ -4,8 +4,8 @@ import server/scenarios { kill, start, stored_rows, wait }
 import ../main { with_server }
 import ./calls {
   column, expect_bad_field, expect_outcome, expect_refusal, folder, found, log_in, member, move,
-  names_in, nest, path_of, preview, refusal_of, restore, restored_path, trash, try_restore,
-  try_search, try_upload, upload, whole,
+  names_in, nest, path_of, paths_in_trash, preview, refusal_of, restore, restored_path, trash,
+  try_restore, try_search, try_upload, upload, whole,
 }
 import ./fixtures { Clients, trashed_clients }
 
@@ -231,6 +231,27 @@ test "a chosen name that's taken is refused, wherever the item is going" with sc
     }
 
     expect restored_path(ann, folder_deletion) == "/Clients (restored)"
+  })
+}
+
+test "a restore with several faults is refused for the first of them" with scenarios {
+  with_server(() => {
+    ann = member("ann")
+    deletion = trash(ann, folder(ann, "root", "F"))
+    deepest = nest(ann, "root", 100)
+    _ = upload(ann, deepest, "x")
+
+    expect_bad_field(try_restore(ann, "nope", query: "name=a/b&tag=old"), "name")
+    for (choice, status, code) in [
+      ("parent=nope&name=d", 404, "not_found"),
+      ("parent={deepest}&name=x", 409, "too_deep"),
+      ("parent=root&name=d", 409, "name_taken"),
+      ("parent=root&name=e", 409, "stale_preview"),
+    ] {
+      expect_refusal(try_restore(ann, deletion, query: "{choice}&tag=old"), status, code)
+    }
+
+    expect paths_in_trash(ann) == ["/F"]
   })
 }
 

@@ -101,6 +101,18 @@ test "a folder's contents go along when it's moved or renamed" with scenarios {
   })
 }
 
+test "a move may leave out both the name and the parent, but neither can be null" with scenarios {
+  with_server(() => {
+    ann = member("ann")
+    path = "/items/{upload(ann, "root", "a.txt")}"
+    reply = ann.patch(path, `{}`)
+    expect reply.status() == 200 and reply.body == ann.get(path).body
+    for body in [`{"name":null}`, `{"parent":null}`] {
+      expect ann.patch(path, body).status() == 400
+    }
+  })
+}
+
 test "a move can't make a loop or a clash" with scenarios {
   with_server(() => {
     ann = member("ann")

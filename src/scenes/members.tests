@@ -3,7 +3,8 @@ import tasks
 import server/scenarios { anonymous, stored_rows, wait }
 import ../main { with_server }
 import ./calls {
-  column, folder, log_in, member, names_in, try_add_member, try_folder, try_log_in, try_upload,
+  column, folder, log_in, member, names_in, parent_of, restore, trash, try_add_member, try_folder,
+  try_log_in, try_upload, upload,
 }
 
 test "only an administrator adds, lists and removes members" with scenarios {
@@ -28,6 +29,25 @@ test "a removal is recorded only if it happens, and leaves what the member made"
     expect boss.delete("/members/{ids[0]}").status() == 403 and stored_rows("removals").size == 0
     expect boss.delete("/members/{ids[1]}").status() == 204 and stored_rows("removals").size == 1
     expect member("ann").get("/items/{reports}").text_at("created_by") == "ann"
+  })
+}
+
+test "a removed member's file is still theirs once restored, but its rebuilt folder isn't"
+    with scenarios {
+  with_server(() => {
+    (boss, ann, bob) = (log_in("boss"), member("ann"), member("bob"))
+    reports = folder(ann, "root", "Reports")
+    file = upload(ann, reports, "q1.txt")
+    deletion = trash(ann, file)
+    _ = trash(ann, reports)
+    expect boss.delete("/members/{boss.get("/members").text_at("members.1.id")}").status() == 204
+    expect column(bob.get("/trash"), "deletions", "deleted_by") == ["ann", "ann"]
+
+    outcome = restore(bob, deletion)
+    expect outcome.text_at("path") == "/Reports/q1.txt"
+    expect bob.get("/items/{file}").text_at("created_by") == "ann"
+    rebuilt = parent_of(bob, outcome)
+    expect rebuilt != reports and bob.get("/items/{rebuilt}").text_at("created_by") == "bob"
   })
 }
 

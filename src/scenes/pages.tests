@@ -3,7 +3,36 @@ import json
 import random
 import server/scenarios { TestClient }
 import ../main { with_server }
-import ./calls { folder, member, path_of, restored_path, trash, upload }
+import ./calls { expect_bad_field, folder, member, path_of, restore, restored_path, trash, upload }
+
+// `route` gives 51 entries, and ends where a parameter can be added.
+fn expect_usual_limits(client: TestClient, route: Str, list: Str) {
+  first = client.get(route)
+  second = client.get("{route}from={first.text_at("next")}")
+  expect first.int_at("{list}.size") == 50 and second.int_at("{list}.size") == 1
+  expect second.json_at("next") == "null"
+  for limit in [0, 201] {
+    expect_bad_field(client.get("{route}limit={limit}"), "limit")
+  }
+}
+
+test "a page of each list has 50 entries, unless it's given a limit of 1 to 200" with scenarios {
+  with_server(() => {
+    ann = member("ann")
+    parent = folder(ann, "root", "B")
+    ids = List.filled_by(51, number => upload(ann, parent, "f{number.zero_pad(2)}"))
+    expect_usual_limits(ann, "/folders/{parent}/items?", "items")
+
+    deletion = trash(ann, parent)
+    expect_usual_limits(ann, "/trash/{deletion}/folders/{parent}/items?", "items")
+    expect_usual_limits(ann, "/trash/search?name=f&", "items")
+
+    _ = restore(ann, deletion)
+    for id in ids { _ = trash(ann, id) }
+
+    expect_usual_limits(ann, "/trash?", "deletions")
+  })
+}
 
 // Follows a list to its last page, and returns each page's paths.
 fn paged_paths(client: TestClient, route: Str, list: Str, field: Str) -> List<List<Text>> {

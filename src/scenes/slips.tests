@@ -60,6 +60,18 @@ test "the trash isn't emptied by a request with a body" with scenarios {
   })
 }
 
+test "the empty object that stands for no body may be padded to 64 KiB, and no more"
+    with scenarios {
+  with_server(() => {
+    boss = log_in("boss")
+    _ = (upload(boss, "root", "a.txt"), trash(boss, upload(boss, "root", "b.txt")))
+    expect boss.call("DELETE", "/trash", `{}`.pad_end(65_537)).status() == 413
+    expect paths_in_trash(boss) == ["/b.txt"]
+    expect boss.call("DELETE", "/trash", `{}`.pad_end(65_536)).status() == 204
+    expect paths_in_trash(boss) == [] and names_in(boss, "root") == ["a.txt"]
+  })
+}
+
 test "someone who may not erase is told that, and not of their slip" with scenarios {
   with_server(() => {
     (boss, ann) = (log_in("boss"), member("ann"))
