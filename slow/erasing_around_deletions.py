@@ -5,8 +5,8 @@ PROGRAM names the server. It takes about 2 minutes.
 """
 import time
 
-from client import act_as, call, folder, trash
-from filling import office_with, until_full, upload_after_sweep
+from helpers.client import act_as, call, folder, trash
+from helpers.filling import office_with, until_full, upload_after_sweep
 
 with office_with("128M") as office:
     for at, filler in enumerate(office.fillers):

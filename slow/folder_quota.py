@@ -5,8 +5,8 @@ PROGRAM names the server. It takes about a minute.
 """
 import tempfile
 
-from client import act_as, call, log_in, nest, restore, running, trash, upload
-from filling import is_over_quota, login_of, member, remove
+from helpers.client import act_as, call, log_in, nest, restore, running, trash, upload
+from helpers.members import is_over_quota, login_of, member, remove
 
 
 def use_whole_allowance(who):

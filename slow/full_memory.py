@@ -5,8 +5,9 @@ PROGRAM names the server. It takes about a minute.
 """
 import tempfile
 
-from client import LOGIN, act_as, call, folder, log_in, nest, restore, running, trash, upload
-from filling import can_upload, has_room, member, upload_after_sweep
+from helpers.client import LOGIN, act_as, call, folder, log_in, nest, restore, running, trash, upload
+from helpers.filling import can_upload, has_room, upload_after_sweep
+from helpers.members import member
 
 
 def deletions_by(name):

@@ -6,7 +6,7 @@ PROGRAM names the server. It takes a few minutes, and about 2 GB of disk.
 import os
 import time
 
-from client import call, folder, in_parallel, new_server, search, timed, trash, upload
+from helpers.client import call, folder, in_parallel, new_server, search, timed, trash, upload
 
 FOLDERS = 100_000
 FILES = 250_000

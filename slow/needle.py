@@ -7,7 +7,7 @@ takes a few minutes, and about 1 GB of disk.
 import os
 import tempfile
 
-from client import call, folder, in_parallel, nest, running, search, timed, trash, upload
+from helpers.client import call, folder, in_parallel, nest, running, search, timed, trash, upload
 
 FILES = 200_000
 FOLDERS = 90_000

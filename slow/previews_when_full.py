@@ -3,8 +3,8 @@
 
 PROGRAM names the server. It takes about 3 minutes.
 """
-from client import act_as, call, folder, in_parallel, nest, trash, upload
-from filling import office_with
+from helpers.client import act_as, call, folder, in_parallel, nest, trash, upload
+from helpers.filling import office_with
 
 with office_with("200M") as office:
     act_as(office.ann)

@@ -5,8 +5,8 @@ PROGRAM names the server. It takes about 2 minutes.
 """
 import tempfile
 
-from client import act_as, call, folder, in_parallel, running
-from filling import is_over_quota, member, remove
+from helpers.client import act_as, call, folder, in_parallel, running
+from helpers.members import is_over_quota, member, remove
 
 with tempfile.TemporaryDirectory() as scratch:
     with running(f"{scratch}/data"):

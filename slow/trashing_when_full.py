@@ -3,8 +3,8 @@
 
 PROGRAM names the server. It takes about 6 minutes.
 """
-from client import MemoryFull, act_as, call, restore, trash
-from filling import office_with
+from helpers.client import MemoryFull, act_as, call, restore, trash
+from helpers.filling import office_with
 
 for memory in ["128M", "200M"]:
     with office_with(memory) as office:

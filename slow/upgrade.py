@@ -6,8 +6,8 @@ PROGRAM names the server, and OLD_PROGRAM the earlier version. It takes about 2 
 import os
 import tempfile
 
-from client import act_as, call, running
-from filling import Office
+from helpers.client import act_as, call, running
+from helpers.filling import Office
 
 
 def listings(office):

@@ -8,8 +8,8 @@ import itertools
 import random
 import uuid
 
-from client import act_as, call, folder, restore, trash
-from filling import office_with, until_full
+from helpers.client import act_as, call, folder, restore, trash
+from helpers.filling import office_with, until_full
 
 
 def any_name(_=None):

@@ -2,13 +2,11 @@
 """Checks that everyone can sign in to a full store, at each memory limit that the server accepts."""
 import itertools
 import os
-import pathlib
 import subprocess
-import sys
 
-sys.path.append(str(pathlib.Path(__file__).resolve().parent.parent / "slow"))
-from client import LOGIN, act_as, folder, log_in, nest, trash
-from filling import login_of, office_with, until_full
+from helpers.client import LOGIN, act_as, folder, log_in, nest, trash
+from helpers.filling import office_with, until_full
+from helpers.members import login_of
 
 for memory in ["16M", "100M", str((128 << 20) - (1 << 12))]:
     settings = {**os.environ, "STET_MEMORY": memory, "DATA": "untouched"}

@@ -1,12 +1,9 @@
 #!/usr/bin/env python3
 """Fills the built server's memory with deletions that have long paths, and pages through each list."""
 import itertools
-import pathlib
-import sys
 
-sys.path.append(str(pathlib.Path(__file__).resolve().parent.parent / "slow"))
-from client import act_as, call, folder, nest, trash, upload
-from filling import office_with, until_full
+from helpers.client import act_as, call, folder, nest, trash, upload
+from helpers.filling import office_with, until_full
 
 
 def pages(path):

@@ -4,9 +4,10 @@ import itertools
 import tempfile
 import time
 
-from client import (
+from .client import (
     LOGIN, MemoryFull, act_as, call, folder, in_parallel, log_in, restore, running, trash, upload,
 )
+from .members import login_of, member
 
 
 def has_room(action):
@@ -39,27 +40,6 @@ def upload_after_sweep(who, name, meanwhile=lambda: None):
         assert time.monotonic() < deadline, "the sweep didn't make room"
         meanwhile()
         time.sleep(0.2)
-
-
-def login_of(name):
-    return {"name": name, "password": f"{name} password"}
-
-
-def member(name):
-    act_as(log_in(LOGIN))
-    call("POST", "/members", login_of(name), 201)
-    return log_in(login_of(name))
-
-
-def remove(name):
-    act_as(log_in(LOGIN))
-    [found] = [each for each in call("GET", "/members")["members"] if each["name"] == name]
-    call("DELETE", f"/members/{found['id']}", status=204)
-
-
-def is_over_quota(who):
-    act_as(who)
-    return call("POST", "/folders/root/folders", {"name": "more"}, 403)["error"] == "over_quota"
 
 
 def report_name(number):

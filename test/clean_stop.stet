@@ -1,4 +1,4 @@
-// Tries the built server, with real sockets and files.
+// Checks that the built server starts, saves a folder, and exits with 0 when it's asked to stop.
 import exec
 import json { Json }
 import settings

@@ -1,4 +1,4 @@
-"""Starts the built server that PROGRAM names, and calls it, for the scripts beside this file."""
+"""Starts the built server that PROGRAM names, and calls it, for the scripts in test/ and slow/."""
 import contextlib
 import http.client
 import json
