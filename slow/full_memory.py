@@ -5,19 +5,17 @@ PROGRAM names the server. It takes about a minute.
 """
 import tempfile
 
-from helpers.client import LOGIN, act_as, call, folder, log_in, nest, restore, running, trash, upload
+from helpers.client import (
+    LOGIN, act_as, call, entries, folder, log_in, nest, restore, running, trash, upload,
+)
 from helpers.filling import can_upload, has_room, upload_after_sweep
 from helpers.members import member
 
 
 def deletions_by(name):
     """Returns their ids, oldest first."""
-    (found, cursor) = ([], "")
-    while cursor is not None:
-        page = call("GET", f"/trash?limit=200&from={cursor}")
-        found += [each["id"] for each in page["deletions"] if each["deleted_by"] == name]
-        cursor = page["next"]
-    return found[::-1]
+    newest_first = entries("/trash?limit=200")
+    return [each["id"] for each in reversed(newest_first) if each["deleted_by"] == name]
 
 
 def rebuild_until_full(name):

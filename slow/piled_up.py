@@ -5,7 +5,9 @@ PROGRAM names the server. It takes about 6 minutes, and about 1 GB of memory.
 """
 import sys
 
-from helpers.client import call, folder, in_parallel, nest, new_server, restore, timed, trash, upload
+from helpers.client import (
+    call, folder, in_parallel, nest, new_server, restore, timed, trash, upload,
+)
 
 LONG = "d" * 255
 

@@ -1,43 +1,20 @@
 #!/usr/bin/env python3
 """Takes the largest file, at the longest path, through the trash and a crash of the built server."""
 import hashlib
-import http.client
 import json
 import os
 import shutil
-import subprocess
 import sys
 from urllib.parse import quote
 
+from helpers.client import act_as, call, nest, running, send, trash
+
 MIB = 1 << 20
 LARGEST = 1 << 30
-LOGIN = {"name": "boss", "password": "a long password"}
-headers = {}
-
-
-def start():
-    settings = {"ADMIN_NAME": LOGIN["name"], "ADMIN_PASSWORD": LOGIN["password"]}
-    started = subprocess.Popen(
-        [os.environ["PROGRAM"]], env={**os.environ, **settings}, stdout=subprocess.PIPE
-    )
-    started.stdout.readline()  # It prints a line once it's ready.
-    return started
-
-
-def send(method, path, body, more_headers):
-    connection = http.client.HTTPConnection("127.0.0.1", int(os.environ["PORT"]), timeout=120)
-    connection.request(method, path, body, {**headers, **more_headers})
-    return connection.getresponse()
-
-
-def call(method, path, body=None):
-    reply = send(method, path, body and json.dumps(body), {"content-type": "application/json"})
-    assert reply.status in (200, 201), (method, path, reply.status, reply.read())
-    return json.load(reply)
 
 
 def check_download(path, chunks, sha256):
-    download = send("GET", path, None, {})
+    download = send("GET", path)
     digest = hashlib.sha256()
     for chunk in chunks:
         assert download.read(MIB) == chunk
@@ -50,25 +27,19 @@ if shutil.disk_usage(".").free < 2 * LARGEST:
         reason.write("it needs 2 GiB of free disk")
     sys.exit(0)
 
-server = start()
-try:
-    headers["authorization"] = "Bearer " + call("POST", "/login", LOGIN)["token"]
-    folders = ["root"]
-    for _ in range(100):
-        folders.append(call("POST", f"/folders/{folders[-1]}/folders", {"name": "d" * 255})["id"])
-
+with running("data") as token:
+    folders = nest("root", 100, "d" * 255)
     upload = f"/folders/{folders[-1]}/files?name={'f' * 255}"
     assert send("POST", upload, None, {"content-length": LARGEST + 1}).status == 413
     chunks = [os.urandom(MIB)] * (LARGEST // MIB)
     file = json.load(send("POST", upload, chunks, {"content-length": LARGEST}))
     assert file["size"] == LARGEST and len(file["path"]) == 101 * 256, file
 
-    deletion = call("DELETE", f"/items/{file['id']}")["id"]
-    call("DELETE", f"/items/{folders[1]}")
-    server.kill()
-    server.wait()
-    server = start()
+    deletion = trash(file["id"])
+    trash(folders[0])
 
+with running("data"):
+    act_as(token)  # The session outlasts the crash too.
     assert len(call("GET", "/trash")["deletions"]) == 2
     preview = call("GET", f"/trash/{deletion}/preview")
     outcome = call("POST", f"/trash/{deletion}/restore?tag={preview['tag']}")
@@ -78,8 +49,8 @@ try:
     # It's now 101 deep in a deletion, which makes the longest way for a search's cursor.
     top = call("GET", "/folders/root/items")["items"][0]["id"]
     inner = call("GET", f"/items/{file['id']}")["parent"]
-    assert send("POST", f"/folders/{inner}/files?name=f", b"", {}).status == 201
-    deletion = call("DELETE", f"/items/{top}")["id"]
+    assert send("POST", f"/folders/{inner}/files?name=f", b"").status == 201
+    deletion = trash(top)
     first = call("GET", "/trash/search?name=F&limit=1")
     second = call("GET", f"/trash/search?name=F&limit=1&from={first['next']}")
     assert [page["items"][0]["size"] for page in (first, second)] == [LARGEST, 0]
@@ -93,12 +64,9 @@ try:
 
     # The deepest folder can be chosen, with the longest name, all of it escaped.
     inner = call("GET", f"/items/{file['id']}")["parent"]
-    deletion = call("DELETE", f"/items/{file['id']}")["id"]
+    deletion = trash(file["id"])
     name = "€" * 85
     choice = f"parent={inner}&name={quote(name)}"
     tag = call("GET", f"/trash/{deletion}/preview?{choice}")["tag"]
     outcome = call("POST", f"/trash/{deletion}/restore?{choice}&tag={tag}")
     assert outcome["path"] == file["path"][:-255] + name and outcome["placement"] == "chosen_folder"
-finally:
-    server.kill()
-    server.wait()

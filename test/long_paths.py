@@ -2,20 +2,12 @@
 """Fills the built server's memory with deletions that have long paths, and pages through each list."""
 import itertools
 
-from helpers.client import act_as, call, folder, nest, trash, upload
+from helpers.client import act_as, entries, folder, nest, pages, trash, upload
 from helpers.filling import office_with, until_full
 
 
-def pages(path):
-    cursor = ""
-    while cursor is not None:
-        page = call("GET", f"{path}&from={cursor}")
-        yield page.get("items", page.get("deletions"))
-        cursor = page["next"]
-
-
 def column(path, field):
-    return [entry[field] for page in pages(path) for entry in page]
+    return [entry[field] for entry in entries(path)]
 
 
 def files_in(parent, names):

@@ -34,6 +34,14 @@ def call(method, path, body=None, status=200):
     return json.loads(text) if text else None
 
 
+def send(method, path, body=None, more_headers={}):
+    """Returns the reply unread, for a body that's too large for `call`, or isn't JSON."""
+    vars(per_thread).clear()  # `call`'s connection may time out meanwhile.
+    connection = http.client.HTTPConnection("127.0.0.1", PORT, timeout=120)
+    connection.request(method, path, body, {**headers, **more_headers})
+    return connection.getresponse()
+
+
 def timed(label, *request, **options):
     began = time.monotonic()
     reply = call(*request, **options)
@@ -73,15 +81,26 @@ def restore(deletion):
     return call("POST", f"/trash/{deletion}/restore")
 
 
-def search(text):
-    """Follows a search to its last page, and returns all its matches."""
-    (matches, times, cursor) = ([], [], "")
+def pages(path):
+    """Follows a list to its last page, and yields each page's entries. `path` has a query."""
+    cursor = ""
     while cursor is not None:
-        began = time.monotonic()
-        page = call("GET", f"/trash/search?name={quote(text)}&limit=200&from={cursor}")
-        times.append(time.monotonic() - began)
-        matches += page["items"]
+        page = call("GET", f"{path}&from={cursor}")
+        yield page.get("items", page.get("deletions"))
         cursor = page["next"]
+
+
+def entries(path):
+    return [entry for page in pages(path) for entry in page]
+
+
+def search(text):
+    """Returns all of a search's matches, and prints how long its pages took."""
+    (matches, times, began) = ([], [], time.monotonic())
+    for page in pages(f"/trash/search?name={quote(text)}&limit=200"):
+        times.append(time.monotonic() - began)
+        matches += page
+        began = time.monotonic()
     print(f"search: {len(times)} pages in {sum(times):.3f} s, at most {max(times):.3f} s each")
     return matches
 
@@ -98,7 +117,10 @@ def act_as(token):
 
 @contextlib.contextmanager
 def running(data, program=None, **more_settings):
-    """Runs a server on that data folder, signs in as its administrator, and kills it afterward."""
+    """Runs a server on that data folder, and kills it afterward.
+
+    It signs in as the administrator, and yields that token.
+    """
     settings = {
         "DATA": data,
         "PORT": str(PORT),
@@ -113,8 +135,9 @@ def running(data, program=None, **more_settings):
     )
     try:
         server.stdout.readline()  # It prints a line once it's ready.
-        act_as(log_in(LOGIN))
-        yield
+        token = log_in(LOGIN)
+        act_as(token)
+        yield token
     finally:
         server.kill()
         server.wait()
