@@ -3,10 +3,8 @@
 
 PROGRAM names the server. It takes about 3 minutes.
 """
-import tempfile
-
 from helpers.client import (
-    act_as, call, folder, in_parallel, log_in, nest, restore, running, trash, upload,
+    act_as, call, folder, in_parallel, log_in, nest, new_data, restore, running, trash, upload,
 )
 from helpers.members import is_over_quota, login_of, member, remove
 
@@ -37,8 +35,8 @@ def make_folders(who, prefix, count):
     return in_parallel(lambda number: folder("root", f"{prefix} {number}"), range(count))
 
 
-with tempfile.TemporaryDirectory() as scratch:
-    with running(f"{scratch}/data"):
+with new_data() as data:
+    with running(data):
         (bo, _) = (member("bo"), member("cy"))
         use_whole_allowance(bo)
         use_whole_allowance(member("ann"))
@@ -49,13 +47,13 @@ with tempfile.TemporaryDirectory() as scratch:
         old = make_folders(ann, "old", 100_000)
         assert is_over_quota(ann)
 
-    with running(f"{scratch}/data"):
+    with running(data):
         assert is_over_quota(ann)
         remove("ann")
         ann = member("ann")
         make_folders(ann, "first", 1)
 
-    with running(f"{scratch}/data"):
+    with running(data):
         act_as(ann)
         creators = in_parallel(lambda id: call("GET", f"/items/{id}")["created_by"], old)
         assert set(creators) == {"ann"}
@@ -68,6 +66,6 @@ with tempfile.TemporaryDirectory() as scratch:
         assert is_over_quota(bo)
 
     # The server's settings can add a member too.
-    with running(f"{scratch}/data", ADMIN_NAME="ann", ADMIN_PASSWORD=login_of("ann")["password"]):
+    with running(data, ADMIN_NAME="ann", ADMIN_PASSWORD=login_of("ann")["password"]):
         use_whole_allowance(log_in(login_of("ann")))
         assert is_over_quota(bo)

@@ -3,10 +3,8 @@
 
 PROGRAM names the server. It takes about a minute.
 """
-import tempfile
-
 from helpers.client import (
-    LOGIN, act_as, call, entries, folder, log_in, nest, restore, running, trash, upload,
+    LOGIN, act_as, call, entries, folder, log_in, nest, new_data, restore, running, trash, upload,
 )
 from helpers.filling import can_upload, has_room, upload_after_sweep
 from helpers.members import member
@@ -46,8 +44,8 @@ def fill_memory(rebuilder, tidier, letter):
     return [trash(scrap) for scrap in scraps]
 
 
-with tempfile.TemporaryDirectory() as scratch:
-    with running(f"{scratch}/data", STET_MEMORY="200M"):
+with new_data() as data:
+    with running(data, STET_MEMORY="200M"):
         (bo, ann, cy) = (member("bo"), member("ann"), member("cy"))
         act_as(bo)
         reports = folder("root", "Reports")
@@ -56,7 +54,7 @@ with tempfile.TemporaryDirectory() as scratch:
         tidied = fill_memory(ann, cy, "d")
         assert not can_upload(bo, "q2.txt")
 
-    with running(f"{scratch}/data", STET_MEMORY="200M"):
+    with running(data, STET_MEMORY="200M"):
         assert not can_upload(bo, "q2.txt")
         act_as(log_in(LOGIN))
         hers = deletions_by("ann")

@@ -3,10 +3,11 @@
 
 PROGRAM names the server. It takes a few minutes, and about 2 GB of disk.
 """
-import os
 import time
 
-from helpers.client import call, folder, in_parallel, new_server, search, timed, trash, upload
+from helpers.client import (
+    call, folder, in_parallel, new_data, running, search, timed, trash, upload, wait_for_sweep,
+)
 
 FOLDERS = 100_000
 FILES = 250_000
@@ -15,10 +16,6 @@ FILES = 250_000
 def file_name(number):
     """What a restore's attempt of that number would call the first file. It's slow to compare."""
     return "É" * 115 + {0: "", 1: " (restored)"}.get(number, f" (restored {number})")
-
-
-def stored_file_count(data):
-    return sum(not name.startswith("-") for name in os.listdir(f"{data}/blobs"))
 
 
 def exercise(data):
@@ -51,11 +48,9 @@ def exercise(data):
     assert timed("list the trash", "GET", "/trash")["deletions"] == []
 
     began = time.monotonic()
-    while stored_file_count(data) > 1:
-        assert time.monotonic() - began < 600, "the sweep didn't finish"
-        time.sleep(2)
+    wait_for_sweep(data, files_left=1)
     print(f"sweep: {time.monotonic() - began:.0f} s")
 
 
-with new_server() as data_folder:
+with new_data() as data_folder, running(data_folder):
     exercise(data_folder)

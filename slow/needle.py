@@ -5,15 +5,16 @@ PROGRAM names the server. If OLD_PROGRAM names an earlier version, that one make
 takes a few minutes, and about 1 GB of disk.
 """
 import os
-import tempfile
 
-from helpers.client import call, folder, in_parallel, nest, running, search, timed, trash, upload
+from helpers.client import (
+    call, folder, in_parallel, nest, new_data, running, search, timed, trash, upload,
+)
 
 FILES = 200_000
 FOLDERS = 90_000
 
-with tempfile.TemporaryDirectory() as scratch:
-    with running(f"{scratch}/data", program=os.environ.get("OLD_PROGRAM")):
+with new_data() as data:
+    with running(data, program=os.environ.get("OLD_PROGRAM")):
         big = folder("root", "Big")
         inner = folder(big, "Inner")
         in_parallel(lambda n: folder(inner, f"folder {n}"), range(FOLDERS))
@@ -22,7 +23,7 @@ with tempfile.TemporaryDirectory() as scratch:
         deletion = trash(big)
         whole_tag = call("GET", f"/trash/{deletion}/preview")["tag"]
 
-    with running(f"{scratch}/data"):
+    with running(data):
         assert call("GET", f"/trash/{deletion}/preview")["tag"] == whole_tag
         assert [match["id"] for match in search("needle")] == [needle]
         assert len({match["id"] for match in search("folder")}) == FOLDERS

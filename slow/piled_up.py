@@ -6,7 +6,7 @@ PROGRAM names the server. It takes about 6 minutes, and about 1 GB of memory.
 import sys
 
 from helpers.client import (
-    call, folder, in_parallel, nest, new_server, restore, timed, trash, upload,
+    call, folder, in_parallel, nest, new_data, restore, running, timed, trash, upload,
 )
 
 LONG = "d" * 255
@@ -88,7 +88,7 @@ for pile_up in [
     holds_two_million_folders,
     names_taken_in_advance,
 ]:
-    with new_server():
+    with new_data() as data, running(data):
         try:
             (deletion, start) = pile_up()
             outcome = timed(pile_up.__name__, "POST", f"/trash/{deletion}/restore")

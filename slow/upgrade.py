@@ -4,9 +4,8 @@
 PROGRAM names the server, and OLD_PROGRAM the earlier version. It takes about 2 minutes.
 """
 import os
-import tempfile
 
-from helpers.client import act_as, call, running
+from helpers.client import act_as, call, new_data, running
 from helpers.filling import Office
 
 
@@ -16,14 +15,14 @@ def listings(office):
     return [call("GET", path) for path in paths]
 
 
-with tempfile.TemporaryDirectory() as scratch:
-    with running(f"{scratch}/data", program=os.environ.get("OLD_PROGRAM"), STET_MEMORY="128M"):
+with new_data() as data:
+    with running(data, program=os.environ.get("OLD_PROGRAM"), STET_MEMORY="128M"):
         office = Office()
         print(f"{len(office.fill())} folders", flush=True)
         before = listings(office)
         tag = call("GET", f"/trash/{office.kept}/preview")["tag"]
 
-    with running(f"{scratch}/data", STET_MEMORY="128M"):
+    with running(data, STET_MEMORY="128M"):
         office.check_open()
         assert listings(office) == before
         assert call("POST", f"/trash/{office.kept}/restore?tag={tag}")["path"] == "/keep.txt"

@@ -146,7 +146,15 @@ def running(data, program=None, **more_settings):
 
 
 @contextlib.contextmanager
-def new_server():
-    """Runs a server with no data. Yields its data folder."""
-    with tempfile.TemporaryDirectory() as scratch, running(f"{scratch}/data"):
+def new_data():
+    """Yields the path for a data folder, and removes that afterward."""
+    with tempfile.TemporaryDirectory() as scratch:
         yield f"{scratch}/data"
+
+
+def wait_for_sweep(data, files_left):
+    """Waits until no more than that many uploads are on the disk."""
+    deadline = time.monotonic() + 600
+    while sum(not name.startswith("-") for name in os.listdir(f"{data}/blobs")) > files_left:
+        assert time.monotonic() < deadline, "the sweep didn't finish"
+        time.sleep(1)

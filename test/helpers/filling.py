@@ -1,11 +1,11 @@
 """Has members fill the built server, for the scripts that check what still works then."""
 import contextlib
 import itertools
-import tempfile
 import time
 
 from .client import (
-    LOGIN, MemoryFull, act_as, call, folder, in_parallel, log_in, restore, running, trash, upload,
+    LOGIN, MemoryFull, act_as, call, folder, in_parallel, log_in, new_data, restore, running, trash,
+    upload,
 )
 from .members import login_of, member
 
@@ -85,5 +85,5 @@ class Office:
 
 @contextlib.contextmanager
 def office_with(memory):
-    with tempfile.TemporaryDirectory() as scratch, running(f"{scratch}/data", STET_MEMORY=memory):
+    with new_data() as data, running(data, STET_MEMORY=memory):
         yield Office()
