@@ -176,7 +176,8 @@ fn tag_of(part: Part, outcome: Outcome, plan: Plan) -> Text {
 
 // ## Planning
 
-// A folder that a restore makes, in place of one that's missing.
+// A folder for a restore to make, in place of one that's missing. It doesn't hold that one's whole
+// item, which may have a long path.
 data Rebuilt { name: Name, stands_in_for: MissingFolder }
 
 // The `rebuilt` folders are made in `folder`, which is live, each inside the last. The item then
@@ -227,7 +228,7 @@ spec fn can_follow(state: State, part: Part, choice: Choice) -> Bool {
   if choice.parent is some(folder) {
     return state.has_folder(folder)
       and is_live(state, folder)
-      and fits_at(state, part, tree.depth(state, folder))
+      and can_restore_at_depth(state, part, tree.depth(state, folder))
       and (if choice.name is some(name) { state.is_free(folder, name) } else { true })
   }
 
@@ -239,7 +240,7 @@ spec fn can_follow(state: State, part: Part, choice: Choice) -> Bool {
 // The folder has to be live. Otherwise the item would join a deletion, and might be inside itself.
 fn plan_for_chosen(state: State, part: Part, folder: Str) -> Plan {
   tree.check_folder(state, folder)
-  if not fits_at(state, part, tree.depth(state, folder)) { fail tree.too_deep() }
+  if not can_restore_at_depth(state, part, tree.depth(state, folder)) { fail tree.too_deep() }
 
   Plan { placement: :chosen_folder, folder, name: free_name(state, folder, part.item) }
 }
@@ -266,19 +267,19 @@ fn usual_plan(state: State, part: Part) -> Plan {
   claim state.is_free(result.folder, result.name_at(0))
 
   item = part.item
-  route = route_to(state, item.parent) else return plan_for_top(state, item)
-  depth = tree.depth(state, route.folder) + route.missing.size
-  if not fits_at(state, part, depth) { return plan_for_top(state, item) }
+  destination = destination_for(state, item.parent) else return plan_for_top(state, item)
+  depth = tree.depth(state, destination.folder) + destination.missing.size
+  if not can_restore_at_depth(state, part, depth) { return plan_for_top(state, item) }
 
-  Route { folder, missing } = follow_replacements(state, route)
+  Destination { folder, missing } = follow_replacements(state, destination)
   if missing.is_empty() {
     placement: Placement = if folder == item.parent { :original_parent } else { :replacement }
     return Plan { placement, folder, name: free_name(state, folder, item) }
   }
 
   // Only the outermost can clash, since the others go in new folders.
-  var rebuilt = missing.map(gap => Rebuilt { name: gap.name, stands_in_for: gap.key })
-  outermost = state.items.get(missing[0].key.id) else panic("the folder was just found")
+  var rebuilt = missing
+  outermost = state.items.get(rebuilt[0].stands_in_for.id) else panic("the folder was just found")
   rebuilt[0].name = free_name(state, folder, outermost)
   Plan { placement: :rebuilt_parent, folder, rebuilt, name: item.name }
 }
@@ -286,8 +287,9 @@ fn usual_plan(state: State, part: Part) -> Plan {
 // A part with more folders than this is taken not to fit any deeper than it was.
 const most_folders_measured = 100_000
 
-// Nothing has joined it in the trash, so it fits at any depth that's no more than it had.
-fn fits_at(state: State, part: Part, depth: Int) -> Bool {
+// Whether the part may go in a folder that's `depth` deep. Nothing has joined it in the trash, so
+// it's only measured if that's deeper than it was.
+fn can_restore_at_depth(state: State, part: Part, depth: Int) -> Bool {
   depth <= part.folder_depth() or tree.fits_at(state, part.item_id, depth, most_folders_measured)
 }
 
@@ -295,31 +297,30 @@ fn plan_for_top(state: State, item: Item) -> Plan {
   Plan { placement: :top_folder, folder: root, name: free_name(state, root, item) }
 }
 
-// The way down to an item's parent: a live folder, and then those that aren't, outermost first.
-data Route { folder: Text, missing: List<Gap> }
-data Gap { key: MissingFolder, name: Name }  // not the whole item, which may have a long path
+// Where an item is headed: a live folder, and then those to rebuild below it, outermost first.
+data Destination { folder: Text, missing: List<Rebuilt> }
 
 // Goes up from `parent` to the first folder that's live, or that an earlier restore has rebuilt,
 // wherever that is now. So things that were in one folder come back to one folder. It gives up once
 // more folders are missing than could be nested.
-fn route_to(state: State, parent: Str) -> Route? {
-  claim if result is some(route) { is_live(state, route.folder) }
+fn destination_for(state: State, parent: Str) -> Destination? {
+  claim if result is some(destination) { is_live(state, destination.folder) }
   claim if is_live(state, parent) {
-    result is some(route) and route.folder == parent and route.missing.is_empty()
+    result is some(destination) and destination.folder == parent and destination.missing.is_empty()
   }
 
-  var folder: Text = parent, missing = List<Gap>()
+  var folder: Text = parent, missing = List<Rebuilt>()
   while tree.taken_by(state, folder) is some(deletion) {
-    key = MissingFolder { id: folder, deletion }
-    if stand_in(state, key) is some(rebuilt) { return Route { folder: rebuilt, missing } }
+    original = MissingFolder { id: folder, deletion }
+    if stand_in(state, original) is some(id) { return Destination { folder: id, missing } }
     if missing.size == tree.max_depth { return none }
 
     item = state.items.get(folder) else panic("every item is in a folder")
-    missing.insert(0, Gap { key, name: item.name })
+    missing.insert(0, Rebuilt { name: item.name, stands_in_for: original })
     folder = item.parent
   }
 
-  Route { folder, missing }
+  Destination { folder, missing }
 }
 
 // A folder is rebuilt again whenever all that stand in for it have been trashed.
@@ -334,21 +335,23 @@ fn stand_in(state: State, missing: MissingFolder) -> Text? {
 }
 
 // A live folder that has a missing one's place and name is used in its stead.
-fn follow_replacements(state: State, route: Route) -> Route {
-  claim if is_live(state, route.folder) { is_live(state, result.folder) }
-  claim if route.missing.is_empty() { result.folder == route.folder and result.missing.is_empty() }
+fn follow_replacements(state: State, destination: Destination) -> Destination {
+  claim if is_live(state, destination.folder) { is_live(state, result.folder) }
+  claim if destination.missing.is_empty() {
+    result.folder == destination.folder and result.missing.is_empty()
+  }
 
-  var folder = route.folder
-  for at, gap in route.missing {
-    if tree.child_named(state, folder, gap.name) is some((id, item)) and item.is_folder() {
+  var folder = destination.folder
+  for at, wanted in destination.missing {
+    if tree.child_named(state, folder, wanted.name) is some((id, item)) and item.is_folder() {
       proof fate.step(state, id, root)
       folder = id
     } else {
-      return Route { folder, missing: route.missing[at..] }
+      return Destination { folder, missing: destination.missing[at..] }
     }
   }
 
-  Route { folder, missing: [] }
+  Destination { folder, missing: [] }
 }
 
 // Alternatives are tried in order up to this number.

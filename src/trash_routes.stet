@@ -109,14 +109,16 @@ fn restore_whole(
   restoring: Restoring,
   _: NoBody,
 ) -> Response {
-  claim bring_back.calls.size <= 1
-  claim before bring_back(_, _, deletion_id, item_id, given) {
+  claim restore_and_reply.calls.size <= 1
+  claim before restore_and_reply(_, _, deletion_id, item_id, given) {
     deletion_id == id and item_id is none and given == restoring
   }
 
-  claim if succeeds { last bring_back returned reply and identical(result, reply) }
+  claim if succeeds {
+    last restore_and_reply returned reply and identical(result, reply)
+  }
 
-  bring_back(caller, request, id, none, restoring)
+  restore_and_reply(caller, request, id, none, restoring)
 }
 
 fn restore_part(
@@ -128,17 +130,19 @@ fn restore_part(
   restoring: Restoring,
   _: NoBody,
 ) -> Response {
-  claim bring_back.calls.size <= 1
-  claim before bring_back(_, _, deletion_id, item_id, given) {
+  claim restore_and_reply.calls.size <= 1
+  claim before restore_and_reply(_, _, deletion_id, item_id, given) {
     deletion_id == id and item_id == item and given == restoring
   }
 
-  claim if succeeds { last bring_back returned reply and identical(result, reply) }
+  claim if succeeds {
+    last restore_and_reply returned reply and identical(result, reply)
+  }
 
-  bring_back(caller, request, id, item, restoring)
+  restore_and_reply(caller, request, id, item, restoring)
 }
 
-fn bring_back(
+fn restore_and_reply(
   caller: SignedIn<Text>,
   request: Request,
   id: Str,
