@@ -7,7 +7,7 @@ import ./erasing { erases_only_trash, is_kept, touches_only_gone }
 import ./fate { goes_with }
 import ./sealing { keeps_deletions_whole }
 import ./shape { is_tree }
-import ./state { Item, State, Status, as_above, database, root }
+import ./state { ErasureMark, Item, State, Status, database, erased_inside, root }
 import ./trash
 
 pub fn erase(edit state: State, deletion_id: Str, now: Moment) {
@@ -131,8 +131,8 @@ pub fn sweep_step(edit state: State) -> Bool {
   claim if is_tree(old state) { is_tree(state) and touches_only_gone(old state, state) }
 
   if state.items.all_by(it => it.erasing).limit(1).to_list() is [(id, item)] {
-    :erasing(deletion_id) = item.status else panic("only items that are being erased are indexed")
-    erase_part(edit state, id, deletion_id)
+    :erasing(mark) = item.status else panic("only items that are being erased are indexed")
+    erase_lowest(edit state, id, mark)
     return true
   }
 
@@ -146,7 +146,7 @@ pub fn sweep_step(edit state: State) -> Bool {
 
 // Erases one thing from the bottom of what's attached to the item, or else the item itself. The
 // folders on the way aren't marked, since marks take memory, and this is what has to free it.
-fn erase_part(edit state: State, id: Str, deletion_id: Str) {
+fn erase_lowest(edit state: State, id: Str, mark: ErasureMark) {
   proved require state.items.row(id)?.status is some(:erasing(_))
   claim if is_tree(old state) { is_tree(state) and touches_only_gone(old state, state) }
 
@@ -163,7 +163,7 @@ fn erase_part(edit state: State, id: Str, deletion_id: Str) {
   }
 
   if state.has_children(at) {
-    return set_status(edit state, at, :erased(if at == id { deletion_id } else { as_above }))
+    return set_status(edit state, at, if at == id { :erased(mark) } else { erased_inside })
   }
 
   parent = state.items.get(at)?.parent else panic("the item was just found")
@@ -185,11 +185,11 @@ fn reopen_if_unneeded(edit state: State, folder: Str) -> Bool {
   claim only_releases(old state, state)
   claim if is_tree(old state) { is_tree(state) and touches_only_gone(old state, state) }
 
-  some(:erased(deletion_id)) = state.items.get(folder)?.status else return false
+  some(:erased(mark)) = state.items.get(folder)?.status else return false
   if state.has_children(folder) { return false }
 
   proof erasing.detached_fate(state, folder)
-  set_status(edit state, folder, :erasing(deletion_id))
+  set_status(edit state, folder, :erasing(mark))
   true
 }
 
@@ -202,8 +202,8 @@ spec fn only_releases(before: State, after: State) -> Bool {
 // Whether the item was erased, and has only been handed back to the sweep.
 pub spec fn is_released(before: State, after: State, id: Str) -> Bool {
   before.items.row(id) is some(was)
-    and was.status is :erased(deletion_id)
-    and identical(after.items.row(id), some(Item { ..was, status: :erasing(deletion_id) }))
+    and was.status is :erased(mark)
+    and identical(after.items.row(id), some(Item { ..was, status: :erasing(mark) }))
 }
 
 fn remove(edit state: State, id: Str) {

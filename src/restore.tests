@@ -193,7 +193,13 @@ fn checked_sweep_step(edit state: State) -> Bool {
 
 fn marked_for_sweep(state: State) -> Int { state.items.all_by(it => it.erasing).count() }
 
-fn mark_size(item: Item?) -> Int { item?.deletion_id()?.size else 0 }
+fn mark_size(item: Item?) -> Int {
+  match item?.status {
+    none | some(:attached) => 0
+    some(:trashed(deletion)) => deletion.id.size
+    some(:erasing(mark) | :erased(mark)) => mark.size
+  }
+}
 
 // Returns the finished history, which says where each restore went.
 fn run_history(names: [Name], steps: [Step], trunk: Int = 0) -> History {

@@ -28,14 +28,18 @@ pub data Deletion { id: Text, deleted: Stamp, path: Text, parts_restored: Int = 
 pub type Status =
   | attached
   | trashed(Deletion)
-  // It's out of the trash for good, with the deletion whose id this is, and awaits the sweep.
-  | erasing(Text)
+  // It's out of the trash for good, and awaits the sweep.
+  | erasing(ErasureMark)
   // An erased folder keeps its name and place while another deletion may need it rebuilt.
-  | erased(Text)
+  | erased(ErasureMark)
 
-// An erased folder that was inside its deletion has this in place of the id, which is in a row
-// above it. There can be any number of them, and memory may be too full to make each row longer.
-pub const as_above = ""
+// Only `State.deletion_of` reads one. On a deletion's own item, it's that deletion's id. On the
+// folders inside, it's blank, since there can be any number of them, and memory may be too full to
+// make each row longer.
+pub type ErasureMark = Text
+
+// The status of an erased folder that was inside its deletion.
+pub const erased_inside: Status = :erased("")
 
 // A folder, and the deletion that took it. If it's restored and trashed again, that's another one.
 pub data MissingFolder { id: Text, deletion: Text }
@@ -52,14 +56,6 @@ pub data Item {
 }
 
 pub fn Item.is_attached(self) -> Bool { @status is :attached }
-
-pub fn Item.deletion_id(self) -> Text? {
-  match @status {
-    :attached => none
-    :trashed(deletion) => deletion.id
-    :erasing(id) | :erased(id) => id
-  }
-}
 
 pub fn Item.is_folder(self) -> Bool { @content is :folder }
 
@@ -89,7 +85,7 @@ pub ItemIndexes is store.Indexes<Text, Item> {
         if item.is_folder() { @subfolder_of.add(item.parent) }
       }
       :trashed(deletion) => @deletion.add_unique(deletion.id)
-      :erasing(deletion_id) => @erasing.add(deletion_id)
+      :erasing(mark) => @erasing.add(mark)
       :erased(_) => {}
     }
   }
@@ -126,6 +122,30 @@ pub fn State.folders_made_by(self, member_name: Str) -> Int {
     .all_with_key(it => it.folder_made_by, member_name)
     .after(@removals.get(member_name))
     .count()
+}
+
+// The id of the deletion that took an item that's trashed or erased. If the item doesn't have that,
+// a folder above it does. What's between was live together, so it isn't far.
+pub fn State.deletion_of(self, item: Item) -> Text {
+  require not item.is_attached()
+
+  if own_deletion(item) is some(id) { return id }
+
+  var at = item.parent
+  loop {
+    above = @items.get(at) else panic("a deletion's own item outlasts those inside it")
+    if own_deletion(above) is some(id) { return id }
+    at = above.parent
+  }
+}
+
+// Returns none unless the item is a deletion's own.
+fn own_deletion(item: Item) -> Text? {
+  match item.status {
+    :attached => none
+    :trashed(deletion) => deletion.id
+    :erasing(mark) | :erased(mark) => if mark.is_empty() { none } else { mark }
+  }
 }
 
 pub fn State.has_children(self, id: Str) -> Bool { @items.count_by(it => it.parent, id) > 0 }

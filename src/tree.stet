@@ -6,7 +6,7 @@ import ./fate
 import ./names { Name }
 import ./sealing { keeps_deletions_whole }
 import ./shape { is_tree }
-import ./state { Item, State, as_above, root }
+import ./state { Item, State, root }
 
 // How deep folders may nest, which also bounds the length of a path. Files don't count.
 pub const max_depth = 100
@@ -119,25 +119,11 @@ pub fn taken_by(state: State, id: Str) -> Text? {
 
     proof fate.step(state, at, root)
     item = state.items.get(at) else panic("every item is in a folder")
-    if item.deletion_id() is some(deletion) {
-      return if deletion == as_above { erased_with(state, item.parent) } else { deletion }
-    }
-
+    if not item.is_attached() { return state.deletion_of(item) }
     at = item.parent
   }
 
   none
-}
-
-// The first deletion's id at or above the folder. What's between was live together, so it isn't
-// far.
-fn erased_with(state: State, folder: Str) -> Text {
-  var at: Text = folder
-  loop {
-    item = state.items.get(at) else panic("a deletion's own item outlasts those inside it")
-    if item.deletion_id() is some(deletion) and deletion != as_above { return deletion }
-    at = item.parent
-  }
 }
 
 // Whether neither the item nor any folder above it is in the trash.
