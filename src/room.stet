@@ -50,15 +50,15 @@ fn memory_full() -> error.Error {
 }
 
 // How many deletions administrators may have in the trash that there wasn't room for.
-const most_past_reserve = 10
+const most_without_room = 10
 
 // Checks that there's room for a new deletion. Making room starts with trashing, and erasing small
 // deletions may free none. So an administrator can always make a few more, by erasing the last few.
 pub fn Room.admit_deletion(self, edit state: State, deletion_id: Str, role: Int) {
   if @allowed.has(:trashing) { return }
 
-  unerased = state.trashed_past_reserve.filter(id => trash.has(state, id))
-  if role < admin_role or unerased.size >= most_past_reserve { fail memory_full() }
+  unerased = state.trashed_without_room.filter(id => trash.has(state, id))
+  if role < admin_role or unerased.size >= most_without_room { fail memory_full() }
 
-  state.trashed_past_reserve = unerased + [deletion_id]
+  state.trashed_without_room = unerased + [deletion_id]
 }

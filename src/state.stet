@@ -106,10 +106,10 @@ pub type State {
   // are marked as trashed until the sweep gets to them.
   pub emptied_through: Text = "",
   // The ids of the last few deletions that were made when there was no room (see room.stet).
-  pub trashed_past_reserve: List<Text> = [],
+  pub trashed_without_room: List<Text> = [],
 }
 
-pub State is store.Tables
+pub State is store.Tables { trashed_without_room as "trashed_past_reserve" }  // its saved name
 
 pub fn State.has_folder(self, id: Str) -> Bool {
   id == root or (@items.get(id) is some(item) and item.is_folder())
@@ -202,7 +202,7 @@ pub State is saved_state.Stored {
 
   fn rules(before: State, after: State, edit tx: Tx) {
     // A new field won't compile until it's listed here.
-    State { items, timers: _, removals: _, emptied_through, trashed_past_reserve: _ } = after
+    State { items, timers: _, removals: _, emptied_through, trashed_without_room: _ } = after
 
     has_folder = items.all_new_values(before.items, item => item.parent, id => after.has_folder(id))
       and items.all_changes(

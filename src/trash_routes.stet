@@ -55,6 +55,8 @@ fn delete(caller: SignedIn<Text>, request: Request, id: Str, _: NoParams, _: NoB
 
     tx.allow_when_full()  // since making room starts here
     deletion_id = tx.new_id()
+
+    // allow(slow-guard): the guard only compares two ids, and its loop is over their few bytes
     trashed = trash.delete(edit state, id, deletion_id, stamp(tx))
     room_left.admit_deletion(edit state, deletion_id, tx.role)
     http.json_of(200, deletion_reply(trashed))

@@ -11,7 +11,8 @@ import ./state { Item, State, root }
 // How deep folders may nest, which also bounds the length of a path. Files don't count.
 pub const max_depth = 100
 
-// Folders in the trash count too. A restore may go over this, since it's never refused.
+// Folders in the trash count too. So do those that a restore rebuilds, but this never stops one, so
+// a member may go over it. Full memory does stop one (see room.stet).
 const max_folders_per_member = 100_000
 
 // ## Finding
