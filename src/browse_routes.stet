@@ -4,7 +4,8 @@ import json { Json }
 import server/http { Request, SignedIn }
 import server/verbs { Verbs }
 import ./names
-import ./replies { Kind, PageWanted, kind_of }
+import ./paging { PageWanted }
+import ./replies { Kind, kind_of }
 import ./search
 import ./state { database }
 import ./trash { Part }
@@ -69,13 +70,14 @@ fn list(_: SignedIn<Text>, request: Request, id: Str, item: Str, wanted: PageWan
 
     // Earlier deletions aren't attached, so this index leaves them out.
     children = state.items.all_by(it => it.place).under(item)
-    page = replies.page(
+    page = paging.page(
+      state,
       children,
       wanted,
-      path_size: child => folder.path.size + 1 + child.name.size,
       to_entry: (item_id, child) => {
         part_reply(Part { ..folder, item_id, item: child, path: "{folder.path}/{child.name}" })
       },
+      path_of: entry => entry.original_path,
     )
 
     Listing { items: page.items, next: page.next }

@@ -5,7 +5,8 @@ import server/http { Created, Reply, Request, Response, SignedIn }
 import server/rules
 import server/verbs { Verbs }
 import ./names { Name }
-import ./replies { ItemReply, PageWanted, item_reply }
+import ./paging { PageWanted }
+import ./replies { ItemReply, item_reply }
 import ./room
 import ./state { Item, database, stamp }
 import ./strict { NoParams, NoParamsBut }
@@ -54,12 +55,12 @@ fn list(_: SignedIn<Text>, request: Request, id: Str, wanted: PageWanted) -> Lis
   database.read(request, state => {
     tree.check_folder(state, id)
     children = state.items.all_by(it => it.place).under(id)
-    above = tree.folder_path(state, id)
-    page = replies.page(
+    page = paging.page(
+      state,
       children,
       wanted,
-      path_size: item => above.size + 1 + item.name.size,
       to_entry: (child, item) => item_reply(state, child, item),
+      path_of: entry => entry.path,
     )
 
     Listing { items: page.items, next: page.next }

@@ -7,7 +7,7 @@
 import codec
 import sha256
 import ./names
-import ./replies { max_path_bytes }
+import ./paging { PathBudget }
 import ./state { Item, State }
 import ./trash { Trashed }
 
@@ -43,7 +43,13 @@ pub fn page(state: State, text: Str, from: Str, limit: Int, visits: Int = usual_
   Page { hits: search.found, next: none }
 }
 
-type Search { key: Text, limit: Int, visits_left: Int, found: List<Hit> = [], path_bytes: Int = 0 }
+type Search {
+  key: Text,
+  limit: Int,
+  visits_left: Int,
+  found: List<Hit> = [],
+  budget: PathBudget = PathBudget(),
+}
 
 spec fn is_match(state: State, hit: Hit, key: Str) -> Bool {
   trash.holds(state, hit.deletion_id, hit.item_id)
@@ -77,8 +83,7 @@ fn Search.visit(
 
     if is_held and names.key(item.name).contains(@key) {
       part = trash.part_of(state, whole, id) else panic("the walk stays in the deletion")
-      @path_bytes += part.path.size
-      if @found.size == @limit or @path_bytes > max_path_bytes { return [] }
+      if @found.size == @limit or not @budget.spend(part.path) { return [] }
       @found.push(Hit { deletion_id: whole.deletion.id, item_id: id })
     }
   }

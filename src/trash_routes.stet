@@ -5,7 +5,8 @@ import server/http { Request, Response, SignedIn, Staff }
 import server/saved_state { Tx }
 import server/verbs { Verbs }
 import ./erase
-import ./replies { Kind, PageWanted, kind_of }
+import ./paging { PageWanted }
+import ./replies { Kind, kind_of }
 import ./restore { Choice, Outcome, Preview }
 import ./room
 import ./state { database, stamp }
@@ -69,16 +70,14 @@ Listing is Json { writes_null = true }
 fn list(_: SignedIn<Text>, request: Request, wanted: PageWanted) -> Listing {
   database.read(request, state => {
     newest_first = state.items.all_by(it => it.deletion).after(state.emptied_through).reversed()
-    page = replies.page(
+    page = paging.page(
+      state,
       newest_first,
       wanted,
-      path_size: item => {
-        :trashed(deletion) = item.status else panic("only trashed items are indexed")
-        deletion.path.size
-      },
       to_entry: (item_id, item) => {
         deletion_reply(trash.trashed(state, item_id, item) else panic("the walk is of the trash"))
       },
+      path_of: entry => entry.original_path,
     )
 
     Listing { deletions: page.items, next: page.next }
