@@ -61,10 +61,9 @@ pub fn empty_through(edit state: State, deletion_id: Str, now: Moment) {
 }
 
 pub fn empty(edit state: State, now: Moment) {
-  in_trash = state.items.all_by(it => it.deletion).after(state.emptied_through)
-  [newest] = in_trash.reversed().limit(1).values() else return
-  :trashed(deletion) = newest.status else panic("only trashed items are indexed")
-  empty_through(edit state, deletion.id, now)
+  [(item_id, item)] = trash.rows(state).reversed().limit(1).to_list() else return
+  newest = trash.of_row(state, item_id, item)
+  empty_through(edit state, newest.deletion.id, now)
 }
 
 fn set_status(edit state: State, id: Str, status: Status) {

@@ -29,11 +29,11 @@ pub fn page(state: State, text: Str, from: Str, limit: Int, visits: Int = usual_
 
   var search = Search { key: names.search_key(text), limit, visits_left: visits }
   start = read_cursor(search.key, from)
-  var deletions = state.items.all_by(it => it.deletion).after(state.emptied_through)
+  var deletions = trash.rows(state)
   if start.first() is some(newest) { deletions = deletions.through(newest) }
 
   for row in deletions.reversed() {
-    whole = trash.trashed(state, row.key(), row.value()) else panic("the walk is of the trash")
+    whole = trash.of_row(state, row.key(), row.value())
     id = whole.deletion.id
     if search.visit(state, whole, whole.item_id, whole.item, below(start, id)) is some(stop) {
       return Page { hits: search.found, next: cursor(search.key, [id] + stop) }

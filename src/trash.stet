@@ -2,6 +2,7 @@
 // out of everyone's reach, and so comes back with it. An earlier deletion has a mark of its own.
 import error
 import json { Json }
+import server/store
 import ./erasing { erases_nothing }
 import ./fate { goes_with, is_live }
 import ./sealing { keeps_deletions_whole }
@@ -19,6 +20,16 @@ pub fn trashed(state: State, item_id: Str, item: Item) -> Trashed? {
   }
 
   none
+}
+
+// The row that marks each deletion that's still in the trash, oldest first.
+pub fn rows(state: State) -> store.Iter<Text, Item, store.InMemory, store.ByIndex<Text>> {
+  state.items.all_by(it => it.deletion).after(state.emptied_through)
+}
+
+// The deletion that one of `rows` marks.
+pub fn of_row(state: State, item_id: Str, item: Item) -> Trashed {
+  trashed(state, item_id, item) else panic("the row is one of the trash's")
 }
 
 // Whether the deletion is in the trash, and `item_id` is what was deleted.

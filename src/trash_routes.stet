@@ -69,14 +69,11 @@ Listing is Json { writes_null = true }
 
 fn list(_: SignedIn<Text>, request: Request, wanted: PageWanted) -> Listing {
   database.read(request, state => {
-    newest_first = state.items.all_by(it => it.deletion).after(state.emptied_through).reversed()
     page = paging.page(
       state,
-      newest_first,
+      trash.rows(state).reversed(),
       wanted,
-      to_entry: (item_id, item) => {
-        deletion_reply(trash.trashed(state, item_id, item) else panic("the walk is of the trash"))
-      },
+      to_entry: (item_id, item) => deletion_reply(trash.of_row(state, item_id, item)),
       path_of: entry => entry.original_path,
     )
 
