@@ -1,7 +1,7 @@
 #!/usr/bin/env python3
 """Erases, from a full store, folders that all have to be kept for earlier deletions.
 
-PROGRAM names the server. It takes about 2 minutes.
+It takes about 2 minutes.
 """
 import time
 

@@ -1,7 +1,7 @@
 #!/usr/bin/env python3
 """Checks that a member's folders count against them alone, however the names are used again.
 
-PROGRAM names the server. It takes about 3 minutes.
+It takes about 3 minutes.
 """
 from helpers.client import (
     act_as, call, folder, in_parallel, log_in, nest, new_data, restore, running, trash, upload,

@@ -1,7 +1,7 @@
 #!/usr/bin/env python3
 """Fills the built server's memory, and has an administrator make room.
 
-PROGRAM names the server. It takes about a minute.
+It takes about a minute.
 """
 from helpers.client import (
     LOGIN, act_as, call, entries, folder, log_in, nest, new_data, restore, running, trash, upload,

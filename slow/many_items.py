@@ -1,7 +1,7 @@
 #!/usr/bin/env python3
 """Fills the built server to its quotas, and times each route on a folder that holds it all.
 
-PROGRAM names the server. It takes a few minutes, and about 2 GB of disk.
+It takes a few minutes, and about 2 GB of disk.
 """
 import time
 

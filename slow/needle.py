@@ -1,8 +1,8 @@
 #!/usr/bin/env python3
 """Finds and restores one file from a deletion of 290,000 items, and then the folder that it was in.
 
-PROGRAM names the server. If OLD_PROGRAM names an earlier version, that one makes the deletion. It
-takes a few minutes, and about 1 GB of disk.
+If OLD_PROGRAM names an earlier version, that one makes the deletion. It takes a few minutes, and
+about 1 GB of disk.
 """
 import os
 

@@ -1,7 +1,7 @@
 #!/usr/bin/env python3
 """Piles things up around a deletion on the built server, as any member can, and then restores it.
 
-PROGRAM names the server. It takes about 6 minutes, and about 1 GB of memory.
+It takes about 6 minutes, and about 1 GB of memory.
 """
 import sys
 

@@ -1,7 +1,7 @@
 #!/usr/bin/env python3
 """Previews large deletions on the built server, before and after its memory is filled.
 
-PROGRAM names the server. It takes about 3 minutes.
+It takes about 3 minutes.
 """
 from helpers.client import act_as, call, folder, in_parallel, nest, trash, upload
 from helpers.filling import office_with

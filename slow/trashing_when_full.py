@@ -1,7 +1,7 @@
 #!/usr/bin/env python3
 """Fills the built server with folders, trashes them until that's refused, and then makes room.
 
-PROGRAM names the server. It takes about 6 minutes.
+It takes about 6 minutes.
 """
 from helpers.client import MemoryFull, act_as, call, restore, trash
 from helpers.filling import office_with

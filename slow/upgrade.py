@@ -1,7 +1,7 @@
 #!/usr/bin/env python3
 """Has the built server open a full store that an earlier version saved.
 
-PROGRAM names the server, and OLD_PROGRAM the earlier version. It takes about 2 minutes.
+OLD_PROGRAM names the earlier version. It takes about 2 minutes.
 """
 import os
 

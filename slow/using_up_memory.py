@@ -2,7 +2,7 @@
 """Fills the built server, and then does each kind of write for as long as it's allowed.
 
 None of that may lock anyone out, and nor may making room afterward. The names and the order are
-random, which wastes the most memory. PROGRAM names the server. It takes about 2 minutes.
+random, which wastes the most memory. It takes about 2 minutes.
 """
 import itertools
 import random
