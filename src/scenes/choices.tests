@@ -279,12 +279,17 @@ test "a part that takes the place and name of the rest isn't disturbed by it" wi
   })
 }
 
+// ## Races
+// These make only what they need, since a simulation tries fewer orders the longer its scene is.
+
 test "when two restores and an upload want one name, only one gets it" with scenarios {
   with_server(() => {
     people = [member("ann"), member("bo"), member("cy")]
-    Clients { one, file_deletion, folder_deletion, .. } = trashed_clients(people[0])
-    desk = folder(people[0], "root", "Desk")
-    (deletions, parts) = ([file_deletion, folder_deletion], [whole, some(one)])
+    (desk, top) = (folder(people[0], "root", "Desk"), folder(people[0], "root", "Clients"))
+    acme = folder(people[0], top, "Acme")
+    one = upload(people[0], acme, "Invoice 1.pdf", "one")
+    older = upload(people[0], acme, "old.pdf", "old")
+    (deletions, parts) = ([trash(people[0], older), trash(people[0], top)], [whole, some(one)])
     replies = simulate(only: [], () => tasks.map_index(3, i => {
       if i == 2 { return try_upload(people[i], desk, "a.pdf", "new") }
       try_restore(people[i], deletions[i], parts[i], "parent={desk}&name=a.pdf")
@@ -300,8 +305,9 @@ test "when two restores and an upload want one name, only one gets it" with scen
 test "a restore to a folder that's being trashed goes in first, or is refused" with scenarios {
   with_server(() => {
     (ann, bo) = (member("ann"), member("bo"))
-    Clients { file_deletion, .. } = trashed_clients(ann)
-    desk = folder(ann, "root", "Desk")
+    (desk, top) = (folder(ann, "root", "Desk"), folder(ann, "root", "Clients"))
+    file_deletion = trash(ann, upload(ann, folder(ann, top, "Acme"), "old.pdf"))
+    _ = trash(ann, top)
     replies = simulate(only: [], () => tasks.map_index(2, i => {
       if i == 0 {
         try_restore(ann, file_deletion, query: "parent={desk}")
@@ -311,11 +317,7 @@ test "a restore to a folder that's being trashed goes in first, or is refused" w
     }))
 
     expect replies[0].status() is 200 | 404 and replies[1].status() == 200
-    expect found(ann, "old invoice.pdf")
-      == if replies[0].status() == 200 {
-        ["/Desk/old invoice.pdf"]
-      } else {
-        ["/Clients/Acme/old invoice.pdf"]
-      }
+    expect found(ann, "old.pdf")
+      == if replies[0].status() == 200 { ["/Desk/old.pdf"] } else { ["/Clients/Acme/old.pdf"] }
   })
 }
